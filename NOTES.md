@@ -1,0 +1,23 @@
+# Notes
+
+## Open questions for the owner
+SPEC.md is a brief, so these were decided without you. Each says what the program does today.
+
+1. **Is there a longest wait?** The brief gives only a minimum, but in a daily schedule every arrival
+   would then connect with every departure. A wait counts up to `--max-wait`, 180 minutes by default.
+2. **What if the supplied schedule already breaks a turnaround time or a runway limit?** It's refused,
+   with a list of the breaches. The program doesn't repair it.
+3. **Do local passengers take seats?** A flight's `seats` are those open to connecting passengers, and
+   a pair's demand is those who would travel through the hub. Demand to or from the hub is ignored.
+4. **Are runway limits by the clock hour, or rolling?** Rolling, which is the stricter. They count only
+   the flights supplied, so a limit has to be this airline's share of the runway.
+5. **May a city pair lose its last connection?** Yes, if more passengers connect overall. It's reported.
+
+## Rules that must always hold
+1. A fixed flight never moves, and no flight moves further than I allowed.
+2. Every aircraft keeps its turnaround time.
+3. No runway gets more flights than its limit.
+4. A connection counts only if the wait meets the minimum for its terminals and the detour is within
+   the limit.
+5. Counted passengers never exceed a city pair's demand or a flight's seats.
+6. I'm never asked to change the schedule unless more passengers connect.
