@@ -1,0 +1,46 @@
+// hubtime FOLDER
+//
+// Reads the planners' files from a folder, and prints the schedule.
+import cli
+import io
+import system
+import ./input
+import ./report
+import ./sheet { BadInput, Sheet }
+
+// Moves flights in small steps, so that more passengers can connect at a hub.
+data Options {
+  folder: cli.File,  // the folder that holds the planners' CSV files
+}
+
+Options is cli.Cli { folder as "FOLDER" }
+
+fn read_files(folder: Path) -> input.Files { input.Files { flights: read_file(folder, :flights) } }
+
+fn read_file(folder: Path, sheet: Sheet) -> Text { io.read_text("{folder}/{sheet.file_name}") }
+
+fn run(options: Options) -> Text {
+  network = input.read_network(read_files(options.folder.path()))
+  report.schedule_table(network)
+}
+
+// Prints the message on standard error, with any control characters escaped, and returns the code.
+fn report_error(exit_code: u8, message: Str) -> u8 {
+  io.report(exit_code, "hubtime: {system.unquoted_line(message)}")
+}
+
+fn main() -> u8 {
+  options = cli.read<Options>("hubtime") catch e { return cli.report(e) }
+  output = run(options) catch e {
+    return match e {
+      BadInput(bad) => report_error(1, bad.describe())
+      io.Error(error) => report_error(2, "{error}")
+    }
+  }
+
+  io.with_stdout(print => print(output)) catch e {
+    return report_error(3, "the output is incomplete: {e}")
+  }
+
+  0
+}
