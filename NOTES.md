@@ -21,3 +21,7 @@ SPEC.md is a brief, so these were decided without you. Each says what the progra
    the limit.
 5. Counted passengers never exceed a city pair's demand or a flight's seats.
 6. I'm never asked to change the schedule unless more passengers connect.
+
+## Other rules
+- Every flight is in exactly one aircraft's sequence, and leaves from where the one before it landed.
+- A sequence's flights all leave within 24 hours of its first. One that doesn't is refused as out of order.

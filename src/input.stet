@@ -2,12 +2,17 @@
 import csv
 import ./clock { ClockTime, Minutes }
 import ./network { Flight, Network, Passengers }
+import ./rotations
 import ./sheet { Name, Sheet, read_rows }
 
 // The text of each file.
-pub data Files { flights: Text }
+pub data Files { flights: Text, aircraft: Text }
 
-pub fn read_network(files: Files) -> Network { Network { flights: read_flights(files.flights) } }
+pub fn read_network(files: Files) -> Network {
+  flights = read_flights(files.flights)
+  turns = rotations.read_turns(files.aircraft, flights)
+  Network { flights, turns }
+}
 
 data FlightRow {
   flight: Name,

@@ -1,41 +1,30 @@
-const flights_header = "flight,from,to,departs,arrives,seats,terminal,earlier,later\n"
+import ./samples { Sample, refusal }
 
-fn valid_files() -> Files {
-  Files {
-    flights: flights_header
-      + "F1,BOM,DEL,06:00,08:00,90,T1,10,20\nF2,DEL,BOM,09:00,11:00,80,T2,0,0",
-  }
-}
-
-// Returns the message with which the files are refused.
-fn refusal(files: Files) -> Text {
-  _ = read_network(files) catch bad { return bad.describe() }
-  "accepted"
-}
-
-fn flights_refusal(rows: Str) -> Text {
-  refusal(Files { ..valid_files(), flights: flights_header + rows })
-}
+fn flights_refusal(flights: Str) -> Text { refusal(Sample { flights }.files()) }
 
 test "reads each column of a flight" {
-  expect read_network(valid_files()).flights[0] == Flight {
-    number: "F1",
-    from: "BOM",
-    to: "DEL",
-    departs: ClockTime { since_midnight: 360 },
-    arrives: ClockTime { since_midnight: 480 },
-    seats: 90,
-    terminal: "T1",
-    earlier: 10,
-    later: 20,
-  }
+  expect Sample {
+    flights: "F1,BOM,DEL,06:00,08:00,90,T1,10,20",
+    aircraft: "A,30,F1,",
+  }.network().flights[0]
+    == Flight {
+      number: "F1",
+      from: "BOM",
+      to: "DEL",
+      departs: ClockTime { since_midnight: 360 },
+      arrives: ClockTime { since_midnight: 480 },
+      seats: 90,
+      terminal: "T1",
+      earlier: 10,
+      later: 20,
+    }
 }
 
 test "reads a file as a spreadsheet saves it" {
   flights = "\u{feff}From, To ,Flight,Departs,Arrives,Seats,Terminal,Earlier,Later,Remark\r\n"
-    + "BOM, DEL ,F1,6:00,8:00,90,T1,10,20,\"full, often\"\r\n,,,,,,,,,\r\n"
-    + "DEL,BOM,F2,9:00,11:00,80,T2,0,0,\r\n"
-  expect read_network(Files { ..valid_files(), flights }) == read_network(valid_files())
+    + "BOM, DEL ,F1,6:00,8:00,90,T1,15,15,\"full, often\"\r\n,,,,,,,,,\r\n"
+    + "DEL,SXR,F2,8:40,10:00,80,T1,0,0,\r\n"
+  expect read_network(Files { ..Sample {}.files(), flights }) == Sample {}.network()
 }
 
 test flights_refusal {
@@ -54,6 +43,6 @@ test "a flight can't be listed twice" {
 }
 
 test "a file needs its columns, even if it has no rows" {
-  expect refusal(Files { ..valid_files(), flights: each("", "from,to\n") })
+  expect refusal(Files { ..Sample {}.files(), flights: each("", "from,to\n") })
     == "flights.csv: there's no column named flight"
 }

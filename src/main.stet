@@ -6,6 +6,7 @@ import io
 import system
 import ./input
 import ./report
+import ./rules
 import ./sheet { BadInput, Sheet }
 
 // Moves flights in small steps, so that more passengers can connect at a hub.
@@ -15,12 +16,22 @@ data Options {
 
 Options is cli.Cli { folder as "FOLDER" }
 
-fn read_files(folder: Path) -> input.Files { input.Files { flights: read_file(folder, :flights) } }
+// The supplied schedule can't be flown, for these reasons.
+data Unflyable { reasons: List<Text> }
+
+fn read_files(folder: Path) -> input.Files {
+  input.Files { flights: read_file(folder, :flights), aircraft: read_file(folder, :aircraft) }
+}
 
 fn read_file(folder: Path, sheet: Sheet) -> Text { io.read_text("{folder}/{sheet.file_name}") }
 
 fn run(options: Options) -> Text {
   network = input.read_network(read_files(options.folder.path()))
+  breaches = rules.find_breaches(network, network.no_shifts())
+  if not breaches.is_empty() {
+    fail Unflyable { reasons: breaches.map(breach => report.describe_breach(network, breach)) }
+  }
+
   report.schedule_table(network)
 }
 
@@ -34,6 +45,10 @@ fn main() -> u8 {
   output = run(options) catch e {
     return match e {
       BadInput(bad) => report_error(1, bad.describe())
+      Unflyable(unflyable) => {
+        for reason in unflyable.reasons { _ = report_error(1, reason) }
+        report_error(1, "the supplied schedule breaks its own limits, so nothing was moved")
+      }
       io.Error(error) => report_error(2, "{error}")
     }
   }

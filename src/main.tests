@@ -1,14 +1,15 @@
 // These tests run the real main on a simulated machine.
 import server/scenarios { CommandResult, run_command, start_command, write_file }
+import ./samples { Sample }
 
-const flights = """
-  flight,from,to,departs,arrives,seats,terminal,earlier,later
-  F1,BOM,DEL,06:00,08:00,90,T1,15,15
-  F2,DEL,SXR,08:40,10:00,80,T1,0,0
-  """
-
-fn with_tool(scene: fn()) {
-  scenarios.run(main, autostart: false, files: [("in/flights.csv", flights)], scene)
+// Runs a test's commands on a machine that has the sample's files in the folder `in`.
+fn with_tool(sample: Sample, scene: fn()) {
+  files = sample.files()
+  scenarios.run(main, autostart: false, () => {
+    write_file("in/flights.csv", files.flights)
+    write_file("in/aircraft.csv", files.aircraft)
+    scene()
+  })
 }
 
 test "prints the schedule" with scenarios {
@@ -18,26 +19,36 @@ test "prints the schedule" with scenarios {
     F2      DEL   SXR  08:40    10:00
 
     """
-  with_tool(() => { expect run_command("in") == CommandResult { stdout } })
+  with_tool(Sample {}, () => { expect run_command("in") == CommandResult { stdout } })
 }
 
 test "a mistake in a file exits with 1" with scenarios {
-  with_tool(() => {
-    write_file("in/flights.csv", flights.replace("F2", "F1"))
+  with_tool(Sample { flights: Sample {}.flights.replace("F2", "F1") }, () => {
     stderr = "hubtime: flights.csv, line 3: flight F1 is listed twice\n"
     expect run_command("in") == CommandResult { exit_code: 1, stderr }
   })
 }
 
+test "a schedule that can't be flown exits with 1" with scenarios {
+  stderr = """
+    hubtime: aircraft A needs 45 minutes between F1 and F2
+    hubtime: the supplied schedule breaks its own limits, so nothing was moved
+
+    """
+  with_tool(Sample { aircraft: "A,45,F1 F2," }, () => {
+    expect run_command("in") == CommandResult { exit_code: 1, stderr }
+  })
+}
+
 test "a missing file exits with 2" with scenarios {
-  with_tool(() => {
+  with_tool(Sample {}, () => {
     stderr = "hubtime: \"nowhere/flights.csv\": no such file or folder\n"
     expect run_command("nowhere") == CommandResult { exit_code: 2, stderr }
   })
 }
 
 test "a reader that goes away ends the tool with 141" with scenarios {
-  with_tool(() => {
+  with_tool(Sample {}, () => {
     process = start_command("in")
     process.close_output()
     expect process.wait_for_exit(1m) == 141

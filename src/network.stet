@@ -1,7 +1,10 @@
 // What the planners supply, once it has been read and cross-checked.
-import ./clock { ClockTime, Minutes }
+import ./clock { ClockTime, Minutes, minutes_per_day }
 
 pub type Passengers = Int where it >= 0
+
+// How many minutes later a flight is than in the supplied schedule. It's negative if it's earlier.
+pub type Shift = Int where -minutes_per_day < it < minutes_per_day
 
 pub data Flight {
   number: Text,
@@ -17,4 +20,26 @@ pub data Flight {
 
 pub fn Flight.is_fixed(self) -> Bool { @earlier == 0 and @later == 0 }
 
-pub data Network { flights: List<Flight> }
+pub fn Flight.may_shift(self, shift: Int) -> Bool { -@earlier <= shift <= @later }
+
+pub fn Flight.duration(self) -> Minutes { @departs.until(@arrives) }
+
+// An aircraft's stay on the ground between two flights, which are positions in the list of flights.
+pub data Turn {
+  aircraft: Text,
+  inbound: Size,
+  outbound: Size,
+  ground: Int,  // Its length in minutes, in the supplied schedule.
+  turnaround: Minutes,
+}
+
+// This is negative if the turn is too short.
+pub fn Turn.spare_minutes(self, shifts: [Shift]) -> Int {
+  @ground + shifts[@outbound] - shifts[@inbound] - @turnaround
+}
+
+pub data Network { flights: List<Flight>, turns: List<Turn> }
+  where turns.all(turn => turn.inbound < flights.size and turn.outbound < flights.size)
+
+// Returns the shifts that leave every flight where the planners put it.
+pub fn Network.no_shifts(self) -> List<Shift> { List.filled(@flights.size, Shift(0)) }

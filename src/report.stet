@@ -1,6 +1,7 @@
 // Lays out what the command prints.
 import unicode
 import ./network { Network }
+import ./rules { Breach }
 
 pub fn schedule_table(network: Network) -> Text {
   var rows: List<List<Text>> = [["Flight", "From", "To", "Departs", "Arrives"]]
@@ -9,4 +10,14 @@ pub fn schedule_table(network: Network) -> Text {
   }
 
   unicode.format_table(rows, [])
+}
+
+pub fn describe_breach(network: Network, breach: Breach) -> Text {
+  match breach {
+    :moved_too_far(flight) => "flight {flight.number} moves further than it may"
+    :short_turn(turn) => {
+      between = "{network.flights[turn.inbound].number} and {network.flights[turn.outbound].number}"
+      "aircraft {turn.aircraft} needs {turn.turnaround} minutes between {between}"
+    }
+  }
 }

@@ -3,6 +3,7 @@ import csv
 
 pub table Sheet | file_name: Str {
   flights       | "flights.csv"
+  aircraft      | "aircraft.csv"
 }
 
 pub data BadInput { sheet: Sheet, line: Int?, message: Text }
@@ -21,19 +22,26 @@ pub fn Row.error(self, message: Str) -> BadInput {
 // A city's code, or the name of a flight, an aircraft or a terminal.
 pub type Name = Text where not it.is_empty(), "can't be blank"
 
-pub fn read_rows<T: csv.Csv + Owned>(sheet: Sheet, text: Str) -> List<Row<T>> {
+pub fn read_rows<T: csv.Csv + Owned>(
+  sheet: Sheet,
+  text: Str,
+  optional_columns: [Str] = [],
+) -> List<Row<T>> {
   var rows = List<Row<T>>()
   {
     var reader = csv.named_reader(text, ',')
     reader.rename_columns(name => name.trim().lower_ascii())
-    if csv.column_names<T>().first_where(name => not reader.names.has(name)) is some(missing) {
-      fail BadInput { sheet, line: none, message: "there's no column named {missing}" }
+    for name in csv.column_names<T>() {
+      if not reader.names.has(name) and not optional_columns.has(name) {
+        fail BadInput { sheet, line: none, message: "there's no column named {name}" }
+      }
     }
 
     while reader.next() {
       // Spreadsheets save an empty row as a line of commas.
       if reader.row.all(cell => cell.is_blank()) { continue }
-      cells = reader.decode<T>(csv.RecordOptions { trim_cells: true })
+      cells =
+        reader.decode<T>(csv.RecordOptions { trim_cells: true, allow_missing: optional_columns })
       rows.push(Row { sheet, line: reader.line, cells })
     }
   } catch e {

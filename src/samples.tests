@@ -1,0 +1,26 @@
+// Small networks for tests, written as the rows of the planners' files.
+import ./input { Files }
+import ./network { Network }
+
+// By default, one aircraft feeds another at DEL, but F1 lands 5 minutes too late for F2.
+pub data Sample {
+  flights: Text = "F1,BOM,DEL,06:00,08:00,90,T1,15,15\nF2,DEL,SXR,08:40,10:00,80,T1,0,0",
+  aircraft: Text = "A,30,F1,\nB,30,F2,",
+}
+
+pub fn Sample.files(self) -> Files {
+  Files {
+    flights: "flight,from,to,departs,arrives,seats,terminal,earlier,later\n{@flights}",
+    aircraft: "aircraft,turnaround,flights,next_day\n{@aircraft}",
+  }
+}
+
+pub fn Sample.network(self) -> Network {
+  input.read_network(@files()) catch bad { panic("{bad.describe()}") }
+}
+
+// Returns the message with which the files are refused.
+pub fn refusal(files: Files) -> Text {
+  _ = input.read_network(files) catch bad { return bad.describe() }
+  "accepted"
+}
