@@ -1,17 +1,18 @@
 // Turns the planners' CSV files into a Network, and refuses files that don't agree.
 import csv
 import ./clock { ClockTime, Minutes }
-import ./network { Flight, Network, Passengers }
+import ./network { Flight, FlightCount, Movements, Network, Passengers, RunwayLimit, Span }
 import ./rotations
 import ./sheet { Name, Sheet, read_rows }
 
 // The text of each file.
-pub data Files { flights: Text, aircraft: Text }
+pub data Files { flights: Text, aircraft: Text, runways: Text }
 
 pub fn read_network(files: Files) -> Network {
   flights = read_flights(files.flights)
   turns = rotations.read_turns(files.aircraft, flights)
-  Network { flights, turns }
+  runway_limits = read_runway_limits(files.runways, flights)
+  Network { flights, turns, runway_limits }
 }
 
 data FlightRow {
@@ -44,4 +45,31 @@ fn read_flights(text: Str) -> List<Flight> {
   }
 
   flights
+}
+
+data RunwayRow {
+  airport: Name,
+  movements: Movements,
+  from: ClockTime,
+  until: ClockTime,
+  minutes: Span,
+  limit: FlightCount,
+}
+
+RunwayRow is csv.Csv
+
+fn read_runway_limits(text: Str, flights: [Flight]) -> List<RunwayLimit> {
+  var limits = List<RunwayLimit>()
+  for row in read_rows<RunwayRow>(Sheet.runways, text) {
+    RunwayRow { airport, movements, from, until, minutes, limit } = row.cells
+
+    // A misspelled airport would otherwise leave the real one without its limit.
+    if not flights.any(flight => flight.from == airport or flight.to == airport) {
+      fail row.error("no flight uses {airport}")
+    }
+
+    limits.push(RunwayLimit { airport, movements, from, until, minutes, limit })
+  }
+
+  limits
 }

@@ -46,3 +46,11 @@ test "a file needs its columns, even if it has no rows" {
   expect refusal(Files { ..Sample {}.files(), flights: each("", "from,to\n") })
     == "flights.csv: there's no column named flight"
 }
+
+fn runways_refusal(runways: Str) -> Text { refusal(Sample { runways }.files()) }
+
+test runways_refusal {
+  "DLE,both,00:00,24:00,60,5" => "runways.csv, line 2: no flight uses DLE"
+  "DEL,both,00:00,24:00,0,5"  => "runways.csv, line 2: minutes must be 1 to 1440"
+  "DEL,all,00:00,24:00,60,5"  => "runways.csv, line 2: movements must be one of the allowed values (arrivals, departures, both)"
+}

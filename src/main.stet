@@ -20,7 +20,11 @@ Options is cli.Cli { folder as "FOLDER" }
 data Unflyable { reasons: List<Text> }
 
 fn read_files(folder: Path) -> input.Files {
-  input.Files { flights: read_file(folder, :flights), aircraft: read_file(folder, :aircraft) }
+  input.Files {
+    flights: read_file(folder, :flights),
+    aircraft: read_file(folder, :aircraft),
+    runways: read_file(folder, :runways),
+  }
 }
 
 fn read_file(folder: Path, sheet: Sheet) -> Text { io.read_text("{folder}/{sheet.file_name}") }

@@ -8,6 +8,7 @@ fn with_tool(sample: Sample, scene: fn()) {
   scenarios.run(main, autostart: false, () => {
     write_file("in/flights.csv", files.flights)
     write_file("in/aircraft.csv", files.aircraft)
+    write_file("in/runways.csv", files.runways)
     scene()
   })
 }

@@ -38,7 +38,34 @@ pub fn Turn.spare_minutes(self, shifts: [Shift]) -> Int {
   @ground + shifts[@outbound] - shifts[@inbound] - @turnaround
 }
 
-pub data Network { flights: List<Flight>, turns: List<Turn> }
+pub type Movements = arrivals | departures | both
+pub type Span = Int where 1 <= it <= minutes_per_day
+pub type FlightCount = Int where it >= 0
+
+// Between `from` and `until`, no span of `minutes` may have more than `limit` of these movements.
+// The span is a rolling one, so it can start at any minute.
+pub data RunwayLimit {
+  airport: Text,
+  movements: Movements,
+  from: ClockTime,
+  until: ClockTime,
+  minutes: Span,
+  limit: FlightCount,
+}
+
+// Returns when the flight makes a movement of this kind at this airport, before any shift.
+pub fn RunwayLimit.movement_of(self, flight: Flight) -> ClockTime? {
+  if flight.to == @airport and @movements is :arrivals | :both { return flight.arrives }
+  if flight.from == @airport and @movements is :departures | :both { return flight.departs }
+  none
+}
+
+// A limit that ends when it begins lasts all day.
+pub fn RunwayLimit.is_in_force(self, time: ClockTime) -> Bool {
+  @from == @until or @from.until(time) < @from.until(@until)
+}
+
+pub data Network { flights: List<Flight>, turns: List<Turn>, runway_limits: List<RunwayLimit> }
   where turns.all(turn => turn.inbound < flights.size and turn.outbound < flights.size)
 
 // Returns the shifts that leave every flight where the planners put it.

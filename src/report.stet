@@ -19,5 +19,10 @@ pub fn describe_breach(network: Network, breach: Breach) -> Text {
       between = "{network.flights[turn.inbound].number} and {network.flights[turn.outbound].number}"
       "aircraft {turn.aircraft} needs {turn.turnaround} minutes between {between}"
     }
+    :crowded_runway(limit, start) => {
+      movements = if limit.movements is :both { "movements" } else { limit.movements.name }
+      span = "the {limit.minutes} minutes from {start}"
+      "{limit.airport} has more than {limit.limit} {movements} in {span}"
+    }
   }
 }

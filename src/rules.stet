@@ -1,6 +1,7 @@
 // The rules that a schedule has to keep to be flown. A schedule is given as a shift for each
 // flight.
-import ./network { Flight, Network, Shift, Turn }
+import ./clock { ClockTime, minutes_per_day }
+import ./network { Flight, Network, RunwayLimit, Shift, Turn }
 
 pub spec fn is_flyable(network: Network, shifts: [Shift]) -> Bool {
   shifts.size == network.flights.size
@@ -8,9 +9,36 @@ pub spec fn is_flyable(network: Network, shifts: [Shift]) -> Bool {
     and every turn in network.turns {
       turn.ground + shifts[turn.outbound] - shifts[turn.inbound] >= turn.turnaround
     }
+    and every limit in network.runway_limits { keeps_runway_limit(limit, network.flights, shifts) }
 }
 
-pub type Breach = moved_too_far(Flight) | short_turn(Turn)
+spec fn keeps_runway_limit(limit: RunwayLimit, flights: [Flight], shifts: [Shift]) -> Bool {
+  require shifts.size == flights.size
+
+  every start in 0..minutes_per_day {
+    range_list(0, flights.size).count(i => is_in_span(limit, flights[i], shifts[i], start))
+      <= limit.limit
+  }
+}
+
+// Whether the flight counts toward the limit in the span that begins at the minute `start`.
+spec fn is_in_span(limit: RunwayLimit, flight: Flight, shift: Int, start: Int) -> Bool {
+  lands = flight.to == limit.airport and limit.movements != :departures
+  takes_off = flight.from == limit.airport and limit.movements != :arrivals
+  planned = if lands { flight.arrives } else { flight.departs }
+  minute = (planned.since_midnight + shift).floor_mod(minutes_per_day)
+  from = limit.from.since_midnight
+  until = limit.until.since_midnight
+  is_in_force = if from < until { from <= minute < until } else { minute >= from or minute < until }
+  (lands or takes_off)
+    and is_in_force
+    and (minute - start).floor_mod(minutes_per_day) < limit.minutes
+}
+
+pub type Breach =
+  | moved_too_far(Flight)
+  | short_turn(Turn)
+  | crowded_runway(limit: RunwayLimit, start: ClockTime)
 
 pub fn find_breaches(network: Network, shifts: [Shift]) -> List<Breach> {
   require shifts.size == network.flights.size
@@ -25,5 +53,42 @@ pub fn find_breaches(network: Network, shifts: [Shift]) -> List<Breach> {
     if turn.spare_minutes(shifts) < 0 { breaches.push(:short_turn(turn)) }
   }
 
+  for limit in network.runway_limits {
+    if find_crowded_span(limit, network.flights, shifts) is some(start) {
+      breaches.push(:crowded_runway(limit, start))
+    }
+  }
+
   breaches
+}
+
+// Returns the start of the day's last span that has too many movements. Unless it runs past
+// midnight, that's the time of one of those movements, which helps a planner to find them.
+fn find_crowded_span(limit: RunwayLimit, flights: [Flight], shifts: [Shift]) -> ClockTime? {
+  require shifts.size == flights.size
+  claim (result is none) == keeps_runway_limit(limit, flights, shifts)
+
+  var times = List<ClockTime>()
+  for i, flight in flights {
+    invariant every start in 0..minutes_per_day {
+      times.count(time => ClockTime { since_midnight: start }.until(time) < limit.minutes)
+        == range_list(0, i).count(j => is_in_span(limit, flights[j], shifts[j], start))
+    }
+
+    planned = limit.movement_of(flight) else continue
+    time = planned.plus(shifts[i])
+    if limit.is_in_force(time) { times.push(time) }
+  }
+
+  for since_midnight in reverse 0..minutes_per_day {
+    start = ClockTime { since_midnight }
+    if times.count(time => start.until(time) < limit.minutes) > limit.limit {
+      prove range_list(0, flights.size)
+          .count(i => is_in_span(limit, flights[i], shifts[i], since_midnight))
+        > limit.limit
+      return start
+    }
+  }
+
+  none
 }

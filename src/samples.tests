@@ -6,12 +6,14 @@ import ./network { Network }
 pub data Sample {
   flights: Text = "F1,BOM,DEL,06:00,08:00,90,T1,15,15\nF2,DEL,SXR,08:40,10:00,80,T1,0,0",
   aircraft: Text = "A,30,F1,\nB,30,F2,",
+  runways: Text = "",
 }
 
 pub fn Sample.files(self) -> Files {
   Files {
     flights: "flight,from,to,departs,arrives,seats,terminal,earlier,later\n{@flights}",
     aircraft: "aircraft,turnaround,flights,next_day\n{@aircraft}",
+    runways: "airport,movements,from,until,minutes,limit\n{@runways}",
   }
 }
 

@@ -4,6 +4,7 @@ import csv
 pub table Sheet | file_name: Str {
   flights       | "flights.csv"
   aircraft      | "aircraft.csv"
+  runways       | "runways.csv"
 }
 
 pub data BadInput { sheet: Sheet, line: Int?, message: Text }
@@ -52,10 +53,9 @@ pub fn read_rows<T: csv.Csv + Owned>(
         line: error.line,
         message: "{error.kind.message()}",
       }
-      csv.RecordError(error) => BadInput {
-        sheet,
-        line: error.line,
-        message: "{error.column} {error.message}",
+      csv.RecordError(error) => {
+        hint = if error.hint.is_empty() { "" } else { " ({error.hint})" }
+        BadInput { sheet, line: error.line, message: "{error.column} {error.message}{hint}" }
       }
     }
   }

@@ -24,6 +24,7 @@ flight,from,to,departs,arrives,seats,terminal,earlier,later
 F1,BOM,DEL,6:00,8:00,90,T1,15,15
 END
 printf 'aircraft,turnaround,flights\nA,30,F1\n' > in/aircraft.csv
+echo airport,movements,from,until,minutes,limit > in/runways.csv
 expect_exit 0 "$PROGRAM" in
 expect_text out 'F1      BOM   DEL  06:00    08:00'
 
