@@ -1,18 +1,20 @@
 // Turns the planners' CSV files into a Network, and refuses files that don't agree.
 import csv
 import ./clock { ClockTime, Minutes }
+import ./markets { read_markets }
 import ./network { Flight, FlightCount, Movements, Network, Passengers, RunwayLimit, Span }
 import ./rotations
 import ./sheet { Name, Sheet, read_rows }
 
 // The text of each file.
-pub data Files { flights: Text, aircraft: Text, runways: Text }
+pub data Files { flights: Text, aircraft: Text, runways: Text, cities: Text, demand: Text }
 
-pub fn read_network(files: Files) -> Network {
+pub fn read_network(files: Files, hub: Str) -> Network {
   flights = read_flights(files.flights)
   turns = rotations.read_turns(files.aircraft, flights)
   runway_limits = read_runway_limits(files.runways, flights)
-  Network { flights, turns, runway_limits }
+  markets = read_markets(files.demand, files.cities, hub)
+  Network { flights, turns, runway_limits, markets }
 }
 
 data FlightRow {

@@ -24,7 +24,7 @@ test "reads a file as a spreadsheet saves it" {
   flights = "\u{feff}From, To ,Flight,Departs,Arrives,Seats,Terminal,Earlier,Later,Remark\r\n"
     + "BOM, DEL ,F1,6:00,8:00,90,T1,15,15,\"full, often\"\r\n,,,,,,,,,\r\n"
     + "DEL,SXR,F2,8:40,10:00,80,T1,0,0,\r\n"
-  expect read_network(Files { ..Sample {}.files(), flights }) == Sample {}.network()
+  expect read_network(Files { ..Sample {}.files(), flights }, "DEL") == Sample {}.network()
 }
 
 test flights_refusal {

@@ -1,4 +1,4 @@
-// hubtime FOLDER
+// hubtime FOLDER --hub CODE
 //
 // Reads the planners' files from a folder, and prints the schedule.
 import cli
@@ -12,9 +12,10 @@ import ./sheet { BadInput, Sheet }
 // Moves flights in small steps, so that more passengers can connect at a hub.
 data Options {
   folder: cli.File,  // the folder that holds the planners' CSV files
+  hub: Text,         // the hub's code, as the files spell it
 }
 
-Options is cli.Cli { folder as "FOLDER" }
+Options is cli.Cli { folder as "FOLDER", hub as "--hub CODE" }
 
 // The supplied schedule can't be flown, for these reasons.
 data Unflyable { reasons: List<Text> }
@@ -24,13 +25,15 @@ fn read_files(folder: Path) -> input.Files {
     flights: read_file(folder, :flights),
     aircraft: read_file(folder, :aircraft),
     runways: read_file(folder, :runways),
+    cities: read_file(folder, :cities),
+    demand: read_file(folder, :demand),
   }
 }
 
 fn read_file(folder: Path, sheet: Sheet) -> Text { io.read_text("{folder}/{sheet.file_name}") }
 
 fn run(options: Options) -> Text {
-  network = input.read_network(read_files(options.folder.path()))
+  network = input.read_network(read_files(options.folder.path()), options.hub)
   breaches = rules.find_breaches(network, network.no_shifts())
   if not breaches.is_empty() {
     fail Unflyable { reasons: breaches.map(breach => report.describe_breach(network, breach)) }

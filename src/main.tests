@@ -9,6 +9,8 @@ fn with_tool(sample: Sample, scene: fn()) {
     write_file("in/flights.csv", files.flights)
     write_file("in/aircraft.csv", files.aircraft)
     write_file("in/runways.csv", files.runways)
+    write_file("in/cities.csv", files.cities)
+    write_file("in/demand.csv", files.demand)
     scene()
   })
 }
@@ -20,13 +22,15 @@ test "prints the schedule" with scenarios {
     F2      DEL   SXR  08:40    10:00
 
     """
-  with_tool(Sample {}, () => { expect run_command("in") == CommandResult { stdout } })
+  with_tool(Sample {}, () => {
+    expect run_command("in --hub DEL") == CommandResult { stdout }
+  })
 }
 
 test "a mistake in a file exits with 1" with scenarios {
   with_tool(Sample { flights: Sample {}.flights.replace("F2", "F1") }, () => {
     stderr = "hubtime: flights.csv, line 3: flight F1 is listed twice\n"
-    expect run_command("in") == CommandResult { exit_code: 1, stderr }
+    expect run_command("in --hub DEL") == CommandResult { exit_code: 1, stderr }
   })
 }
 
@@ -37,20 +41,20 @@ test "a schedule that can't be flown exits with 1" with scenarios {
 
     """
   with_tool(Sample { aircraft: "A,45,F1 F2," }, () => {
-    expect run_command("in") == CommandResult { exit_code: 1, stderr }
+    expect run_command("in --hub DEL") == CommandResult { exit_code: 1, stderr }
   })
 }
 
 test "a missing file exits with 2" with scenarios {
   with_tool(Sample {}, () => {
     stderr = "hubtime: \"nowhere/flights.csv\": no such file or folder\n"
-    expect run_command("nowhere") == CommandResult { exit_code: 2, stderr }
+    expect run_command("nowhere --hub DEL") == CommandResult { exit_code: 2, stderr }
   })
 }
 
 test "a reader that goes away ends the tool with 141" with scenarios {
   with_tool(Sample {}, () => {
-    process = start_command("in")
+    process = start_command("in --hub DEL")
     process.close_output()
     expect process.wait_for_exit(1m) == 141
   })

@@ -65,8 +65,24 @@ pub fn RunwayLimit.is_in_force(self, time: ClockTime) -> Bool {
   @from == @until or @from.until(time) < @from.until(@until)
 }
 
-pub data Network { flights: List<Flight>, turns: List<Turn>, runway_limits: List<RunwayLimit> }
-  where turns.all(turn => turn.inbound < flights.size and turn.outbound < flights.size)
+// No trip with one stop is longer than the way round the Earth.
+pub type Kilometers = Int where 0 <= it <= 40_075
+
+// A pair of cities, in one direction, between which people would travel through the hub.
+pub data Market {
+  from: Text,
+  to: Text,
+  demand: Passengers,
+  direct_km: Kilometers,
+  via_hub_km: Kilometers,
+}
+
+pub data Network {
+  flights: List<Flight>,
+  turns: List<Turn>,
+  runway_limits: List<RunwayLimit>,
+  markets: List<Market>,
+} where turns.all(turn => turn.inbound < flights.size and turn.outbound < flights.size)
 
 // Returns the shifts that leave every flight where the planners put it.
 pub fn Network.no_shifts(self) -> List<Shift> { List.filled(@flights.size, Shift(0)) }

@@ -34,8 +34,7 @@ pub fn read_turns(text: Str, flights: [Flight]) -> List<Turn> {
   }
 
   if is_flown.find(false) is some(idle) {
-    message = "no aircraft flies flight {flights[idle].number}"
-    fail BadInput { sheet: :aircraft, line: none, message }
+    fail Sheet.aircraft.error("no aircraft flies flight {flights[idle].number}")
   }
 
   var turns = List<Turn>()

@@ -7,6 +7,9 @@ pub data Sample {
   flights: Text = "F1,BOM,DEL,06:00,08:00,90,T1,15,15\nF2,DEL,SXR,08:40,10:00,80,T1,0,0",
   aircraft: Text = "A,30,F1,\nB,30,F2,",
   runways: Text = "",
+  cities: Text =
+    "DEL,28.57,77.10\nBOM,19.09,72.87\nSXR,33.99,74.77\nBLR,13.20,77.71\nIXC,30.67,76.79",
+  demand: Text = "BOM,SXR,60",
 }
 
 pub fn Sample.files(self) -> Files {
@@ -14,15 +17,17 @@ pub fn Sample.files(self) -> Files {
     flights: "flight,from,to,departs,arrives,seats,terminal,earlier,later\n{@flights}",
     aircraft: "aircraft,turnaround,flights,next_day\n{@aircraft}",
     runways: "airport,movements,from,until,minutes,limit\n{@runways}",
+    cities: "city,latitude,longitude\n{@cities}",
+    demand: "from,to,passengers\n{@demand}",
   }
 }
 
 pub fn Sample.network(self) -> Network {
-  input.read_network(@files()) catch bad { panic("{bad.describe()}") }
+  input.read_network(@files(), "DEL") catch bad { panic("{bad.describe()}") }
 }
 
 // Returns the message with which the files are refused.
 pub fn refusal(files: Files) -> Text {
-  _ = input.read_network(files) catch bad { return bad.describe() }
+  _ = input.read_network(files, "DEL") catch bad { return bad.describe() }
   "accepted"
 }

@@ -5,6 +5,8 @@ pub table Sheet | file_name: Str {
   flights       | "flights.csv"
   aircraft      | "aircraft.csv"
   runways       | "runways.csv"
+  cities        | "cities.csv"
+  demand        | "demand.csv"
 }
 
 pub data BadInput { sheet: Sheet, line: Int?, message: Text }
@@ -13,6 +15,9 @@ pub fn BadInput.describe(self) -> Text {
   place = if @line is some(line) { ", line {line}" } else { "" }
   "{@sheet.file_name}{place}: {@message}"
 }
+
+// A mistake that isn't on any one line.
+pub fn Sheet.error(self, message: Str) -> BadInput { BadInput { sheet: self, line: none, message } }
 
 pub data Row<T> { sheet: Sheet, line: Int, cells: T }
 
@@ -34,7 +39,7 @@ pub fn read_rows<T: csv.Csv + Owned>(
     reader.rename_columns(name => name.trim().lower_ascii())
     for name in csv.column_names<T>() {
       if not reader.names.has(name) and not optional_columns.has(name) {
-        fail BadInput { sheet, line: none, message: "there's no column named {name}" }
+        fail sheet.error("there's no column named {name}")
       }
     }
 

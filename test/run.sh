@@ -25,10 +25,12 @@ F1,BOM,DEL,6:00,8:00,90,T1,15,15
 END
 printf 'aircraft,turnaround,flights\nA,30,F1\n' > in/aircraft.csv
 echo airport,movements,from,until,minutes,limit > in/runways.csv
-expect_exit 0 "$PROGRAM" in
+printf 'city,latitude,longitude\nDEL,28.57,77.10\n' > in/cities.csv
+echo from,to,passengers > in/demand.csv
+expect_exit 0 "$PROGRAM" in --hub DEL
 expect_text out 'F1      BOM   DEL  06:00    08:00'
 
-expect_exit 2 "$PROGRAM" missing
+expect_exit 2 "$PROGRAM" missing --hub DEL
 expect_text err 'no such file or folder'
 
 expect_exit 0 "$PROGRAM" --help
