@@ -27,3 +27,5 @@ SPEC.md is a brief, so these were decided without you. Each says what the progra
 - A sequence's flights all leave within 24 hours of its first. One that doesn't is refused as out of order.
 - A city has one code, so a city with two airports is two cities.
 - Distances are great circles, and each is rounded to a whole kilometer.
+- Only the city pairs in demand.csv have connections. To watch a pair with no demand, list it with 0.
+- A passenger who stays with the same aircraft needs the same minimum wait as any other.

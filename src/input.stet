@@ -2,19 +2,27 @@
 import csv
 import ./clock { ClockTime, Minutes }
 import ./markets { read_markets }
-import ./network { Flight, FlightCount, Movements, Network, Passengers, RunwayLimit, Span }
+import ./network { Flight, FlightCount, Hub, Movements, Network, Passengers, RunwayLimit, Span }
 import ./rotations
 import ./sheet { Name, Sheet, read_rows }
 
 // The text of each file.
-pub data Files { flights: Text, aircraft: Text, runways: Text, cities: Text, demand: Text }
+pub data Files {
+  flights: Text,
+  aircraft: Text,
+  runways: Text,
+  cities: Text,
+  demand: Text,
+  terminals: Text,
+}
 
-pub fn read_network(files: Files, hub: Str) -> Network {
-  flights = read_flights(files.flights)
+pub fn read_network(files: Files, hub: Hub) -> Network {
+  flights = read_flights(files.flights, hub.code)
   turns = rotations.read_turns(files.aircraft, flights)
   runway_limits = read_runway_limits(files.runways, flights)
-  markets = read_markets(files.demand, files.cities, hub)
-  Network { flights, turns, runway_limits, markets }
+  markets = read_markets(files.demand, files.cities, hub.code)
+  min_waits = read_min_waits(files.terminals, flights, hub.code)
+  Network { hub, min_waits, flights, turns, runway_limits, markets }
 }
 
 data FlightRow {
@@ -31,7 +39,7 @@ data FlightRow {
 
 FlightRow is csv.Csv
 
-fn read_flights(text: Str) -> List<Flight> {
+fn read_flights(text: Str, hub: Str) -> List<Flight> {
   var flights = List<Flight>(), numbers = Set<Text>()
   for row in read_rows<FlightRow>(Sheet.flights, text) {
     FlightRow { flight: number, from, to, departs, arrives, seats, terminal, earlier, later } =
@@ -42,8 +50,16 @@ fn read_flights(text: Str) -> List<Flight> {
       fail row.error("flight {number} arrives at the time that it departs")
     }
 
+    if terminal.is_empty() and (from == hub or to == hub) {
+      fail row.error("flight {number} needs a terminal at {hub}")
+    }
+
     numbers.add(number)
     flights.push(Flight { number, from, to, departs, arrives, seats, terminal, earlier, later })
+  }
+
+  if not flights.any(flight => flight.from == hub or flight.to == hub) {
+    fail Sheet.flights.error("no flight uses the hub, {hub}")
   }
 
   flights
@@ -74,4 +90,31 @@ fn read_runway_limits(text: Str, flights: [Flight]) -> List<RunwayLimit> {
   }
 
   limits
+}
+
+data TerminalRow { from: Name, to: Name, minutes: Minutes }
+
+TerminalRow is csv.Csv
+
+fn read_min_waits(text: Str, flights: [Flight], hub: Str) -> Map<(Text, Text), Minutes> {
+  var min_waits = Map<(Text, Text), Minutes>()
+  for row in read_rows<TerminalRow>(Sheet.terminals, text) {
+    TerminalRow { from, to, minutes } = row.cells
+    if min_waits.has((from, to)) { fail row.error("{from} to {to} is listed twice") }
+    min_waits[(from, to)] = minutes
+  }
+
+  arrival_terminals =
+    Set.of(flights.filter(flight => flight.to == hub).map(flight => flight.terminal))
+  departure_terminals =
+    Set.of(flights.filter(flight => flight.from == hub).map(flight => flight.terminal))
+  for from in arrival_terminals {
+    for to in departure_terminals {
+      if not min_waits.has((from, to)) {
+        fail Sheet.terminals.error("there's no minimum wait from {from} to {to}")
+      }
+    }
+  }
+
+  min_waits
 }

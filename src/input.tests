@@ -24,10 +24,13 @@ test "reads a file as a spreadsheet saves it" {
   flights = "\u{feff}From, To ,Flight,Departs,Arrives,Seats,Terminal,Earlier,Later,Remark\r\n"
     + "BOM, DEL ,F1,6:00,8:00,90,T1,15,15,\"full, often\"\r\n,,,,,,,,,\r\n"
     + "DEL,SXR,F2,8:40,10:00,80,T1,0,0,\r\n"
-  expect read_network(Files { ..Sample {}.files(), flights }, "DEL") == Sample {}.network()
+  expect read_network(Files { ..Sample {}.files(), flights }, Sample {}.hub())
+    == Sample {}.network()
 }
 
 test flights_refusal {
+  "F1,BOM,DEL,06:00,08:00,90,,0,0"    => "flights.csv, line 2: flight F1 needs a terminal at DEL"
+  "F1,BOM,SXR,06:00,08:00,90,,0,0"    => "flights.csv: no flight uses the hub, DEL"
   "F1,BOM,DEL,6am,08:00,90,T1,0,0"    => "flights.csv, line 2: departs must be a time of day, such as 06:45"
   "F1,BOM,DEL,06:00,08:00,-1,T1,0,0"  => "flights.csv, line 2: seats must be at least 0"
   "F1,BOM,DEL,06:00,08:00,90,T1,-5,0" => "flights.csv, line 2: earlier must be 0 to 1439"
@@ -53,4 +56,11 @@ test runways_refusal {
   "DLE,both,00:00,24:00,60,5" => "runways.csv, line 2: no flight uses DLE"
   "DEL,both,00:00,24:00,0,5"  => "runways.csv, line 2: minutes must be 1 to 1440"
   "DEL,all,00:00,24:00,60,5"  => "runways.csv, line 2: movements must be one of the allowed values (arrivals, departures, both)"
+}
+
+fn terminals_refusal(terminals: Str) -> Text { refusal(Sample { terminals }.files()) }
+
+test terminals_refusal {
+  "T1,T2,90"           => "terminals.csv: there's no minimum wait from T1 to T1"
+  "T1,T1,45\nT1,T1,50" => "terminals.csv, line 3: T1 to T1 is listed twice"
 }

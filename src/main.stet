@@ -4,18 +4,27 @@
 import cli
 import io
 import system
+import ./clock { Minutes }
 import ./input
+import ./network { Hub, Percent }
 import ./report
 import ./rules
 import ./sheet { BadInput, Sheet }
 
 // Moves flights in small steps, so that more passengers can connect at a hub.
 data Options {
-  folder: cli.File,  // the folder that holds the planners' CSV files
-  hub: Text,         // the hub's code, as the files spell it
+  folder: cli.File,          // the folder that holds the planners' CSV files
+  hub: Text,                 // the hub's code, as the files spell it
+  max_wait: Minutes = 180,   // the longest wait that counts as a connection
+  max_detour: Percent = 50,  // how much longer than the direct distance a trip may be
 }
 
-Options is cli.Cli { folder as "FOLDER", hub as "--hub CODE" }
+Options is cli.Cli {
+  folder as "FOLDER",
+  hub as "--hub CODE",
+  max_wait as "--max-wait MINUTES",
+  max_detour as "--max-detour PERCENT"
+}
 
 // The supplied schedule can't be flown, for these reasons.
 data Unflyable { reasons: List<Text> }
@@ -27,13 +36,15 @@ fn read_files(folder: Path) -> input.Files {
     runways: read_file(folder, :runways),
     cities: read_file(folder, :cities),
     demand: read_file(folder, :demand),
+    terminals: read_file(folder, :terminals),
   }
 }
 
 fn read_file(folder: Path, sheet: Sheet) -> Text { io.read_text("{folder}/{sheet.file_name}") }
 
 fn run(options: Options) -> Text {
-  network = input.read_network(read_files(options.folder.path()), options.hub)
+  hub = Hub { code: options.hub, max_wait: options.max_wait, max_detour: options.max_detour }
+  network = input.read_network(read_files(options.folder.path()), hub)
   breaches = rules.find_breaches(network, network.no_shifts())
   if not breaches.is_empty() {
     fail Unflyable { reasons: breaches.map(breach => report.describe_breach(network, breach)) }

@@ -11,6 +11,7 @@ fn with_tool(sample: Sample, scene: fn()) {
     write_file("in/runways.csv", files.runways)
     write_file("in/cities.csv", files.cities)
     write_file("in/demand.csv", files.demand)
+    write_file("in/terminals.csv", files.terminals)
     scene()
   })
 }

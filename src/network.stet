@@ -77,7 +77,19 @@ pub data Market {
   via_hub_km: Kilometers,
 }
 
+pub type Percent = Int where it >= 0
+
+// Where passengers connect, and what they'll put up with. `max_detour` is how much longer than the
+// direct distance their trip may be.
+pub data Hub { code: Text, max_wait: Minutes, max_detour: Percent }
+
+pub fn Hub.allows_detour(self, market: Market) -> Bool {
+  i128(market.via_hub_km - market.direct_km) * 100 <= i128(market.direct_km) * @max_detour
+}
+
 pub data Network {
+  hub: Hub,
+  min_waits: Map<(Text, Text), Minutes>,  // By the arrival's terminal and the departure's.
   flights: List<Flight>,
   turns: List<Turn>,
   runway_limits: List<RunwayLimit>,

@@ -1,6 +1,6 @@
 // Small networks for tests, written as the rows of the planners' files.
 import ./input { Files }
-import ./network { Network }
+import ./network { Hub, Network, Percent }
 
 // By default, one aircraft feeds another at DEL, but F1 lands 5 minutes too late for F2.
 pub data Sample {
@@ -10,6 +10,8 @@ pub data Sample {
   cities: Text =
     "DEL,28.57,77.10\nBOM,19.09,72.87\nSXR,33.99,74.77\nBLR,13.20,77.71\nIXC,30.67,76.79",
   demand: Text = "BOM,SXR,60",
+  terminals: Text = "T1,T1,45\nT1,T2,90\nT2,T1,75\nT2,T2,50",
+  max_detour: Percent = 50,
 }
 
 pub fn Sample.files(self) -> Files {
@@ -19,15 +21,18 @@ pub fn Sample.files(self) -> Files {
     runways: "airport,movements,from,until,minutes,limit\n{@runways}",
     cities: "city,latitude,longitude\n{@cities}",
     demand: "from,to,passengers\n{@demand}",
+    terminals: "from,to,minutes\n{@terminals}",
   }
 }
 
+pub fn Sample.hub(self) -> Hub { Hub { code: "DEL", max_wait: 180, max_detour: @max_detour } }
+
 pub fn Sample.network(self) -> Network {
-  input.read_network(@files(), "DEL") catch bad { panic("{bad.describe()}") }
+  input.read_network(@files(), @hub()) catch bad { panic("{bad.describe()}") }
 }
 
 // Returns the message with which the files are refused.
 pub fn refusal(files: Files) -> Text {
-  _ = input.read_network(files, "DEL") catch bad { return bad.describe() }
+  _ = input.read_network(files, Sample {}.hub()) catch bad { return bad.describe() }
   "accepted"
 }

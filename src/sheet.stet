@@ -7,6 +7,7 @@ pub table Sheet | file_name: Str {
   runways       | "runways.csv"
   cities        | "cities.csv"
   demand        | "demand.csv"
+  terminals     | "terminals.csv"
 }
 
 pub data BadInput { sheet: Sheet, line: Int?, message: Text }

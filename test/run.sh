@@ -27,6 +27,7 @@ printf 'aircraft,turnaround,flights\nA,30,F1\n' > in/aircraft.csv
 echo airport,movements,from,until,minutes,limit > in/runways.csv
 printf 'city,latitude,longitude\nDEL,28.57,77.10\n' > in/cities.csv
 echo from,to,passengers > in/demand.csv
+echo from,to,minutes > in/terminals.csv
 expect_exit 0 "$PROGRAM" in --hub DEL
 expect_text out 'F1      BOM   DEL  06:00    08:00'
 
