@@ -29,3 +29,5 @@ SPEC.md is a brief, so these were decided without you. Each says what the progra
 - Distances are great circles, and each is rounded to a whole kilometer.
 - Only the city pairs in demand.csv have connections. To watch a pair with no demand, list it with 0.
 - A passenger who stays with the same aircraft needs the same minimum wait as any other.
+- Where connections compete for seats or demand, they're shared out to carry as many passengers as the
+  program can find room for. No pair, and no shorter wait, is preferred.
