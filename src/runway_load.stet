@@ -1,0 +1,57 @@
+// A running count of the movements under each runway limit, so that a move is quick to test.
+import ./clock { ClockTime, minutes_per_day }
+import ./network { Network, RunwayLimit, Shift }
+
+// `in_span` has the number of movements in the span that starts at each minute of the day.
+data Counter { limit: RunwayLimit, in_span: List<Int> }
+
+data Movement { counter: Size, planned: ClockTime }
+
+pub type RunwayLoad {
+  counters: List<Counter>,
+  movements_by_flight: List<List<Movement>>,
+  crowded_spans: Int = 0,
+}
+
+// Begins with every flight at its supplied time.
+pub fn RunwayLoad.new(network: Network) -> RunwayLoad {
+  var load = RunwayLoad {
+    counters: network.runway_limits.map(limit => Counter {
+      limit,
+      in_span: List.filled(minutes_per_day, 0),
+    }),
+    movements_by_flight: List.filled(network.flights.size, List<Movement>()),
+  }
+
+  for i, flight in network.flights {
+    for counter, limit in network.runway_limits {
+      planned = limit.movement_of(flight) else continue
+      load.movements_by_flight[i].push(Movement { counter, planned })
+    }
+
+    load.count(i, 0, 1)
+  }
+
+  load
+}
+
+pub fn RunwayLoad.is_within_limits(self) -> Bool { @crowded_spans == 0 }
+
+pub fn RunwayLoad.move_flight(edit self, flight: Size, from: Shift, to: Shift) {
+  @count(flight, from, -1)
+  @count(flight, to, 1)
+}
+
+// Adds `change` to every span that holds one of the flight's movements.
+fn RunwayLoad.count(edit self, flight: Size, shift: Shift, change: Int) {
+  for movement in @movements_by_flight[flight] {
+    edit counter = @counters[movement.counter]
+    time = movement.planned.plus(shift)
+    if not counter.limit.is_in_force(time) { continue }
+    for back in 0..counter.limit.minutes {
+      edit count = counter.in_span[time.plus(-back).since_midnight]
+      @crowded_spans += Int(count + change > counter.limit.limit) - Int(count > counter.limit.limit)
+      count += change
+    }
+  }
+}

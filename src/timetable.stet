@@ -1,0 +1,80 @@
+// A schedule that's being changed. Moving a flight drags along the others that its aircraft flies.
+import ./clock { minutes_per_day }
+import ./network { Network, Shift, Turn }
+import ./runway_load { RunwayLoad }
+
+// Flights move by whole multiples of this many minutes.
+pub type Step = Int where 1 <= it < minutes_per_day
+
+pub data Change { flight: Size, previous: Shift }
+
+pub type Timetable {
+  pub readonly shifts: List<Shift>,
+  pub readonly minutes_moved: Int = 0,      // Added up over all flights, whichever way they moved.
+  pub readonly changes: List<Change> = [],  // Those since the last `keep` or `undo`, oldest first.
+  step: Step,
+  turns_by_flight: List<List<Turn>>,
+  runways: RunwayLoad,
+}
+
+// Begins as the supplied schedule.
+pub fn Timetable.new(network: Network, step: Step) -> Timetable {
+  var turns_by_flight = List.filled(network.flights.size, List<Turn>())
+  for turn in network.turns {
+    turns_by_flight[turn.inbound].push(turn)
+    turns_by_flight[turn.outbound].push(turn)
+  }
+
+  Timetable { shifts: network.no_shifts(), step, turns_by_flight, runways: RunwayLoad(network) }
+}
+
+// Moves a flight, and pushes others the same way by the fewest steps that keep their turnarounds.
+// Returns false if a flight would have to move further than it may. The caller then has to `undo`.
+pub fn Timetable.drag(edit self, network: Network, flight: Size, shift: Int) -> Bool {
+  var next = @changes.size
+  if not @shift_if_allowed(network, flight, shift) { return false }
+  while next < @changes.size {
+    moved = @changes[next].flight
+    next += 1
+    for k in 0..@turns_by_flight[moved].size {
+      (pushed, pushed_to) = @push_for(@turns_by_flight[moved][k], moved) else continue
+      if not @shift_if_allowed(network, pushed, pushed_to) { return false }
+    }
+  }
+
+  true
+}
+
+// If `moved` has made the turn too short, returns the turn's other flight and the shift it needs.
+fn Timetable.push_for(self, turn: Turn, moved: Size) -> (Size, Int)? {
+  shortfall = -turn.spare_minutes(@shifts)
+  if shortfall <= 0 { return none }
+  push = shortfall.round_up(@step)
+  if moved == turn.inbound {
+    (turn.outbound, @shifts[turn.outbound] + push)
+  } else {
+    (turn.inbound, @shifts[turn.inbound] - push)
+  }
+}
+
+// `drag` leaves this to its caller, so that two flights can trade places on a full runway.
+pub fn Timetable.fits_runways(self) -> Bool { @runways.is_within_limits() }
+
+pub fn Timetable.keep(edit self) { @changes.clear() }
+
+pub fn Timetable.undo(edit self) {
+  while @changes.pop() is some(change) { @set_shift(change.flight, change.previous) }
+}
+
+fn Timetable.shift_if_allowed(edit self, network: Network, flight: Size, shift: Int) -> Bool {
+  if not network.flights[flight].may_shift(shift) { return false }
+  @changes.push(Change { flight, previous: @shifts[flight] })
+  @set_shift(flight, shift)
+  true
+}
+
+fn Timetable.set_shift(edit self, flight: Size, shift: Shift) {
+  @runways.move_flight(flight, @shifts[flight], shift)
+  @minutes_moved += shift.abs() - @shifts[flight].abs()
+  @shifts[flight] = shift
+}
