@@ -104,6 +104,18 @@ pub fn Route.connects(self, network: Network, shifts: [Shift]) -> Bool {
   @min_wait <= @wait(network, shifts) <= network.hub.max_wait
 }
 
+// Returns false if the wait is too short or too long however far the two flights move.
+pub fn Route.could_connect(self, network: Network) -> Bool {
+  arrival = network.flights[@arrival]
+  departure = network.flights[@departure]
+  shortest = arrival.arrives.plus(arrival.later).until(departure.departs.plus(-departure.earlier))
+  longest = shortest + arrival.earlier + arrival.later + departure.earlier + departure.later
+
+  // A wait that grows to a whole day starts again from 0.
+  (shortest <= network.hub.max_wait and longest >= @min_wait)
+    or longest - minutes_per_day >= @min_wait
+}
+
 pub fn find_connections(network: Network, shifts: [Shift]) -> List<Route> {
   require shifts.size == network.flights.size
   claim every route: Route { result.has(route) == is_connection(network, shifts, route) }

@@ -1,3 +1,4 @@
+import ./clock { ClockTime }
 import ./samples { Sample }
 
 fn connects(sample: Sample, first_shift: Shift) -> Bool {
@@ -28,3 +29,21 @@ test "the detour has to be within the limit" {
 }
 
 test "demand has a direction" { expect not connects(Sample { demand: "SXR,BOM,60" }, -5) }
+
+test "a route that connects after allowed moves is never ruled out" (
+  lands: ClockTime,
+  leaves: ClockTime,
+  limits: [Minutes; 4],
+  picks: [u16; 2],
+) {
+  var network = Sample {}.network(), shifts = List<Shift>()
+  network.flights[0].arrives = lands
+  network.flights[1].departs = leaves
+  for i, edit flight in network.flights {
+    (flight.earlier, flight.later) = (limits[2 * i], limits[2 * i + 1])
+    shifts.push(Int(picks[i]) % (flight.earlier + flight.later + 1) - flight.earlier)
+  }
+
+  route = find_routes(network)[0]
+  expect route.could_connect(network) or not route.connects(network, shifts)
+}

@@ -25,6 +25,7 @@ pub type Ledger {
   pub readonly demand_left: List<Passengers>,
   pub readonly bookings: List<Booking>,
   pub readonly total: Int,
+  history: List<(Size, Int)> = [],  // Each change since the last `keep` or `undo`.
 }
   claim @seats_left.size == @seats.size and @demand_left.size == @demand.size
   claim every booking in @bookings { fits(booking.route, @seats.size, @demand.size) }
@@ -70,4 +71,18 @@ pub fn Ledger.book(edit self, at: Size, change: Int) {
   @seats_left[route.departure] -= change
   @demand_left[route.market] -= change
   @total += change
+  @history.push((at, change))
+}
+
+pub fn Ledger.keep(edit self) { @history.clear() }
+
+pub fn Ledger.undo(edit self) {
+  while @history.pop() is some((at, change)) {
+    if not change <= @bookings[at].passengers or -change > @room(at) {
+      panic("undoing the latest change returns to an earlier state")
+    }
+
+    @book(at, -change)
+    _ = @history.pop()
+  }
 }

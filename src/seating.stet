@@ -10,25 +10,63 @@ import ./network { Network, Shift }
 // Routes are named by their positions in the ledger. Only open ones get passengers.
 pub type Seating {
   pub readonly ledger: Ledger,
+  pub readonly is_open: List<Bool>,
   open_by_flight: List<List<Size>>,
   open_by_market: List<List<Size>>,
+  // The routes that were opened or closed since the last `keep` or `undo`.
+  toggled: List<Size> = [],
 }
 
 // Begins with every route closed.
 pub fn Seating.new(network: Network, routes: [Route]) -> Seating {
   Seating {
     ledger: Ledger(network, routes),
+    is_open: List.filled(routes.size, false),
     open_by_flight: List.filled(network.flights.size, List<Size>()),
     open_by_market: List.filled(network.markets.size, List<Size>()),
   }
 }
 
 pub fn Seating.open(edit self, at: Size) {
-  route = @ledger.bookings[at].route
-  @open_by_flight[route.arrival].push(at)
-  @open_by_flight[route.departure].push(at)
-  @open_by_market[route.market].push(at)
+  require not @is_open[at]
+
+  @toggle(at)
+  @toggled.push(at)
   fill(edit @ledger, at)
+}
+
+pub fn Seating.close(edit self, at: Size) {
+  require @is_open[at]
+
+  @toggle(at)
+  @toggled.push(at)
+  @hand_to_rivals(at)
+}
+
+pub fn Seating.keep(edit self) {
+  @ledger.keep()
+  @toggled.clear()
+}
+
+pub fn Seating.undo(edit self) {
+  @ledger.undo()
+  while @toggled.pop() is some(at) { @toggle(at) }
+}
+
+fn Seating.toggle(edit self, at: Size) {
+  route = @ledger.bookings[at].route
+  @is_open[at] = not @is_open[at]
+  toggle_member(edit @open_by_flight[route.arrival], at)
+  toggle_member(edit @open_by_flight[route.departure], at)
+  toggle_member(edit @open_by_market[route.market], at)
+}
+
+fn toggle_member(edit members: List<Size>, member: Size) {
+  if members.find(member) is some(position) {
+    _ = members.remove(position)
+  } else {
+    members.push(member)
+  }
 }
 
 fn fill(edit ledger: Ledger, at: Size) {
@@ -61,14 +99,30 @@ fn Seating.give_way(edit self, at: Size) {
   fill(edit @ledger, at)
 }
 
+// Has a route's rivals give way on whichever of its flights and its market are full.
+pub fn Seating.make_room_for(edit self, at: Size) {
+  route = @ledger.bookings[at].route
+  for flight in [route.arrival, route.departure] {
+    if @ledger.seats_left[flight] > 0 { continue }
+    for k in 0..@open_by_flight[flight].size { @give_way(@open_by_flight[flight][k]) }
+  }
+
+  if @ledger.demand_left[route.market] > 0 { return }
+  for k in 0..@open_by_market[route.market].size { @give_way(@open_by_market[route.market][k]) }
+}
+
 const patience_rounds = 20
 
-// Has every route give way, until many rounds in a row have gained nothing.
-fn Seating.settle(edit self) {
+// Has every route give way, until many rounds in a row have gained nothing. It can't be undone.
+pub fn Seating.settle(edit self) {
   var idle_rounds = 0
   while idle_rounds < patience_rounds {
     before = @ledger.total
-    for at in 0..@ledger.bookings.size { @give_way(at) }
+    for at in 0..@ledger.bookings.size {
+      if @is_open[at] { @give_way(at) }
+    }
+
+    @keep()
     idle_rounds = if @ledger.total > before { 0 } else { idle_rounds + 1 }
   }
 }

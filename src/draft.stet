@@ -1,0 +1,76 @@
+// A timetable together with the passengers it carries. A move updates only what it touches.
+import ./connections { Route, find_routes }
+import ./network { Network }
+import ./seating { Seating }
+import ./timetable { Step, Timetable }
+
+pub data Move { flight: Size, shift: Int }
+
+pub data Score { passengers: Int, minutes_moved: Int }
+
+// Passengers come first. Between schedules that carry as many, the one that's changed less wins.
+pub fn Score.beats(self, other: Score) -> Bool {
+  (@passengers, -@minutes_moved) > (other.passengers, -other.minutes_moved)
+}
+
+pub type Draft {
+  pub readonly network: read Network,
+  pub readonly timetable: Timetable,
+  pub readonly routes: List<Route>,
+  routes_by_flight: List<List<Size>>,
+  seating: Seating,
+}
+
+// Begins as the supplied schedule.
+pub fn Draft.new(network: Network, step: Step) -> Draft {
+  timetable = Timetable(network, step)
+  routes = find_routes(network).filter(route => route.could_connect(network))
+  var seating = Seating(network, routes)
+  var routes_by_flight = List.filled(network.flights.size, List<Size>())
+  for at, route in routes {
+    routes_by_flight[route.arrival].push(at)
+    routes_by_flight[route.departure].push(at)
+    if route.connects(network, timetable.shifts) { seating.open(at) }
+  }
+
+  seating.settle()
+  Draft { network, timetable, routes, routes_by_flight, seating }
+}
+
+pub fn Draft.score(self) -> Score {
+  Score { passengers: @seating.ledger.total, minutes_moved: @timetable.minutes_moved }
+}
+
+// Makes the moves together, and keeps them if they can be flown and `accept` likes the new score.
+pub fn Draft.attempt(edit self, moves: [Move], accept: fn(Score) -> Bool) -> Bool {
+  is_flyable = moves.all(move => @timetable.drag(@network, move.flight, move.shift))
+    and @timetable.fits_runways()
+  if is_flyable {
+    @reseat()
+    if accept(@score()) {
+      @timetable.keep()
+      @seating.keep()
+      return true
+    }
+  }
+
+  @timetable.undo()
+  @seating.undo()
+  false
+}
+
+// Opens and closes the routes of the flights that have just moved.
+fn Draft.reseat(edit self) {
+  for change in @timetable.changes {
+    for at in @routes_by_flight[change.flight] {
+      connects = @routes[at].connects(@network, @timetable.shifts)
+      if connects == @seating.is_open[at] { continue }
+      if connects {
+        @seating.open(at)
+        @seating.make_room_for(at)
+      } else {
+        @seating.close(at)
+      }
+    }
+  }
+}
