@@ -1,20 +1,22 @@
 // hubtime FOLDER --hub CODE
 //
-// Reads the planners' files from a folder, and prints the schedule.
+// Reads the planners' files from a folder, and prints the revised schedule.
 import cli
 import io
 import system
 import ./clock { Minutes }
 import ./input
-import ./network { Hub, Percent }
+import ./network { Hub, Network, Percent }
+import ./plan { Unflyable, make_plan }
 import ./report
-import ./rules
 import ./sheet { BadInput, Sheet }
+import ./timetable { Step }
 
 // Moves flights in small steps, so that more passengers can connect at a hub.
 data Options {
   folder: cli.File,          // the folder that holds the planners' CSV files
   hub: Text,                 // the hub's code, as the files spell it
+  step: Step = 5,            // flights move by whole multiples of this
   max_wait: Minutes = 180,   // the longest wait that counts as a connection
   max_detour: Percent = 50,  // how much longer than the direct distance a trip may be
 }
@@ -22,12 +24,10 @@ data Options {
 Options is cli.Cli {
   folder as "FOLDER",
   hub as "--hub CODE",
+  step as "--step MINUTES",
   max_wait as "--max-wait MINUTES",
   max_detour as "--max-detour PERCENT"
 }
-
-// The supplied schedule can't be flown, for these reasons.
-data Unflyable { reasons: List<Text> }
 
 fn read_files(folder: Path) -> input.Files {
   input.Files {
@@ -42,15 +42,9 @@ fn read_files(folder: Path) -> input.Files {
 
 fn read_file(folder: Path, sheet: Sheet) -> Text { io.read_text("{folder}/{sheet.file_name}") }
 
-fn run(options: Options) -> Text {
+fn load_network(options: Options) -> Network {
   hub = Hub { code: options.hub, max_wait: options.max_wait, max_detour: options.max_detour }
-  network = input.read_network(read_files(options.folder.path()), hub)
-  breaches = rules.find_breaches(network, network.no_shifts())
-  if not breaches.is_empty() {
-    fail Unflyable { reasons: breaches.map(breach => report.describe_breach(network, breach)) }
-  }
-
-  report.schedule_table(network)
+  input.read_network(read_files(options.folder.path()), hub)
 }
 
 // Prints the message on standard error, with any control characters escaped, and returns the code.
@@ -60,17 +54,19 @@ fn report_error(exit_code: u8, message: Str) -> u8 {
 
 fn main() -> u8 {
   options = cli.read<Options>("hubtime") catch e { return cli.report(e) }
-  output = run(options) catch e {
+  network = load_network(options) catch e {
     return match e {
       BadInput(bad) => report_error(1, bad.describe())
-      Unflyable(unflyable) => {
-        for reason in unflyable.reasons { _ = report_error(1, reason) }
-        report_error(1, "the supplied schedule breaks its own limits, so nothing was moved")
-      }
       io.Error(error) => report_error(2, "{error}")
     }
   }
 
+  plan = make_plan(network, options.step) catch Unflyable { breaches } {
+    for breach in breaches { _ = report_error(1, report.describe_breach(network, breach)) }
+    return report_error(1, "the supplied schedule breaks its own limits, so nothing was moved")
+  }
+
+  output = report.schedule_table(network, plan.shifts)
   io.with_stdout(print => print(output)) catch e {
     return report_error(3, "the output is incomplete: {e}")
   }

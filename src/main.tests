@@ -16,10 +16,10 @@ fn with_tool(sample: Sample, scene: fn()) {
   })
 }
 
-test "prints the schedule" with scenarios {
+test "prints the revised schedule" with scenarios {
   stdout = """
     Flight  From  To   Departs  Arrives
-    F1      BOM   DEL  06:00    08:00
+    F1      BOM   DEL  05:55    07:55
     F2      DEL   SXR  08:40    10:00
 
     """

@@ -1,12 +1,14 @@
 // Lays out what the command prints.
 import unicode
-import ./network { Network }
+import ./network { Network, Shift }
 import ./rules { Breach }
 
-pub fn schedule_table(network: Network) -> Text {
+pub fn schedule_table(network: Network, shifts: [Shift]) -> Text {
   var rows: List<List<Text>> = [["Flight", "From", "To", "Departs", "Arrives"]]
-  for flight in network.flights {
-    rows.push([flight.number, flight.from, flight.to, "{flight.departs}", "{flight.arrives}"])
+  for i, flight in network.flights {
+    departs = flight.departs.plus(shifts[i])
+    arrives = flight.arrives.plus(shifts[i])
+    rows.push([flight.number, flight.from, flight.to, "{departs}", "{arrives}"])
   }
 
   unicode.format_table(rows, [])

@@ -1,0 +1,44 @@
+import ./samples { Sample }
+
+fn planned_shifts(sample: Sample, step: Step = 5) -> List<Int> {
+  plan = make_plan(sample.network(), step) catch _ { panic("the sample can be flown") }
+  plan.shifts.map(shift => Int(shift))
+}
+
+test "an arrival that just misses a departure moves by as little as it can" {
+  expect planned_shifts(Sample {}) == [-5, 0]
+  expect planned_shifts(Sample {}, step: 4) == [-8, 0]
+}
+
+test "nothing moves if nobody would gain" {
+  expect planned_shifts(Sample { demand: each("", "BOM,SXR,0") }) == [0, 0]
+}
+
+test "both flights move if neither can go far enough alone" {
+  flights = "F1,BOM,DEL,06:00,08:00,90,T1,10,10\nF2,DEL,SXR,08:25,10:00,80,T1,10,10"
+  expect planned_shifts(Sample { flights }) == [-10, 10]
+}
+
+test "a wait that's too long is shortened" {
+  flights = "F1,BOM,DEL,06:00,08:00,90,T1,10,10\nF2,DEL,SXR,11:20,13:00,80,T1,10,10"
+  expect planned_shifts(Sample { flights }) == [10, -10]
+}
+
+test "an aircraft's earlier flight is dragged along, unless it's fixed" {
+  aircraft = "A,30,F3 F1,\nB,30,F2,"
+  flights = Sample {}.flights + "\nF3,BLR,BOM,04:00,05:30,90,,"
+  expect planned_shifts(Sample { aircraft, flights: flights + "10,10" }) == [-5, 0, -5]
+  expect planned_shifts(Sample { aircraft, flights: flights + "0,0" }) == [0, 0, 0]
+}
+
+test "a runway limit holds at either end of a flight" {
+  expect planned_shifts(Sample { runways: "BOM,departures,23:00,06:00,1,0" }) == [0, 0]
+  expect planned_shifts(Sample { runways: "DEL,arrivals,07:51,08:00,1,0" }) == [-10, 0]
+}
+
+test "a small market gives up its connection for a larger one" {
+  flights = Sample {}.flights + "\nF3,DEL,IXC,11:00,12:00,80,T1,0,0"
+  sample = Sample { flights, aircraft: "A,30,F1 F3,\nB,30,F2," }
+  expect planned_shifts(Sample { ..sample, demand: "BOM,SXR,60\nBOM,IXC,59" }) == [-5, 0, 0]
+  expect planned_shifts(Sample { ..sample, demand: "BOM,SXR,60\nBOM,IXC,60" }) == [0, 0, 0]
+}
