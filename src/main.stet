@@ -1,6 +1,7 @@
 // hubtime FOLDER --hub CODE
 //
-// Reads the planners' files from a folder, and prints the revised schedule.
+// Reads the planners' files from a folder, and prints the revised schedule and the city pairs that
+// gain or lose a connection.
 import cli
 import io
 import system
@@ -19,6 +20,7 @@ data Options {
   step: Step = 5,            // flights move by whole multiples of this
   max_wait: Minutes = 180,   // the longest wait that counts as a connection
   max_detour: Percent = 50,  // how much longer than the direct distance a trip may be
+  connections: Bool,         // also list every connection and its passengers
 }
 
 Options is cli.Cli {
@@ -66,7 +68,7 @@ fn main() -> u8 {
     return report_error(1, "the supplied schedule breaks its own limits, so nothing was moved")
   }
 
-  output = report.schedule_table(network, plan.shifts)
+  output = report.describe_plan(network, plan, options.connections)
   io.with_stdout(print => print(output)) catch e {
     return report_error(3, "the output is incomplete: {e}")
   }

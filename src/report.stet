@@ -1,17 +1,121 @@
 // Lays out what the command prints.
 import unicode
-import ./network { Network, Shift }
+import ./ledger { Booking }
+import ./network { Market, Network, Shift }
+import ./plan { Plan, total_passengers }
 import ./rules { Breach }
 
-pub fn schedule_table(network: Network, shifts: [Shift]) -> Text {
-  var rows: List<List<Text>> = [["Flight", "From", "To", "Departs", "Arrives"]]
-  for i, flight in network.flights {
-    departs = flight.departs.plus(shifts[i])
-    arrives = flight.arrives.plus(shifts[i])
-    rows.push([flight.number, flight.from, flight.to, "{departs}", "{arrives}"])
+pub fn describe_plan(network: Network, plan: Plan, lists_connections: Bool) -> Text {
+  changes = market_changes(network, plan)
+  gains = changes.filter(change => change.after.connections > change.before.connections)
+  losses = changes.filter(change => change.after.connections < change.before.connections)
+  var sections: List<Text> = [
+    "Revised schedule\n{schedule_table(network, plan.shifts)}",
+    "City pairs that gain a connection\n{changes_table(gains)}",
+    "City pairs that lose a connection\n{changes_table(losses)}",
+  ]
+  if lists_connections {
+    sections.push("Connections in the revised schedule\n{connections_table(network, plan)}")
   }
 
-  unicode.format_table(rows, [])
+  sections.push(summary(plan))
+  sections.join("\n")
+}
+
+fn schedule_table(network: Network, shifts: [Shift]) -> Text {
+  var rows: List<List<Text>> = [["Flight", "From", "To", "Departs", "Arrives", "Shift"]]
+  for i, flight in network.flights {
+    shift = shifts[i]
+    rows.push([
+      flight.number,
+      flight.from,
+      flight.to,
+      "{flight.departs.plus(shift)}",
+      "{flight.arrives.plus(shift)}",
+      if flight.is_fixed() { "fixed" } else { signed(shift) },
+    ])
+  }
+
+  unicode.format_table(rows, [:left, :left, :left, :left, :left, :right])
+}
+
+fn signed(number: Int) -> Text {
+  if number > 0 { "+{number}" } else { "{number}" }
+}
+
+// What one schedule offers a market.
+data Service { connections: Int = 0, passengers: Int = 0 }
+
+data MarketChange { market: Market, before: Service, after: Service }
+
+// Puts the markets whose passengers change the most first.
+fn market_changes(network: Network, plan: Plan) -> List<MarketChange> {
+  before = service_by_market(network, plan.before)
+  after = service_by_market(network, plan.after)
+  changes = List.filled_by(network.markets.size, i => MarketChange {
+    market: network.markets[i],
+    before: before[i],
+    after: after[i],
+  })
+
+  changes.sorted_by(change => -(change.after.passengers - change.before.passengers).abs())
+}
+
+fn service_by_market(network: Network, bookings: [Booking]) -> List<Service> {
+  var services = List.filled(network.markets.size, Service {})
+  for booking in bookings {
+    edit service = services[booking.route.market]
+    service.connections += 1
+    service.passengers += booking.passengers
+  }
+
+  services
+}
+
+fn changes_table(changes: [MarketChange]) -> Text {
+  if changes.is_empty() { return "None\n" }
+  var rows: List<List<Text>> = [["From", "To", "Connections", "Passengers", "Demand"]]
+  for change in changes {
+    rows.push([
+      change.market.from,
+      change.market.to,
+      "{change.before.connections} -> {change.after.connections}",
+      "{change.before.passengers} -> {change.after.passengers}",
+      "{change.market.demand}",
+    ])
+  }
+
+  unicode.format_table(rows, [:left, :left, :right, :right, :right])
+}
+
+fn connections_table(network: Network, plan: Plan) -> Text {
+  if plan.after.is_empty() { return "None\n" }
+  var rows: List<List<Text>> = [["From", "To", "Arrival", "Departure", "Wait", "Passengers"]]
+  for booking in plan.after {
+    arrival = network.flights[booking.route.arrival]
+    departure = network.flights[booking.route.departure]
+    wait = booking.route.wait(network, plan.shifts)
+    rows.push([
+      arrival.from,
+      departure.to,
+      arrival.number,
+      departure.number,
+      "{wait}",
+      "{booking.passengers}",
+    ])
+  }
+
+  unicode.format_table(rows, [:left, :left, :left, :left, :right, :right])
+}
+
+fn summary(plan: Plan) -> Text {
+  before = total_passengers(plan.before)
+  after = total_passengers(plan.after)
+  """
+    Flights moved: {plan.shifts.count(shift => shift != 0)} of {plan.shifts.size}
+    Connecting passengers a day: {before} -> {after} ({signed(after - before)})
+
+    """
 }
 
 pub fn describe_breach(network: Network, breach: Breach) -> Text {
