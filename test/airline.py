@@ -1,0 +1,98 @@
+"""Makes up an airline, and writes it as the planners' files."""
+import csv
+import math
+import os
+import random
+
+HUB = "DEL"
+DAY = 1440
+MIN_WAITS = {("T1", "T1"): 45, ("T1", "T2"): 90, ("T2", "T1"): 80, ("T2", "T2"): 50}
+
+
+def distance(a, b):
+    """Whole kilometers along a great circle, by another formula than the program's."""
+    lat_a, lon_a, lat_b, lon_b = map(math.radians, (*a, *b))
+    cosine = math.sin(lat_a) * math.sin(lat_b) + math.cos(lat_a) * math.cos(lat_b) * math.cos(lon_a - lon_b)
+    return round(6371 * math.acos(min(cosine, 1)))
+
+
+def clock(minute):
+    return f"{minute % DAY // 60:02}:{minute % 60:02}"
+
+
+def busiest_span(limit, flights):
+    """The most movements that any one span has, among those that a runway limit counts."""
+    times = []
+    if limit["movements"] != "departures":
+        times += [f["arrives"] for f in flights if f["to"] == limit["airport"]]
+    if limit["movements"] != "arrivals":
+        times += [f["departs"] for f in flights if f["from"] == limit["airport"]]
+    times = [t for t in times if limit["from"] <= t % DAY < limit["until"]]
+    return max((sum((t - start) % DAY < limit["minutes"] for t in times) for start in times), default=0)
+
+
+class Airline:
+    """Times are minutes from the midnight before an aircraft's first flight, so they can pass 24:00."""
+
+    def __init__(self, seed, city_count, aircraft_count):
+        self.rng = random.Random(seed)
+        self.cities = {HUB: (28.57, 77.10)}
+        for n in range(1, city_count):
+            self.cities[f"C{n:02}"] = (round(self.rng.uniform(9, 35), 2), round(self.rng.uniform(70, 92), 2))
+        self.sizes = {city: 1 / (rank + 2) ** 0.8 for rank, city in enumerate(self.cities)}
+        self.flights, self.aircraft = [], []
+        for n in range(aircraft_count):
+            self.add_aircraft(f"A{n}")
+        self.demand = {
+            (a, b): int(1500 * self.sizes[a] * self.sizes[b] * self.rng.uniform(0.5, 2))
+            for a in self.cities for b in self.cities if a != b and HUB not in (a, b)
+        }
+        self.limits = []
+        for airport in sorted({f["from"] for f in self.flights}):
+            self.add_limits(airport)
+
+    def pick_city(self, *excluded):
+        others = [city for city in self.cities if city not in excluded]
+        return self.rng.choices(others, [self.sizes[city] for city in others])[0]
+
+    def add_aircraft(self, name):
+        rng = self.rng
+        base = here = self.pick_city()
+        turnaround, legs = rng.choice([30, 35, 40]), []
+        starts = now = rng.randrange(4 * 60, 10 * 60, 5)
+        while not legs or here != base or now < starts + 13 * 60:
+            to = self.pick_city(here) if here == base or now < starts + 11 * 60 else base
+            block = 30 + distance(self.cities[here], self.cities[to]) // 70 * 5
+            leeway = (0, 0) if rng.random() < 0.15 else (rng.choice([10, 15, 30]), rng.choice([10, 15, 30]))
+            legs.append({
+                "flight": f"F{len(self.flights) + len(legs)}", "from": here, "to": to,
+                "departs": now, "arrives": now + block, "seats": rng.randrange(30, 90),
+                "terminal": rng.choice(["T1", "T1", "T2"]), "earlier": leeway[0], "later": leeway[1],
+            })
+            here, now = to, now + block + turnaround + rng.choice([0, 0, 5, 10, 20, 40])
+        self.flights += legs
+        self.aircraft.append((name, turnaround, [leg["flight"] for leg in legs]))
+
+    def add_limits(self, airport):
+        """Each limit is as tight as the supplied schedule allows."""
+        for movements, start, end, minutes in [
+            ("both", 0, DAY, 60), ("arrivals", 0, DAY, 15), ("departures", 0, DAY, 15), ("both", 60, 300, 240),
+        ]:
+            limit = {"airport": airport, "movements": movements, "from": start, "until": end, "minutes": minutes}
+            self.limits.append({**limit, "limit": busiest_span(limit, self.flights)})
+
+    def write(self, folder):
+        def save(name, header, rows):
+            with open(f"{folder}/{name}.csv", "w", newline="") as file:
+                csv.writer(file, lineterminator="\n").writerows([header, *rows])
+
+        def with_clocks(record, *keys):
+            return [clock(value) if key in keys else value for key, value in record.items()]
+
+        os.makedirs(folder, exist_ok=True)
+        save("flights", self.flights[0], [with_clocks(f, "departs", "arrives") for f in self.flights])
+        save("runways", self.limits[0], [with_clocks(limit, "from", "until") for limit in self.limits])
+        save("aircraft", ["aircraft", "turnaround", "flights"], [(a, t, " ".join(legs)) for a, t, legs in self.aircraft])
+        save("cities", ["city", "latitude", "longitude"], [(city, *at) for city, at in self.cities.items()])
+        save("demand", ["from", "to", "passengers"], [(*pair, n) for pair, n in self.demand.items()])
+        save("terminals", ["from", "to", "minutes"], [(*pair, n) for pair, n in MIN_WAITS.items()])
