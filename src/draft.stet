@@ -67,7 +67,7 @@ fn Draft.reseat(edit self) {
       if connects == @seating.is_open[at] { continue }
       if connects {
         @seating.open(at)
-        @seating.make_room_for(at)
+        @seating.displace_rivals(at)
       } else {
         @seating.close(at)
       }

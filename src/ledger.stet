@@ -25,7 +25,7 @@ pub type Ledger {
   pub readonly demand_left: List<Passengers>,
   pub readonly bookings: List<Booking>,
   pub readonly total: Int,
-  history: List<(Size, Int)> = [],  // Each change since the last `keep` or `undo`.
+  history: List<(Size, Int)> = [],  // Each change since the last `keep`.
 }
   claim @seats_left.size == @seats.size and @demand_left.size == @demand.size
   claim every booking in @bookings { fits(booking.route, @seats.size, @demand.size) }
@@ -76,13 +76,17 @@ pub fn Ledger.book(edit self, at: Size, change: Int) {
 
 pub fn Ledger.keep(edit self) { @history.clear() }
 
-pub fn Ledger.undo(edit self) {
-  while @history.pop() is some((at, change)) {
-    if not change <= @bookings[at].passengers or -change > @room(at) {
+// Returns a point that `undo_to` can go back to. Just after `keep`, it's 0.
+pub fn Ledger.checkpoint(self) -> Size { @history.size }
+
+pub fn Ledger.undo_to(edit self, checkpoint: Size) {
+  while @history.size > checkpoint {
+    (at, change) = @history[@history.size - 1]
+    if change > @bookings[at].passengers or -change > @room(at) {
       panic("undoing the latest change returns to an earlier state")
     }
 
     @book(at, -change)
-    _ = @history.pop()
+    @history.truncate(@history.size - 2)  // The change, and the one that just reversed it.
   }
 }

@@ -1,8 +1,9 @@
 // Shares out seats and demand among connections.
 //
 // A passenger needs a seat on two flights and a place in a market's demand. Finding the very best
-// way to share those is NP-hard, so this fills the connections in turn, and then has each one give
-// way to its rivals, which are the others that draw on one of its flights or on its market.
+// way to share those is NP-hard, so this fills the connections in turn, and then has each one try
+// to displace its rivals, which are the others that draw on one of its flights or on its market.
+import random
 import ./connections { Route, find_connections, is_connection }
 import ./ledger { Booking, Ledger, passengers_in_market, passengers_on_flight }
 import ./network { Network, Shift }
@@ -40,7 +41,8 @@ pub fn Seating.close(edit self, at: Size) {
 
   @toggle(at)
   @toggled.push(at)
-  @hand_to_rivals(at)
+  @ledger.book(at, -@ledger.bookings[at].passengers)
+  @fill_rivals(at)
 }
 
 pub fn Seating.keep(edit self) {
@@ -49,7 +51,7 @@ pub fn Seating.keep(edit self) {
 }
 
 pub fn Seating.undo(edit self) {
-  @ledger.undo()
+  @ledger.undo_to(0)
   while @toggled.pop() is some(at) { @toggle(at) }
 }
 
@@ -74,11 +76,8 @@ fn fill(edit ledger: Ledger, at: Size) {
   if room > 0 { ledger.book(at, room) }
 }
 
-// Empties a route, and lets its rivals take what they can of the seats and demand that it had.
-fn Seating.hand_to_rivals(edit self, at: Size) {
-  Booking { route, passengers } = @ledger.bookings[at]
-  if passengers == 0 { return }
-  @ledger.book(at, -passengers)
+fn Seating.fill_rivals(edit self, at: Size) {
+  route = @ledger.bookings[at].route
   for rival in @open_by_flight[route.arrival] {
     if rival != at { fill(edit @ledger, rival) }
   }
@@ -92,34 +91,59 @@ fn Seating.hand_to_rivals(edit self, at: Size) {
   }
 }
 
-// Each passenger that a rival takes costs this route at most one, so the total never falls. It
-// rises when one passenger makes way for two. Even exchanges are kept, since they lead to those.
-fn Seating.give_way(edit self, at: Size) {
-  @hand_to_rivals(at)
-  fill(edit @ledger, at)
-}
-
-// Has a route's rivals give way on whichever of its flights and its market are full.
-pub fn Seating.make_room_for(edit self, at: Size) {
+// Takes passengers off one rival for each of the route's flights and its market that's full, gives
+// their places to the route, and fills the gaps. That's undone if it loses passengers. An even
+// exchange is kept, since it may open the way to a gain.
+pub fn Seating.displace_rivals(edit self, at: Size) {
   route = @ledger.bookings[at].route
+  var displaced = List<Size>()
   for flight in [route.arrival, route.departure] {
+    invariant every i in 0..displaced.size {
+      every j in 0..i { displaced[i] != displaced[j] }
+    }
+
     if @ledger.seats_left[flight] > 0 { continue }
-    for k in 0..@open_by_flight[flight].size { @give_way(@open_by_flight[flight][k]) }
+    _ = displaced.push_unique(@loaded_rival(@open_by_flight[flight], at) else return)
   }
 
-  if @ledger.demand_left[route.market] > 0 { return }
-  for k in 0..@open_by_market[route.market].size { @give_way(@open_by_market[route.market][k]) }
+  if @ledger.demand_left[route.market] == 0 {
+    _ = displaced.push_unique(@loaded_rival(@open_by_market[route.market], at) else return)
+  }
+
+  before = @ledger.total
+  checkpoint = @ledger.checkpoint()
+  fewest = displaced.map(rival => @ledger.bookings[rival].passengers).min() else return
+  for i, rival in displaced {
+    invariant every j in i..displaced.size {
+      displaced[j] < @ledger.bookings.size and @ledger.bookings[displaced[j]].passengers >= fewest
+    }
+
+    @ledger.book(rival, -fewest)
+  }
+
+  fill(edit @ledger, at)
+  for rival in displaced { @fill_rivals(rival) }
+  for rival in displaced { fill(edit @ledger, rival) }
+  if @ledger.total < before { @ledger.undo_to(checkpoint) }
+}
+
+fn Seating.loaded_rival(self, rivals: [Size], at: Size) -> Size? {
+  rivals.first_where(rival => rival != at and @ledger.bookings[rival].passengers > 0)
 }
 
 const patience_rounds = 20
 
-// Has every route give way, until many rounds in a row have gained nothing. It can't be undone.
+// Has every route displace its rivals, until many rounds in a row have gained nothing. It can't be
+// undone. Shuffling the rivals keeps it from repeating the same exchanges, and the seed is fixed so
+// that the same connections always get the same count.
 pub fn Seating.settle(edit self) {
-  var idle_rounds = 0
+  var rng = random.new(1), idle_rounds = 0
   while idle_rounds < patience_rounds {
     before = @ledger.total
+    for edit rivals in @open_by_flight { rng.shuffle(edit rivals) }
+    for edit rivals in @open_by_market { rng.shuffle(edit rivals) }
     for at in 0..@ledger.bookings.size {
-      if @is_open[at] { @give_way(at) }
+      if @is_open[at] { @displace_rivals(at) }
     }
 
     @keep()

@@ -43,6 +43,39 @@ test "connections share a market's demand" {
   expect counts(Sample { ..sample, flights }).sum() == 15
 }
 
-test "one connection gives way when that lets two others fill" {
+test "one connection is displaced when that lets two others fill" {
   expect counts(bank("BOM,SXR,10\nBOM,IXC,10\nBLR,SXR,10")) == [0, 10, 10]
+}
+
+// Tries every way of putting passengers on the connections.
+fn best_total(network: Network, routes: [Route]) -> Int {
+  [route, ..] = routes else return 0
+  room = min(
+    min(network.flights[route.arrival].seats, network.flights[route.departure].seats),
+    network.markets[route.market].demand,
+  )
+  var best = 0
+  for passengers in 0..=room {
+    var rest = copy network
+    rest.flights[route.arrival].seats -= passengers
+    rest.flights[route.departure].seats -= passengers
+    rest.markets[route.market].demand -= passengers
+    best = max(best, passengers + best_total(rest, routes[1..]))
+  }
+
+  best
+}
+
+type Few = Int where 0 <= it <= 4
+
+test "in a small bank, the count is the best possible" (seats: [Few; 4], demand: [Few; 4]) {
+  var network = bank("BOM,SXR,0\nBOM,IXC,0\nBLR,SXR,0\nBLR,IXC,0").network()
+  for i in 0..4 {
+    network.flights[i].seats = seats[i]
+    network.markets[i].demand = demand[i]
+  }
+
+  bookings = count_passengers(network, network.no_shifts())
+  expect bookings.sum(booking => booking.passengers)
+    == best_total(network, find_connections(network, network.no_shifts()))
 }
