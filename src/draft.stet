@@ -41,6 +41,8 @@ pub fn Draft.score(self) -> Score {
   Score { passengers: @seating.ledger.total, minutes_moved: @timetable.minutes_moved }
 }
 
+pub fn Draft.has_routes(self, flight: Size) -> Bool { not @routes_by_flight[flight].is_empty() }
+
 // Makes the moves together, and keeps them if they can be flown and `accept` likes the new score.
 pub fn Draft.attempt(edit self, moves: [Move], accept: fn(Score) -> Bool) -> Bool {
   is_flyable = moves.all(move => @timetable.drag(@network, move.flight, move.shift))

@@ -1,4 +1,5 @@
 // Looks for shifts that let more passengers connect. It only proposes them, and src/plan decides.
+import random
 import ./clock { minutes_per_day }
 import ./connections { Route }
 import ./draft { Draft, Move }
@@ -6,9 +7,70 @@ import ./network { Flight, Network, Shift }
 import ./timetable { Step }
 
 pub fn propose_shifts(network: Network, step: Step) -> List<Shift> {
-  var draft = Draft(network, step)
-  climb(edit draft, step)
-  draft.timetable.shifts
+  // Annealing usually does better, but it can wander off from an easy gain.
+  var nearby = Draft(network, step)
+  climb(edit nearby, step)
+
+  var annealed = Draft(network, step)
+  anneal(edit annealed, step)
+  climb(edit annealed, step)
+
+  if annealed.score().beats(nearby.score()) {
+    annealed.timetable.shifts
+  } else {
+    nearby.timetable.shifts
+  }
+}
+
+// These were tuned on made-up airlines. A temperature is a fraction of what a typical route can
+// carry, and the cost of moving a flight by a minute is a fraction of the temperature.
+const tries_per_flight = 2000
+const first_temperature = 0.2
+const last_temperature = 0.02
+const minute_cost = 0.01
+
+// Simulated annealing: makes random moves, and keeps some that lose passengers, fewer as it goes.
+// That lets a bank of flights form even though its first few moves don't pay.
+fn anneal(edit draft: Draft, step: Step) {
+  choices = draft.network.flights.map(flight => allowed_shifts(flight, step))
+  var movable = List<Size>(), at_hub = List<Size>()
+  for i in 0..choices.size {
+    if choices[i].size == 1 { continue }
+    movable.push(i)
+    if draft.has_routes(i) { at_hub.push(i) }
+  }
+
+  if at_hub.is_empty() { return }
+  var rng = random.new(1)  // The seed is fixed, so that the same files always give the same plan.
+  typical = typical_route_capacity(draft)
+  tries = tries_per_flight * at_hub.size
+  for done in 0..tries {
+    cooling = (last_temperature / first_temperature).pow(F64(done) / F64(tries))
+    temperature = typical * first_temperature * cooling
+    flights = if rng.below(4) == 0 { movable } else { at_hub }
+    flight = flights[rng.below(flights.size)]
+    shift = choices[flight][rng.below(choices[flight].size)]
+    if shift == draft.timetable.shifts[flight] { continue }
+
+    before = draft.score()
+    tolerated = rng.float().ln()
+    _ = draft.attempt([Move { flight, shift }], score => {
+      gain = F64(score.passengers - before.passengers) / temperature
+      gain - minute_cost * F64(score.minutes_moved - before.minutes_moved) >= tolerated
+    })
+  }
+}
+
+// The mean of what each route could carry if it had no rivals, but at least one passenger.
+fn typical_route_capacity(draft: Draft) -> F64 {
+  var total = 0.0
+  for route in draft.routes {
+    seats =
+      min(draft.network.flights[route.arrival].seats, draft.network.flights[route.departure].seats)
+    total += F64(min(seats, draft.network.markets[route.market].demand))
+  }
+
+  max(total / F64(draft.routes.size), 1.0)
 }
 
 // Makes every move that improves the score, until there's none left.

@@ -95,6 +95,6 @@ def audit(airline):
 for seed in range(12):
     audit(Airline(seed, city_count=8, aircraft_count=4 + 3 * seed))
 
-# About the size of India's largest airline.
+# About the size of India's largest airline. The search gained 7.5% when this was written.
 before, after = audit(Airline(1, city_count=90, aircraft_count=400))
-assert after > before, (before, after)
+assert after > 1.07 * before, (before, after)
