@@ -77,24 +77,48 @@ fn typical_route_capacity(draft: Draft) -> F64 {
 fn climb(edit draft: Draft, step: Step) {
   loop {
     before = draft.score()
-    for flight in 0..draft.network.flights.size {
-      for shift in allowed_shifts(draft.network.flights[flight], step) {
-        if shift == draft.timetable.shifts[flight] { continue }
-        keep_if_better(edit draft, [Move { flight, shift }])
-      }
-    }
-
-    // Some connections need both of their flights to move, and neither move pays by itself.
-    for at in 0..draft.routes.size {
-      route = draft.routes[at]
-      for shift in allowed_shifts(draft.network.flights[route.arrival], step) {
-        if route.connects(draft.network, draft.timetable.shifts) { break }
-        departure = departure_to_meet(draft, route, shift, step) else continue
-        keep_if_better(edit draft, [Move { flight: route.arrival, shift }, departure])
-      }
-    }
-
+    move_each_flight(edit draft, step)
+    join_each_route(edit draft, step)
+    restore_pairs(edit draft)
     if draft.score() == before { return }
+  }
+}
+
+fn move_each_flight(edit draft: Draft, step: Step) {
+  for flight in 0..draft.network.flights.size {
+    for shift in allowed_shifts(draft.network.flights[flight], step) {
+      if shift == draft.timetable.shifts[flight] { continue }
+      keep_if_better(edit draft, [Move { flight, shift }])
+    }
+  }
+}
+
+// Some connections need both of their flights to move, and neither move pays by itself.
+fn join_each_route(edit draft: Draft, step: Step) {
+  for at in 0..draft.routes.size {
+    route = draft.routes[at]
+    for shift in allowed_shifts(draft.network.flights[route.arrival], step) {
+      if route.connects(draft.network, draft.timetable.shifts) { break }
+      departure = departure_to_meet(draft, route, shift, step) else continue
+      keep_if_better(edit draft, [Move { flight: route.arrival, shift }, departure])
+    }
+  }
+}
+
+// Two flights that have traded places on a full runway can only go back together.
+fn restore_pairs(edit draft: Draft) {
+  var moved = List<Size>()
+  for flight, shift in draft.timetable.shifts {
+    if shift != 0 { moved.push(flight) }
+  }
+
+  for i, first in moved {
+    for second in moved[..i] {
+      keep_if_better(edit draft, [
+        Move { flight: first, shift: 0 },
+        Move { flight: second, shift: 0 },
+      ])
+    }
   }
 }
 

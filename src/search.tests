@@ -67,3 +67,16 @@ test "flights move together when no one or two of them can gain alone" {
 
   expect propose_shifts(network, 10) == [-10, 10, -10]
 }
+
+test "flights that have traded places for nothing are put back" {
+  network = Sample {
+    flights: Sample {}.flights.replace("15,15", "40,40").replace("T1,0,0", "T1,40,40"),
+    runways: "DEL,both,00:00,24:00,40,1",
+    demand: "",
+  }.network()
+
+  var draft = Draft(network, 40)
+  expect draft.attempt([Move { flight: 0, shift: 40 }, Move { flight: 1, shift: -40 }], _ => true)
+  climb(edit draft, 40)
+  expect draft.timetable.shifts == [0, 0]
+}
