@@ -44,6 +44,10 @@ fn read_flights(text: Str, hub: Str) -> List<Flight> {
   for row in read_rows<FlightRow>(Sheet.flights, text) {
     FlightRow { flight: number, from, to, departs, arrives, seats, terminal, earlier, later } =
       row.cells
+    if number.words().count() > 1 {
+      fail row.error("flight {number} has a space, which separates flights in aircraft.csv")
+    }
+
     if numbers.has(number) { fail row.error("flight {number} is listed twice") }
     if from == to { fail row.error("flight {number} lands where it takes off") }
     if departs == arrives {

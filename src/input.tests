@@ -29,15 +29,16 @@ test "reads a file as a spreadsheet saves it" {
 }
 
 test flights_refusal {
-  "F1,BOM,DEL,06:00,08:00,90,,0,0"    => "flights.csv, line 2: flight F1 needs a terminal at DEL"
-  "F1,BOM,SXR,06:00,08:00,90,,0,0"    => "flights.csv: no flight uses the hub, DEL"
-  "F1,BOM,DEL,6am,08:00,90,T1,0,0"    => "flights.csv, line 2: departs must be a time of day, such as 06:45"
-  "F1,BOM,DEL,06:00,08:00,-1,T1,0,0"  => "flights.csv, line 2: seats must be at least 0"
-  "F1,BOM,DEL,06:00,08:00,90,T1,-5,0" => "flights.csv, line 2: earlier must be 0 to 1439"
-  ",BOM,DEL,06:00,08:00,90,T1,0,0"    => "flights.csv, line 2: flight can't be blank"
-  "F1,BOM,DEL"                        => "flights.csv, line 2: a row has a different number of cells than the header"
-  "F1,BOM,BOM,06:00,08:00,90,T1,0,0"  => "flights.csv, line 2: flight F1 lands where it takes off"
-  "F1,BOM,DEL,06:00,06:00,90,T1,0,0"  => "flights.csv, line 2: flight F1 arrives at the time that it departs"
+  "6E 1,BOM,DEL,06:00,08:00,90,T1,0,0" => "flights.csv, line 2: flight 6E 1 has a space, which separates flights in aircraft.csv"
+  "F1,BOM,DEL,06:00,08:00,90,,0,0"     => "flights.csv, line 2: flight F1 needs a terminal at DEL"
+  "F1,BOM,SXR,06:00,08:00,90,,0,0"     => "flights.csv: no flight uses the hub, DEL"
+  "F1,BOM,DEL,6am,08:00,90,T1,0,0"     => "flights.csv, line 2: departs must be a time of day, such as 06:45"
+  "F1,BOM,DEL,06:00,08:00,-1,T1,0,0"   => "flights.csv, line 2: seats must be at least 0"
+  "F1,BOM,DEL,06:00,08:00,90,T1,-5,0"  => "flights.csv, line 2: earlier must be 0 to 1439"
+  ",BOM,DEL,06:00,08:00,90,T1,0,0"     => "flights.csv, line 2: flight can't be blank"
+  "F1,BOM,DEL"                         => "flights.csv, line 2: a row has a different number of cells than the header"
+  "F1,BOM,BOM,06:00,08:00,90,T1,0,0"   => "flights.csv, line 2: flight F1 lands where it takes off"
+  "F1,BOM,DEL,06:00,06:00,90,T1,0,0"   => "flights.csv, line 2: flight F1 arrives at the time that it departs"
 }
 
 test "a flight can't be listed twice" {

@@ -1,4 +1,6 @@
+import ./input
 import ./samples { Sample }
+import ./sheet { Sheet }
 
 fn planned_shifts(sample: Sample, step: Step = 5) -> List<Int> {
   plan = make_plan(sample.network(), step) catch _ { panic("the sample can be flown") }
@@ -41,4 +43,48 @@ test "a small market gives up its connection for a larger one" {
   sample = Sample { flights, aircraft: "A,30,F1 F3,\nB,30,F2," }
   expect planned_shifts(Sample { ..sample, demand: "BOM,SXR,60\nBOM,IXC,59" }) == [-5, 0, 0]
   expect planned_shifts(Sample { ..sample, demand: "BOM,SXR,60\nBOM,IXC,60" }) == [0, 0, 0]
+}
+
+test "the largest counts don't overflow" {
+  most = "{Int.max_value()}"
+  sample = Sample {
+    flights: "F1,BOM,DEL,06:00,08:00,{most},T1,15,15\nF2,DEL,SXR,08:40,10:00,{most},T1,0,0",
+    runways: "DEL,both,00:00,24:00,1440,{most}",
+    demand: "BOM,SXR,{most}",
+    max_detour: Int.max_value(),
+  }
+
+  expect planned_shifts(sample) == [-5, 0]
+}
+
+type Ascii = u8 where it < 128
+
+// Changes one character of the text, or cuts it off there.
+fn damage(edit text: Text, position: u16, replacement: Ascii?) {
+  at = Int(position) % text.size
+  text = if replacement is some(byte) {
+    "{text[..at]}{Char(byte)}{text[at + 1..]}"
+  } else {
+    "{text[..at]}"
+  }
+}
+
+test "a damaged file is refused or planned, without a panic" (
+  sheet: Sheet,
+  position: u16,
+  replacement: Ascii?,
+) {
+  var files = Sample { aircraft: "A,30,F1 F2,", runways: "DEL,both,06:00,10:00,30,1" }.files()
+  match sheet {
+    :flights => damage(edit files.flights, position, replacement)
+    :aircraft => damage(edit files.aircraft, position, replacement)
+    :runways => damage(edit files.runways, position, replacement)
+    :cities => damage(edit files.cities, position, replacement)
+    :demand => damage(edit files.demand, position, replacement)
+    :terminals => damage(edit files.terminals, position, replacement)
+  }
+
+  network = input.read_network(files, Sample {}.hub()) catch _ { return }
+  plan = make_plan(network, 5) catch _ { return }
+  expect plan.shifts.size == 2
 }
