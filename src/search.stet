@@ -93,16 +93,30 @@ fn move_each_flight(edit draft: Draft, step: Step) {
   }
 }
 
-// Some connections need both of their flights to move, and neither move pays by itself.
+// Some connections need both of their flights to move, and neither move pays by itself. This tries
+// each way of sharing the change between the two.
 fn join_each_route(edit draft: Draft, step: Step) {
   for at in 0..draft.routes.size {
     route = draft.routes[at]
-    for shift in allowed_shifts(draft.network.flights[route.arrival], step) {
-      if route.connects(draft.network, draft.timetable.shifts) { break }
-      departure = departure_to_meet(draft, route, shift, step) else continue
-      keep_if_better(edit draft, [Move { flight: route.arrival, shift }, departure])
+    gap = wait_change_to_connect(draft, route, step)
+    arrival_shift = draft.timetable.shifts[route.arrival]
+    departure_shift = draft.timetable.shifts[route.departure]
+    for minutes in step..gap.abs() by step {
+      share = gap.sign() * minutes
+      arrival = Move { flight: route.arrival, shift: arrival_shift - share }
+      departure = Move { flight: route.departure, shift: departure_shift + gap - share }
+      keep_if_better(edit draft, [arrival, departure])
     }
   }
+}
+
+// Returns the smallest change, in whole steps, that makes the route's wait long or short enough.
+fn wait_change_to_connect(draft: Draft, route: Route, step: Step) -> Int {
+  if route.connects(draft.network, draft.timetable.shifts) { return 0 }
+  wait = route.wait(draft.network, draft.timetable.shifts)
+  longer = (route.min_wait - wait).floor_mod(minutes_per_day).round_up(step)
+  shorter = (wait - draft.network.hub.max_wait).floor_mod(minutes_per_day).round_up(step)
+  if longer <= shorter { longer } else { -shorter }
 }
 
 // Two flights that have traded places on a full runway can only go back together.
@@ -130,22 +144,4 @@ fn keep_if_better(edit draft: Draft, moves: [Move]) {
 fn allowed_shifts(flight: Flight, step: Step) -> List<Int> {
   steps_earlier = flight.earlier / step
   List.filled_by(steps_earlier + flight.later / step + 1, i => (i - steps_earlier) * step)
-}
-
-// Returns the smallest move of the route's departure that makes it connect once the arrival has the
-// given shift. Returns none if there's no such move, or if the departure needn't move.
-fn departure_to_meet(draft: Draft, route: Route, arrival_shift: Int, step: Step) -> Move? {
-  flight = draft.network.flights[route.departure]
-  max_wait = draft.network.hub.max_wait
-  current = draft.timetable.shifts[route.departure]
-  lands = draft.network.flights[route.arrival].arrives.plus(arrival_shift)
-  wait = lands.until(flight.departs.plus(current))
-  if route.min_wait <= wait <= max_wait { return none }
-
-  later = (route.min_wait - wait).floor_mod(minutes_per_day).round_up(step)
-  earlier = (wait - max_wait).floor_mod(minutes_per_day).round_up(step)
-  shift = try [current + later, current - earlier]
-    .filter(shift => flight.may_shift(shift))
-    .min_by(shift => (shift - current).abs())
-  Move { flight: route.departure, shift }
 }

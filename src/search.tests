@@ -80,3 +80,12 @@ test "flights that have traded places for nothing are put back" {
   climb(edit draft, 40)
   expect draft.timetable.shifts == [0, 0]
 }
+
+test "climbing alone shares a change between two flights" {
+  (times, shifts) = each(("08:25,10:00", [-10, 10]), ("11:20,13:00", [10, -10]))
+  flights = "F1,BOM,DEL,06:00,08:00,90,T1,10,10\nF2,DEL,SXR,{times},80,T1,10,10"
+  network = Sample { flights }.network()
+  var draft = Draft(network, 5)
+  climb(edit draft, 5)
+  expect draft.timetable.shifts.map(shift => Int(shift)) == shifts
+}
