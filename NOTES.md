@@ -12,6 +12,9 @@ SPEC.md is a brief, so these were decided without you. Each says what the progra
 4. **Are runway limits by the clock hour, or rolling?** Rolling, which is the stricter. They count only
    the flights supplied, so a limit has to be this airline's share of the runway.
 5. **May a city pair lose its last connection?** Yes, if more passengers connect overall. It's reported.
+6. **What does an aircraft fly tomorrow, if it ends its day away from where it began?** Its row's
+   `next_day` says. Where that's blank, no overnight turnaround is kept for it, since none is known.
+7. **Is any gain worth a change?** Yes. Flights move even for one more passenger.
 
 ## Rules that must always hold
 1. A fixed flight never moves, and no flight moves further than I allowed.
@@ -33,3 +36,7 @@ SPEC.md is a brief, so these were decided without you. Each says what the progra
   program can find room for. No pair, and no shorter wait, is preferred.
 - A pair gains or loses when its number of connections changes. One that trades a connection for
   another isn't listed, nor is one whose passengers change only because others take or free its seats.
+- Codes and names are case-sensitive, and a flight number has no spaces.
+- A flight keeps its length when it moves. One that moves past midnight is shown by its new clock time.
+- A runway limit for an airport that no flight uses is refused, as a likely misspelling. So is a hub.
+- terminals.csv needs a row for every terminal that has arrivals with every one that has departures.

@@ -1,3 +1,82 @@
 # hubtime
 
-Nudges an airline's flight times so that more passengers can connect at its hub. See SPEC.md.
+Nudges an airline's flight times so that more passengers can connect at its hub, within runway limits
+and aircraft turnaround times. It prints the revised schedule, and the city pairs that gain or lose a
+connection. It changes no files.
+
+    stet build
+    tmp/main example --hub DEL
+
+That prints, in part:
+
+    Revised schedule
+    Flight  From  To   Departs  Arrives  Shift
+    HT101   BOM   DEL  05:50    08:00      -10
+    HT102   DEL   SXR  09:00    10:30      +10
+    ...
+    City pairs that gain a connection
+    From  To   Connections  Passengers  Demand
+    BOM   SXR       0 -> 1     0 -> 35      35
+    ...
+    City pairs that lose a connection
+    From  To   Connections  Passengers  Demand
+    AMD   GAU       1 -> 0      8 -> 0       8
+
+    Flights moved: 12 of 18
+    Connecting passengers a day: 63 -> 250 (+187)
+
+| Option | Meaning | Default |
+|-|-|-|
+| `--hub CODE` | The hub, as the files spell it | Required |
+| `--step MINUTES` | Flights move by whole multiples of this | 5 |
+| `--max-wait MINUTES` | The longest wait that counts as a connection | 180 |
+| `--max-detour PERCENT` | How much longer than the direct distance a trip through the hub may be | 50 |
+| `--connections` | Also list every connection, with its wait and passengers | |
+
+It exits with 1 for a mistake in the files or a schedule that already breaks its limits, with 2 for a
+wrong option or a file that can't be read, and with 3 if the output couldn't be written.
+
+## The files
+The folder holds six CSV files, as example/ does. Columns can be in any order, and others are ignored.
+The schedule repeats daily in one time zone, so flights, waits and limits can run past midnight. Times
+are written as 06:45, and lengths of time in minutes.
+
+| File | Columns | Meaning |
+|-|-|-|
+| flights.csv | flight, from, to, departs, arrives, seats, terminal, earlier, later | `seats` are those open to connecting passengers. `terminal` is the one at the hub, and is blank for other flights. `earlier` and `later` are how far the flight may move, and 0 for both makes it fixed. |
+| aircraft.csv | aircraft, turnaround, flights, and optionally next_day | `flights` are the day's flights in order, with spaces between. `next_day` names the aircraft whose sequence this one flies tomorrow. Without it, an aircraft that ends where it began repeats its own. Either way, it keeps its turnaround overnight. |
+| runways.csv | airport, movements, from, until, minutes, limit | From `from` up to `until`, at most `limit` `arrivals`, `departures` or `both` in any span of `minutes`. 00:00 to 24:00 is all day, and a limit of 0 is a curfew. Any airport can have several limits, or none. |
+| terminals.csv | from, to, minutes | The minimum wait, from the arrival's terminal to the departure's. |
+| demand.csv | from, to, passengers | How many people a day would travel through the hub, in that direction. |
+| cities.csv | city, latitude, longitude | In degrees, for measuring detours. |
+
+## How it chooses
+It tries moving flights a few steps, dragging along the same aircraft's other flights. It looks for the
+most connecting passengers, and then for the fewest minutes moved. The search is a heuristic, so a
+better schedule may exist, but the same input always gives the same answer. Sharing seats among
+connections is a heuristic too, so the counts can be a little low.
+
+A made-up airline with 2,200 flights, each free to move by up to half an hour, takes about 2 seconds,
+and one with 8,000 takes 20. With two hours' freedom the first takes half a minute, and with a whole
+day's it takes four minutes.
+
+## What's proved and what's tested
+**Proved,** of the plan for the files as they were read:
+- A connection counts exactly when its wait is between its terminals' minimum and the maximum, and its
+  detour is within the limit.
+- Counted passengers never exceed a pair's demand or a flight's seats. One step of the counting, undoing
+  an exchange, relies on a test at run time.
+- Nothing moves unless the count of connecting passengers rises.
+- A schedule that has been read is refused exactly when it breaks a turnaround time or a runway limit.
+
+**Checked on every run,** before anything is printed, by a check that's proved to match these rules:
+- Fixed flights don't move, and no flight moves further than it may.
+- Every aircraft keeps its turnaround times.
+- No runway limit is exceeded.
+
+**Only tested:** reading the files, which includes finding each aircraft's turns and each pair's
+distances; that shifts are whole steps; how good the search and the counts are; and the printed report,
+with its lists of gains and losses. The search and the counts are compared with exhaustive ones on small
+cases, and test/audit.py checks the built program's output against a separate model, up to 2,200 flights.
+
+NOTES.md has the open questions and the smaller rules.

@@ -18,18 +18,14 @@ expect_text() {
   grep -qF -- "$2" "$1" || { echo "expected '$2' in $1, but got: $(cat "$1")"; exit 1; }
 }
 
-mkdir in
-cat > in/flights.csv <<END
-flight,from,to,departs,arrives,seats,terminal,earlier,later
-F1,BOM,DEL,6:00,8:00,90,T1,15,15
-END
-printf 'aircraft,turnaround,flights\nA,30,F1\n' > in/aircraft.csv
-echo airport,movements,from,until,minutes,limit > in/runways.csv
-printf 'city,latitude,longitude\nDEL,28.57,77.10\n' > in/cities.csv
-echo from,to,passengers > in/demand.csv
-echo from,to,minutes > in/terminals.csv
-expect_exit 0 "$PROGRAM" in --hub DEL
-expect_text out 'F1      BOM   DEL  06:00    08:00'
+# The example in README.md.
+expect_exit 0 "$PROGRAM" "$(dirname "$0")/../example" --hub DEL
+expect_text out 'HT101   BOM   DEL  05:50    08:00      -10'
+expect_text out 'HT102   DEL   SXR  09:00    10:30      +10'
+expect_text out 'BOM   SXR       0 -> 1     0 -> 35      35'
+expect_text out 'AMD   GAU       1 -> 0      8 -> 0       8'
+expect_text out 'Flights moved: 12 of 18'
+expect_text out 'Connecting passengers a day: 63 -> 250 (+187)'
 
 expect_exit 2 "$PROGRAM" missing --hub DEL
 expect_text err 'no such file or folder'
