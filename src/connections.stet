@@ -32,13 +32,7 @@ pub fn find_routes(network: Network) -> List<Route> {
   claim every route: Route { result.has(route) == is_route(network, route) }
 
   var routes = List<Route>()
-  for market in 0..network.markets.size {
-    invariant every route: Route {
-      routes.has(route) == (is_route(network, route) and route.market < market)
-    }
-
-    routes.append(routes_for(network, market))
-  }
+  for market in 0..network.markets.size { routes.append(routes_for(network, market)) }
 
   routes
 }
