@@ -62,11 +62,11 @@ day's it takes four minutes.
 
 ## What's proved and what's tested
 **Proved,** of the plan for the files as they were read:
-- A connection counts exactly when its wait is between its terminals' minimum and the maximum, and its
-  detour is within the limit.
+- For a pair in demand.csv, a connection counts exactly when its wait is between its terminals' minimum
+  and the maximum, and its detour is within the limit.
 - Counted passengers never exceed a pair's demand or a flight's seats. One step of the counting, undoing
   an exchange, relies on a test at run time.
-- Nothing moves unless the count of connecting passengers rises.
+- The schedule is left as it was unless the total count of connecting passengers rises.
 - A schedule that has been read is refused exactly when it breaks a turnaround time or a runway limit.
 
 **Checked on every run,** before anything is printed, by a check that's proved to match these rules:
