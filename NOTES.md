@@ -38,5 +38,6 @@ SPEC.md is a brief, so these were decided without you. Each says what the progra
   another isn't listed, nor is one whose passengers change only because others take or free its seats.
 - Codes and names are case-sensitive, and a flight number has no spaces.
 - A flight keeps its length when it moves. One that moves past midnight is shown by its new clock time.
-- A runway limit for an airport that no flight uses is refused, as a likely misspelling. So is a hub.
+- A runway limit for an airport that no flight uses is refused, as a likely misspelling. So is a hub,
+  and so is a flight to or from a city that cities.csv doesn't list.
 - terminals.csv needs a row for every terminal that has arrivals with every one that has departures.

@@ -48,7 +48,7 @@ are written as 06:45, and lengths of time in minutes.
 | runways.csv | airport, movements, from, until, minutes, limit | From `from` up to `until`, at most `limit` `arrivals`, `departures` or `both` in any span of `minutes`. 00:00 to 24:00 is all day, and a limit of 0 is a curfew. Any airport can have several limits, or none. |
 | terminals.csv | from, to, minutes | The minimum wait, from the arrival's terminal to the departure's. |
 | demand.csv | from, to, passengers | How many people a day would travel through the hub, in that direction. |
-| cities.csv | city, latitude, longitude | In degrees, for measuring detours. |
+| cities.csv | city, latitude, longitude | Every city that a flight or the demand names. The degrees are for measuring detours. |
 
 ## How it chooses
 It tries moving flights a few steps, dragging along the same aircraft's other flights. It looks for the

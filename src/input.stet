@@ -1,7 +1,7 @@
 // Turns the planners' CSV files into a Network, and refuses files that don't agree.
 import csv
 import ./clock { ClockTime, Minutes }
-import ./markets { read_markets }
+import ./markets { City, read_cities, read_markets }
 import ./network { Flight, FlightCount, Hub, Movements, Network, Passengers, RunwayLimit, Span }
 import ./rotations
 import ./sheet { Name, Sheet, read_rows }
@@ -17,10 +17,11 @@ pub data Files {
 }
 
 pub fn read_network(files: Files, hub: Hub) -> Network {
-  flights = read_flights(files.flights, hub.code)
+  cities = read_cities(files.cities, hub.code)
+  flights = read_flights(files.flights, cities, hub.code)
   turns = rotations.read_turns(files.aircraft, flights)
   runway_limits = read_runway_limits(files.runways, flights)
-  markets = read_markets(files.demand, files.cities, hub.code)
+  markets = read_markets(files.demand, cities, hub.code)
   min_waits = read_min_waits(files.terminals, flights, hub.code)
   Network { hub, min_waits, flights, turns, runway_limits, markets }
 }
@@ -39,7 +40,11 @@ data FlightRow {
 
 FlightRow is csv.Csv
 
-fn read_flights(text: Str, hub: Str) -> List<Flight> {
+fn read_flights(text: Str, cities: Map<Text, City>, hub: Str) -> List<Flight> {
+  claim if succeeds {
+    every flight in result { cities.has(flight.from) and cities.has(flight.to) }
+  }
+
   var flights = List<Flight>(), numbers = Set<Text>()
   for row in read_rows<FlightRow>(Sheet.flights, text) {
     FlightRow { flight: number, from, to, departs, arrives, seats, terminal, earlier, later } =
@@ -49,6 +54,10 @@ fn read_flights(text: Str, hub: Str) -> List<Flight> {
     }
 
     if numbers.has(number) { fail row.error("flight {number} is listed twice") }
+
+    // A misspelled city would escape its runway limits, and could hide an overnight turn.
+    if not cities.has(from) { fail row.error("there's no {from} in cities.csv") }
+    if not cities.has(to) { fail row.error("there's no {to} in cities.csv") }
     if from == to { fail row.error("flight {number} lands where it takes off") }
     if departs == arrives {
       fail row.error("flight {number} arrives at the time that it departs")

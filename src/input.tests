@@ -41,6 +41,21 @@ test flights_refusal {
   "F1,BOM,DEL,06:00,06:00,90,T1,0,0"   => "flights.csv, line 2: flight F1 arrives at the time that it departs"
 }
 
+// With BMO for BOM, the aircraft would seem to end its day elsewhere, and lose its overnight turn.
+test "a misspelled city is refused, at either end of a flight" {
+  flights = """
+    F1,BOM,DEL,01:00,03:00,90,T1,15,15
+    F2,DEL,BOM,22:30,00:30,90,T1,0,0
+    F3,DEL,SXR,03:30,05:00,90,T1,0,0
+    """
+  sample = Sample { flights, aircraft: "A,30,F1 F2,\nB,30,F3," }
+  expect refusal(sample.files()) == "accepted"
+  expect refusal(Sample { ..sample, flights: flights.replace("DEL,BOM", "DEL,BMO") }.files())
+    == "flights.csv, line 3: there's no BMO in cities.csv"
+  expect refusal(Sample { ..sample, flights: flights.replace("BOM,DEL", "BMO,DEL") }.files())
+    == "flights.csv, line 2: there's no BMO in cities.csv"
+}
+
 test "a flight can't be listed twice" {
   expect flights_refusal("F1,BOM,DEL,06:00,08:00,90,T1,0,0\n".repeat(2))
     == "flights.csv, line 3: flight F1 is listed twice"

@@ -3,19 +3,20 @@ import csv
 import ./network { Kilometers, Market, Passengers }
 import ./sheet { Name, Sheet, read_rows }
 
-type Latitude = F64 where -90.0 <= it <= 90.0, "must be -90 to 90"
-type Longitude = F64 where -180.0 <= it <= 180.0, "must be -180 to 180"
+pub type Latitude = F64 where -90.0 <= it <= 90.0, "must be -90 to 90"
+pub type Longitude = F64 where -180.0 <= it <= 180.0, "must be -180 to 180"
 
-data City { city: Name, latitude: Latitude, longitude: Longitude }
+pub data City { city: Name, latitude: Latitude, longitude: Longitude }
 data DemandRow { from: Name, to: Name, passengers: Passengers }
 
 City is csv.Csv
 DemandRow is csv.Csv
 
 // Leaves out the demand to and from the hub itself, which needs no connection.
-pub fn read_markets(demand_text: Str, cities_text: Str, hub: Str) -> List<Market> {
-  cities = read_cities(cities_text)
-  hub_city = cities.get(hub) else fail Sheet.cities.error("the hub, {hub}, isn't listed")
+pub fn read_markets(demand_text: Str, cities: Map<Text, City>, hub: Str) -> List<Market> {
+  require cities.has(hub)
+
+  hub_city = cities[hub]
   var markets = List<Market>(), pairs = Set<(Text, Text)>(), total = 0
   for row in read_rows<DemandRow>(Sheet.demand, demand_text) {
     DemandRow { from, to, passengers } = row.cells
@@ -40,13 +41,14 @@ pub fn read_markets(demand_text: Str, cities_text: Str, hub: Str) -> List<Market
   markets
 }
 
-fn read_cities(text: Str) -> Map<Text, City> {
+pub fn read_cities(text: Str, hub: Str) -> Map<Text, City> {
   var cities = Map<Text, City>()
   for row in read_rows<City>(Sheet.cities, text) {
     if cities.has(row.cells.city) { fail row.error("{row.cells.city} is listed twice") }
     cities[row.cells.city] = row.cells
   }
 
+  if not cities.has(hub) { fail Sheet.cities.error("the hub, {hub}, isn't listed") }
   cities
 }
 

@@ -23,6 +23,7 @@ fn demand_refusal(demand: Str) -> Text { refusal(Sample { demand }.files()) }
 
 test demand_refusal {
   "BOM,XXX,5"                              => "demand.csv, line 2: there's no XXX in cities.csv"
+  "XXX,BOM,5"                              => "demand.csv, line 2: there's no XXX in cities.csv"
   "BOM,BOM,5"                              => "demand.csv, line 2: BOM is both ends of the trip"
   "BOM,SXR,5\nBOM,SXR,6"                   => "demand.csv, line 3: BOM to SXR is listed twice"
   "BOM,SXR,9223372036854775807\nSXR,BOM,1" => "demand.csv, line 3: the demand is too large to add up"
