@@ -19,11 +19,11 @@ pub data Files {
 pub fn read_network(files: Files, hub: Hub) -> Network {
   cities = read_cities(files.cities, hub.code)
   flights = read_flights(files.flights, cities, hub.code)
-  turns = rotations.read_turns(files.aircraft, flights)
+  fleet = rotations.read_fleet(files.aircraft, flights)
   runway_limits = read_runway_limits(files.runways, flights)
   markets = read_markets(files.demand, cities, hub.code)
   min_waits = read_min_waits(files.terminals, flights, hub.code)
-  Network { hub, min_waits, flights, turns, runway_limits, markets }
+  Network { hub, min_waits, flights, fleet, runway_limits, markets }
 }
 
 data FlightRow {

@@ -24,19 +24,16 @@ pub fn Flight.may_shift(self, shift: Int) -> Bool { -@earlier <= shift <= @later
 
 pub fn Flight.duration(self) -> Minutes { @departs.until(@arrives) }
 
-// An aircraft's stay on the ground between two flights, which are positions in the list of flights.
-pub data Turn {
-  aircraft: Text,
-  inbound: Size,
-  outbound: Size,
-  ground: Int,  // Its length in minutes, in the supplied schedule.
-  turnaround: Minutes,
-}
+// Positions in the list of flights, in the order that they're flown.
+pub type Legs = List<Size> where not it.is_empty()
 
-// This is negative if the turn is too short.
-pub fn Turn.spare_minutes(self, shifts: [Shift]) -> Int {
-  @ground + shifts[@outbound] - shifts[@inbound] - @turnaround
-}
+// One aircraft's day. `next_day` is the position in the fleet of the aircraft whose flights this
+// one flies tomorrow, if the planners named one.
+pub data Aircraft { name: Text, turnaround: Minutes, legs: Legs, next_day: Size? }
+
+pub fn Aircraft.first(self) -> Size { @legs[0] }
+
+pub fn Aircraft.last(self) -> Size { @legs[@legs.size - 1] }
 
 pub type Movements = arrivals | departures | both
 pub type Span = Int where 1 <= it <= minutes_per_day
@@ -91,10 +88,13 @@ pub data Network {
   hub: Hub,
   min_waits: Map<(Text, Text), Minutes>,  // By the arrival's terminal and the departure's.
   flights: List<Flight>,
-  turns: List<Turn>,
+  fleet: List<Aircraft>,
   runway_limits: List<RunwayLimit>,
   markets: List<Market>,
-} where turns.all(turn => turn.inbound < flights.size and turn.outbound < flights.size)
+}
+  where every aircraft in fleet {
+    (every leg in aircraft.legs { leg < flights.size }) and (aircraft.next_day else 0) < fleet.size
+  }
 
 // Returns the shifts that leave every flight where the planners put it.
 pub fn Network.no_shifts(self) -> List<Shift> { List.filled(@flights.size, Shift(0)) }

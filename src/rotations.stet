@@ -1,26 +1,25 @@
-// Reads each aircraft's sequence of flights, and finds the turns that it makes between them.
+// Reads each aircraft's sequence of flights, and refuses one that can't be flown in that order.
 import csv
-import ./clock { Minutes, minutes_per_day }
-import ./network { Flight, Turn }
+import ./clock { Minutes }
+import ./network { Aircraft, Flight }
 import ./sheet { BadInput, Name, Row, Sheet, read_rows }
+import ./turns { turn_between }
 
 data AircraftRow { aircraft: Name, turnaround: Minutes, flights: Name, next_day: Text? }
 
 AircraftRow is csv.Csv
 
-// One aircraft's day. `first` and `last` are positions in the list of flights. `ends` is when the
-// last lands, in minutes from the midnight before the first one leaves.
-data Rotation { first: Size, last: Size, ends: Int, turns: List<Turn> }
-
-pub fn read_turns(text: Str, flights: [Flight]) -> List<Turn> {
+pub fn read_fleet(text: Str, flights: [Flight]) -> List<Aircraft> {
   rows = read_rows<AircraftRow>(Sheet.aircraft, text, optional_columns: ["next_day"])
   var positions = Map<Text, Size>()
   for position, flight in flights { positions[flight.number] = position }
 
-  var rotations = Map<Text, Rotation>(), is_flown = List.filled(flights.size, false)
-  for row in rows {
-    aircraft = row.cells.aircraft
-    if rotations.has(aircraft) { fail row.error("aircraft {aircraft} is listed twice") }
+  var fleet = List<Aircraft>(), names = Map<Text, Size>()
+  var is_flown = List.filled(flights.size, false)
+  for at, row in rows {
+    name = row.cells.aircraft
+    if names.has(name) { fail row.error("aircraft {name} is listed twice") }
+    names[name] = at
 
     var legs = List<Size>()
     for number in row.cells.flights.words() {
@@ -30,73 +29,43 @@ pub fn read_turns(text: Str, flights: [Flight]) -> List<Turn> {
       legs.push(leg)
     }
 
-    rotations[aircraft] = follow_legs(row, legs, flights)
+    if legs.is_empty() { fail row.error("flights can't be blank") }
+    aircraft = Aircraft { name, turnaround: row.cells.turnaround, legs, next_day: none }
+    check_order(row, aircraft, flights)
+    fleet.push(aircraft)
   }
 
   if is_flown.find(false) is some(idle) {
     fail Sheet.aircraft.error("no aircraft flies flight {flights[idle].number}")
   }
 
-  var turns = List<Turn>()
-  for row in rows {
-    turns.extend(rotations[row.cells.aircraft].turns)
-    if overnight_turn(row, rotations, flights) is some(turn) { turns.push(turn) }
+  for at, row in rows {
+    name = row.cells.next_day else continue
+    next_day = names.get(name) else fail row.error("there's no aircraft {name}")
+    check_same_city(row, flights[fleet[at].last()], flights[fleet[next_day].first()])
+    fleet[at].next_day = next_day
   }
 
-  turns
+  fleet
 }
 
-fn follow_legs(row: Row<AircraftRow>, legs: [Size], flights: [Flight]) -> Rotation {
-  [first, ..] = legs else fail row.error("flights can't be blank")
-  starts = flights[first].departs.since_midnight
-  var last = first, ends = starts + flights[first].duration(), turns = List<Turn>()
-  for leg in legs[1..] {
-    ground = flights[last].arrives.until(flights[leg].departs)
-
-    // Without this, a flight that left just before its aircraft landed would be read as tomorrow's.
-    if ends + ground - starts >= minutes_per_day {
-      fail row.error("flight {flights[leg].number} departs before {flights[last].number} arrives")
+fn check_order(row: Row<AircraftRow>, aircraft: Aircraft, flights: [Flight]) {
+  for k in 1..aircraft.legs.size {
+    turn = turn_between(aircraft, aircraft.legs[k - 1], aircraft.legs[k], flights)
+    landed = flights[turn.inbound]
+    leaving = flights[turn.outbound]
+    if turn.ground < 0 {
+      fail row.error("flight {leaving.number} departs before {landed.number} arrives")
     }
 
-    turns.push(turn_between(row, last, leg, ground, flights))
-    ends += ground + flights[leg].duration()
-    last = leg
+    check_same_city(row, landed, leaving)
   }
-
-  Rotation { first, last, ends, turns }
 }
 
-// Returns none if the aircraft ends its day somewhere else, and nothing says what it flies next.
-fn overnight_turn(
-  row: Row<AircraftRow>,
-  rotations: Map<Text, Rotation>,
-  flights: [Flight],
-) -> Turn? {
-  today = rotations[row.cells.aircraft]
-  if row.cells.next_day is none and flights[today.last].to != flights[today.first].from {
-    return none
-  }
-
-  name = row.cells.next_day else row.cells.aircraft
-  tomorrow = rotations.get(name) else fail row.error("there's no aircraft {name}")
-  ground = minutes_per_day + flights[tomorrow.first].departs.since_midnight - today.ends
-  turn_between(row, today.last, tomorrow.first, ground, flights)
-}
-
-fn turn_between(
-  row: Row<AircraftRow>,
-  inbound: Size,
-  outbound: Size,
-  ground: Int,
-  flights: [Flight],
-) -> Turn {
-  landed = flights[inbound]
-  leaving = flights[outbound]
+fn check_same_city(row: Row<AircraftRow>, landed: Flight, leaving: Flight) {
   if landed.to != leaving.from {
     fail row.error(
       "{landed.number} lands at {landed.to}, but {leaving.number} leaves from {leaving.from}"
     )
   }
-
-  Turn { aircraft: row.cells.aircraft, inbound, outbound, ground, turnaround: row.cells.turnaround }
 }

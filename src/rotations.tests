@@ -7,25 +7,11 @@ const flights = """
   F4,BOM,DEL,01:10,03:00,90,T1,0,0
   """
 
-fn turns(aircraft: Str) -> Text {
-  network = Sample { flights, aircraft }.network()
-  network.turns.map(turn => "F{turn.inbound + 1}-F{turn.outbound + 1} {turn.ground}").join(", ")
-}
-
-test "an aircraft that ends where it began also turns overnight" {
-  expect turns("A,30,F1 F2,\nB,30,F4 F3,") == "F1-F2 870, F2-F1 330, F4-F3 290"
-}
-
-test "an aircraft may fly another's sequence the next day" {
-  expect turns("A,30,F1 F2,B\nB,30,F4 F3,") == "F1-F2 870, F2-F4 40, F4-F3 290"
-}
-
-test "a sequence may run past midnight" {
-  expect turns("A,30,F2 F4 F3,\nB,30,F1,") == "F2-F4 40, F4-F3 290"
-}
-
-test "an aircraft that isn't back in time for tomorrow has less than no time on the ground" {
-  expect turns("A,30,F2 F1,C\nB,30,F4,\nC,30,F3,") == "F2-F1 330, F1-F3 -10"
+test "reads each aircraft's turnaround, flights and next day" {
+  expect Sample { flights, aircraft: "A,30,F1  F2,B\nB,45,F4 F3," }.network().fleet == [
+    Aircraft { name: "A", turnaround: 30, legs: [0, 1], next_day: 1 },
+    Aircraft { name: "B", turnaround: 45, legs: [3, 2], next_day: none },
+  ]
 }
 
 fn aircraft_refusal(aircraft: Str) -> Text { refusal(Sample { flights, aircraft }.files()) }

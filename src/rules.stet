@@ -1,14 +1,13 @@
 // The rules that a schedule has to keep to be flown. A schedule is given as a shift for each
 // flight.
 import ./clock { ClockTime, minutes_per_day }
-import ./network { Flight, Network, RunwayLimit, Shift, Turn }
+import ./network { Flight, Network, RunwayLimit, Shift }
+import ./turns { Turn, are_long_enough, find_turns, keeps_turnarounds }
 
 pub spec fn is_flyable(network: Network, shifts: [Shift]) -> Bool {
   shifts.size == network.flights.size
     and every i, flight in network.flights { -flight.earlier <= shifts[i] <= flight.later }
-    and every turn in network.turns {
-      turn.ground + shifts[turn.outbound] - shifts[turn.inbound] >= turn.turnaround
-    }
+    and keeps_turnarounds(network, shifts)
     and every limit in network.runway_limits { keeps_runway_limit(limit, network.flights, shifts) }
 }
 
@@ -49,11 +48,25 @@ pub fn find_breaches(network: Network, shifts: [Shift]) -> List<Breach> {
     if not flight.may_shift(shifts[i]) { breaches.push(:moved_too_far(flight)) }
   }
 
-  for turn in network.turns {
+  turns = find_turns(network)
+  spec within_leeway = breaches.is_empty()
+  prove within_leeway
+    == every i, flight in network.flights { -flight.earlier <= shifts[i] <= flight.later }
+  prove are_long_enough(turns, shifts) == keeps_turnarounds(network, shifts)
+  for i, turn in turns {
+    invariant breaches.is_empty() == (within_leeway and are_long_enough(turns[..i], shifts))
+
     if turn.spare_minutes(shifts) < 0 { breaches.push(:short_turn(turn)) }
   }
 
-  for limit in network.runway_limits {
+  spec within_turns = breaches.is_empty()
+  prove within_turns == (within_leeway and keeps_turnarounds(network, shifts))
+  for i, limit in network.runway_limits {
+    invariant breaches.is_empty()
+      == (within_turns and every j in 0..i {
+        keeps_runway_limit(network.runway_limits[j], network.flights, shifts)
+      })
+
     if find_crowded_span(limit, network.flights, shifts) is some(start) {
       breaches.push(:crowded_runway(limit, start))
     }

@@ -1,7 +1,8 @@
 // A schedule that's being changed. Moving a flight drags along the others that its aircraft flies.
 import ./clock { minutes_per_day }
-import ./network { Network, Shift, Turn }
+import ./network { Network, Shift }
 import ./runway_load { RunwayLoad }
+import ./turns { Turn, find_turns }
 
 // Flights move by whole multiples of this many minutes.
 pub type Step = Int where 1 <= it < minutes_per_day
@@ -20,7 +21,7 @@ pub type Timetable {
 // Begins as the supplied schedule.
 pub fn Timetable.new(network: Network, step: Step) -> Timetable {
   var turns_by_flight = List.filled(network.flights.size, List<Turn>())
-  for turn in network.turns {
+  for turn in find_turns(network) {
     turns_by_flight[turn.inbound].push(turn)
     turns_by_flight[turn.outbound].push(turn)
   }

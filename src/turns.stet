@@ -1,0 +1,139 @@
+// Finds the turns that each aircraft makes between its flights, including the one overnight.
+import ./clock { Minutes, minutes_per_day }
+import ./network { Aircraft, Flight, Network, Shift }
+
+// The turnaround rule, in terms of each aircraft's flights and their times.
+pub spec fn keeps_turnarounds(network: Network, shifts: [Shift]) -> Bool {
+  require shifts.size == network.flights.size
+
+  every at in 0..network.fleet.size { keeps_turnaround(network, at, shifts) }
+}
+
+spec fn keeps_turnaround(network: Network, at: Int, shifts: [Shift]) -> Bool {
+  require 0 <= at < network.fleet.size and shifts.size == network.flights.size
+
+  flights = network.flights
+  aircraft = network.fleet[at]
+  legs = aircraft.legs
+  first = legs[0]
+  last = legs[legs.size - 1]
+  by_day = every k in 1..legs.size {
+    landing(flights[first], flights[legs[k - 1]], shifts[legs[k - 1]]) + aircraft.turnaround
+      <= takeoff(flights[first], flights[legs[k]], shifts[legs[k]])
+  }
+
+  // Nothing is known of tomorrow if the aircraft ends its day elsewhere, and has no `next_day`.
+  if aircraft.next_day is none and flights[last].to != flights[first].from { return by_day }
+
+  next = network.fleet[aircraft.next_day else at].legs[0]
+  by_day
+    and landing(flights[first], flights[last], shifts[last]) + aircraft.turnaround
+      <= minutes_per_day + flights[next].departs.since_midnight + shifts[next]
+}
+
+// In minutes from the midnight before `first`, which is the aircraft's first flight of the day. A
+// flight that's earlier than that one by the clock leaves after the next midnight.
+spec fn takeoff(first: Flight, flight: Flight, shift: Int) -> Int {
+  minute = flight.departs.since_midnight
+  shift + if minute < first.departs.since_midnight { minute + minutes_per_day } else { minute }
+}
+
+spec fn landing(first: Flight, flight: Flight, shift: Int) -> Int {
+  takeoff(first, flight, shift)
+    + (flight.arrives.since_midnight - flight.departs.since_midnight).floor_mod(minutes_per_day)
+}
+
+// An aircraft's stay on the ground between two flights, which are positions in the list of flights.
+pub data Turn {
+  aircraft: Text,
+  inbound: Size,
+  outbound: Size,
+  ground: Int,  // Its length in minutes, in the supplied schedule.
+  turnaround: Minutes,
+}
+
+// This is negative if the turn is too short.
+pub fn Turn.spare_minutes(self, shifts: [Shift]) -> Int {
+  @ground + shifts[@outbound] - shifts[@inbound] - @turnaround
+}
+
+pub spec fn are_long_enough(turns: [Turn], shifts: [Shift]) -> Bool {
+  every turn in turns {
+    turn.inbound < shifts.size
+      and turn.outbound < shifts.size
+      and turn.ground + shifts[turn.outbound] - shifts[turn.inbound] >= turn.turnaround
+  }
+}
+
+pub fn find_turns(network: Network) -> List<Turn> {
+  // No turn is missing, and each has its true length, however the flights are moved.
+  claim every shifts: List<Shift> {
+    if shifts.size == network.flights.size {
+      are_long_enough(result, shifts) == keeps_turnarounds(network, shifts)
+    }
+  }
+
+  var turns = List<Turn>()
+  for at in 0..network.fleet.size {
+    invariant every shifts: List<Shift> {
+      if shifts.size == network.flights.size {
+        are_long_enough(turns, shifts)
+          == every done in 0..at { keeps_turnaround(network, done, shifts) }
+      }
+    }
+
+    turns.append(turns_of(network, at))
+  }
+
+  turns
+}
+
+fn turns_of(network: Network, at: Size) -> List<Turn> {
+  require at < network.fleet.size
+  claim every shifts: List<Shift> {
+    if shifts.size == network.flights.size {
+      are_long_enough(result, shifts) == keeps_turnaround(network, at, shifts)
+    }
+  }
+
+  aircraft = network.fleet[at]
+  legs = aircraft.legs
+  var turns = List.filled_by(
+    legs.size - 1,
+    k => turn_between(aircraft, legs[k], legs[k + 1], network.flights),
+  )
+  if flown_tomorrow(network.fleet, at, network.flights) is some(tomorrow) {
+    turns.push(overnight_turn(aircraft, network.fleet[tomorrow], network.flights))
+  }
+
+  turns
+}
+
+// The ground time is negative if the flights are out of order.
+pub fn turn_between(aircraft: Aircraft, inbound: Size, outbound: Size, flights: [Flight]) -> Turn {
+  lands = leaves_at(aircraft, inbound, flights) + flights[inbound].duration()
+  ground = leaves_at(aircraft, outbound, flights) - lands
+  Turn { aircraft: aircraft.name, inbound, outbound, ground, turnaround: aircraft.turnaround }
+}
+
+fn overnight_turn(today: Aircraft, tomorrow: Aircraft, flights: [Flight]) -> Turn {
+  inbound = today.last()
+  outbound = tomorrow.first()
+  lands = leaves_at(today, inbound, flights) + flights[inbound].duration()
+  ground = minutes_per_day + leaves_at(tomorrow, outbound, flights) - lands
+  Turn { aircraft: today.name, inbound, outbound, ground, turnaround: today.turnaround }
+}
+
+// In minutes from the midnight before the aircraft's first flight.
+fn leaves_at(aircraft: Aircraft, leg: Size, flights: [Flight]) -> Int {
+  starts = flights[aircraft.first()].departs
+  starts.since_midnight + starts.until(flights[leg].departs)
+}
+
+// Returns the position of the aircraft whose flights this one flies tomorrow. That's none if it
+// ends its day somewhere else, and nothing says what it flies next.
+pub fn flown_tomorrow(fleet: [Aircraft], at: Size, flights: [Flight]) -> Size? {
+  aircraft = fleet[at]
+  if aircraft.next_day is some(named) { return named }
+  if flights[aircraft.last()].to == flights[aircraft.first()].from { at } else { none }
+}
