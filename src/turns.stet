@@ -137,3 +137,56 @@ pub fn flown_tomorrow(fleet: [Aircraft], at: Size, flights: [Flight]) -> Size? {
   if aircraft.next_day is some(named) { return named }
   if flights[aircraft.last()].to == flights[aircraft.first()].from { at } else { none }
 }
+
+// An aircraft that repeats its day is never wanted for two flights at once. By the revised clock
+// times alone, none of its flights leaves until another has landed and been turned around.
+pub proof fn is_never_needed_twice(network: Network, shifts: [Shift], at: Size, i: Size, j: Size) {
+  require shifts.size == network.flights.size and keeps_turnarounds(network, shifts)
+  require every flight in network.flights { flight.departs != flight.arrives }
+  require at < network.fleet.size and flown_tomorrow(network.fleet, at, network.flights) == at
+
+  spec legs = network.fleet[at].legs
+
+  require i < legs.size and j < legs.size and i != j
+
+  spec one = network.flights[legs[i]]
+  spec other = network.flights[legs[j]]
+  claim one.departs.plus(shifts[legs[i]]).until(other.departs.plus(shifts[legs[j]]))
+    >= one.duration() + network.fleet[at].turnaround
+
+  prove keeps_turnaround(network, at, shifts)
+  flies_in_order(network, shifts, at, 0, min(i, j))
+  flies_in_order(network, shifts, at, min(i, j), max(i, j))
+  flies_in_order(network, shifts, at, max(i, j), legs.size - 1)
+  first = network.flights[legs[0]]
+  last = legs[legs.size - 1]
+  prove landing(first, network.flights[last], shifts[last]) + network.fleet[at].turnaround
+    <= minutes_per_day + takeoff(first, first, shifts[legs[0]])
+  gap = takeoff(first, other, shifts[legs[j]]) - takeoff(first, one, shifts[legs[i]])
+  prove one.duration() > 0 and other.duration() > 0
+  prove one.duration() + network.fleet[at].turnaround
+    <= (if i < j { gap } else { gap + minutes_per_day })
+    < minutes_per_day
+  matches_the_clock(first, one, shifts[legs[i]], other, shifts[legs[j]])
+}
+
+proof fn matches_the_clock(first: Flight, a: Flight, a_shift: Shift, b: Flight, b_shift: Shift) {
+  claim a.departs.plus(a_shift).until(b.departs.plus(b_shift))
+    == (takeoff(first, b, b_shift) - takeoff(first, a, a_shift)).floor_mod(minutes_per_day)
+}
+
+// What holds from one flight to the next holds from any flight to a later one.
+proof fn flies_in_order(network: Network, shifts: [Shift], at: Size, i: Int, j: Int) {
+  require shifts.size == network.flights.size and at < network.fleet.size
+  require keeps_turnaround(network, at, shifts) and 0 <= i <= j < network.fleet[at].legs.size
+
+  spec legs = network.fleet[at].legs
+  spec first = network.flights[legs[0]]
+  claim i == j
+    or landing(first, network.flights[legs[i]], shifts[legs[i]]) + network.fleet[at].turnaround
+      <= takeoff(first, network.flights[legs[j]], shifts[legs[j]])
+
+  decreases j
+
+  if i < j { flies_in_order(network, shifts, at, i, j - 1) }
+}
