@@ -42,7 +42,9 @@ FlightRow is csv.Csv
 
 fn read_flights(text: Str, cities: Map<Text, City>, hub: Str) -> List<Flight> {
   claim if succeeds {
-    every flight in result { cities.has(flight.from) and cities.has(flight.to) }
+    every flight in result {
+      cities.has(flight.from) and cities.has(flight.to) and flight.departs != flight.arrives
+    }
   }
 
   var flights = List<Flight>(), numbers = Set<Text>()

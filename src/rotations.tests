@@ -20,6 +20,7 @@ test aircraft_refusal {
   "A,30,F9,"                  => "aircraft.csv, line 2: there's no flight F9 in flights.csv"
   "A,30,F1,\nA,30,F2,"        => "aircraft.csv, line 3: aircraft A is listed twice"
   "A,30,F1,\nB,30,F1,"        => "aircraft.csv, line 3: flight F1 is flown twice"
+  "A,30,F1 F2 F1,"            => "aircraft.csv, line 2: flight F1 is flown twice"
   "A,30,F1 F2 F4,"            => "aircraft.csv: no aircraft flies flight F3"
   "A,30,F4 F1,"               => "aircraft.csv, line 2: F4 lands at DEL, but F1 leaves from BOM"
   "A,30,F1 F3,"               => "aircraft.csv, line 2: flight F3 departs before F1 arrives"
