@@ -2,7 +2,7 @@
 import ./connections { Route, find_routes }
 import ./network { Network }
 import ./seating { Seating }
-import ./timetable { Step, Timetable }
+import ./timetable { Step, Timetable, is_whole_steps }
 
 pub data Move { flight: Size, shift: Int }
 
@@ -45,6 +45,9 @@ pub fn Draft.has_routes(self, flight: Size) -> Bool { not @routes_by_flight[flig
 
 // Makes the moves together, and keeps them if they can be flown and `accept` likes the new score.
 pub fn Draft.attempt(edit self, moves: [Move], accept: fn(Score) -> Bool) -> Bool {
+  proved require every move in moves { is_whole_steps(move.shift, @timetable.step) }
+  claim @timetable.step == old @timetable.step
+
   is_flyable = moves.all(move => @timetable.drag(@network, move.flight, move.shift))
     and @timetable.fits_runways()
   if is_flyable {

@@ -29,6 +29,11 @@ pub fn make_plan(network: Network, step: Step) -> Plan {
     }
   }
 
+  // Flights move by whole steps.
+  claim if succeeds {
+    every shift in result.shifts { shift.floor_mod(step) == 0 }
+  }
+
   // The airline never loses passengers overall, and never changes its schedule for nothing.
   claim if succeeds {
     result.after.sum(booking => booking.passengers)

@@ -4,16 +4,18 @@ import ./clock { minutes_per_day }
 import ./connections { Route }
 import ./draft { Draft, Move }
 import ./network { Flight, Network, Shift }
-import ./timetable { Step }
+import ./timetable { Step, is_whole_steps }
 
 pub fn propose_shifts(network: Network, step: Step) -> List<Shift> {
+  claim every shift in result { is_whole_steps(shift, step) }
+
   // Annealing usually does better, but it can wander off from an easy gain.
   var nearby = Draft(network, step)
-  climb(edit nearby, step)
+  climb(edit nearby)
 
   var annealed = Draft(network, step)
-  anneal(edit annealed, step)
-  climb(edit annealed, step)
+  anneal(edit annealed)
+  climb(edit annealed)
 
   if annealed.score().beats(nearby.score()) {
     annealed.timetable.shifts
@@ -31,7 +33,10 @@ const minute_cost = 0.01
 
 // Simulated annealing: makes random moves, and keeps some that lose passengers, fewer as it goes.
 // That lets a bank of flights form even though its first few moves don't pay.
-fn anneal(edit draft: Draft, step: Step) {
+fn anneal(edit draft: Draft) {
+  claim draft.timetable.step == old draft.timetable.step
+
+  step = draft.timetable.step
   choices = draft.network.flights.map(flight => allowed_shifts(flight, step))
   var movable = List<Size>(), at_hub = List<Size>()
   for i in 0..choices.size {
@@ -74,17 +79,22 @@ fn typical_route_capacity(draft: Draft) -> F64 {
 }
 
 // Makes every move that improves the score, until there's none left.
-fn climb(edit draft: Draft, step: Step) {
+fn climb(edit draft: Draft) {
+  claim draft.timetable.step == old draft.timetable.step
+
   loop {
     before = draft.score()
-    move_each_flight(edit draft, step)
-    join_each_route(edit draft, step)
+    move_each_flight(edit draft)
+    join_each_route(edit draft)
     restore_pairs(edit draft)
     if draft.score() == before { return }
   }
 }
 
-fn move_each_flight(edit draft: Draft, step: Step) {
+fn move_each_flight(edit draft: Draft) {
+  claim draft.timetable.step == old draft.timetable.step
+
+  step = draft.timetable.step
   for flight in 0..draft.network.flights.size {
     for shift in allowed_shifts(draft.network.flights[flight], step) {
       if shift == draft.timetable.shifts[flight] { continue }
@@ -95,7 +105,10 @@ fn move_each_flight(edit draft: Draft, step: Step) {
 
 // Some connections need both of their flights to move, and neither move pays by itself. This tries
 // each way of sharing the change between the two.
-fn join_each_route(edit draft: Draft, step: Step) {
+fn join_each_route(edit draft: Draft) {
+  claim draft.timetable.step == old draft.timetable.step
+
+  step = draft.timetable.step
   for at in 0..draft.routes.size {
     route = draft.routes[at]
     gap = wait_change_to_connect(draft, route, step)
@@ -112,6 +125,8 @@ fn join_each_route(edit draft: Draft, step: Step) {
 
 // Returns the smallest change, in whole steps, that makes the route's wait long or short enough.
 fn wait_change_to_connect(draft: Draft, route: Route, step: Step) -> Int {
+  claim is_whole_steps(result, step)
+
   if route.connects(draft.network, draft.timetable.shifts) { return 0 }
   wait = route.wait(draft.network, draft.timetable.shifts)
   longer = (route.min_wait - wait).floor_mod(minutes_per_day).round_up(step)
@@ -137,11 +152,15 @@ fn restore_pairs(edit draft: Draft) {
 }
 
 fn keep_if_better(edit draft: Draft, moves: [Move]) {
+  proved require every move in moves { is_whole_steps(move.shift, draft.timetable.step) }
+
   before = draft.score()
   _ = draft.attempt(moves, score => score.beats(before))
 }
 
 fn allowed_shifts(flight: Flight, step: Step) -> List<Int> {
+  claim every shift in result { is_whole_steps(shift, step) }
+
   steps_earlier = flight.earlier / step
   List.filled_by(steps_earlier + flight.later / step + 1, i => (i - steps_earlier) * step)
 }

@@ -77,7 +77,7 @@ test "flights that have traded places for nothing are put back" {
 
   var draft = Draft(network, 40)
   expect draft.attempt([Move { flight: 0, shift: 40 }, Move { flight: 1, shift: -40 }], _ => true)
-  climb(edit draft, 40)
+  climb(edit draft)
   expect draft.timetable.shifts == [0, 0]
 }
 
@@ -86,6 +86,6 @@ test "climbing alone shares a change between two flights" {
   flights = "F1,BOM,DEL,06:00,08:00,90,T1,10,10\nF2,DEL,SXR,{times},80,T1,10,10"
   network = Sample { flights }.network()
   var draft = Draft(network, 5)
-  climb(edit draft, 5)
+  climb(edit draft)
   expect draft.timetable.shifts.map(shift => Int(shift)) == shifts
 }

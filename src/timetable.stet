@@ -7,16 +7,21 @@ import ./turns { Turn, find_turns }
 // Flights move by whole multiples of this many minutes.
 pub type Step = Int where 1 <= it < minutes_per_day
 
+pub spec fn is_whole_steps(minutes: Int, step: Step) -> Bool { minutes.floor_mod(step) == 0 }
+
 pub data Change { flight: Size, previous: Shift }
 
 pub type Timetable {
   pub readonly shifts: List<Shift>,
   pub readonly minutes_moved: Int = 0,      // Added up over all flights, whichever way they moved.
   pub readonly changes: List<Change> = [],  // Those since the last `keep` or `undo`, oldest first.
-  step: Step,
+  pub readonly step: Step,
   turns_by_flight: List<List<Turn>>,
   runways: RunwayLoad,
 }
+  claim every shift in @shifts { is_whole_steps(shift, @step) }
+  claim every change in @changes { is_whole_steps(change.previous, @step) }
+  claim every method { @step == old @step }
 
 // Begins as the supplied schedule.
 pub fn Timetable.new(network: Network, step: Step) -> Timetable {
@@ -32,6 +37,8 @@ pub fn Timetable.new(network: Network, step: Step) -> Timetable {
 // Moves a flight, and pushes others the same way by the fewest steps that keep their turnarounds.
 // Returns false if a flight would have to move further than it may. The caller then has to `undo`.
 pub fn Timetable.drag(edit self, network: Network, flight: Size, shift: Int) -> Bool {
+  proved require is_whole_steps(shift, @step)
+
   var next = @changes.size
   if not @shift_if_allowed(network, flight, shift) { return false }
   while next < @changes.size {
@@ -48,6 +55,8 @@ pub fn Timetable.drag(edit self, network: Network, flight: Size, shift: Int) -> 
 
 // If `moved` has made the turn too short, returns the turn's other flight and the shift it needs.
 fn Timetable.push_for(self, turn: Turn, moved: Size) -> (Size, Int)? {
+  claim if result is some((_, shift)) { is_whole_steps(shift, @step) }
+
   shortfall = -turn.spare_minutes(@shifts)
   if shortfall <= 0 { return none }
   push = shortfall.round_up(@step)
@@ -68,6 +77,8 @@ pub fn Timetable.undo(edit self) {
 }
 
 fn Timetable.shift_if_allowed(edit self, network: Network, flight: Size, shift: Int) -> Bool {
+  proved require is_whole_steps(shift, @step)
+
   if not network.flights[flight].may_shift(shift) { return false }
   @changes.push(Change { flight, previous: @shifts[flight] })
   @set_shift(flight, shift)
@@ -75,6 +86,8 @@ fn Timetable.shift_if_allowed(edit self, network: Network, flight: Size, shift: 
 }
 
 fn Timetable.set_shift(edit self, flight: Size, shift: Shift) {
+  proved require is_whole_steps(shift, @step)
+
   @runways.move_flight(flight, @shifts[flight], shift)
   @minutes_moved += shift.abs() - @shifts[flight].abs()
   @shifts[flight] = shift
