@@ -28,11 +28,22 @@ pub spec fn is_connection(network: Network, shifts: [Shift], route: Route) -> Bo
   route.min_wait <= (leaves - lands).floor_mod(minutes_per_day) <= network.hub.max_wait
 }
 
+pub spec fn has_no_repeats<T: Exact + Equal>(items: [T]) -> Bool {
+  every j in 0..items.size {
+    every i in 0..j { items[i] != items[j] }
+  }
+}
+
 pub fn find_routes(network: Network) -> List<Route> {
   claim every route: Route { result.has(route) == is_route(network, route) }
+  claim has_no_repeats(result)
 
   var routes = List<Route>()
-  for market in 0..network.markets.size { routes.append(routes_for(network, market)) }
+  for market in 0..network.markets.size {
+    invariant has_no_repeats(routes) and every route in routes { route.market < market }
+
+    routes.append(routes_for(network, market))
+  }
 
   routes
 }
@@ -43,12 +54,15 @@ fn routes_for(network: Network, market: Size) -> List<Route> {
     result.has(route) == (is_route(network, route) and route.market == market)
   }
 
+  claim has_no_repeats(result)
+
   pair = network.markets[market]
   if not network.hub.allows_detour(pair) { return [] }
   arrivals = flights_between(network, pair.from, network.hub.code)
   departures = flights_between(network, network.hub.code, pair.to)
   var routes = List<Route>()
   for i, arrival in arrivals {
+    invariant has_no_repeats(routes)
     invariant every route: Route {
       routes.has(route)
         == (is_route(network, route)
@@ -57,6 +71,7 @@ fn routes_for(network: Network, market: Size) -> List<Route> {
     }
 
     for j, departure in departures {
+      invariant has_no_repeats(routes)
       invariant every route: Route {
         routes.has(route)
           == (is_route(network, route)
@@ -79,6 +94,8 @@ fn flights_between(network: Network, from: Str, to: Str) -> List<Size> {
     result.has(i)
       == (network.flights.get(i) is some(flight) and flight.from == from and flight.to == to)
   }
+
+  claim has_no_repeats(result)
 
   var found = List<Size>()
   for i, flight in network.flights {
@@ -113,6 +130,7 @@ pub fn Route.could_connect(self, network: Network) -> Bool {
 pub fn find_connections(network: Network, shifts: [Shift]) -> List<Route> {
   require shifts.size == network.flights.size
   claim every route: Route { result.has(route) == is_connection(network, shifts, route) }
+  claim has_no_repeats(result)
 
   find_routes(network).filter(route => route.connects(network, shifts))
 }

@@ -46,3 +46,14 @@ test "a move that's turned down leaves every passenger in place" (moves: List<(L
     expect draft.seating.ledger.bookings == before
   }
 }
+
+test "no open route has room left, after any moves" (moves: List<(Leg, Steps, Bool)>) {
+  network = Sample { ..bank(), flights: bank().flights.replace("99", "5") }.network()
+  var draft = Draft(network, 5)
+  for (flight, steps, is_wanted) in moves {
+    _ = draft.attempt([Move { flight, shift: steps * 5 }], _ => is_wanted)
+    for at, is_open in draft.seating.is_open {
+      expect not is_open or draft.seating.ledger.room(at) == 0
+    }
+  }
+}

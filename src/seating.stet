@@ -4,7 +4,7 @@
 // way to share those is NP-hard, so this fills the connections in turn, and then has each one try
 // to displace its rivals, which are the others that draw on one of its flights or on its market.
 import random
-import ./connections { Route, find_connections, is_connection }
+import ./connections { Route, find_connections, has_no_repeats, is_connection }
 import ./ledger { Booking, Ledger, passengers_in_market, passengers_on_flight }
 import ./network { Network, Shift }
 
@@ -151,14 +151,23 @@ pub fn Seating.settle(edit self) {
   }
 }
 
-// Whether these are exactly the schedule's connections, with no more passengers than seats or
-// demand.
+// Whether these are exactly the schedule's connections, once each, with no more passengers than
+// seats or demand, and with no room for one more on any of them.
 pub spec fn is_fair_count(network: Network, shifts: [Shift], bookings: [Booking]) -> Bool {
   (every route: Route {
     bookings.any(booking => booking.route == route) == is_connection(network, shifts, route)
   })
+    and has_no_repeats(bookings.map(booking => booking.route))
     and (every i, flight in network.flights { passengers_on_flight(bookings, i) <= flight.seats })
     and (every i, market in network.markets { passengers_in_market(bookings, i) <= market.demand })
+    and (every booking in bookings { is_full(network, bookings, booking.route) })
+}
+
+spec fn is_full(network: Network, bookings: [Booking], route: Route) -> Bool {
+  network.flights.get(route.arrival)?.seats == passengers_on_flight(bookings, route.arrival)
+    or network.flights.get(route.departure)?.seats
+      == passengers_on_flight(bookings, route.departure)
+    or network.markets.get(route.market)?.demand == passengers_in_market(bookings, route.market)
 }
 
 // Returns each connection that the schedule offers, with the passengers who are counted on it.
@@ -170,5 +179,43 @@ pub fn count_passengers(network: Network, shifts: [Shift]) -> List<Booking> {
   var seating = Seating(network, connections)
   for at in 0..connections.size { seating.open(at) }
   seating.settle()
-  seating.ledger.bookings
+  prove seating.ledger.bookings.map(booking => booking.route) == connections
+  finish_count(network, shifts, seating.ledger)
+}
+
+// Fills any room that's left. `settle` is meant to leave none, but this way the count doesn't
+// depend on that.
+fn finish_count(network: Network, shifts: [Shift], take ledger: Ledger) -> List<Booking> {
+  proved require ledger.seats == network.flights.map(flight => flight.seats)
+  proved require ledger.demand == network.markets.map(market => market.demand)
+  spec routes = (old ledger).bookings.map(booking => booking.route)
+  proved require has_no_repeats(routes)
+  proved require every route: Route { routes.has(route) == is_connection(network, shifts, route) }
+  claim is_fair_count(network, shifts, result)
+
+  for at in 0..ledger.bookings.size {
+    invariant every done in 0..at { ledger.room(done) == 0 }
+
+    fill(edit ledger, at)
+  }
+
+  spec bookings = ledger.bookings
+  prove bookings.map(booking => booking.route) == routes
+  prove every route: Route {
+    bookings.any(booking => booking.route == route) == routes.has(route)
+  }
+
+  prove every i, flight in network.flights {
+    passengers_on_flight(bookings, i) + ledger.seats_left[i] == flight.seats
+  }
+
+  prove every i, market in network.markets {
+    passengers_in_market(bookings, i) + ledger.demand_left[i] == market.demand
+  }
+
+  prove every at, booking in bookings {
+    ledger.room(at) == 0 and is_full(network, bookings, booking.route)
+  }
+
+  ledger.bookings
 }
