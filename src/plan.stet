@@ -1,9 +1,10 @@
 // Decides on the revised schedule. Nothing that the search proposes is trusted until it's checked.
+import ./connections { is_connection }
 import ./ledger { Booking }
 import ./network { Network, Shift }
 import ./rules { Breach, find_breaches, is_flyable }
 import ./search
-import ./seating { count_passengers, is_fair_count }
+import ./seating { count_from, count_passengers, is_fair_count, still_connecting }
 import ./timetable { Step }
 
 // A shift for each flight, and the connections before and after those shifts.
@@ -41,6 +42,19 @@ pub fn make_plan(network: Network, step: Step) -> Plan {
       or (result.shifts.all(shift => shift == 0) and result.after == result.before)
   }
 
+  // Nobody is called a gain who could make the same connection in the supplied schedule.
+  claim if succeeds {
+    result.before.sum(booking => booking.passengers)
+      >= still_connecting(network, network.no_shifts(), result.after)
+  }
+
+  // So flights only move if somebody travels on a connection that didn't exist before.
+  claim if succeeds and result.shifts.any(shift => shift != 0) {
+    any booking in result.after {
+      booking.passengers > 0 and not is_connection(network, network.no_shifts(), booking.route)
+    }
+  }
+
   unchanged = network.no_shifts()
   breaches = find_breaches(network, unchanged)
   if not breaches.is_empty() { fail Unflyable { breaches } }
@@ -48,8 +62,12 @@ pub fn make_plan(network: Network, step: Step) -> Plan {
   shifts = search.propose_shifts(network, step)
   if not find_breaches(network, shifts).is_empty() { panic("the search keeps the rules") }
 
-  before = count_passengers(network, unchanged)
+  // Counting is a heuristic, so the revised schedule's count may have found a better way to share
+  // seats that the supplied one had too. That mustn't pass as a gain.
   after = count_passengers(network, shifts)
+  fresh = count_passengers(network, unchanged)
+  carried = count_from(network, unchanged, after)
+  before = if total_passengers(carried) > total_passengers(fresh) { carried } else { fresh }
   if total_passengers(after) > total_passengers(before) {
     Plan { shifts, before, after }
   } else {

@@ -88,3 +88,26 @@ test "a damaged file is refused or planned, without a panic" (
   plan = make_plan(network, 5) catch _ { return }
   expect plan.shifts.size == 2
 }
+
+// Counted afresh, this schedule carries 20, though there's room for 21. Moving F5 adds only one.
+test "passengers whom the supplied schedule could carry aren't reported as a gain" {
+  network = Sample {
+    flights: """
+      F1,BOM,DEL,05:00,08:00,8,T1,0,0
+      F2,HYD,DEL,05:00,08:40,4,T1,0,0
+      F3,BOM,DEL,05:00,08:50,16,T1,0,0
+      F4,BLR,DEL,05:00,08:30,8,T1,0,0
+      F5,DEL,SXR,09:20,13:20,3,T1,10,10
+      F6,DEL,SXR,09:20,13:20,3,T1,0,0
+      F7,DEL,IXC,09:50,13:20,12,T1,0,0
+      F8,DEL,IXC,09:00,13:20,8,T1,0,0
+      F9,DEL,ATQ,09:20,13:20,7,T1,0,0
+      """,
+    aircraft: List.filled_by(9, i => "A{i},30,F{i + 1},").join("\n"),
+    cities: Sample {}.cities + "\nHYD,17.24,78.43\nATQ,31.71,74.80",
+    demand: "BLR,ATQ,1\nBLR,IXC,11\nBOM,SXR,9\nBOM,IXC,8\nHYD,SXR,1",
+  }.network()
+
+  plan = make_plan(network, 10)
+  expect (total_passengers(plan.before), total_passengers(plan.after)) == (21, 22)
+}

@@ -4,7 +4,7 @@
 // way to share those is NP-hard, so this fills the connections in turn, and then has each one try
 // to displace its rivals, which are the others that draw on one of its flights or on its market.
 import random
-import ./connections { Route, find_connections, has_no_repeats, is_connection }
+import ./connections { Route, find_connections, has_no_repeats, is_connection, is_route }
 import ./ledger { Booking, Ledger, passengers_in_market, passengers_on_flight }
 import ./network { Network, Shift }
 
@@ -158,9 +158,13 @@ pub spec fn is_fair_count(network: Network, shifts: [Shift], bookings: [Booking]
     bookings.any(booking => booking.route == route) == is_connection(network, shifts, route)
   })
     and has_no_repeats(bookings.map(booking => booking.route))
-    and (every i, flight in network.flights { passengers_on_flight(bookings, i) <= flight.seats })
-    and (every i, market in network.markets { passengers_in_market(bookings, i) <= market.demand })
+    and is_within_capacity(network, bookings)
     and (every booking in bookings { is_full(network, bookings, booking.route) })
+}
+
+spec fn is_within_capacity(network: Network, bookings: [Booking]) -> Bool {
+  (every i, flight in network.flights { passengers_on_flight(bookings, i) <= flight.seats })
+    and (every i, market in network.markets { passengers_in_market(bookings, i) <= market.demand })
 }
 
 spec fn is_full(network: Network, bookings: [Booking], route: Route) -> Bool {
@@ -183,8 +187,60 @@ pub fn count_passengers(network: Network, shifts: [Shift]) -> List<Booking> {
   finish_count(network, shifts, seating.ledger)
 }
 
-// Fills any room that's left. `settle` is meant to leave none, but this way the count doesn't
-// depend on that.
+// How many of these passengers could make the same connections in this schedule.
+pub spec fn still_connecting(network: Network, shifts: [Shift], bookings: [Booking]) -> Int {
+  bookings.sum(booking => if is_connection(network, shifts, booking.route) {
+    booking.passengers
+  } else {
+    0
+  })
+}
+
+// Counts a schedule's passengers, beginning with those of another schedule who can still connect.
+pub fn count_from(network: Network, shifts: [Shift], other: [Booking]) -> List<Booking> {
+  require shifts.size == network.flights.size
+  proved require every booking in other { is_route(network, booking.route) }
+  proved require has_no_repeats(other.map(booking => booking.route))
+  proved require is_within_capacity(network, other)
+  claim is_fair_count(network, shifts, result)
+  claim result.sum(booking => booking.passengers) >= still_connecting(network, shifts, other)
+
+  kept = other.filter(booking => booking.route.connects(network, shifts))
+  prove every booking in other {
+    booking.route.connects(network, shifts) == is_connection(network, shifts, booking.route)
+  }
+
+  prove kept.sum(booking => booking.passengers) == still_connecting(network, shifts, other)
+  prove is_within_capacity(network, kept)
+  kept_routes = kept.map(booking => booking.route)
+  prove has_no_repeats(kept_routes)
+  seen = Set.of(kept_routes)
+  others = find_connections(network, shifts).filter(route => not seen.has(route))
+  prove has_no_repeats(others)
+  routes = kept_routes + others
+  prove has_no_repeats(routes)
+  prove every route: Route { routes.has(route) == is_connection(network, shifts, route) }
+  var ledger = Ledger(network, routes)
+  for at, booking in kept {
+    invariant ledger.total == kept[..at].sum(each => each.passengers)
+    invariant every i in 0..network.flights.size {
+      passengers_on_flight(ledger.bookings, i) == passengers_on_flight(kept[..at], i)
+    }
+
+    invariant every i in 0..network.markets.size {
+      passengers_in_market(ledger.bookings, i) == passengers_in_market(kept[..at], i)
+    }
+
+    prove is_within_capacity(network, kept[..at + 1])
+    prove ledger.bookings[at].route == booking.route
+    ledger.book(at, booking.passengers)
+  }
+
+  prove ledger.bookings.map(booking => booking.route) == routes
+  finish_count(network, shifts, ledger)
+}
+
+// Fills any room that's left. `settle` is meant to leave none, but no count depends on that.
 fn finish_count(network: Network, shifts: [Shift], take ledger: Ledger) -> List<Booking> {
   proved require ledger.seats == network.flights.map(flight => flight.seats)
   proved require ledger.demand == network.markets.map(market => market.demand)
@@ -192,6 +248,7 @@ fn finish_count(network: Network, shifts: [Shift], take ledger: Ledger) -> List<
   proved require has_no_repeats(routes)
   proved require every route: Route { routes.has(route) == is_connection(network, shifts, route) }
   claim is_fair_count(network, shifts, result)
+  claim result.sum(booking => booking.passengers) >= (old ledger).total
 
   for at in 0..ledger.bookings.size {
     invariant every done in 0..at { ledger.room(done) == 0 }
