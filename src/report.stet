@@ -1,18 +1,16 @@
 // Lays out what the command prints.
 import unicode
-import ./ledger { Booking }
-import ./network { Market, Network, Shift }
+import ./changes { Changes, MarketChange, find_changes }
+import ./network { Network, Shift }
 import ./plan { Plan, total_passengers }
 import ./rules { Breach }
 
 pub fn describe_plan(network: Network, plan: Plan, lists_connections: Bool) -> Text {
-  changes = market_changes(network, plan)
-  gains = changes.filter(change => change.after.connections > change.before.connections)
-  losses = changes.filter(change => change.after.connections < change.before.connections)
+  Changes { gains, losses } = find_changes(network, plan)
   var sections: List<Text> = [
     "Revised schedule\n{schedule_table(network, plan.shifts)}",
-    "City pairs that gain a connection\n{changes_table(gains)}",
-    "City pairs that lose a connection\n{changes_table(losses)}",
+    "City pairs that gain a connection\n{changes_table(network, gains)}",
+    "City pairs that lose a connection\n{changes_table(network, losses)}",
   ]
   if lists_connections {
     sections.push("Connections in the revised schedule\n{connections_table(network, plan)}")
@@ -43,45 +41,17 @@ fn signed(number: Int) -> Text {
   if number > 0 { "+{number}" } else { "{number}" }
 }
 
-// What one schedule offers a market.
-data Service { connections: Int = 0, passengers: Int = 0 }
-
-data MarketChange { market: Market, before: Service, after: Service }
-
-// Puts the markets whose passengers change the most first.
-fn market_changes(network: Network, plan: Plan) -> List<MarketChange> {
-  before = service_by_market(network, plan.before)
-  after = service_by_market(network, plan.after)
-  changes = List.filled_by(network.markets.size, i => MarketChange {
-    market: network.markets[i],
-    before: before[i],
-    after: after[i],
-  })
-
-  changes.sorted_by(change => -(change.after.passengers - change.before.passengers).abs())
-}
-
-fn service_by_market(network: Network, bookings: [Booking]) -> List<Service> {
-  var services = List.filled(network.markets.size, Service {})
-  for booking in bookings {
-    edit service = services[booking.route.market]
-    service.connections += 1
-    service.passengers += booking.passengers
-  }
-
-  services
-}
-
-fn changes_table(changes: [MarketChange]) -> Text {
+fn changes_table(network: Network, changes: [MarketChange]) -> Text {
   if changes.is_empty() { return "None\n" }
   var rows: List<List<Text>> = [["From", "To", "Connections", "Passengers", "Demand"]]
   for change in changes {
+    market = network.markets[change.market]
     rows.push([
-      change.market.from,
-      change.market.to,
+      market.from,
+      market.to,
       "{change.before.connections} -> {change.after.connections}",
       "{change.before.passengers} -> {change.after.passengers}",
-      "{change.market.demand}",
+      "{market.demand}",
     ])
   }
 

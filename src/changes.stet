@@ -1,0 +1,106 @@
+// Finds the city pairs that gain or lose a connection.
+import ./connections { Route, is_connection }
+import ./ledger { Booking, passengers_in_market }
+import ./network { Network }
+import ./plan { Plan }
+import ./seating { is_fair_count }
+
+// What one schedule offers a market.
+pub data Service { connections: Int = 0, passengers: Int = 0 }
+
+// `market` is a position in the network's list.
+pub data MarketChange { market: Size, before: Service, after: Service }
+
+pub data Changes { gains: List<MarketChange>, losses: List<MarketChange> }
+
+spec fn connections_in_market(bookings: [Booking], market: Int) -> Int {
+  bookings.count(booking => booking.route.market == market)
+}
+
+spec fn is_service(service: Service, bookings: [Booking], market: Int) -> Bool {
+  service.connections == connections_in_market(bookings, market)
+    and service.passengers == passengers_in_market(bookings, market)
+}
+
+spec fn is_true_of(change: MarketChange, plan: Plan) -> Bool {
+  is_service(change.before, plan.before, change.market)
+    and is_service(change.after, plan.after, change.market)
+}
+
+spec fn times_listed(changes: [MarketChange], market: Int) -> Int {
+  changes.count(change => change.market == market)
+}
+
+// In each list, the markets whose passengers change the most come first.
+pub fn find_changes(network: Network, plan: Plan) -> Changes {
+  // A pair is listed once as a gain if it has more connections than it had, once as a loss if it
+  // has fewer, and otherwise not at all.
+  claim every market in 0..network.markets.size {
+    had = connections_in_market(plan.before, market)
+    has = connections_in_market(plan.after, market)
+    times_listed(result.gains, market) == Int(has > had)
+      and times_listed(result.losses, market) == Int(has < had)
+  }
+
+  // The figures beside each pair are the plan's.
+  claim every change in result.gains + result.losses { is_true_of(change, plan) }
+
+  before = service_by_market(network, plan.before)
+  after = service_by_market(network, plan.after)
+  var gains = List<MarketChange>(), losses = List<MarketChange>()
+  for market in 0..network.markets.size {
+    invariant every each in 0..network.markets.size {
+      times_listed(gains, each)
+          == Int(each < market and after[each].connections > before[each].connections)
+        and times_listed(losses, each)
+          == Int(each < market and after[each].connections < before[each].connections)
+    }
+
+    invariant every change in gains { is_true_of(change, plan) }
+    invariant every change in losses { is_true_of(change, plan) }
+
+    change = MarketChange { market, before: before[market], after: after[market] }
+    if change.after.connections > change.before.connections { gains.push(change) }
+    if change.after.connections < change.before.connections { losses.push(change) }
+  }
+
+  Changes { gains: largest_first(gains), losses: largest_first(losses) }
+}
+
+fn largest_first(changes: [MarketChange]) -> List<MarketChange> {
+  changes.sorted_by(change => -(change.after.passengers - change.before.passengers).abs())
+}
+
+fn service_by_market(network: Network, bookings: [Booking]) -> List<Service> {
+  claim result.size == network.markets.size
+  claim every market, service in result { is_service(service, bookings, market) }
+
+  var services = List.filled(network.markets.size, Service {})
+  for at, booking in bookings {
+    invariant every market, service in services { is_service(service, bookings[..at], market) }
+
+    edit service = services[booking.route.market]
+    service.connections += 1
+    service.passengers += booking.passengers
+  }
+
+  services
+}
+
+// No pair is cut off without the planners being told.
+pub proof fn last_connection_is_reported(network: Network, plan: Plan, lost: Route) {
+  require is_fair_count(network, network.no_shifts(), plan.before)
+  require is_fair_count(network, plan.shifts, plan.after)
+  require is_connection(network, network.no_shifts(), lost)
+  require every route: Route {
+    route.market != lost.market or not is_connection(network, plan.shifts, route)
+  }
+
+  claim if find_changes(network, plan) returns changes {
+    changes.losses.any(change => change.market == lost.market)
+  }
+
+  prove connections_in_market(plan.before, lost.market) > 0
+  prove every booking in plan.after { is_connection(network, plan.shifts, booking.route) }
+  prove connections_in_market(plan.after, lost.market) == 0
+}
