@@ -55,6 +55,16 @@ fn report_error(exit_code: u8, message: Str) -> u8 {
 }
 
 fn main() -> u8 {
+  // The report is of the plan that was checked, for the files that were read and the step asked
+  // for.
+  claim before report.describe_plan(shown_network, shown_plan, _) {
+    any load_network(given) returned loaded {
+      identical(loaded, shown_network) and any make_plan(planned, step) returned made {
+        identical(planned, loaded) and step == given.step and made == shown_plan
+      }
+    }
+  }
+
   options = cli.read<Options>("hubtime") catch e { return cli.report(e) }
   network = load_network(options) catch e {
     return match e {

@@ -97,4 +97,8 @@ pub data Network {
   }
 
 // Returns the shifts that leave every flight where the planners put it.
-pub fn Network.no_shifts(self) -> List<Shift> { List.filled(@flights.size, Shift(0)) }
+pub fn Network.no_shifts(self) -> List<Shift> {
+  claim result.size == @flights.size and result.all(shift => shift == 0)
+
+  List.filled(@flights.size, Shift(0))
+}

@@ -30,5 +30,10 @@ expect_text out 'Connecting passengers a day: 63 -> 250 (+187)'
 expect_exit 2 "$PROGRAM" missing --hub DEL
 expect_text err 'no such file or folder'
 
+if [ -c /dev/full ]; then
+  expect_exit 3 sh -c '"$PROGRAM" "$1" --hub DEL > /dev/full' sh "$(dirname "$0")/../example"
+  expect_text err 'the output is incomplete'
+fi
+
 expect_exit 0 "$PROGRAM" --help
 expect_text out usage
