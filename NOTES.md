@@ -14,6 +14,7 @@ SPEC.md is a brief, so these were decided without you. Each says what the progra
 5. **May a city pair lose its last connection?** Yes, if more passengers connect overall. It's reported.
 6. **What does an aircraft fly tomorrow, if it ends its day away from where it began?** Its row's
    `next_day` says. Where that's blank, no overnight turnaround is kept for it, since none is known.
+   A warning names it, because a wrong city or a misnamed column looks just the same.
 7. **Is any gain worth a change?** Yes. Flights move even for one more passenger.
 
 ## Rules that must always hold

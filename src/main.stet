@@ -78,6 +78,8 @@ fn main() -> u8 {
     return report_error(1, "the supplied schedule breaks its own limits, so nothing was moved")
   }
 
+  for warning in report.describe_open_ends(network) { _ = report_error(0, "warning: {warning}") }
+
   output = report.describe_plan(network, plan, options.connections)
   io.with_stdout(print => print(output)) catch e {
     return report_error(3, "the output is incomplete: {e}")

@@ -16,6 +16,11 @@ fn with_tool(sample: Sample, scene: fn()) {
   })
 }
 
+fn open_end(aircraft: Str, from: Str, to: Str) -> Text {
+  "hubtime: warning: aircraft {aircraft} goes from {from} to {to} and has no next_day, "
+    + "so no overnight turnaround is kept for it\n"
+}
+
 test "prints the revised schedule, and the pairs that gain or lose" with scenarios {
   sample = Sample {
     flights: Sample {}.flights + "\nF3,DEL,IXC,11:00,12:00,80,T1,0,10",
@@ -46,8 +51,51 @@ test "prints the revised schedule, and the pairs that gain or lose" with scenari
     Connecting passengers a day: 20 -> 80 (+60)
 
     """
+  stderr = open_end("A", "BOM", "IXC") + open_end("B", "DEL", "SXR")
   with_tool(sample, () => {
-    expect run_command("in --hub DEL --connections") == CommandResult { stdout }
+    expect run_command("in --hub DEL --connections") == CommandResult { stdout, stderr }
+  })
+}
+
+// F1 has to leave earlier to connect with F3, and F2 lands just 30 minutes before it.
+fn night_shuttle() -> Sample {
+  Sample {
+    flights: """
+      F1,BOM,DEL,01:00,03:00,90,T1,15,15
+      F2,DEL,BOM,22:30,00:30,90,T1,0,0
+      F3,DEL,SXR,03:30,05:00,90,T1,0,0
+      F4,SXR,DEL,06:00,07:30,90,T1,0,0
+      """,
+    aircraft: "A,30,F1 F2,\nB,30,F3 F4,",
+  }
+}
+
+test "an overnight turnaround holds a flight back" with scenarios {
+  (turnaround, row) = each((30, "01:00    03:00        0"), (15, "00:45    02:45      -15"))
+  with_tool(Sample { ..night_shuttle(), aircraft: "A,{turnaround},F1 F2,\nB,30,F3 F4," }, () => {
+    result = run_command("in --hub DEL")
+    expect result.stdout.contains("F1      BOM   DEL  {row}\n") and result.stderr == ""
+  })
+}
+
+test "an overnight turn that's lost to a wrong city is pointed out" with scenarios {
+  flights = night_shuttle().flights.replace("DEL,BOM", "DEL,BLR")
+  with_tool(Sample { ..night_shuttle(), flights }, () => {
+    result = run_command("in --hub DEL")
+    expect result.exit_code == 0 and result.stderr == open_end("A", "BOM", "BLR")
+  })
+}
+
+test "an overnight turn that's lost to a misnamed column is pointed out" with scenarios {
+  (column, stderr) =
+    each(("next_day", ""), ("next day", open_end("A", "BOM", "DEL") + open_end("C", "DEL", "BOM")))
+  with_tool(night_shuttle(), () => {
+    write_file(
+      "in/aircraft.csv",
+      "aircraft,turnaround,flights,{column}\nA,30,F1,C\nB,30,F3 F4,\nC,30,F2,A",
+    )
+    result = run_command("in --hub DEL")
+    expect result.exit_code == 0 and result.stderr == stderr
   })
 }
 

@@ -4,6 +4,7 @@ import ./changes { Changes, MarketChange, find_changes }
 import ./network { Network, Shift }
 import ./plan { Plan, total_passengers }
 import ./rules { Breach }
+import ./turns { flown_tomorrow }
 
 pub fn describe_plan(network: Network, plan: Plan, lists_connections: Bool) -> Text {
   Changes { gains, losses } = find_changes(network, plan)
@@ -101,4 +102,21 @@ pub fn describe_breach(network: Network, breach: Breach) -> Text {
       "{limit.airport} has more than {limit.limit} {movements} in {span}"
     }
   }
+}
+
+// Names each aircraft that has no overnight turn. The planners may mean that, but a wrong city or a
+// misnamed `next_day` column looks just the same.
+pub fn describe_open_ends(network: Network) -> List<Text> {
+  var warnings = List<Text>()
+  for at, aircraft in network.fleet {
+    if flown_tomorrow(network.fleet, at, network.flights) is not none { continue }
+    begins = network.flights[aircraft.first()].from
+    ends = network.flights[aircraft.last()].to
+    warnings.push(
+      "aircraft {aircraft.name} goes from {begins} to {ends} and has no next_day, "
+        + "so no overnight turnaround is kept for it"
+    )
+  }
+
+  warnings
 }
