@@ -3,10 +3,13 @@ import csv
 import math
 import os
 import random
+from collections import namedtuple
 
 HUB = "DEL"
 DAY = 1440
 MIN_WAITS = {("T1", "T1"): 45, ("T1", "T2"): 90, ("T2", "T1"): 80, ("T2", "T2"): 50}
+
+Aircraft = namedtuple("Aircraft", "name turnaround legs next_day", defaults=[""])
 
 
 def distance(a, b):
@@ -27,12 +30,15 @@ def busiest_span(limit, flights):
         times += [f["arrives"] for f in flights if f["to"] == limit["airport"]]
     if limit["movements"] != "arrivals":
         times += [f["departs"] for f in flights if f["from"] == limit["airport"]]
-    times = [t for t in times if limit["from"] <= t % DAY < limit["until"]]
+    # Hours that run past midnight end after DAY, as 22:00 to 30:00 does.
+    times = [t for t in times if any(limit["from"] <= t % DAY + day < limit["until"] for day in (0, DAY))]
     return max((sum((t - start) % DAY < limit["minutes"] for t in times) for start in times), default=0)
 
 
 class Airline:
     """Times are minutes from the midnight before an aircraft's first flight, so they can pass 24:00."""
+
+    LIMITS = [("both", 0, DAY, 60), ("arrivals", 0, DAY, 15), ("departures", 0, DAY, 15), ("both", 60, 300, 240)]
 
     def __init__(self, seed, city_count, aircraft_count):
         self.rng = random.Random(seed)
@@ -63,21 +69,24 @@ class Airline:
         while not legs or here != base or now < starts + 13 * 60:
             to = self.pick_city(here) if here == base or now < starts + 11 * 60 else base
             block = 30 + distance(self.cities[here], self.cities[to]) // 70 * 5
-            leeway = (0, 0) if rng.random() < 0.15 else (rng.choice([10, 15, 30]), rng.choice([10, 15, 30]))
-            legs.append({
-                "flight": f"F{len(self.flights) + len(legs)}", "from": here, "to": to,
-                "departs": now, "arrives": now + block, "seats": rng.randrange(30, 90),
-                "terminal": rng.choice(["T1", "T1", "T2"]), "earlier": leeway[0], "later": leeway[1],
-            })
+            legs.append(self.add_flight(here, to, now, now + block))
             here, now = to, now + block + turnaround + rng.choice([0, 0, 5, 10, 20, 40])
-        self.flights += legs
-        self.aircraft.append((name, turnaround, [leg["flight"] for leg in legs]))
+        self.aircraft.append(Aircraft(name, turnaround, legs))
+
+    def add_flight(self, origin, destination, departs, arrives):
+        """Returns the flight's number."""
+        rng, number = self.rng, f"F{len(self.flights)}"
+        leeway = (0, 0) if rng.random() < 0.15 else (rng.choice([10, 15, 30]), rng.choice([10, 15, 30]))
+        self.flights.append({
+            "flight": number, "from": origin, "to": destination,
+            "departs": departs, "arrives": arrives, "seats": rng.randrange(30, 90),
+            "terminal": rng.choice(["T1", "T1", "T2"]), "earlier": leeway[0], "later": leeway[1],
+        })
+        return number
 
     def add_limits(self, airport):
         """Each limit is as tight as the supplied schedule allows."""
-        for movements, start, end, minutes in [
-            ("both", 0, DAY, 60), ("arrivals", 0, DAY, 15), ("departures", 0, DAY, 15), ("both", 60, 300, 240),
-        ]:
+        for movements, start, end, minutes in self.LIMITS:
             limit = {"airport": airport, "movements": movements, "from": start, "until": end, "minutes": minutes}
             self.limits.append({**limit, "limit": busiest_span(limit, self.flights)})
 
@@ -92,7 +101,46 @@ class Airline:
         os.makedirs(folder, exist_ok=True)
         save("flights", self.flights[0], [with_clocks(f, "departs", "arrives") for f in self.flights])
         save("runways", self.limits[0], [with_clocks(limit, "from", "until") for limit in self.limits])
-        save("aircraft", ["aircraft", "turnaround", "flights"], [(a, t, " ".join(legs)) for a, t, legs in self.aircraft])
+        save("aircraft", ["aircraft", "turnaround", "flights", "next_day"],
+             [a._replace(legs=" ".join(a.legs)) for a in self.aircraft])
         save("cities", ["city", "latitude", "longitude"], [(city, *at) for city, at in self.cities.items()])
         save("demand", ["from", "to", "passengers"], [(*pair, n) for pair, n in self.demand.items()])
         save("terminals", ["from", "to", "minutes"], [(*pair, n) for pair, n in MIN_WAITS.items()])
+
+
+class RoundTheClockAirline(Airline):
+    """Its aircraft start at any minute, and have little or no time to spare before the next day."""
+
+    LIMITS = [
+        ("both", 0, DAY, 60), ("both", 22 * 60, 30 * 60, 30), ("arrivals", 23 * 60 + 15, 24 * 60 + 45, 90),
+        ("departures", 20 * 60, 26 * 60, 10),
+    ]
+
+    def add_aircraft(self, name):
+        """Adds one to three aircraft, which fly each other's sequences in turn."""
+        rng = self.rng
+        count = rng.choice([1, 1, 2, 3])
+        names = [f"{name}-{n}" for n in range(count)]
+        bases = [self.pick_city() for _ in names]
+        earliest = rng.randrange(DAY - 120)
+        starts = [earliest + rng.randrange(120) for _ in names]
+        for today in range(count):
+            tomorrow = (today + 1) % count
+            turnaround = rng.choice([30, 35, 41])
+            if today == count - 1 and rng.random() < 0.3:
+                # It ends elsewhere, too late to fly its own sequence again, and has no next day.
+                end, lands, next_day = self.pick_city(bases[today]), starts[today] + DAY + 20, ""
+            else:
+                end, lands = bases[tomorrow], starts[tomorrow] + DAY - turnaround - rng.choice([0, 0, 3, 10])
+                next_day = names[tomorrow] if count > 1 or rng.random() < 0.3 else ""
+            legs = self.add_day(bases[today], end, starts[today], lands, turnaround)
+            self.aircraft.append(Aircraft(names[today], turnaround, legs, next_day))
+
+    def add_day(self, here, end, now, lands, turnaround):
+        """Returns the numbers of flights that go from `here` at `now` to `end` at `lands`."""
+        legs, last_departure = [], min(lands - 60, now + DAY - 1)
+        while now < last_departure - 7 * 60 or here == end:
+            to, arrives = self.pick_city(here), now + self.rng.randrange(45, 150)
+            legs.append(self.add_flight(here, to, now, arrives))
+            here, now = to, arrives + turnaround + self.rng.choice([0, 4, 10, 20, 40])
+        return legs + [self.add_flight(here, end, last_departure, lands)]

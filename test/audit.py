@@ -1,45 +1,85 @@
 #!/usr/bin/env python3
 """Runs the built program on made-up airlines, and checks all that it prints against SPEC.md."""
+import copy
 import os
 import subprocess
 import sys
-from collections import Counter
+from collections import Counter, namedtuple
 
 sys.dont_write_bytecode = True
-from airline import DAY, HUB, MIN_WAITS, Airline, busiest_span, clock, distance
+from airline import DAY, HUB, MIN_WAITS, Airline, RoundTheClockAirline, busiest_span, clock, distance
+
+# An option that has its default value is left off the command line.
+Options = namedtuple("Options", "step max_wait max_detour", defaults=[5, 180, 50])
 
 
-def connections(airline, flights):
-    """Maps each connection to its wait, with the default limits of 180 minutes and 50%."""
+def run(airline, options=Options()):
+    airline.write("in")
+    command = [os.environ["PROGRAM"], "in", "--hub", HUB, "--connections"]
+    for name, value in options._asdict().items():
+        if value != Options._field_defaults[name]:
+            command += ["--" + name.replace("_", "-"), str(value)]
+    return subprocess.run(command, text=True, capture_output=True)
+
+
+def read_report(result):
+    """Returns the rows of each table, and then the summary."""
+    assert result.returncode == 0, result.stderr
+    *tables, summary = result.stdout.split("\n\n")
+    return *([row.split() for row in table.splitlines()[2:]] for table in tables), summary
+
+
+def connections(airline, flights, options):
+    """Maps each connection to its wait."""
     found, at = {}, airline.cities
     departures = [f for f in flights if f["from"] == HUB]
     for a in (f for f in flights if f["to"] == HUB):
         for d in departures:
             origin, destination = a["from"], d["to"]
             wait = (d["departs"] - a["arrives"]) % DAY
-            if (origin, destination) in airline.demand and MIN_WAITS[a["terminal"], d["terminal"]] <= wait <= 180:
+            min_wait = MIN_WAITS[a["terminal"], d["terminal"]]
+            if (origin, destination) in airline.demand and min_wait <= wait <= options.max_wait:
                 flown = distance(at[origin], at[HUB]) + distance(at[HUB], at[destination])
-                if flown <= 1.5 * distance(at[origin], at[destination]):
+                if 100 * flown <= (100 + options.max_detour) * distance(at[origin], at[destination]):
                     found[origin, destination, a["flight"], d["flight"]] = wait
     return found
 
 
-def check_schedule(airline, rows):
+def next_day(airline, aircraft):
+    """Returns the aircraft whose sequence this one flies tomorrow, or None."""
+    if aircraft.next_day:
+        return next(other for other in airline.aircraft if other.name == aircraft.next_day)
+    legs = [f for f in airline.flights if f["flight"] in aircraft.legs]
+    return aircraft if legs[-1]["to"] == legs[0]["from"] else None
+
+
+def short_turns(airline, flights):
+    """Describes each turn that's too short, in the program's words."""
+    found, by_number = [], {f["flight"]: f for f in flights}
+    for aircraft in airline.aircraft:
+        departures = [(leg, by_number[leg]["departs"]) for leg in aircraft.legs[1:]]
+        if tomorrow := next_day(airline, aircraft):
+            departures.append((tomorrow.legs[0], by_number[tomorrow.legs[0]]["departs"] + DAY))
+        for inbound, (outbound, departs) in zip(aircraft.legs, departures):
+            if departs - by_number[inbound]["arrives"] < aircraft.turnaround:
+                found.append(
+                    f"aircraft {aircraft.name} needs {aircraft.turnaround} minutes between {inbound} and {outbound}")
+    return found
+
+
+def check_schedule(airline, rows, step):
     """Returns the revised flights."""
     assert len(rows) == len(airline.flights)
     revised = {}
     for flight, (*shown, shift) in zip(airline.flights, rows):
         assert (shift == "fixed") == (flight["earlier"] == flight["later"] == 0), shown
         shift = 0 if shift == "fixed" else int(shift)
-        assert -flight["earlier"] <= shift <= flight["later"] and shift % 5 == 0, shown
+        assert -flight["earlier"] <= shift <= flight["later"] and shift % step == 0, shown
         f = {**flight, "departs": flight["departs"] + shift, "arrives": flight["arrives"] + shift}
         assert shown == [f["flight"], f["from"], f["to"], clock(f["departs"]), clock(f["arrives"])]
         revised[f["flight"]] = f
-    for name, turnaround, legs in airline.aircraft:
-        next_departures = [revised[leg]["departs"] for leg in legs[1:]] + [revised[legs[0]]["departs"] + DAY]
-        for leg, departs in zip(legs, next_departures):
-            assert departs - revised[leg]["arrives"] >= turnaround, (name, leg)
     flights = list(revised.values())
+    assert short_turns(airline, flights) == []
     for limit in airline.limits:
         assert busiest_span(limit, flights) <= limit["limit"], limit
     return flights
@@ -73,27 +113,68 @@ def check_changes(airline, before, after, in_pair, gains, losses):
             assert int(old_passengers) <= (airline.demand[pair] if had[pair] else 0)
 
 
-def audit(airline):
+def count_unmoved(airline, before, options):
+    """Returns the program's count of the supplied schedule, checked connection by connection."""
+    fixed = copy.copy(airline)
+    fixed.flights = [{**f, "earlier": 0, "later": 0} for f in airline.flights]
+    *_, listed, _ = read_report(run(fixed, options))
+    return sum(check_passengers(fixed, before, listed).values())
+
+
+def audit(airline, options=Options()):
     """Returns the connecting passengers before and after."""
-    airline.write("in")
-    command = [os.environ["PROGRAM"], "in", "--hub", HUB, "--connections"]
-    *tables, summary = subprocess.check_output(command, text=True).split("\n\n")
-    schedule, gains, losses, listed = ([row.split() for row in table.splitlines()[2:]] for table in tables)
-    flights = check_schedule(airline, schedule)
-    before, after = connections(airline, airline.flights), connections(airline, flights)
+    result = run(airline, options)
+    schedule, gains, losses, listed, summary = read_report(result)
+    flights = check_schedule(airline, schedule, options.step)
+    before, after = connections(airline, airline.flights, options), connections(airline, flights, options)
     in_pair = check_passengers(airline, after, listed)
     check_changes(airline, before, after, in_pair, gains, losses)
+    warned = [line.split()[3] for line in result.stderr.splitlines()]
+    assert warned == [aircraft.name for aircraft in airline.aircraft if not next_day(airline, aircraft)]
 
     moved = sum(old != new for old, new in zip(airline.flights, flights))
     old_total, _, total, _ = summary.split()[-4:]
     assert summary.startswith(f"Flights moved: {moved} of {len(flights)}\n")
     assert int(total) == sum(in_pair.values())
     assert int(total) > int(old_total) if moved else total == old_total
+    assert int(old_total) >= count_unmoved(airline, before, options)
+    assert int(old_total) >= sum(int(row[5]) for row in listed if tuple(row[:4]) in before)
     return int(old_total), int(total)
+
+
+def audit_refusals(airline):
+    """Tightens the limits until the supplied schedule breaks them, and checks that each breach is named."""
+    tight = copy.copy(airline)
+    tight.aircraft = [aircraft._replace(turnaround=aircraft.turnaround + 1) for aircraft in airline.aircraft]
+    tight.limits = [{**limit, "limit": max(limit["limit"] - 1, 0)} for limit in airline.limits]
+    expected = short_turns(tight, tight.flights)
+    for limit in tight.limits:
+        if busiest_span(limit, tight.flights) > limit["limit"]:
+            movements = limit["movements"].replace("both", "movements")
+            expected.append(
+                f"{limit['airport']} has more than {limit['limit']} {movements} in the {limit['minutes']} minutes")
+    result = run(tight)
+    assert (result.returncode, result.stdout) == (1, "")
+    *breaches, _ = result.stderr.splitlines()
+    assert [line.removeprefix("hubtime: ").split(" from ")[0] for line in breaches] == expected
 
 
 for seed in range(12):
     audit(Airline(seed, city_count=8, aircraft_count=4 + 3 * seed))
+
+OPTIONS = [
+    Options(), Options(step=1), Options(step=7, max_wait=75), Options(step=15, max_detour=10),
+    Options(max_wait=DAY - 1, max_detour=20), Options(step=4, max_wait=400, max_detour=300),
+]
+for n, options in enumerate(OPTIONS):
+    gains = 0
+    for size in range(6):
+        airline = RoundTheClockAirline(6 * n + size, city_count=12, aircraft_count=5 + 2 * size)
+        before, after = audit(airline, options)
+        gains += after > before
+        audit_refusals(airline)
+    # With a whole day's wait, nearly every route connects already, so there's seldom anything to gain.
+    assert gains >= 3 or options.max_wait == DAY - 1, f"too few schedules changed to test {options}"
 
 # About the size of India's largest airline. The search gained 7.5% when this was written.
 before, after = audit(Airline(1, city_count=90, aircraft_count=400))
