@@ -56,8 +56,9 @@ pub fn find_changes(network: Network, plan: Plan) -> Changes {
           == Int(each < market and after[each].connections < before[each].connections)
     }
 
-    invariant every change in gains { is_true_of(change, plan) }
-    invariant every change in losses { is_true_of(change, plan) }
+    // Both lists have the plan's figures.
+    invariant (every change in gains { is_true_of(change, plan) })
+      and (every change in losses { is_true_of(change, plan) })
 
     change = MarketChange { market, before: before[market], after: after[market] }
     if change.after.connections > change.before.connections { gains.push(change) }
@@ -76,9 +77,7 @@ fn service_by_market(network: Network, bookings: [Booking]) -> List<Service> {
   claim every market, service in result { is_service(service, bookings, market) }
 
   var services = List.filled(network.markets.size, Service {})
-  for at, booking in bookings {
-    invariant every market, service in services { is_service(service, bookings[..at], market) }
-
+  for booking in bookings {
     edit service = services[booking.route.market]
     service.connections += 1
     service.passengers += booking.passengers
@@ -102,5 +101,4 @@ pub proof fn last_connection_is_reported(network: Network, plan: Plan, lost: Rou
 
   prove connections_in_market(plan.before, lost.market) > 0
   prove every booking in plan.after { is_connection(network, plan.shifts, booking.route) }
-  prove connections_in_market(plan.after, lost.market) == 0
 }

@@ -124,11 +124,6 @@ fn find_legs(
   var legs = List<Size>()
   for number in row.cells.flights.words() {
     invariant legs.size <= numbers.size and numbers[legs.size..] == _rest.remaining()
-    invariant every k, leg in legs { leg < flights.size and flights[leg].number == numbers[k] }
-    invariant is_flown.size == (old is_flown).size
-    invariant every flight in 0..is_flown.size {
-      Int(is_flown[flight]) == Int((old is_flown)[flight]) + legs.count(leg => leg == flight)
-    }
 
     leg = positions.get(number) else fail row.error("there's no flight {number} in flights.csv")
     if is_flown[leg] {

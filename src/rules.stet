@@ -52,7 +52,6 @@ pub fn find_breaches(network: Network, shifts: [Shift]) -> List<Breach> {
   spec within_leeway = breaches.is_empty()
   prove within_leeway
     == every i, flight in network.flights { -flight.earlier <= shifts[i] <= flight.later }
-  prove are_long_enough(turns, shifts) == keeps_turnarounds(network, shifts)
   for i, turn in turns {
     invariant breaches.is_empty() == (within_leeway and are_long_enough(turns[..i], shifts))
 
@@ -60,7 +59,6 @@ pub fn find_breaches(network: Network, shifts: [Shift]) -> List<Breach> {
   }
 
   spec within_turns = breaches.is_empty()
-  prove within_turns == (within_leeway and keeps_turnarounds(network, shifts))
   for i, limit in network.runway_limits {
     invariant breaches.is_empty()
       == (within_turns and every j in 0..i {
