@@ -183,7 +183,6 @@ pub fn count_passengers(network: Network, shifts: [Shift]) -> List<Booking> {
   var seating = Seating(network, connections)
   for at in 0..connections.size { seating.open(at) }
   seating.settle()
-  prove seating.ledger.bookings.map(booking => booking.route) == connections
   finish_count(network, shifts, seating.ledger)
 }
 
@@ -206,20 +205,13 @@ pub fn count_from(network: Network, shifts: [Shift], other: [Booking]) -> List<B
   claim result.sum(booking => booking.passengers) >= still_connecting(network, shifts, other)
 
   kept = other.filter(booking => booking.route.connects(network, shifts))
-  prove every booking in other {
-    booking.route.connects(network, shifts) == is_connection(network, shifts, booking.route)
-  }
 
-  prove kept.sum(booking => booking.passengers) == still_connecting(network, shifts, other)
   prove is_within_capacity(network, kept)
   kept_routes = kept.map(booking => booking.route)
-  prove has_no_repeats(kept_routes)
   seen = Set.of(kept_routes)
   others = find_connections(network, shifts).filter(route => not seen.has(route))
-  prove has_no_repeats(others)
   routes = kept_routes + others
   prove has_no_repeats(routes)
-  prove every route: Route { routes.has(route) == is_connection(network, shifts, route) }
   var ledger = Ledger(network, routes)
   for at, booking in kept {
     invariant ledger.total == kept[..at].sum(each => each.passengers)
@@ -232,7 +224,6 @@ pub fn count_from(network: Network, shifts: [Shift], other: [Booking]) -> List<B
     }
 
     prove is_within_capacity(network, kept[..at + 1])
-    prove ledger.bookings[at].route == booking.route
     ledger.book(at, booking.passengers)
   }
 
@@ -254,24 +245,6 @@ fn finish_count(network: Network, shifts: [Shift], take ledger: Ledger) -> List<
     invariant every done in 0..at { ledger.room(done) == 0 }
 
     fill(edit ledger, at)
-  }
-
-  spec bookings = ledger.bookings
-  prove bookings.map(booking => booking.route) == routes
-  prove every route: Route {
-    bookings.any(booking => booking.route == route) == routes.has(route)
-  }
-
-  prove every i, flight in network.flights {
-    passengers_on_flight(bookings, i) + ledger.seats_left[i] == flight.seats
-  }
-
-  prove every i, market in network.markets {
-    passengers_in_market(bookings, i) + ledger.demand_left[i] == market.demand
-  }
-
-  prove every at, booking in bookings {
-    ledger.room(at) == 0 and is_full(network, bookings, booking.route)
   }
 
   ledger.bookings

@@ -145,10 +145,11 @@ pub proof fn is_never_needed_twice(network: Network, shifts: [Shift], at: Size, 
   claim one.departs.plus(shifts[legs[i]]).until(other.departs.plus(shifts[legs[j]]))
     >= one.duration() + network.fleet[at].turnaround
 
-  // Both flights lie between the day's first and its last, which ends in time for tomorrow's first.
-  // So they're less than a day apart, and the clock shows their true gap.
+  // The earlier flight leaves after the day's first, and the later one after that.
   flies_in_order(network, shifts, at, 0, min(i, j))
   flies_in_order(network, shifts, at, min(i, j), max(i, j))
+
+  // The day's last lands in time for tomorrow's first, so the two are less than a day apart.
   flies_in_order(network, shifts, at, max(i, j), legs.size - 1)
   first = network.flights[legs[0]]
   gap = takeoff(first, other, shifts[legs[j]]) - takeoff(first, one, shifts[legs[i]])
