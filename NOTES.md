@@ -35,6 +35,8 @@ SPEC.md is a brief, so these were decided without you. Each says what the progra
 - A passenger who stays with the same aircraft needs the same minimum wait as any other.
 - Where connections compete for seats or demand, they're shared out to carry as many passengers as the
   program can find room for. No pair, and no shorter wait, is preferred.
+- Passengers whom the revised schedule carries on connections that already existed are never reported as
+  a gain. So the supplied schedule's count can differ a little between runs that allow different shifts.
 - A pair gains or loses when its number of connections changes. One that trades a connection for
   another isn't listed, nor is one whose passengers change only because others take or free its seats.
 - Codes and names are case-sensitive, and a flight number has no spaces.

@@ -63,20 +63,35 @@ day's it takes four minutes.
 ## What's proved and what's tested
 **Proved,** of the plan for the files as they were read:
 - For a pair in demand.csv, a connection counts exactly when its wait is between its terminals' minimum
-  and the maximum, and its detour is within the limit.
+  and the maximum, and its detour is within the limit. It's counted once.
 - Counted passengers never exceed a pair's demand or a flight's seats. One step of the counting, undoing
   an exchange, relies on a test at run time.
-- The schedule is left as it was unless the total count of connecting passengers rises.
+- No connection has room for one more passenger: one of its flights is full, or its pair's demand is
+  met. Another way of sharing the seats might still carry more.
+- The schedule is left as it was unless the total count of connecting passengers rises. The rise is never
+  more than the passengers on connections that the supplied schedule didn't have.
+- Every shift is a whole number of steps.
+- A pair is listed once as a gain if it has more connections than it had, once as a loss if it has fewer,
+  and otherwise not at all. The connections and passengers beside it are the plan's.
 - A schedule that has been read is refused exactly when it breaks a turnaround time or a runway limit.
+
+**Proved,** of files that are accepted, once they've been split into rows and cells:
+- Each aircraft has the turnaround, flights and `next_day` that its row gives, and every flight is in
+  exactly one aircraft's sequence, once.
+- Both ends of every flight are in cities.csv.
 
 **Checked on every run,** before anything is printed, by a check that's proved to match these rules:
 - Fixed flights don't move, and no flight moves further than it may.
-- Every aircraft keeps its turnaround times.
+- Every aircraft keeps its turnaround time between each flight and the next, going by the flights' own
+  times. That includes the overnight turn, if it has a `next_day` or ends where it began. It's proved to
+  follow that an aircraft which repeats its day is never needed for two flights at once.
 - No runway limit is exceeded.
 
-**Only tested:** reading the files, which includes finding each aircraft's turns and each pair's
-distances; that shifts are whole steps; how good the search and the counts are; and the printed report,
-with its lists of gains and losses. The search and the counts are compared with exhaustive ones on small
-cases, and test/audit.py checks the built program's output against a separate model, up to 2,200 flights.
+**Only tested:** the rest of reading the files, which includes that good ones are accepted, that a sequence
+out of order is refused, and each pair's distances; that the search passes the check above; how good the
+search and the counts are; the order of the gains and losses; the warnings; and turning the plan into text.
+The search and the counts are compared with exhaustive ones on small cases. test/audit.py checks the built
+program's output against a separate model, up to 2,200 flights. Its smaller airlines also have tight
+overnight turns, runway hours that pass midnight, and other steps, waits and detours.
 
 NOTES.md has the open questions and the smaller rules.
