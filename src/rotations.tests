@@ -27,3 +27,18 @@ test aircraft_refusal {
   "A,30,F1 F2,C\nB,30,F4 F3," => "aircraft.csv, line 2: there's no aircraft C"
   "A,30,F1 F2,\nB,30,F4 F3,A" => "aircraft.csv, line 3: F3 lands at SXR, but F1 leaves from BOM"
 }
+
+// A and B swap sequences each night, so B2 lands just in time for A1. If B's row doesn't say so,
+// nothing holds A1 back.
+test "two aircraft can't fly the same sequence tomorrow" {
+  swapping = """
+    A1,BOM,DEL,01:00,03:00,90,T1,15,15
+    A2,DEL,BOM,10:00,12:00,90,T1,0,0
+    B1,BOM,DEL,06:00,08:00,90,T1,0,0
+    B2,DEL,BOM,22:30,00:30,90,T1,0,0
+    """
+  refused = "aircraft.csv, line 3: aircraft A and B would both fly B's sequence tomorrow"
+  (next_day, expected) = each(("A", "accepted"), ("B", refused), ("", refused))
+  aircraft = "A,30,A1 A2,B\nB,30,B1 B2,{next_day}"
+  expect refusal(Sample { flights: swapping, aircraft }.files()) == expected
+}
