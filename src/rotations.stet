@@ -3,7 +3,7 @@ import csv
 import ./clock { Minutes }
 import ./network { Aircraft, Flight, Legs }
 import ./sheet { BadInput, Name, Row, Sheet, read_rows }
-import ./turns { turn_between }
+import ./turns { flown_tomorrow, turn_between }
 
 data AircraftRow { aircraft: Name, turnaround: Minutes, flights: Name, next_day: Text? }
 
@@ -35,6 +35,19 @@ spec fn times_flown(fleet: [Aircraft], flight: Int) -> Int {
   fleet.sum(aircraft => aircraft.legs.count(leg => leg == flight))
 }
 
+spec fn has_no_shared_sequence(fleet: [Aircraft], flights: [Flight]) -> Bool {
+  require every aircraft in fleet {
+    every leg in aircraft.legs { leg < flights.size }
+  }
+
+  every one in 0..fleet.size {
+    every other in 0..one {
+      flown_tomorrow(fleet, one, flights) is none
+        or flown_tomorrow(fleet, one, flights) != flown_tomorrow(fleet, other, flights)
+    }
+  }
+}
+
 fn fleet_from(rows: [Row<AircraftRow>], flights: [Flight]) -> List<Aircraft> {
   // Each row gives one aircraft, with that row's turnaround, flights and next day.
   claim if succeeds {
@@ -47,6 +60,9 @@ fn fleet_from(rows: [Row<AircraftRow>], flights: [Flight]) -> List<Aircraft> {
   claim if succeeds {
     every flight in 0..flights.size { times_flown(result, flight) == 1 }
   }
+
+  // The same goes for tomorrow: no sequence has two aircraft.
+  claim if succeeds { has_no_shared_sequence(result, flights) }
 
   var positions = Map<Text, Size>()
   for position, flight in flights {
