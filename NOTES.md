@@ -28,6 +28,8 @@ SPEC.md is a brief, so these were decided without you. Each says what the progra
 
 ## Other rules
 - Every flight is in exactly one aircraft's sequence, and leaves from where the one before it landed.
+- Two aircraft that would fly the same sequence tomorrow are refused. That includes one that repeats its
+  own because its `next_day` is blank.
 - A sequence's flights all leave within 24 hours of its first. One that doesn't is refused as out of order.
 - A city has one code, so a city with two airports is two cities.
 - Distances are great circles, and each is rounded to a whole kilometer.

@@ -109,12 +109,34 @@ fn fleet_from(rows: [Row<AircraftRow>], flights: [Flight]) -> List<Aircraft> {
     fail Sheet.aircraft.error("no aircraft flies flight {flights[idle].number}")
   }
 
-  for at, aircraft in fleet {
-    tomorrow = fleet[aircraft.next_day else continue]
-    check_same_city(rows[at], flights[aircraft.last()], flights[tomorrow.first()])
+  check_next_days(rows, fleet, flights)
+  fleet
+}
+
+// Refuses an aircraft that's in the wrong city for tomorrow's sequence, or shares it with another.
+// Sharing would leave some other sequence with no aircraft, and so with no overnight turn.
+fn check_next_days(rows: [Row<AircraftRow>], fleet: [Aircraft], flights: [Flight]) {
+  proved require every aircraft in fleet {
+    every leg in aircraft.legs { leg < flights.size }
   }
 
-  fleet
+  claim if succeeds { has_no_shared_sequence(fleet, flights) }
+
+  var flown_by = Map<Size, Size>()
+  for at, aircraft in fleet {
+    invariant every done in 0..at {
+      if flown_tomorrow(fleet, done, flights) is some(next) { flown_by.get(next) == done }
+    }
+
+    next = flown_tomorrow(fleet, at, flights) else continue
+    check_same_city(rows[at], flights[aircraft.last()], flights[fleet[next].first()])
+    if flown_by.get(next) is some(other) {
+      both = "aircraft {fleet[other].name} and {aircraft.name}"
+      fail rows[at].error("{both} would both fly {fleet[next].name}'s sequence tomorrow")
+    }
+
+    flown_by[next] = at
+  }
 }
 
 // Marks each of the row's flights as flown, and refuses one that already is.
