@@ -111,3 +111,17 @@ test "passengers whom the supplied schedule could carry aren't reported as a gai
   plan = make_plan(network, 10)
   expect (total_passengers(plan.before), total_passengers(plan.after)) == (21, 22)
 }
+
+// A and B swap sequences each night. B2 would connect with C1 if it left 30 minutes after B1 lands.
+test "an aircraft keeps its turnaround on the days that it flies another's sequence" {
+  flights = """
+    A1,DEL,BOM,06:00,08:00,90,T1,0,0
+    A2,BOM,DEL,15:00,17:00,90,T1,0,0
+    B1,DEL,SXR,09:00,10:30,90,T1,0,0
+    B2,SXR,DEL,11:30,13:00,90,T1,30,0
+    C1,DEL,BLR,13:15,16:00,90,T1,0,0
+    """
+  (turnaround, shift) = each((30, -30), (60, 0))
+  aircraft = "A,{turnaround},A1 A2,B\nB,30,B1 B2,A\nC,30,C1,"
+  expect planned_shifts(Sample { flights, aircraft, demand: "SXR,BLR,50" }) == [0, 0, 0, shift, 0]
+}
