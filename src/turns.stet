@@ -2,14 +2,30 @@
 import ./clock { Minutes, minutes_per_day }
 import ./network { Aircraft, Flight, Network, Shift }
 
-// The turnaround rule, in terms of each aircraft's flights and their times.
+// The turnaround rule: on every day, each aircraft has its own turnaround time between the flights
+// that it then flies.
 pub spec fn keeps_turnarounds(network: Network, shifts: [Shift]) -> Bool {
   require shifts.size == network.flights.size
 
-  every at in 0..network.fleet.size { keeps_turnaround(network, at, shifts) }
+  every at, aircraft in network.fleet {
+    every days: Size {
+      leaves_time(network, flown_after(network, at, days), aircraft.turnaround, shifts)
+    }
+  }
 }
 
-spec fn keeps_turnaround(network: Network, at: Int, shifts: [Shift]) -> Bool {
+// The position of the sequence that an aircraft flies, this many days after it flew its own.
+spec fn flown_after(network: Network, at: Int, days: Int) -> Int {
+  require 0 <= at < network.fleet.size
+  claim 0 <= result < network.fleet.size
+
+  if days <= 0 { return at }
+  yesterday = flown_after(network, at, days - 1)
+  network.fleet[yesterday].next_day else yesterday
+}
+
+// Whether the sequence at this position leaves `turnaround` minutes after each of its flights.
+spec fn leaves_time(network: Network, at: Int, turnaround: Int, shifts: [Shift]) -> Bool {
   require 0 <= at < network.fleet.size and shifts.size == network.flights.size
 
   flights = network.flights
@@ -18,7 +34,7 @@ spec fn keeps_turnaround(network: Network, at: Int, shifts: [Shift]) -> Bool {
   first = legs[0]
   last = legs[legs.size - 1]
   by_day = every k in 1..legs.size {
-    landing(flights[first], flights[legs[k - 1]], shifts[legs[k - 1]]) + aircraft.turnaround
+    landing(flights[first], flights[legs[k - 1]], shifts[legs[k - 1]]) + turnaround
       <= takeoff(flights[first], flights[legs[k]], shifts[legs[k]])
   }
 
@@ -27,7 +43,7 @@ spec fn keeps_turnaround(network: Network, at: Int, shifts: [Shift]) -> Bool {
 
   next = network.fleet[aircraft.next_day else at].legs[0]
   by_day
-    and landing(flights[first], flights[last], shifts[last]) + aircraft.turnaround
+    and landing(flights[first], flights[last], shifts[last]) + turnaround
       <= minutes_per_day + flights[next].departs.since_midnight + shifts[next]
 }
 
@@ -83,7 +99,8 @@ fn turns_of(network: Network, at: Size) -> List<Turn> {
   require at < network.fleet.size
   claim every shifts: List<Shift> {
     if shifts.size == network.flights.size {
-      are_long_enough(result, shifts) == keeps_turnaround(network, at, shifts)
+      are_long_enough(result, shifts)
+        == leaves_time(network, at, network.fleet[at].turnaround, shifts)
     }
   }
 
@@ -145,6 +162,8 @@ pub proof fn is_never_needed_twice(network: Network, shifts: [Shift], at: Size, 
   claim one.departs.plus(shifts[legs[i]]).until(other.departs.plus(shifts[legs[j]]))
     >= one.duration() + network.fleet[at].turnaround
 
+  prove flown_after(network, at, 0) == at
+
   // The earlier flight leaves after the day's first, and the later one after that.
   flies_in_order(network, shifts, at, 0, min(i, j))
   flies_in_order(network, shifts, at, min(i, j), max(i, j))
@@ -167,7 +186,8 @@ proof fn matches_the_clock(first: Flight, a: Flight, a_shift: Shift, b: Flight, 
 // What holds from one flight to the next holds from any flight to a later one.
 proof fn flies_in_order(network: Network, shifts: [Shift], at: Size, i: Int, j: Int) {
   require shifts.size == network.flights.size and at < network.fleet.size
-  require keeps_turnaround(network, at, shifts) and 0 <= i <= j < network.fleet[at].legs.size
+  require leaves_time(network, at, network.fleet[at].turnaround, shifts)
+  require 0 <= i <= j < network.fleet[at].legs.size
 
   spec legs = network.fleet[at].legs
   spec first = network.flights[legs[0]]
