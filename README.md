@@ -44,7 +44,7 @@ are written as 06:45, and lengths of time in minutes.
 | File | Columns | Meaning |
 |-|-|-|
 | flights.csv | flight, from, to, departs, arrives, seats, terminal, earlier, later | `seats` are those open to connecting passengers. `terminal` is the one at the hub, and is blank for other flights. `earlier` and `later` are how far the flight may move, and 0 for both makes it fixed. |
-| aircraft.csv | aircraft, turnaround, flights, and optionally next_day | `flights` are the day's flights in order, with spaces between. `next_day` names the aircraft whose sequence this one flies tomorrow. Without it, an aircraft that ends where it began repeats its own. Either way, it keeps its turnaround overnight. Any other aircraft has no overnight turn, and a warning on standard error says so. |
+| aircraft.csv | aircraft, turnaround, flights, and optionally next_day | `flights` are the day's flights in order, with spaces between. `next_day` names the aircraft whose sequence this one flies tomorrow. Without it, an aircraft that ends where it began repeats its own. Either way, it keeps its own turnaround overnight, and in every sequence that it goes on to fly. Any other aircraft has no overnight turn, and a warning on standard error says so. |
 | runways.csv | airport, movements, from, until, minutes, limit | From `from` up to `until`, at most `limit` `arrivals`, `departures` or `both` in any span of `minutes`. 00:00 to 24:00 is all day, and a limit of 0 is a curfew. Any airport can have several limits, or none. |
 | terminals.csv | from, to, minutes | The minimum wait, from the arrival's terminal to the departure's. |
 | demand.csv | from, to, passengers | How many people a day would travel through the hub, in that direction. |

@@ -8,11 +8,13 @@ pub spec fn keeps_turnarounds(network: Network, shifts: [Shift]) -> Bool {
   require shifts.size == network.flights.size
 
   every at, aircraft in network.fleet {
-    every days: Size {
-      leaves_time(network, flown_after(network, at, days), aircraft.turnaround, shifts)
+    every days: Days {
+      leaves_time(network, flown_after(network, at, days.count), aircraft.turnaround, shifts)
     }
   }
 }
+
+spec data Days { count: Int }
 
 // The position of the sequence that an aircraft flies, this many days after it flew its own.
 spec fn flown_after(network: Network, at: Int, days: Int) -> Int {
@@ -89,22 +91,107 @@ pub fn find_turns(network: Network) -> List<Turn> {
     }
   }
 
+  slowest = slowest_aircraft(network)
   var turns = List<Turn>()
-  for at in 0..network.fleet.size { turns.append(turns_of(network, at)) }
+  for at in 0..network.fleet.size {
+    invariant every shifts: List<Shift> {
+      if shifts.size == network.flights.size {
+        are_long_enough(turns, shifts) == every done in 0..at {
+          leaves_time(network, done, network.fleet[slowest[done]].turnaround, shifts)
+        }
+      }
+    }
+
+    turns.append(turns_of(network, at, network.fleet[slowest[at]]))
+  }
 
   turns
 }
 
-fn turns_of(network: Network, at: Size) -> List<Turn> {
-  require at < network.fleet.size
-  claim every shifts: List<Shift> {
-    if shifts.size == network.flights.size {
-      are_long_enough(result, shifts)
-        == leaves_time(network, at, network.fleet[at].turnaround, shifts)
+// Returns, for each sequence, the position of the slowest aircraft to turn that ever flies it.
+fn slowest_aircraft(network: Network) -> List<Size> {
+  claim are_fliers(network, result)
+  claim every at, aircraft in network.fleet {
+    every days: Days {
+      network.fleet[result[flown_after(network, at, days.count)]].turnaround >= aircraft.turnaround
+    }
+  } by {
+    is_slowest_every_day(network, result, at, days.count)
+  }
+
+  fleet = network.fleet
+  var slowest = List.filled_by(fleet.size, at => Size(at))
+  prove every at in 0..fleet.size { flown_after(network, at, Days { count: 0 }.count) == at }
+  for at, aircraft in fleet {
+    invariant are_fliers(network, slowest)
+    invariant every sequence, flier in slowest {
+      (flier == sequence and sequence >= at) or is_passed_on(fleet, slowest, sequence)
+    }
+
+    // Once it meets an aircraft that's as slow, that one covers the sequences beyond.
+    var today = Size(at)
+    spec var days = Days { count: 0 }
+    while fleet[today].next_day is some(next)
+        and fleet[slowest[next]].turnaround < aircraft.turnaround {
+      invariant are_fliers(network, slowest)
+      invariant days.count >= 0 and flown_after(network, at, days.count) == today
+      invariant every sequence, flier in slowest {
+        (flier == sequence and sequence > at)
+          or (sequence == today and flier == at)
+          or is_passed_on(fleet, slowest, sequence)
+      }
+
+      spec days = Days { count: days.count + 1 }
+      slowest[next] = at
+      today = next
     }
   }
 
-  aircraft = network.fleet[at]
+  slowest
+}
+
+// Whether each sequence has an aircraft that flies it on some day, and is no quicker than its own.
+spec fn are_fliers(network: Network, fliers: [Size]) -> Bool {
+  fliers.size == network.fleet.size and every sequence, at in fliers {
+    at < network.fleet.size
+      and network.fleet[at].turnaround >= network.fleet[sequence].turnaround
+      and any days: Days { flown_after(network, at, days.count) == sequence }
+  }
+}
+
+// Whether the sequence that follows this one is held to at least as long a turnaround.
+spec fn is_passed_on(fleet: [Aircraft], slowest: [Size], sequence: Int) -> Bool {
+  require 0 <= sequence < fleet.size and slowest.size == fleet.size
+  require every at in slowest { at < fleet.size }
+  require (fleet[sequence].next_day else 0) < fleet.size
+
+  next = fleet[sequence].next_day else return true
+  fleet[slowest[next]].turnaround >= fleet[slowest[sequence]].turnaround
+}
+
+proof fn is_slowest_every_day(network: Network, slowest: [Size], at: Int, days: Int) {
+  spec fleet = network.fleet
+
+  require 0 <= at < fleet.size and slowest.size == fleet.size
+  require every flier in slowest { flier < fleet.size }
+  require fleet[slowest[at]].turnaround >= fleet[at].turnaround
+  require every sequence in 0..fleet.size { is_passed_on(fleet, slowest, sequence) }
+
+  claim fleet[slowest[flown_after(network, at, days)]].turnaround >= fleet[at].turnaround
+
+  if days > 0 { is_slowest_every_day(network, slowest, at, days - 1) }
+}
+
+// The turns that an aircraft makes when it flies the sequence at this position.
+fn turns_of(network: Network, at: Size, flown_by: Aircraft) -> List<Turn> {
+  require at < network.fleet.size
+  claim every shifts: List<Shift> {
+    if shifts.size == network.flights.size {
+      are_long_enough(result, shifts) == leaves_time(network, at, flown_by.turnaround, shifts)
+    }
+  }
+
+  aircraft = Aircraft { ..network.fleet[at], name: flown_by.name, turnaround: flown_by.turnaround }
   legs = aircraft.legs
   var turns = List.filled_by(
     legs.size - 1,
@@ -162,7 +249,7 @@ pub proof fn is_never_needed_twice(network: Network, shifts: [Shift], at: Size, 
   claim one.departs.plus(shifts[legs[i]]).until(other.departs.plus(shifts[legs[j]]))
     >= one.duration() + network.fleet[at].turnaround
 
-  prove flown_after(network, at, 0) == at
+  prove flown_after(network, at, Days { count: 0 }.count) == at
 
   // The earlier flight leaves after the day's first, and the later one after that.
   flies_in_order(network, shifts, at, 0, min(i, j))

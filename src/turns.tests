@@ -29,3 +29,13 @@ test "a sequence may run past midnight" {
 test "an aircraft that isn't back in time for tomorrow has less than no time on the ground" {
   expect turns("A,30,F2 F1,C\nB,30,F4,\nC,30,F3,") == "F2-F1 330, F1-F3 -10"
 }
+
+test "a sequence's turns are those of the slowest aircraft that ever flies it" {
+  (a, b, c, expected) = each(
+    (60, 30, 45, "A 60, A 60, A 60"),
+    (30, 60, 45, "A 30, B 60, B 60"),
+    (30, 30, 45, "A 30, B 30, C 45"),
+  )
+  network = Sample { flights, aircraft: "A,{a},F1,B\nB,{b},F2,C\nC,{c},F4 F3," }.network()
+  expect find_turns(network).map(turn => "{turn.aircraft} {turn.turnaround}").join(", ") == expected
+}

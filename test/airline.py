@@ -124,17 +124,20 @@ class RoundTheClockAirline(Airline):
         bases = [self.pick_city() for _ in names]
         earliest = rng.randrange(DAY - 120)
         starts = [earliest + rng.randrange(120) for _ in names]
+        turnarounds = [rng.choice([30, 35, 41]) for _ in names]
+        is_open_ended = rng.random() < 0.3
         for today in range(count):
             tomorrow = (today + 1) % count
-            turnaround = rng.choice([30, 35, 41])
-            if today == count - 1 and rng.random() < 0.3:
+            # A sequence has to suit every aircraft that gets to it.
+            turnaround = max(turnarounds[:today + 1] if is_open_ended else turnarounds)
+            if today == count - 1 and is_open_ended:
                 # It ends elsewhere, too late to fly its own sequence again, and has no next day.
                 end, lands, next_day = self.pick_city(bases[today]), starts[today] + DAY + 20, ""
             else:
                 end, lands = bases[tomorrow], starts[tomorrow] + DAY - turnaround - rng.choice([0, 0, 3, 10])
                 next_day = names[tomorrow] if count > 1 or rng.random() < 0.3 else ""
             legs = self.add_day(bases[today], end, starts[today], lands, turnaround)
-            self.aircraft.append(Aircraft(names[today], turnaround, legs, next_day))
+            self.aircraft.append(Aircraft(names[today], turnarounds[today], legs, next_day))
 
     def add_day(self, here, end, now, lands, turnaround):
         """Returns the numbers of flights that go from `here` at `now` to `end` at `lands`."""

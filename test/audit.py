@@ -53,14 +53,23 @@ def next_day(airline, aircraft):
     return aircraft if legs[-1]["to"] == legs[0]["from"] else None
 
 
+def ever_flown_by(airline, sequence):
+    """Returns each aircraft that flies this one's sequence, in the order that they get to it."""
+    found = [sequence]
+    while behind := [a for a in airline.aircraft if a.next_day == found[-1].name and a not in found]:
+        found += behind
+    return found
+
+
 def short_turns(airline, flights):
     """Describes each turn that's too short, in the program's words."""
     found, by_number = [], {f["flight"]: f for f in flights}
-    for aircraft in airline.aircraft:
-        departures = [(leg, by_number[leg]["departs"]) for leg in aircraft.legs[1:]]
-        if tomorrow := next_day(airline, aircraft):
+    for sequence in airline.aircraft:
+        aircraft = max(ever_flown_by(airline, sequence), key=lambda a: a.turnaround)
+        departures = [(leg, by_number[leg]["departs"]) for leg in sequence.legs[1:]]
+        if tomorrow := next_day(airline, sequence):
             departures.append((tomorrow.legs[0], by_number[tomorrow.legs[0]]["departs"] + DAY))
-        for inbound, (outbound, departs) in zip(aircraft.legs, departures):
+        for inbound, (outbound, departs) in zip(sequence.legs, departures):
             if departs - by_number[inbound]["arrives"] < aircraft.turnaround:
                 found.append(
                     f"aircraft {aircraft.name} needs {aircraft.turnaround} minutes between {inbound} and {outbound}")
