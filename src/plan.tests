@@ -125,3 +125,29 @@ test "an aircraft keeps its turnaround on the days that it flies another's seque
   aircraft = "A,{turnaround},A1 A2,B\nB,30,B1 B2,A\nC,30,C1,"
   expect planned_shifts(Sample { flights, aircraft, demand: "SXR,BLR,50" }) == [0, 0, 0, shift, 0]
 }
+
+// As supplied, each arrival can fill the departure that's listed after it, so every seat is taken.
+test "no flight moves for a gain that's only a better sharing of seats" {
+  flights = """
+    F1,BOM,DEL,06:00,08:00,50,T1,0,0
+    F2,DEL,SXR,09:10,11:20,50,T1,0,0
+    F3,BLR,DEL,06:10,08:10,50,T1,0,0
+    F4,DEL,IXC,09:20,11:30,50,T1,0,0
+    F5,HYD,DEL,06:20,08:20,50,T1,0,0
+    F6,DEL,ATQ,09:30,11:40,50,T1,0,0
+    F7,MAA,DEL,06:30,08:30,50,T1,15,0
+    F8,DEL,IXL,09:40,11:50,50,T1,0,0
+    """
+  pairs = "BOM,SXR HYD,IXL MAA,SXR BLR,IXC BOM,IXC MAA,IXL HYD,ATQ BLR,ATQ"
+  network = Sample {
+    flights,
+    aircraft: List.filled_by(8, i => "A{i},30,F{i + 1},").join("\n"),
+    cities: Sample {}.cities
+      + "\nHYD,17.24,78.43\nATQ,31.71,74.80\nMAA,12.99,80.17\nIXL,34.14,77.55",
+    demand: pairs.words().map(pair => "{pair},50").join("\n"),
+  }.network()
+
+  plan = make_plan(network, 5)
+  expect (total_passengers(plan.before), total_passengers(plan.after)) == (200, 200)
+  expect plan.shifts == network.no_shifts()
+}
