@@ -4,7 +4,7 @@ import ./ledger { Booking }
 import ./network { Network, Shift }
 import ./rules { Breach, find_breaches, is_flyable }
 import ./search
-import ./seating { count_from, count_passengers, is_fair_count, still_connecting }
+import ./seating { can_carry, count_from, count_passengers, is_fair_count, still_connecting }
 import ./timetable { Step }
 
 // A shift for each flight, and the connections before and after those shifts.
@@ -40,6 +40,17 @@ pub fn make_plan(network: Network, step: Step) -> Plan {
     result.after.sum(booking => booking.passengers)
         > result.before.sum(booking => booking.passengers)
       or (result.shifts.all(shift => shift == 0) and result.after == result.before)
+  }
+
+  // Flights only move to carry more than the supplied schedule could, however its seats were
+  // shared.
+  claim if succeeds and result.shifts.any(shift => shift != 0) {
+    every bookings: List<Booking> {
+      if can_carry(network, network.no_shifts(), bookings) {
+        bookings.sum(booking => booking.passengers)
+          < result.after.sum(booking => booking.passengers)
+      }
+    }
   }
 
   // Nobody is called a gain who could make the same connection in the supplied schedule.

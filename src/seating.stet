@@ -162,6 +162,12 @@ pub spec fn is_fair_count(network: Network, shifts: [Shift], bookings: [Booking]
     and (every booking in bookings { is_full(network, bookings, booking.route) })
 }
 
+// Whether the schedule has the connections, the seats and the demand for these passengers.
+pub spec fn can_carry(network: Network, shifts: [Shift], bookings: [Booking]) -> Bool {
+  (every booking in bookings { is_connection(network, shifts, booking.route) })
+    and is_within_capacity(network, bookings)
+}
+
 spec fn is_within_capacity(network: Network, bookings: [Booking]) -> Bool {
   (every i, flight in network.flights { passengers_on_flight(bookings, i) <= flight.seats })
     and (every i, market in network.markets { passengers_in_market(bookings, i) <= market.demand })

@@ -79,3 +79,28 @@ test "in a small bank, the count is the best possible" (seats: [Few; 4], demand:
   expect bookings.sum(booking => booking.passengers)
     == best_total(network, find_connections(network, network.no_shifts()))
 }
+
+// Each arrival could fill a departure of its own, but has demand for its neighbor's too. Mending a
+// wrong start can then take an exchange all along the line.
+fn line_of_flights(length: Int, seed: u64) -> Network {
+  var rng = random.new(seed), sample = Sample { flights: "", aircraft: "", cities: "DEL,28,77\n" }
+  var demand = List<Text>()
+  for i in 0..length {
+    seats = rng.between(40, 60)
+    sample.flights += "I{i},S{i},DEL,06:00,08:00,{seats},T1,0,0\n"
+    sample.flights += "O{i},DEL,N{i},09:00,10:00,{seats},T1,0,0\n"
+    sample.aircraft += "A{i},30,I{i} O{i},\n"
+    sample.cities += "S{i},15,77\nN{i},33,77\n"
+    demand.push("S{i},N{i},{seats + rng.below(10)}")
+    if i > 0 { demand.push("S{i},N{i - 1},{rng.between(20, 70)}") }
+  }
+
+  rng.shuffle(edit demand)
+  Sample { ..sample, demand: demand.join("\n") }.network()
+}
+
+test "a line of flights that could all be full is counted as full" {
+  network = line_of_flights(each(5, 10, 40), u64(each(0..20)))
+  expect 2 * count_passengers(network, network.no_shifts()).sum(booking => booking.passengers)
+    == network.flights.sum(flight => flight.seats)
+}
