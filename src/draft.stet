@@ -25,15 +25,16 @@ pub type Draft {
 pub fn Draft.new(network: Network, step: Step) -> Draft {
   timetable = Timetable(network, step)
   routes = find_routes(network).filter(route => route.could_connect(network))
-  var seating = Seating(network, routes)
+  var connecting = List<Size>()
   var routes_by_flight = List.filled(network.flights.size, List<Size>())
   for at, route in routes {
     routes_by_flight[route.arrival].push(at)
     routes_by_flight[route.departure].push(at)
-    if route.connects(network, timetable.shifts) { seating.open(at) }
+    if route.connects(network, timetable.shifts) { connecting.push(at) }
   }
 
-  seating.settle()
+  var seating = Seating(network, routes)
+  seating.open_all(network, connecting)
   Draft { network, timetable, routes, routes_by_flight, seating }
 }
 

@@ -1,12 +1,14 @@
 // Shares out seats and demand among connections.
 //
 // A passenger needs a seat on two flights and a place in a market's demand. Finding the very best
-// way to share those is NP-hard, so this fills the connections in turn, and then has each one try
-// to displace its rivals, which are the others that draw on one of its flights or on its market.
+// way to share those is NP-hard, so this rounds the best sharing in fractions of passengers. Then
+// it has each connection try to displace its rivals, which are the others that draw on one of its
+// flights or on its market.
 import random
 import ./connections { Route, find_connections, has_no_repeats, is_connection, is_route }
 import ./ledger { Booking, Ledger, passengers_in_market, passengers_on_flight }
 import ./network { Network, Shift }
+import ./relaxation { relax }
 
 // Routes are named by their positions in the ledger. Only open ones get passengers.
 pub type Seating {
@@ -131,12 +133,28 @@ fn Seating.loaded_rival(self, rivals: [Size], at: Size) -> Size? {
   rivals.first_where(rival => rival != at and @ledger.bookings[rival].passengers > 0)
 }
 
+// Opens these routes together, and shares out the seats among them. It can't be undone.
+pub fn Seating.open_all(edit self, network: Network, positions: [Size]) {
+  shares = relax(network, positions.map(at => @ledger.bookings[at].route)).passengers
+  for i, at in positions {
+    whole = shares[i].to_int_clamped(0, @ledger.room(at))
+    @ledger.book(at, whole)
+  }
+
+  // What rounding left over goes first to the routes that lost most by it.
+  for i in List.filled_by(positions.size, i => i).sorted_by(i => shares[i].floor() - shares[i]) {
+    @open(positions[i])
+  }
+
+  @settle()
+}
+
 const patience_rounds = 20
 
-// Has every route displace its rivals, until many rounds in a row have gained nothing. It can't be
-// undone. Shuffling the rivals keeps it from repeating the same exchanges, and the seed is fixed so
-// that the same connections always get the same count.
-pub fn Seating.settle(edit self) {
+// Has every route displace its rivals, until many rounds in a row have gained nothing. Shuffling
+// the rivals keeps it from repeating the same exchanges, and the seed is fixed so that the same
+// connections always get the same count.
+fn Seating.settle(edit self) {
   var rng = random.new(1), idle_rounds = 0
   while idle_rounds < patience_rounds {
     before = @ledger.total
@@ -187,8 +205,7 @@ pub fn count_passengers(network: Network, shifts: [Shift]) -> List<Booking> {
 
   connections = find_connections(network, shifts)
   var seating = Seating(network, connections)
-  for at in 0..connections.size { seating.open(at) }
-  seating.settle()
+  seating.open_all(network, List.filled_by(connections.size, at => at))
   finish_count(network, shifts, seating.ledger)
 }
 

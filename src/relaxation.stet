@@ -1,0 +1,86 @@
+// Shares out seats and demand as if passengers could be split into fractions. That's a linear
+// program, so it can be solved for the whole hub at once. The answer is only approximate, and no
+// claim relies on it.
+import ./connections { Route }
+import ./network { Network, Passengers }
+
+// A limit is a flight's seats or a market's demand. The flights come first.
+pub fn capacities(network: Network) -> List<Passengers> {
+  network.flights.map(flight => flight.seats) + network.markets.map(market => market.demand)
+}
+
+// The positions of the limits that each of the route's passengers counts toward.
+pub fn limits_of(network: Network, route: Route) -> [Size; 3] {
+  [route.arrival, route.departure, network.flights.size + route.market]
+}
+
+pub data Relaxed {
+  passengers: List<F64>,  // For each route.
+  prices: List<F64>,      // For each limit: how many passengers one more place there would add.
+}
+
+// `stride` scales the route's steps to its size, and `reach` adds up the strides that use a limit.
+data Flow { limits: [Size; 3], stride: F64, passengers: F64 = 0.0 }
+data Limit { capacity: F64, reach: F64 = 0.0, load: F64 = 0.0, price: F64 = 0.0 }
+
+// These were tuned on made-up airlines.
+const stride_per_place = 0.1
+const max_rounds = 5000
+const tolerance = 1e-7
+
+// The primal-dual method of Chambolle and Pock. In each round, a route gains passengers if its
+// limits' prices add up to less than 1, and a limit's price rises if it's overloaded.
+pub fn relax(network: Network, routes: [Route]) -> Relaxed {
+  var limits = capacities(network).map(capacity => Limit { capacity: F64(capacity) })
+  var flows = List<Flow>()
+  for route in routes {
+    used = limits_of(network, route)
+    room = min(min(limits[used[0]].capacity, limits[used[1]].capacity), limits[used[2]].capacity)
+    stride = stride_per_place * max(room, 1.0)
+    for at in used { limits[at].reach += stride }
+    flows.push(Flow { limits: used, stride })
+  }
+
+  for _ in 0..max_rounds {
+    moved = adjust_passengers(edit flows, edit limits)
+    if max(moved, adjust_prices(edit limits)) < tolerance { break }
+  }
+
+  Relaxed {
+    passengers: flows.map(flow => flow.passengers),
+    prices: limits.map(limit => limit.price),
+  }
+}
+
+// Returns the largest change, in strides.
+fn adjust_passengers(edit flows: [Flow], edit limits: [Limit]) -> F64 {
+  var largest = 0.0
+  for edit flow in flows {
+    var profit = 1.0
+    for at in flow.limits { profit -= limits[at].price }
+    change = max(flow.stride * profit, -flow.passengers)
+    flow.passengers += change
+    largest = max(largest, change.abs() / flow.stride)
+
+    // Counting the change twice looks a round ahead, without which the prices would never settle.
+    for at in flow.limits { limits[at].load += flow.passengers + change }
+  }
+
+  largest
+}
+
+// Returns the largest change.
+fn adjust_prices(edit limits: [Limit]) -> F64 {
+  var largest = 0.0
+  for edit limit in limits {
+    if limit.reach == 0.0 { continue }
+
+    // The method only converges if this step is divided by the 3 limits that each route uses.
+    change = max((limit.load - limit.capacity) / (3.0 * limit.reach), -limit.price)
+    limit.price += change
+    limit.load = 0.0
+    largest = max(largest, change.abs())
+  }
+
+  largest
+}
