@@ -37,7 +37,7 @@ pub type Ledger {
   }
   claim @total == @bookings.sum(booking => booking.passengers)
 
-fn fits(route: Route, flight_count: Size, market_count: Size) -> Bool {
+pub fn fits(route: Route, flight_count: Size, market_count: Size) -> Bool {
   route.arrival < flight_count
     and route.departure < flight_count
     and route.arrival != route.departure

@@ -1,4 +1,5 @@
 // Decides on the revised schedule. Nothing that the search proposes is trusted until it's checked.
+import ./ceiling { passenger_ceiling }
 import ./connections { is_connection }
 import ./ledger { Booking }
 import ./network { Network, Shift }
@@ -42,8 +43,7 @@ pub fn make_plan(network: Network, step: Step) -> Plan {
       or (result.shifts.all(shift => shift == 0) and result.after == result.before)
   }
 
-  // Flights only move to carry more than the supplied schedule could, however its seats were
-  // shared.
+  // Flights only move to carry more than any sharing of the supplied schedule's seats could.
   claim if succeeds and result.shifts.any(shift => shift != 0) {
     every bookings: List<Booking> {
       if can_carry(network, network.no_shifts(), bookings) {
@@ -79,7 +79,9 @@ pub fn make_plan(network: Network, step: Step) -> Plan {
   fresh = count_passengers(network, unchanged)
   carried = count_from(network, unchanged, after)
   before = if total_passengers(carried) > total_passengers(fresh) { carried } else { fresh }
-  if total_passengers(after) > total_passengers(before) {
+
+  // Both of those counts could still be low, so the gain has to beat any count that there could be.
+  if total_passengers(after) > passenger_ceiling(network, unchanged) {
     Plan { shifts, before, after }
   } else {
     Plan { shifts: unchanged, before, after: before }

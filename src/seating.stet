@@ -186,7 +186,7 @@ pub spec fn can_carry(network: Network, shifts: [Shift], bookings: [Booking]) ->
     and is_within_capacity(network, bookings)
 }
 
-spec fn is_within_capacity(network: Network, bookings: [Booking]) -> Bool {
+pub spec fn is_within_capacity(network: Network, bookings: [Booking]) -> Bool {
   (every i, flight in network.flights { passengers_on_flight(bookings, i) <= flight.seats })
     and (every i, market in network.markets { passengers_in_market(bookings, i) <= market.demand })
 }
