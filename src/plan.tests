@@ -151,3 +151,24 @@ test "no flight moves for a gain that's only a better sharing of seats" {
   expect (total_passengers(plan.before), total_passengers(plan.after)) == (200, 200)
   expect plan.shifts == network.no_shifts()
 }
+
+// Once F1 has moved, every seat can be filled: F1 feeds F6, F2 feeds F5, and F3 feeds F4.
+test "a flight isn't moved if the same passengers could connect without that" {
+  flights = """
+    F1,BOM,DEL,06:30,08:30,50,T1,10,0
+    F2,BLR,DEL,06:10,08:10,50,T1,10,0
+    F3,HYD,DEL,06:20,08:20,50,T1,10,0
+    F4,DEL,SXR,09:15,10:45,50,T1,0,0
+    F5,DEL,IXC,08:55,10:25,50,T1,0,0
+    F6,DEL,ATQ,09:05,10:35,50,T1,0,0
+    """
+  pairs = "BOM,IXC BOM,ATQ BLR,SXR BLR,IXC BLR,ATQ HYD,SXR HYD,IXC HYD,ATQ"
+  sample = Sample {
+    flights,
+    aircraft: List.filled_by(6, i => "A{i},30,F{i + 1},").join("\n"),
+    cities: Sample {}.cities + "\nHYD,17.24,78.43\nATQ,31.71,74.80",
+    demand: pairs.words().map(pair => "{pair},50").join("\n"),
+  }
+
+  expect planned_shifts(sample) == [-10, 0, 0, 0, 0, 0]
+}
