@@ -1,4 +1,5 @@
 // Small networks for tests, written as the rows of the planners' files.
+import random
 import ./input { Files }
 import ./network { Hub, Network, Percent }
 
@@ -35,4 +36,28 @@ pub fn Sample.network(self) -> Network {
 pub fn refusal(files: Files) -> Text {
   _ = input.read_network(files, Sample {}.hub()) catch bad { return bad.describe() }
   "accepted"
+}
+
+// A morning's flights, with several to each city, so that connections compete for demand too.
+pub fn busy_hub(flight_count: Int, seed: u64) -> Network {
+  var rng = random.new(seed), sample = Sample { flights: "", aircraft: "", demand: "" }
+  for i in 0..flight_count {
+    (city, hour, seats) = (rng.below(flight_count / 4), rng.between(5, 9), rng.between(0, 90))
+    sample.flights += if i % 2 == 0 {
+      "F{i},S{city},DEL,03:00,{hour}:00,{seats},T1,0,0\n"
+    } else {
+      "F{i},DEL,N{city},{hour + 2}:30,14:00,{seats},T1,0,0\n"
+    }
+
+    sample.aircraft += "A{i},30,F{i},\n"
+  }
+
+  for from in 0..flight_count / 4 {
+    sample.cities += "\nS{from},15,77\nN{from},33,77"
+    for to in 0..flight_count / 4 {
+      sample.demand += "S{from},N{to},{rng.below(1200 / flight_count)}\n"
+    }
+  }
+
+  sample.network()
 }

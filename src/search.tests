@@ -1,6 +1,6 @@
 import ./draft { Score }
 import ./rules { find_breaches }
-import ./samples { Sample }
+import ./samples { Sample, busy_hub }
 import ./seating { count_passengers }
 
 // Returns none for a schedule that can't be flown.
@@ -88,4 +88,27 @@ test "climbing alone shares a change between two flights" {
   var draft = Draft(network, 5)
   climb(edit draft)
   expect draft.timetable.shifts.map(shift => Int(shift)) == shifts
+}
+
+// Few pairs have demand, so that a flight's passengers can't easily be replaced.
+fn movable_hub(flight_count: Int, seed: u64) -> Network {
+  var rng = random.new(seed), network = busy_hub(flight_count, seed)
+  for edit flight in network.flights { (flight.earlier, flight.later) = (30, 30) }
+  for edit market in network.markets {
+    market.demand = if rng.below(flight_count) < 16 { rng.between(20, 80) } else { 0 }
+  }
+
+  network
+}
+
+test "putting any one flight back would lose passengers" {
+  network = movable_hub(each(20, 40), u64(each(0..15)))
+  shifts = propose_shifts(network, 15)
+  proposed = fresh_score(network, shifts) else panic("the search keeps the rules")
+  for flight, shift in shifts {
+    if shift == 0 { continue }
+    var others = copy shifts
+    others[flight] = 0
+    expect fresh_score(network, others) is some(score) and score.passengers < proposed.passengers
+  }
 }
