@@ -25,18 +25,18 @@ pub type Draft {
 pub fn Draft.new(network: Network, step: Step) -> Draft {
   timetable = Timetable(network, step)
   routes = find_routes(network).filter(route => route.could_connect(network))
-  var connecting = List<Size>()
   var routes_by_flight = List.filled(network.flights.size, List<Size>())
   for at, route in routes {
     routes_by_flight[route.arrival].push(at)
     routes_by_flight[route.departure].push(at)
-    if route.connects(network, timetable.shifts) { connecting.push(at) }
   }
 
-  var seating = Seating(network, routes)
-  seating.open_all(network, connecting)
+  seating = Seating(network, routes, timetable.shifts)
   Draft { network, timetable, routes, routes_by_flight, seating }
 }
+
+// The running count only makes short exchanges, so after many moves it's a little low.
+pub fn Draft.recount(edit self) { @seating = Seating(@network, @routes, @timetable.shifts) }
 
 pub fn Draft.score(self) -> Score {
   Score { passengers: @seating.ledger.total, minutes_moved: @timetable.minutes_moved }
@@ -45,7 +45,13 @@ pub fn Draft.score(self) -> Score {
 pub fn Draft.has_routes(self, flight: Size) -> Bool { not @routes_by_flight[flight].is_empty() }
 
 // Makes the moves together, and keeps them if they can be flown and `accept` likes the new score.
-pub fn Draft.attempt(edit self, moves: [Move], accept: fn(Score) -> Bool) -> Bool {
+// Following chains makes that score more exact, but takes a look at the whole hub.
+pub fn Draft.attempt(
+  edit self,
+  moves: [Move],
+  accept: fn(Score) -> Bool,
+  follows_chains: Bool = false,
+) -> Bool {
   proved require every move in moves { is_whole_steps(move.shift, @timetable.step) }
   claim @timetable.step == old @timetable.step
 
@@ -53,6 +59,7 @@ pub fn Draft.attempt(edit self, moves: [Move], accept: fn(Score) -> Bool) -> Boo
     and @timetable.fits_runways()
   if is_flyable {
     @reseat()
+    if follows_chains { @seating.follow_chains(@network) }
     if accept(@score()) {
       @timetable.keep()
       @seating.keep()

@@ -17,10 +17,31 @@ pub fn propose_shifts(network: Network, step: Step) -> List<Shift> {
   anneal(edit annealed)
   climb(edit annealed)
 
-  if annealed.score().beats(nearby.score()) {
-    annealed.timetable.shifts
-  } else {
-    nearby.timetable.shifts
+  var best = if annealed.score().beats(nearby.score()) { annealed } else { nearby }
+  restore_needless_moves(edit best)
+  best.timetable.shifts
+}
+
+// The running count only makes short exchanges, so a move can seem to carry passengers who would
+// have had room without it.
+fn restore_needless_moves(edit draft: Draft) {
+  claim draft.timetable.step == old draft.timetable.step
+
+  // From a low count, passengers that a chain found elsewhere would hide what a move back loses.
+  draft.recount()
+  loop {
+    before = draft.score()
+    for flight in 0..draft.network.flights.size {
+      if draft.timetable.shifts[flight] == 0 { continue }
+      current = draft.score()
+      _ = draft.attempt(
+        [Move { flight, shift: 0 }],
+        score => score.beats(current),
+        follows_chains: true,
+      )
+    }
+
+    if draft.score() == before { return }
   }
 }
 

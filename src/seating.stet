@@ -4,11 +4,13 @@
 // way to share those is NP-hard, so this rounds the best sharing in fractions of passengers. Then
 // it has each connection try to displace its rivals, which are the others that draw on one of its
 // flights or on its market.
+part chains
+
 import random
 import ./connections { Route, find_connections, has_no_repeats, is_connection, is_route }
 import ./ledger { Booking, Ledger, passengers_in_market, passengers_on_flight }
 import ./network { Network, Shift }
-import ./relaxation { relax }
+import ./relaxation { limits_of, relax }
 
 // Routes are named by their positions in the ledger. Only open ones get passengers.
 pub type Seating {
@@ -20,14 +22,18 @@ pub type Seating {
   toggled: List<Size> = [],
 }
 
-// Begins with every route closed.
-pub fn Seating.new(network: Network, routes: [Route]) -> Seating {
-  Seating {
+// Begins with the routes open that connect after these shifts, and the seats shared among them.
+pub fn Seating.new(network: Network, routes: [Route], shifts: [Shift]) -> Seating {
+  var seating = Seating {
     ledger: Ledger(network, routes),
     is_open: List.filled(routes.size, false),
     open_by_flight: List.filled(network.flights.size, List<Size>()),
     open_by_market: List.filled(network.markets.size, List<Size>()),
   }
+
+  positions = List.filled_by(routes.size, at => Size(at))
+  seating.open_all(network, positions.filter(at => routes[at].connects(network, shifts)))
+  seating
 }
 
 pub fn Seating.open(edit self, at: Size) {
@@ -134,7 +140,7 @@ fn Seating.loaded_rival(self, rivals: [Size], at: Size) -> Size? {
 }
 
 // Opens these routes together, and shares out the seats among them. It can't be undone.
-pub fn Seating.open_all(edit self, network: Network, positions: [Size]) {
+fn Seating.open_all(edit self, network: Network, positions: [Size]) {
   shares = relax(network, positions.map(at => @ledger.bookings[at].route)).passengers
   for i, at in positions {
     whole = shares[i].to_int_clamped(0, @ledger.room(at))
@@ -147,6 +153,8 @@ pub fn Seating.open_all(edit self, network: Network, positions: [Size]) {
   }
 
   @settle()
+  @follow_chains(network)
+  @keep()
 }
 
 const patience_rounds = 20
@@ -204,9 +212,7 @@ pub fn count_passengers(network: Network, shifts: [Shift]) -> List<Booking> {
   claim is_fair_count(network, shifts, result)
 
   connections = find_connections(network, shifts)
-  var seating = Seating(network, connections)
-  seating.open_all(network, List.filled_by(connections.size, at => at))
-  finish_count(network, shifts, seating.ledger)
+  finish_count(network, shifts, Seating(network, connections, shifts).ledger)
 }
 
 // How many of these passengers could make the same connections in this schedule.

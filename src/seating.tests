@@ -104,3 +104,15 @@ test "a line of flights that could all be full is counted as full" {
   expect 2 * count_passengers(network, network.no_shifts()).sum(booking => booking.passengers)
     == network.flights.sum(flight => flight.seats)
 }
+
+test "chains alone fill a line of flights, whichever routes were filled first" {
+  network = line_of_flights(each(5, 40), u64(each(0..20)))
+  routes = find_connections(network, network.no_shifts())
+
+  // With every arrival an hour late, the routes begin closed.
+  late = network.flights.map(flight => Shift(if flight.to == "DEL" { 60 } else { 0 }))
+  var seating = Seating(network, routes, late)
+  for at in 0..routes.size { seating.open(at) }
+  seating.follow_chains(network)
+  expect 2 * seating.ledger.total == network.flights.sum(flight => flight.seats)
+}

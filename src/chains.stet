@@ -1,0 +1,105 @@
+// Finds room for more passengers at the end of a chain of exchanges, however long it is. One route
+// takes places from a rival, which frees that rival's other places for a third route, and so on.
+// It's slower than `displace_rivals`, so the search doesn't use it on every move.
+part of seating
+
+// `gainer` gets more passengers, with the places that `loser` gives up. `previous` is the position
+// of the link whose gainer needed that. The first link of a chain has neither.
+data Link { gainer: Size, loser: Size? = none, previous: Size? = none }
+
+// A breadth-first search. Each link's gainer is held up by one full limit, which is beside it.
+data ChainSearch { links: List<(Link, Size)> = [], is_reached: List<Bool> }
+
+pub fn Seating.follow_chains(edit self, network: Network) {
+  while @gain_by_a_chain(network) {}
+}
+
+fn Seating.gain_by_a_chain(edit self, network: Network) -> Bool {
+  var search = ChainSearch {
+    is_reached: List.filled(network.flights.size + network.markets.size, false),
+  }
+
+  for gainer in 0..@is_open.size {
+    if @is_open[gainer] and @try_link(network, edit search, Link { gainer }, []) { return true }
+  }
+
+  var next = 0, is_scanned = List.filled(network.flights.size, false)
+  while search.links.get(next) is some((_, full)) {
+    for loser in copy @open_under(network, full) {
+      if @ledger.bookings[loser].passengers == 0 { continue }
+      freed = limits_of(network, @ledger.bookings[loser].route).filter(limit => limit != full)
+      for limit in freed {
+        // A flight's routes are only tried once. Any that needs both freed places is in the market.
+        if limit < is_scanned.size and replace(edit is_scanned[limit], true) { continue }
+        for gainer in copy @open_under(network, limit) {
+          link = Link { gainer, loser, previous: next }
+          if gainer != loser and @try_link(network, edit search, link, freed) { return true }
+        }
+      }
+    }
+
+    next += 1
+  }
+
+  false
+}
+
+// If nothing holds the gainer up, makes the chain's exchanges, and returns whether they gained. If
+// just one limit does, leaves the search to go on from there.
+fn Seating.try_link(
+  edit self,
+  network: Network,
+  edit search: ChainSearch,
+  link: Link,
+  freed: [Size],
+) -> Bool {
+  var obstacle: Size? = none
+  for limit in limits_of(network, @ledger.bookings[link.gainer].route) {
+    if @places_left(network, limit) > 0 or freed.has(limit) { continue }
+    if obstacle is not none or search.is_reached[limit] { return false }
+    obstacle = limit
+  }
+
+  full = obstacle else return exchange(edit @ledger, search.chain_to(link))
+  search.is_reached[full] = true
+  search.links.push((link, full))
+  false
+}
+
+fn ChainSearch.chain_to(self, last: Link) -> List<Link> {
+  var chain: List<Link> = [last]
+  while chain[chain.size - 1].previous is some(previous) { chain.push(@links[previous].0) }
+  chain
+}
+
+// Moves as many passengers along the chain as pays. That can be none, if two of its links need the
+// same spare place.
+fn exchange(edit ledger: Ledger, chain: [Link]) -> Bool {
+  losers = chain.filter_map(link => link.loser)
+  var count =
+    losers.map(at => ledger.bookings[at].passengers).min() else ledger.room(chain[0].gainer)
+  before = ledger.total
+  checkpoint = ledger.checkpoint()
+  while count > 0 {
+    for at in losers { ledger.book(at, -min(count, ledger.bookings[at].passengers)) }
+    for link in chain {
+      ledger.book(link.gainer, min(count, ledger.room(link.gainer)))
+    }
+
+    if ledger.total > before { return true }
+    ledger.undo_to(checkpoint)
+    count /= 2
+  }
+
+  false
+}
+
+fn Seating.open_under(self, network: Network, limit: Size) -> [Size] {
+  market = limit - network.flights.size
+  if market < 0 { @open_by_flight[limit] } else { @open_by_market[market] }
+}
+
+fn Seating.places_left(self, network: Network, limit: Size) -> Int {
+  market = limit - network.flights.size
+  if market < 0 { @ledger.seats_left[limit] } else { @ledger.demand_left[market] }
+}
