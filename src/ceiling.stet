@@ -51,10 +51,7 @@ fn find_prices(network: Network, routes: [Route]) -> List<Price> {
   estimates = relax(network, routes).prices
   var prices =
     List.filled_by(places.size, at => Price((estimates[at] * F64(fare)).to_int_clamped(0, fare)))
-  for done, route in routes {
-    invariant prices.size == places.size
-    invariant every earlier in routes[..done] { costs_a_fare(network, prices, earlier) }
-
+  for route in routes {
     // Any shortfall goes where it raises the ceiling least.
     [arrival, departure, market] = limits_of(network, route)
     shortfall = fare - prices[arrival] - prices[departure] - prices[market]
@@ -122,19 +119,10 @@ proof fn passengers_pay_their_fares(network: Network, prices: [Price], bookings:
   claim cost_of(bookings, network, prices, prices.size)
     >= fare * bookings.sum(booking => booking.passengers)
 
-  if bookings.is_empty() {
-    nobody_pays_nothing(network, prices, bookings, prices.size)
-  } else {
+  if not bookings.is_empty() {
     passengers_pay_their_fares(network, prices, bookings[..bookings.size - 1])
     last_booking_pays_for_its_limits(network, prices, bookings, prices.size)
   }
-}
-
-proof fn nobody_pays_nothing(network: Network, prices: [Price], bookings: [Booking], count: Int) {
-  require count <= prices.size and bookings.is_empty()
-  claim cost_of(bookings, network, prices, count) == 0
-
-  if count > 0 { nobody_pays_nothing(network, prices, bookings, count - 1) }
 }
 
 proof fn last_booking_pays_for_its_limits(

@@ -249,8 +249,6 @@ pub proof fn is_never_needed_twice(network: Network, shifts: [Shift], at: Size, 
   claim one.departs.plus(shifts[legs[i]]).until(other.departs.plus(shifts[legs[j]]))
     >= one.duration() + network.fleet[at].turnaround
 
-  prove flown_after(network, at, Days { count: 0 }.count) == at
-
   // The earlier flight leaves after the day's first, and the later one after that.
   flies_in_order(network, shifts, at, 0, min(i, j))
   flies_in_order(network, shifts, at, min(i, j), max(i, j))
@@ -259,6 +257,8 @@ pub proof fn is_never_needed_twice(network: Network, shifts: [Shift], at: Size, 
   flies_in_order(network, shifts, at, max(i, j), legs.size - 1)
   first = network.flights[legs[0]]
   gap = takeoff(first, other, shifts[legs[j]]) - takeoff(first, one, shifts[legs[i]])
+
+  // So the clock shows the whole gap, which has room for the flight and the turn.
   prove one.duration() + network.fleet[at].turnaround
     <= (if i < j { gap } else { gap + minutes_per_day })
     < minutes_per_day
