@@ -37,9 +37,10 @@ It exits with 1 for a mistake in the files or a schedule that already breaks its
 wrong option or a file that can't be read, and with 3 if the output couldn't be written.
 
 ## The files
-The folder holds six CSV files, as example/ does. Columns can be in any order, and others are ignored.
-The schedule repeats daily in one time zone, so flights, waits and limits can run past midnight. Times
-are written as 06:45, and lengths of time in minutes.
+The folder holds six CSV files, as example/ does. They're in UTF-8. Columns can be in any order, and
+others are ignored, though no two may have the same name. The schedule repeats daily in one time zone, so
+flights, waits and limits can run past midnight. Times are written as 06:45, and lengths of time in
+minutes.
 
 | File | Columns | Meaning |
 |-|-|-|
@@ -52,13 +53,17 @@ are written as 06:45, and lengths of time in minutes.
 
 ## How it chooses
 It tries moving flights a few steps, dragging along the same aircraft's other flights. It looks for the
-most connecting passengers, and then for the fewest minutes moved. The search is a heuristic, so a
-better schedule may exist, but the same input always gives the same answer. Sharing seats among
-connections is a heuristic too, so the counts can be a little low.
+most connecting passengers, and then for the fewest minutes moved. The search is a heuristic, so a better
+schedule may exist, but the same input always gives the same answer. In particular, it doesn't try to
+swap two flights on a runway that has no room for either to move first. Last, it puts back the flights
+whose moves turn out to carry nobody extra, though it can miss a few.
 
-A made-up airline with 2,200 flights, each free to move by up to half an hour, takes about 2 seconds,
-and one with 8,000 takes 20. With two hours' freedom the first takes half a minute, and with a whole
-day's it takes four minutes.
+Sharing seats among connections is a heuristic too. A count is nearly always the best possible, but on a
+large airline it can be a few passengers low, and a gain can then be off by that many.
+
+A made-up airline with 2,200 flights, each free to move by up to half an hour, takes about 2 seconds, and
+one with 8,000 takes 30. With two hours' freedom the first takes 15 to 30 seconds, and with a whole day's
+it takes a few minutes.
 
 ## What's proved and what's tested
 **Proved,** of the plan for the files as they were read:
@@ -68,8 +73,10 @@ day's it takes four minutes.
   an exchange, relies on a test at run time.
 - No connection has room for one more passenger: one of its flights is full, or its pair's demand is
   met. Another way of sharing the seats might still carry more.
-- The schedule is left as it was unless the total count of connecting passengers rises. The rise is never
-  more than the passengers on connections that the supplied schedule didn't have.
+- The schedule is left as it was unless the revised one carries more connecting passengers than the
+  supplied one could, however its seats were shared. That's of the plan as a whole, and not of each move.
+- The rise that's reported is never more than the passengers on connections that the supplied schedule
+  didn't have.
 - Every shift is a whole number of steps.
 - A pair is listed once as a gain if it has more connections than it had, once as a loss if it has fewer,
   and otherwise not at all. The connections and passengers beside it are the plan's.
@@ -78,20 +85,23 @@ day's it takes four minutes.
 **Proved,** of files that are accepted, once they've been split into rows and cells:
 - Each aircraft has the turnaround, flights and `next_day` that its row gives, and every flight is in
   exactly one aircraft's sequence, once.
+- No two aircraft fly the same sequence tomorrow.
 - Both ends of every flight are in cities.csv.
 
 **Checked on every run,** before anything is printed, by a check that's proved to match these rules:
 - Fixed flights don't move, and no flight moves further than it may.
 - Every aircraft keeps its turnaround time between each flight and the next, going by the flights' own
-  times. That includes the overnight turn, if it has a `next_day` or ends where it began. It's proved to
-  follow that an aircraft which repeats its day is never needed for two flights at once.
+  times. That includes the overnight turn, if it has a `next_day` or ends where it began, and every other
+  sequence that it goes on to fly. It's proved to follow that an aircraft which repeats its day is never
+  needed for two flights at once.
 - No runway limit is exceeded.
 
-**Only tested:** the rest of reading the files, which includes that good ones are accepted, that a sequence
-out of order is refused, and each pair's distances; that the search passes the check above; how good the
-search and the counts are; the order of the gains and losses; the warnings; and turning the plan into text.
-The search and the counts are compared with exhaustive ones on small cases. test/audit.py checks the built
-program's output against a separate model, up to 2,200 flights. Its smaller airlines also have tight
-overnight turns, runway hours that pass midnight, and other steps, waits and detours.
+**Only tested:** the rest of reading the files, which includes that good ones are accepted, that a
+sequence out of order is refused, and each pair's distances; that the search passes the check above; how
+good the search and the counts are; that real gains aren't held back; that needless moves are put back;
+the order of the gains and losses; the warnings; and turning the plan into text. The search and the
+counts are compared with exhaustive ones on small cases. test/audit.py checks the built program's output
+against a separate model, up to 2,200 flights. Its smaller airlines also have tight overnight turns,
+runway hours that pass midnight, and other steps, waits and detours.
 
 NOTES.md has the open questions and the smaller rules.

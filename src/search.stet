@@ -22,8 +22,7 @@ pub fn propose_shifts(network: Network, step: Step) -> List<Shift> {
   best.timetable.shifts
 }
 
-// The running count only makes short exchanges, so a move can seem to carry passengers who would
-// have had room without it.
+// By the running count, a move can seem to carry passengers who would have had room without it.
 fn restore_needless_moves(edit draft: Draft) {
   claim draft.timetable.step == old draft.timetable.step
 

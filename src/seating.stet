@@ -3,7 +3,7 @@
 // A passenger needs a seat on two flights and a place in a market's demand. Finding the very best
 // way to share those is NP-hard, so this rounds the best sharing in fractions of passengers. Then
 // it has each connection try to displace its rivals, which are the others that draw on one of its
-// flights or on its market.
+// flights or on its market, and last it follows longer chains of exchanges.
 part chains
 
 import random
@@ -260,7 +260,7 @@ pub fn count_from(network: Network, shifts: [Shift], other: [Booking]) -> List<B
   finish_count(network, shifts, ledger)
 }
 
-// Fills any room that's left. `settle` is meant to leave none, but no count depends on that.
+// Fills any room that's left. A Seating is meant to leave none, but no count depends on that.
 fn finish_count(network: Network, shifts: [Shift], take ledger: Ledger) -> List<Booking> {
   proved require ledger.seats == network.flights.map(flight => flight.seats)
   proved require ledger.demand == network.markets.map(market => market.demand)
