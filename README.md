@@ -51,6 +51,10 @@ minutes.
 | demand.csv | from, to, passengers | How many people a day would travel through the hub, in that direction. |
 | cities.csv | city, latitude, longitude | Every city that a flight or the demand names. The degrees are for measuring detours. |
 
+`next_day` always means the day after. So a flight that leaves the evening before belongs at the end of
+the previous sequence. If a revised schedule takes a sequence's first flight back across midnight, move
+it there before you supply that schedule again, or it can be refused for a short turn.
+
 ## How it chooses
 It tries moving flights a few steps, dragging along the same aircraft's other flights. It looks for the
 most connecting passengers, and then for the fewest minutes moved. The search is a heuristic, so a better
@@ -104,4 +108,4 @@ counts are compared with exhaustive ones on small cases. test/audit.py checks th
 against a separate model, up to 2,200 flights. Its smaller airlines also have tight overnight turns,
 runway hours that pass midnight, and other steps, waits and detours.
 
-NOTES.md has the open questions and the smaller rules.
+NOTES.md has the smaller rules.
