@@ -172,3 +172,17 @@ test "a flight isn't moved if the same passengers could connect without that" {
 
   expect planned_shifts(sample) == [-10, 0, 0, 0, 0, 0]
 }
+
+test "two arrivals trade slots on a full runway" {
+  sample = Sample {
+    flights: """
+      HT1,BLR,DEL,05:05,07:50,60,T1,0,10
+      HT2,BOM,DEL,05:50,08:00,60,T1,10,0
+      HT3,DEL,SXR,08:35,10:05,60,T1,0,0
+      """,
+    aircraft: "VT1,35,HT1,\nVT2,35,HT2,\nVT3,35,HT3,",
+    runways: "DEL,arrivals,00:00,24:00,10,1",
+  }
+
+  expect planned_shifts(sample) == [10, -10, 0]
+}
