@@ -1,7 +1,10 @@
+import ./clock { ClockTime }
 import ./draft { Score }
+import ./network { Movements, RunwayLimit }
 import ./rules { find_breaches }
 import ./samples { Sample, busy_hub }
 import ./seating { count_passengers }
+import ./timetable { Timetable }
 
 // Returns none for a schedule that can't be flown.
 fn fresh_score(network: Network, shifts: [Shift]) -> Score? {
@@ -110,5 +113,77 @@ test "putting any one flight back would lose passengers" {
     var others = copy shifts
     others[flight] = 0
     expect fresh_score(network, others) is some(score) and score.passengers < proposed.passengers
+  }
+}
+
+// Six aircraft land at the hub around midnight and leave again. The airline has no room at this
+// airport beyond the 10-minute slots that it holds, and some of its flights have no connections.
+fn held_to_its_slots(airport: Str, movements: Movements, seed: u64) -> Network {
+  var rng = random.new(seed), sample = Sample { flights: "", aircraft: "", demand: "" }
+  for i in 0..6 {
+    lands = ClockTime { since_midnight: 0 }.plus(10 * rng.between(-4, 2))
+    leaves = lands.plus(10 * rng.between(3, 6))
+    (from, to) = (["BOM", "BLR"][rng.below(2)], ["SXR", "IXC"][rng.below(2)])
+    sample.flights += "I{i},{from},DEL,{lands.plus(-120)},{lands},0,T1,0,0\n"
+    sample.flights += "O{i},DEL,{to},{leaves},{leaves.plus(90)},0,T1,0,0\n"
+    sample.aircraft += "A{i},30,I{i} O{i},\n"
+  }
+
+  for pair in ["BOM,SXR", "BOM,IXC", "BLR,SXR"] { sample.demand += "{pair},{rng.below(120)}\n" }
+  var network = sample.network()
+  network.hub.max_wait = 60
+  for edit flight in network.flights {
+    flight.seats = rng.between(10, 60)
+    (flight.earlier, flight.later) = (10 * rng.below(4), 10 * rng.below(4))
+  }
+
+  for since_midnight in 0..minutes_per_day by 10 {
+    from = ClockTime { since_midnight }
+    slot = RunwayLimit { airport, movements, from, until: from.plus(10), minutes: 10, limit: 0 }
+    held = network.flights.count(flight => slot.movement_of(flight) == from)
+    network.runway_limits.push(RunwayLimit { ..slot, limit: held })
+  }
+
+  network
+}
+
+// Returns each schedule in which two flights have exchanged their times under this limit.
+fn all_trades(network: Network, limit: RunwayLimit, shifts: [Shift]) -> List<List<Shift>> {
+  var schedules = List<List<Shift>>()
+  for a, one in network.flights {
+    a_planned = limit.movement_of(one) else continue
+    for b, other in network.flights[..a] {
+      b_planned = limit.movement_of(other) else continue
+      a_shift = allowed_shifts(one, 10)
+          .first_where(shift => a_planned.plus(shift) == b_planned.plus(shifts[b]))
+        else continue
+      b_shift = allowed_shifts(other, 10)
+          .first_where(shift => b_planned.plus(shift) == a_planned.plus(shifts[a]))
+        else continue
+      var timetable = Timetable(network, 10)
+      for flight, shift in shifts { _ = timetable.drag(network, flight, shift) }
+      if timetable.drag(network, a, a_shift) and timetable.drag(network, b, b_shift) {
+        schedules.push(timetable.shifts)
+      }
+    }
+  }
+
+  schedules
+}
+
+test "no trade of two slots is left that would carry more, or as many with less change" {
+  (airport, movements) = each(
+    ("DEL", Movements.arrivals),
+    ("DEL", Movements.departures),
+    ("DEL", Movements.both),
+    ("BOM", Movements.departures),
+    ("SXR", Movements.both),
+  )
+  network = held_to_its_slots(airport, movements, u64(each(0..12)))
+  shifts = propose_shifts(network, 10)
+  proposed = fresh_score(network, shifts) else panic("the search keeps the rules")
+  for traded in all_trades(network, network.runway_limits[0], shifts) {
+    score = fresh_score(network, traded) else continue
+    expect not score.beats(proposed)
   }
 }
