@@ -58,9 +58,12 @@ it there before you supply that schedule again, or it can be refused for a short
 ## How it chooses
 It tries moving flights a few steps, dragging along the same aircraft's other flights. It looks for the
 most connecting passengers, and then for the fewest minutes moved. The search is a heuristic, so a better
-schedule may exist, but the same input always gives the same answer. In particular, it doesn't try to
-swap two flights on a runway that has no room for either to move first. Last, it puts back the flights
-whose moves turn out to carry nobody extra, though it can miss a few.
+schedule may exist, but the same input always gives the same answer. Last, it puts back the flights whose
+moves turn out to carry nobody extra, though it can miss a few.
+
+It also tries trading slots between any two flights that count toward the same runway limit, at any
+airport. Each takes the other's time on the runway, and drags its aircraft's other flights as usual. A
+trade is between two flights: it doesn't look for rings of three or more that all have to move at once.
 
 Sharing seats among connections is a heuristic too. A count is nearly always the best possible, but on a
 large airline it can be a few passengers low, and a gain can then be off by that many.

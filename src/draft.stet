@@ -2,9 +2,8 @@
 import ./connections { Route, find_routes }
 import ./network { Network }
 import ./seating { Seating }
-import ./timetable { Step, Timetable, is_whole_steps }
-
-pub data Move { flight: Size, shift: Int }
+import ./slots { Slots }
+import ./timetable { Move, Step, Timetable, is_whole_steps }
 
 pub data Score { passengers: Int, minutes_moved: Int }
 
@@ -13,12 +12,16 @@ pub fn Score.beats(self, other: Score) -> Bool {
   (@passengers, -@minutes_moved) > (other.passengers, -other.minutes_moved)
 }
 
+// What came of an attempt. It's `too_far` if a flight would have to move further than it may.
+pub type Outcome = kept | turned_down | runway_full | too_far
+
 pub type Draft {
   pub readonly network: read Network,
   pub readonly timetable: Timetable,
   pub readonly routes: List<Route>,
   routes_by_flight: List<List<Size>>,
   seating: Seating,
+  slots: Slots,
 }
 
 // Begins as the supplied schedule.
@@ -32,7 +35,7 @@ pub fn Draft.new(network: Network, step: Step) -> Draft {
   }
 
   seating = Seating(network, routes, timetable.shifts)
-  Draft { network, timetable, routes, routes_by_flight, seating }
+  Draft { network, timetable, routes, routes_by_flight, seating, slots: Slots(network) }
 }
 
 // The running count only makes short exchanges, so after many moves it's a little low.
@@ -44,6 +47,11 @@ pub fn Draft.score(self) -> Score {
 
 pub fn Draft.has_routes(self, flight: Size) -> Bool { not @routes_by_flight[flight].is_empty() }
 
+// Returns the moves of other flights that would each make this move a trade of runway slots.
+pub fn Draft.counter_moves(self, move: Move) -> List<Move> {
+  @slots.counter_moves(@network, @timetable, move)
+}
+
 // Makes the moves together, and keeps them if they can be flown and `accept` likes the new score.
 // Following chains makes that score more exact, but takes a look at the whole hub.
 pub fn Draft.attempt(
@@ -51,25 +59,30 @@ pub fn Draft.attempt(
   moves: [Move],
   accept: fn(Score) -> Bool,
   follows_chains: Bool = false,
-) -> Bool {
+) -> Outcome {
   proved require every move in moves { is_whole_steps(move.shift, @timetable.step) }
   claim @timetable.step == old @timetable.step
 
-  is_flyable = moves.all(move => @timetable.drag(@network, move.flight, move.shift))
-    and @timetable.fits_runways()
-  if is_flyable {
+  is_in_reach = moves.all(move => @timetable.drag(@network, move.flight, move.shift))
+  outcome: Outcome = if not is_in_reach {
+    :too_far
+  } else if not @timetable.fits_runways() {
+    :runway_full
+  } else {
     @reseat()
     if follows_chains { @seating.follow_chains(@network) }
-    if accept(@score()) {
-      @timetable.keep()
-      @seating.keep()
-      return true
-    }
+    if accept(@score()) { :kept } else { :turned_down }
   }
 
-  @timetable.undo()
-  @seating.undo()
-  false
+  if outcome is :kept {
+    @timetable.keep()
+    @seating.keep()
+  } else {
+    @timetable.undo()
+    @seating.undo()
+  }
+
+  outcome
 }
 
 // Opens and closes the routes of the flights that have just moved.

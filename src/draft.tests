@@ -19,8 +19,9 @@ fn bank() -> Sample {
 test "two flights can trade places on a full runway" {
   network = bank().network()
   var draft = Draft(network, 5)
-  expect not draft.attempt([Move { flight: 0, shift: 10 }], _ => true)
+  expect draft.attempt([Move { flight: 0, shift: 10 }], _ => true) == :runway_full
   expect draft.attempt([Move { flight: 0, shift: 10 }, Move { flight: 1, shift: -10 }], _ => true)
+    == :kept
   expect draft.score() == Score { passengers: 2 + 4, minutes_moved: 20 }
 }
 
@@ -42,7 +43,7 @@ test "a move that's turned down leaves every passenger in place" (moves: List<(L
   var draft = Draft(network, 5)
   before = draft.seating.ledger.bookings
   for (flight, steps) in moves {
-    expect not draft.attempt([Move { flight, shift: steps * 5 }], _ => false)
+    expect draft.attempt([Move { flight, shift: steps * 5 }], _ => false) != :kept
     expect draft.seating.ledger.bookings == before
   }
 }

@@ -2,9 +2,9 @@
 import random
 import ./clock { minutes_per_day }
 import ./connections { Route }
-import ./draft { Draft, Move }
+import ./draft { Draft, Score }
 import ./network { Flight, Network, Shift }
-import ./timetable { Step, is_whole_steps }
+import ./timetable { Move, Step, is_whole_steps }
 
 pub fn propose_shifts(network: Network, step: Step) -> List<Shift> {
   claim every shift in result { is_whole_steps(shift, step) }
@@ -33,8 +33,9 @@ fn restore_needless_moves(edit draft: Draft) {
     for flight in 0..draft.network.flights.size {
       if draft.timetable.shifts[flight] == 0 { continue }
       current = draft.score()
-      _ = draft.attempt(
-        [Move { flight, shift: 0 }],
+      move_or_trade(
+        edit draft,
+        Move { flight, shift: 0 },
         score => score.beats(current),
         follows_chains: true,
       )
@@ -79,10 +80,27 @@ fn anneal(edit draft: Draft) {
 
     before = draft.score()
     tolerated = rng.float().ln()
-    _ = draft.attempt([Move { flight, shift }], score => {
+    move_or_trade(edit draft, Move { flight, shift }, score => {
       gain = F64(score.passengers - before.passengers) / temperature
       gain - minute_cost * F64(score.minutes_moved - before.minutes_moved) >= tolerated
     })
+  }
+}
+
+// Attempts the move. If a runway has no room for it, tries it as a trade with each flight whose
+// slot it would take, until one is kept.
+fn move_or_trade(
+  edit draft: Draft,
+  move: Move,
+  accept: fn(Score) -> Bool,
+  follows_chains: Bool = false,
+) {
+  proved require is_whole_steps(move.shift, draft.timetable.step)
+  claim draft.timetable.step == old draft.timetable.step
+
+  if draft.attempt([move], accept, follows_chains) is not :runway_full { return }
+  for counter in draft.counter_moves(move) {
+    if draft.attempt([move, counter], accept, follows_chains) is :kept { return }
   }
 }
 
@@ -107,6 +125,7 @@ fn climb(edit draft: Draft) {
     move_each_flight(edit draft)
     join_each_route(edit draft)
     restore_pairs(edit draft)
+    if draft.score() == before { trade_each_slot(edit draft) }
     if draft.score() == before { return }
   }
 }
@@ -119,6 +138,22 @@ fn move_each_flight(edit draft: Draft) {
     for shift in allowed_shifts(draft.network.flights[flight], step) {
       if shift == draft.timetable.shifts[flight] { continue }
       keep_if_better(edit draft, [Move { flight, shift }])
+    }
+  }
+}
+
+// Even where a runway has room, a trade can pay when neither of its moves does.
+fn trade_each_slot(edit draft: Draft) {
+  claim draft.timetable.step == old draft.timetable.step
+
+  step = draft.timetable.step
+  for flight in 0..draft.network.flights.size {
+    for shift in allowed_shifts(draft.network.flights[flight], step) {
+      if shift == draft.timetable.shifts[flight] { continue }
+      move = Move { flight, shift }
+      for counter in draft.counter_moves(move) {
+        if counter.flight < flight { keep_if_better(edit draft, [move, counter]) }
+      }
     }
   }
 }

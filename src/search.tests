@@ -1,5 +1,4 @@
 import ./clock { ClockTime }
-import ./draft { Score }
 import ./network { Movements, RunwayLimit }
 import ./rules { find_breaches }
 import ./samples { Sample, busy_hub }
@@ -80,6 +79,7 @@ test "flights that have traded places for nothing are put back" {
 
   var draft = Draft(network, 40)
   expect draft.attempt([Move { flight: 0, shift: 40 }, Move { flight: 1, shift: -40 }], _ => true)
+    == :kept
   climb(edit draft)
   expect draft.timetable.shifts == [0, 0]
 }

@@ -9,6 +9,8 @@ pub type Step = Int where 1 <= it < minutes_per_day
 
 pub spec fn is_whole_steps(minutes: Int, step: Step) -> Bool { minutes.floor_mod(step) == 0 }
 
+pub data Move { flight: Size, shift: Int }
+
 pub data Change { flight: Size, previous: Shift }
 
 pub type Timetable {
