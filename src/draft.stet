@@ -52,6 +52,10 @@ pub fn Draft.counter_moves(self, move: Move) -> List<Move> {
   @slots.counter_moves(@network, @timetable, move)
 }
 
+pub fn Draft.moves_to_restore(edit self, flight: Size) -> List<Move> {
+  @timetable.moves_to_restore(@network, flight)
+}
+
 // Makes the moves together, and keeps them if they can be flown and `accept` likes the new score.
 // Following chains makes that score more exact, but takes a look at the whole hub.
 pub fn Draft.attempt(

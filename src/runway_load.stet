@@ -37,6 +37,20 @@ pub fn RunwayLoad.new(network: Network) -> RunwayLoad {
 
 pub fn RunwayLoad.is_within_limits(self) -> Bool { @crowded_spans == 0 }
 
+// Whether the flight, which has this shift, is in a span that has too many movements.
+pub fn RunwayLoad.is_crowded(self, flight: Size, shift: Shift) -> Bool {
+  for movement in @movements_by_flight[flight] {
+    counter = @counters[movement.counter]
+    time = movement.planned.plus(shift)
+    if not counter.limit.is_in_force(time) { continue }
+    for back in 0..counter.limit.minutes {
+      if counter.in_span[time.plus(-back).since_midnight] > counter.limit.limit { return true }
+    }
+  }
+
+  false
+}
+
 pub fn RunwayLoad.move_flight(edit self, flight: Size, from: Shift, to: Shift) {
   @count(flight, from, -1)
   @count(flight, to, 1)

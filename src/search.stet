@@ -39,6 +39,11 @@ fn restore_needless_moves(edit draft: Draft) {
         score => score.beats(current),
         follows_chains: true,
       )
+
+      together = draft.moves_to_restore(flight)
+      if together.size > 1 {
+        _ = draft.attempt(together, score => score.beats(current), follows_chains: true)
+      }
     }
 
     if draft.score() == before { return }

@@ -187,3 +187,27 @@ test "no trade of two slots is left that would carry more, or as many with less 
     expect not score.beats(proposed)
   }
 }
+
+// No aircraft has time to spare, so its two flights can't go back one trade at a time.
+test "a ring of flights that have each other's slots for nothing is put back" {
+  var sample = Sample {
+    flights: "",
+    aircraft: "",
+    runways: "DEL,both,00:00,24:00,10,1",
+    demand: "",
+  }
+
+  var ring = List<Move>()
+  for i, shift in [10, 10, -20] {
+    sample.flights += "I{i},BOM,DEL,06:00,08:{i}0,90,T1,20,20\n"
+    sample.flights += "O{i},DEL,SXR,08:{3 + i}0,10:00,90,T1,20,20\n"
+    sample.aircraft += "A{i},30,I{i} O{i},\n"
+    ring.extend([Move { flight: 2 * i, shift }, Move { flight: 2 * i + 1, shift }])
+  }
+
+  network = sample.network()
+  var draft = Draft(network, 10)
+  expect draft.attempt(ring, _ => true) == :kept
+  restore_needless_moves(edit draft)
+  expect draft.timetable.shifts == network.no_shifts()
+}

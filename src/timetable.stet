@@ -72,6 +72,32 @@ fn Timetable.push_for(self, turn: Turn, moved: Size) -> (Size, Int)? {
 // `drag` leaves this to its caller, so that two flights can trade places on a full runway.
 pub fn Timetable.fits_runways(self) -> Bool { @runways.is_within_limits() }
 
+// Returns moves that put the flight back, along with each moved flight that's then in the way on a
+// runway. Several trades can leave a ring of flights, which can only go back together.
+pub fn Timetable.moves_to_restore(edit self, network: Network, flight: Size) -> List<Move> {
+  require @changes.is_empty()
+  claim every move in result { move.shift == 0 }
+
+  var moves = List<Move>(), next: Size? = flight
+  while next is some(moved) {
+    if not @drag(network, moved, 0) { panic("the supplied schedule has room for every turn") }
+    moves.push(Move { flight: moved, shift: 0 })
+    next = @moved_flight_in_the_way()
+  }
+
+  @undo()
+  moves
+}
+
+fn Timetable.moved_flight_in_the_way(self) -> Size? {
+  if @fits_runways() { return none }
+  for flight, shift in @shifts {
+    if shift != 0 and @runways.is_crowded(flight, shift) { return flight }
+  }
+
+  none
+}
+
 pub fn Timetable.keep(edit self) { @changes.clear() }
 
 pub fn Timetable.undo(edit self) {
