@@ -64,6 +64,7 @@ moves turn out to carry nobody extra, though it can miss a few.
 It also tries trading slots between any two flights that count toward the same runway limit, at any
 airport. Each takes the other's time on the runway, and drags its aircraft's other flights as usual. A
 trade is between two flights: it doesn't look for rings of three or more that all have to move at once.
+At a very large hub, trades are judged by a quicker count, which can miss a small gain.
 
 Sharing seats among connections is a heuristic too. A count is nearly always the best possible, but on a
 large airline it can be a few passengers low, and a gain can then be off by that many.

@@ -18,35 +18,57 @@ pub fn propose_shifts(network: Network, step: Step) -> List<Shift> {
   climb(edit annealed)
 
   var best = if annealed.score().beats(nearby.score()) { annealed } else { nearby }
-  restore_needless_moves(edit best)
+  polish(edit best)
   best.timetable.shifts
 }
 
-// By the running count, a move can seem to carry passengers who would have had room without it.
-fn restore_needless_moves(edit draft: Draft) {
+// The running count can miss a trade's gain, and by it a move can seem to carry passengers who
+// would have had room without it. So this looks again, with the slower count that follows chains.
+fn polish(edit draft: Draft) {
   claim draft.timetable.step == old draft.timetable.step
 
   // From a low count, passengers that a chain found elsewhere would hide what a move back loses.
   draft.recount()
   loop {
     before = draft.score()
-    for flight in 0..draft.network.flights.size {
-      if draft.timetable.shifts[flight] == 0 { continue }
-      current = draft.score()
-      move_or_trade(
-        edit draft,
-        Move { flight, shift: 0 },
-        score => score.beats(current),
-        follows_chains: true,
-      )
+    restore_needless_moves(edit draft)
+    if draft.score() == before { trade_on_full_runways(edit draft) }
+    if draft.score() == before { return }
+  }
+}
 
-      together = draft.moves_to_restore(flight)
-      if together.size > 1 {
-        _ = draft.attempt(together, score => score.beats(current), follows_chains: true)
+fn restore_needless_moves(edit draft: Draft) {
+  claim draft.timetable.step == old draft.timetable.step
+
+  for flight in 0..draft.network.flights.size {
+    if draft.timetable.shifts[flight] == 0 { continue }
+    current = draft.score()
+    move_or_trade(
+      edit draft,
+      Move { flight, shift: 0 },
+      score => score.beats(current),
+      follows_chains: true,
+    )
+
+    together = draft.moves_to_restore(flight)
+    if together.size > 1 { keep_if_better(edit draft, together, follows_chains: true) }
+  }
+}
+
+// Following chains for each trade would take too long on a hub with more routes than this, or where
+// runways have room. There, trades are only judged by the running count.
+const max_routes_for_chained_trades = 10_000
+
+fn trade_on_full_runways(edit draft: Draft) {
+  claim draft.timetable.step == old draft.timetable.step
+
+  if draft.routes.size > max_routes_for_chained_trades { return }
+  for flight in 0..draft.network.flights.size {
+    for (move, counter) in find_trades(draft, flight) {
+      if draft.attempt([move], _ => false) is :runway_full {
+        keep_if_better(edit draft, [move, counter], follows_chains: true)
       }
     }
-
-    if draft.score() == before { return }
   }
 }
 
@@ -151,16 +173,30 @@ fn move_each_flight(edit draft: Draft) {
 fn trade_each_slot(edit draft: Draft) {
   claim draft.timetable.step == old draft.timetable.step
 
-  step = draft.timetable.step
   for flight in 0..draft.network.flights.size {
-    for shift in allowed_shifts(draft.network.flights[flight], step) {
-      if shift == draft.timetable.shifts[flight] { continue }
-      move = Move { flight, shift }
-      for counter in draft.counter_moves(move) {
-        if counter.flight < flight { keep_if_better(edit draft, [move, counter]) }
-      }
+    for (move, counter) in find_trades(draft, flight) {
+      keep_if_better(edit draft, [move, counter])
     }
   }
+}
+
+// Returns the flight's trades with those that are listed before it.
+fn find_trades(draft: Draft, flight: Size) -> List<(Move, Move)> {
+  claim every trade in result {
+    is_whole_steps(trade.0.shift, draft.timetable.step)
+      and is_whole_steps(trade.1.shift, draft.timetable.step)
+  }
+
+  var trades = List<(Move, Move)>()
+  for shift in allowed_shifts(draft.network.flights[flight], draft.timetable.step) {
+    if shift == draft.timetable.shifts[flight] { continue }
+    move = Move { flight, shift }
+    for counter in draft.counter_moves(move) {
+      if counter.flight < flight { trades.push((move, counter)) }
+    }
+  }
+
+  trades
 }
 
 // Some connections need both of their flights to move, and neither move pays by itself. This tries
@@ -211,11 +247,11 @@ fn restore_pairs(edit draft: Draft) {
   }
 }
 
-fn keep_if_better(edit draft: Draft, moves: [Move]) {
+fn keep_if_better(edit draft: Draft, moves: [Move], follows_chains: Bool = false) {
   proved require every move in moves { is_whole_steps(move.shift, draft.timetable.step) }
 
   before = draft.score()
-  _ = draft.attempt(moves, score => score.beats(before))
+  _ = draft.attempt(moves, score => score.beats(before), follows_chains)
 }
 
 fn allowed_shifts(flight: Flight, step: Step) -> List<Int> {

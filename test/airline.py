@@ -108,6 +108,20 @@ class Airline:
         save("terminals", ["from", "to", "minutes"], [(*pair, n) for pair, n in MIN_WAITS.items()])
 
 
+class SlotAirline(Airline):
+    """It has no room at the hub beyond the five-minute slots that it holds, each with a limit of its own."""
+
+    def pick_city(self, *excluded):
+        return HUB if HUB not in excluded and self.rng.random() < 0.5 else super().pick_city(*excluded)
+
+    def add_limits(self, airport):
+        if airport != HUB:
+            return super().add_limits(airport)
+        for start in range(0, DAY, 5):
+            limit = {"airport": HUB, "movements": "both", "from": start, "until": start + 5, "minutes": 5}
+            self.limits.append({**limit, "limit": busiest_span(limit, self.flights)})
+
+
 class RoundTheClockAirline(Airline):
     """Its aircraft start at any minute, and have little or no time to spare before the next day."""
 

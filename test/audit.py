@@ -7,7 +7,7 @@ import sys
 from collections import Counter, namedtuple
 
 sys.dont_write_bytecode = True
-from airline import DAY, HUB, MIN_WAITS, Airline, RoundTheClockAirline, busiest_span, clock, distance
+from airline import DAY, HUB, MIN_WAITS, Airline, RoundTheClockAirline, SlotAirline, busiest_span, clock, distance
 
 # An option that has its default value is left off the command line.
 Options = namedtuple("Options", "step max_wait max_detour", defaults=[5, 180, 50])
@@ -184,6 +184,11 @@ for n, options in enumerate(OPTIONS):
         audit_refusals(airline)
     # With a whole day's wait, nearly every route connects already, so there's seldom anything to gain.
     assert gains >= 3 or options.max_wait == DAY - 1, f"too few schedules changed to test {options}"
+
+# No flight at the hub can move here, except by trading its slot.
+for seed in range(5):
+    before, after = audit(SlotAirline(seed, city_count=14, aircraft_count=30 + 8 * seed))
+    assert after > before, seed
 
 # About the size of India's largest airline. The search gained 7.5% when this was written.
 before, after = audit(Airline(1, city_count=90, aircraft_count=400))
