@@ -26,6 +26,14 @@ pub fn RunwayLoad.new(network: Network) -> RunwayLoad {
   for i, flight in network.flights {
     for counter, limit in network.runway_limits {
       planned = limit.movement_of(flight) else continue
+
+      // With a limit for each slot, most of them are at hours that the flight can't reach.
+      earliest = planned.plus(-flight.earlier)
+      if not limit.is_in_force(earliest)
+          and earliest.until(limit.from) > flight.earlier + flight.later {
+        continue
+      }
+
       load.movements_by_flight[i].push(Movement { counter, planned })
     }
 
