@@ -14,10 +14,17 @@ pub fn propose_shifts(network: Network, step: Step) -> List<Shift> {
   climb(edit nearby)
 
   var annealed = Draft(network, step)
-  anneal(edit annealed)
+  crowding = anneal(edit annealed, makes_trades: false)
   climb(edit annealed)
 
   var best = if annealed.score().beats(nearby.score()) { annealed } else { nearby }
+  if crowding > min_crowding_for_trades {
+    var traded = Draft(network, step)
+    _ = anneal(edit traded, makes_trades: true)
+    climb(edit traded)
+    if traded.score().beats(best.score()) { best = traded }
+  }
+
   polish(edit best)
   best.timetable.shifts
 }
@@ -42,16 +49,8 @@ fn restore_needless_moves(edit draft: Draft) {
 
   for flight in 0..draft.network.flights.size {
     if draft.timetable.shifts[flight] == 0 { continue }
-    current = draft.score()
-    move_or_trade(
-      edit draft,
-      Move { flight, shift: 0 },
-      score => score.beats(current),
-      follows_chains: true,
-    )
-
-    together = draft.moves_to_restore(flight)
-    if together.size > 1 { keep_if_better(edit draft, together, follows_chains: true) }
+    moves = draft.moves_to_restore(flight)
+    keep_if_better(edit draft, moves, follows_chains: true)
   }
 }
 
@@ -79,9 +78,14 @@ const first_temperature = 0.2
 const last_temperature = 0.02
 const minute_cost = 0.01
 
+// Annealing again with trades doubles the time, which only pays if runways refused this fraction of
+// its moves.
+const min_crowding_for_trades = 0.1
+
 // Simulated annealing: makes random moves, and keeps some that lose passengers, fewer as it goes.
-// That lets a bank of flights form even though its first few moves don't pay.
-fn anneal(edit draft: Draft) {
+// That lets a bank of flights form even though its first few moves don't pay. Returns the fraction
+// of its tries that a runway had no room for.
+fn anneal(edit draft: Draft, makes_trades: Bool) -> F64 {
   claim draft.timetable.step == old draft.timetable.step
 
   step = draft.timetable.step
@@ -93,10 +97,11 @@ fn anneal(edit draft: Draft) {
     if draft.has_routes(i) { at_hub.push(i) }
   }
 
-  if at_hub.is_empty() { return }
+  if at_hub.is_empty() { return 0.0 }
   var rng = random.new(1)  // The seed is fixed, so that the same files always give the same plan.
   typical = typical_route_capacity(draft)
   tries = tries_per_flight * at_hub.size
+  var crowded = 0
   for done in 0..tries {
     cooling = (last_temperature / first_temperature).pow(F64(done) / F64(tries))
     temperature = typical * first_temperature * cooling
@@ -107,28 +112,25 @@ fn anneal(edit draft: Draft) {
 
     before = draft.score()
     tolerated = rng.float().ln()
-    move_or_trade(edit draft, Move { flight, shift }, score => {
-      gain = F64(score.passengers - before.passengers) / temperature
-      gain - minute_cost * F64(score.minutes_moved - before.minutes_moved) >= tolerated
-    })
+    move = Move { flight, shift }
+    outcome = draft.attempt([move], score => gain_over(before, score, temperature) >= tolerated)
+    if outcome is not :runway_full { continue }
+    crowded += 1
+    if not makes_trades { continue }
+    for counter in draft.counter_moves(move) {
+      traded =
+        draft.attempt([move, counter], score => gain_over(before, score, temperature) >= tolerated)
+      if traded is :kept { break }
+    }
   }
+
+  F64(crowded) / F64(tries)
 }
 
-// Attempts the move. If a runway has no room for it, tries it as a trade with each flight whose
-// slot it would take, until one is kept.
-fn move_or_trade(
-  edit draft: Draft,
-  move: Move,
-  accept: fn(Score) -> Bool,
-  follows_chains: Bool = false,
-) {
-  proved require is_whole_steps(move.shift, draft.timetable.step)
-  claim draft.timetable.step == old draft.timetable.step
-
-  if draft.attempt([move], accept, follows_chains) is not :runway_full { return }
-  for counter in draft.counter_moves(move) {
-    if draft.attempt([move, counter], accept, follows_chains) is :kept { return }
-  }
+// How much better `after` is, as a multiple of the temperature.
+fn gain_over(before: Score, after: Score, temperature: F64) -> F64 {
+  F64(after.passengers - before.passengers) / temperature
+    - minute_cost * F64(after.minutes_moved - before.minutes_moved)
 }
 
 // The mean of what each route could carry if it had no rivals, but at least one passenger.
