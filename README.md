@@ -1,8 +1,8 @@
 # hubtime
 
 Nudges an airline's flight times so that more passengers can connect at its hub, within runway limits
-and aircraft turnaround times. It prints the revised schedule, and the city pairs that gain or lose a
-connection. It changes no files.
+and aircraft turnaround times. It prints the revised schedule, the city pairs that gain or lose a
+connection, and every other pair whose passengers change. It changes no files.
 
     stet build
     tmp/main example --hub DEL
@@ -21,6 +21,9 @@ That prints, in part:
     City pairs that lose a connection
     From  To   Connections  Passengers  Demand
     AMD   GAU       1 -> 0      8 -> 0       8
+
+    Other city pairs whose passengers change
+    None
 
     Flights moved: 12 of 18
     Connecting passengers a day: 63 -> 250 (+187)

@@ -1,7 +1,7 @@
 // hubtime FOLDER --hub CODE
 //
 // Reads the planners' files from a folder, and prints the revised schedule and the city pairs that
-// gain or lose a connection.
+// gain or lose a connection or passengers.
 import cli
 import io
 import system

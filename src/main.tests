@@ -43,6 +43,9 @@ test "prints the revised schedule, and the pairs that gain or lose" with scenari
     From  To   Connections  Passengers  Demand
     BOM   IXC       1 -> 0     20 -> 0      20
 
+    Other city pairs whose passengers change
+    None
+
     Connections in the revised schedule
     From  To   Arrival  Departure  Wait  Passengers
     BOM   SXR  F1       F2           45          80
@@ -110,6 +113,9 @@ test "the options set the step, the longest wait and the detour" with scenarios 
         City pairs that lose a connection
         None
 
+        Other city pairs whose passengers change
+        None
+
         Flights moved: 0 of 2
         Connecting passengers a day: 0 -> 0 (0)
 
@@ -163,4 +169,287 @@ test "a reader that goes away ends the tool with 141" with scenarios {
     process.close_output()
     expect process.wait_for_exit(1m) == 141
   })
+}
+
+// Runs the command on the sample, with every city that the reports below name.
+fn expect_report(sample: Sample, stdout: Str) {
+  cities = sample.cities
+    + "\nJAI,26.82,75.81\nGOI,15.38,73.83\nATQ,31.71,74.8\nAMD,23.08,72.63\nHYD,17.24,78.43"
+  with_tool(Sample { ..sample, cities }, () => {
+    result = run_command("in --hub DEL")
+    expect result.exit_code == 0 and result.stdout == stdout
+  })
+}
+
+test "two arrivals trade slots on a full runway" with scenarios {
+  sample = Sample {
+    flights: """
+      HT1,BLR,DEL,05:05,07:50,60,T1,0,10
+      HT2,BOM,DEL,05:50,08:00,60,T1,10,0
+      HT3,DEL,SXR,08:35,10:05,60,T1,0,0
+      """,
+    aircraft: "VT1,35,HT1,\nVT2,35,HT2,\nVT3,35,HT3,",
+    runways: "DEL,arrivals,00:00,24:00,10,1",
+    demand: "BOM,SXR,60",
+  }
+
+  expect_report(sample, """
+    Revised schedule
+    Flight  From  To   Departs  Arrives  Shift
+    HT1     BLR   DEL  05:15    08:00      +10
+    HT2     BOM   DEL  05:40    07:50      -10
+    HT3     DEL   SXR  08:35    10:05    fixed
+
+    City pairs that gain a connection
+    From  To   Connections  Passengers  Demand
+    BOM   SXR       0 -> 1     0 -> 60      60
+
+    City pairs that lose a connection
+    None
+
+    Other city pairs whose passengers change
+    None
+
+    Flights moved: 2 of 3
+    Connecting passengers a day: 0 -> 60 (+60)
+
+    """)
+}
+
+test "a flight gives up its slot, and the other drags its aircraft's next flight" with scenarios {
+  sample = Sample {
+    flights: """
+      HT1,BOM,DEL,06:10,08:20,60,T1,0,0
+      HT2,DEL,BOM,18:00,20:10,60,T1,0,0
+      HT3,DEL,SXR,09:00,10:30,60,T1,0,10
+      HT4,SXR,DEL,11:10,12:40,60,T1,0,10
+      HT5,JAI,DEL,07:25,08:25,60,T1,10,0
+      HT6,DEL,JAI,09:10,10:10,60,T1,10,0
+      """,
+    aircraft: "VT1,35,HT1 HT2,\nVT2,35,HT3 HT4,\nVT3,35,HT5 HT6,",
+    runways: "DEL,departures,00:00,24:00,10,1",
+    demand: "BOM,SXR,45",
+  }
+
+  expect_report(sample, """
+    Revised schedule
+    Flight  From  To   Departs  Arrives  Shift
+    HT1     BOM   DEL  06:10    08:20    fixed
+    HT2     DEL   BOM  18:00    20:10    fixed
+    HT3     DEL   SXR  09:10    10:40      +10
+    HT4     SXR   DEL  11:15    12:45       +5
+    HT5     JAI   DEL  07:25    08:25        0
+    HT6     DEL   JAI  09:00    10:00      -10
+
+    City pairs that gain a connection
+    From  To   Connections  Passengers  Demand
+    BOM   SXR       0 -> 1     0 -> 45      45
+
+    City pairs that lose a connection
+    None
+
+    Other city pairs whose passengers change
+    None
+
+    Flights moved: 3 of 6
+    Connecting passengers a day: 0 -> 45 (+45)
+
+    """)
+}
+
+test "two flights trade slots away from the hub" with scenarios {
+  sample = Sample {
+    flights: """
+      HT1,BOM,DEL,06:10,08:20,60,T1,10,0
+      HT2,DEL,BOM,18:00,20:10,60,T1,0,0
+      HT3,BOM,GOI,06:00,07:10,60,,0,10
+      HT4,GOI,BOM,07:45,08:55,60,,0,15
+      HT5,DEL,SXR,09:00,10:30,60,T1,0,0
+      HT6,SXR,DEL,11:10,12:40,60,T1,0,0
+      """,
+    aircraft: "VT1,35,HT1 HT2,\nVT2,35,HT3 HT4,\nVT3,35,HT5 HT6,",
+    runways: "BOM,departures,00:00,24:00,10,1",
+    demand: "BOM,SXR,45",
+  }
+
+  expect_report(sample, """
+    Revised schedule
+    Flight  From  To   Departs  Arrives  Shift
+    HT1     BOM   DEL  06:00    08:10      -10
+    HT2     DEL   BOM  18:00    20:10    fixed
+    HT3     BOM   GOI  06:10    07:20      +10
+    HT4     GOI   BOM  07:55    09:05      +10
+    HT5     DEL   SXR  09:00    10:30    fixed
+    HT6     SXR   DEL  11:10    12:40    fixed
+
+    City pairs that gain a connection
+    From  To   Connections  Passengers  Demand
+    BOM   SXR       0 -> 1     0 -> 45      45
+
+    City pairs that lose a connection
+    None
+
+    Other city pairs whose passengers change
+    None
+
+    Flights moved: 3 of 6
+    Connecting passengers a day: 0 -> 45 (+45)
+
+    """)
+}
+
+test "a trade that would drag a fixed flight isn't made" with scenarios {
+  sample = Sample {
+    flights: """
+      HT1,BOM,DEL,06:10,08:20,60,T1,10,0
+      HT2,DEL,BOM,18:00,20:10,60,T1,0,0
+      HT3,BOM,GOI,06:00,07:10,60,,0,10
+      HT4,GOI,BOM,07:45,08:55,60,,0,0
+      HT5,DEL,SXR,09:00,10:30,60,T1,0,0
+      HT6,SXR,DEL,11:10,12:40,60,T1,0,0
+      """,
+    aircraft: "VT1,35,HT1 HT2,\nVT2,35,HT3 HT4,\nVT3,35,HT5 HT6,",
+    runways: "BOM,departures,00:00,24:00,10,1",
+    demand: "BOM,SXR,45",
+  }
+
+  expect_report(sample, """
+    Revised schedule
+    Flight  From  To   Departs  Arrives  Shift
+    HT1     BOM   DEL  06:10    08:20        0
+    HT2     DEL   BOM  18:00    20:10    fixed
+    HT3     BOM   GOI  06:00    07:10        0
+    HT4     GOI   BOM  07:45    08:55    fixed
+    HT5     DEL   SXR  09:00    10:30    fixed
+    HT6     SXR   DEL  11:10    12:40    fixed
+
+    City pairs that gain a connection
+    None
+
+    City pairs that lose a connection
+    None
+
+    Other city pairs whose passengers change
+    None
+
+    Flights moved: 0 of 6
+    Connecting passengers a day: 0 -> 0 (0)
+
+    """)
+}
+
+test "an arrival trades with a departure across midnight" with scenarios {
+  sample = Sample {
+    flights: """
+      HT1,DEL,SXR,18:00,19:30,60,T1,0,0
+      HT2,SXR,DEL,22:35,00:05,60,T1,10,0
+      HT3,BLR,DEL,19:00,21:45,60,T1,0,0
+      HT4,DEL,BLR,23:55,02:40,60,T1,0,10
+      HT5,DEL,BOM,00:40,02:50,60,T1,0,0
+      HT6,BOM,DEL,10:00,12:10,60,T1,0,0
+      """,
+    aircraft: "VT1,35,HT1 HT2,\nVT2,35,HT3 HT4,\nVT3,35,HT5 HT6,",
+    runways: "DEL,both,00:00,24:00,10,1",
+    demand: "SXR,BOM,30",
+  }
+
+  expect_report(sample, """
+    Revised schedule
+    Flight  From  To   Departs  Arrives  Shift
+    HT1     DEL   SXR  18:00    19:30    fixed
+    HT2     SXR   DEL  22:25    23:55      -10
+    HT3     BLR   DEL  19:00    21:45    fixed
+    HT4     DEL   BLR  00:05    02:50      +10
+    HT5     DEL   BOM  00:40    02:50    fixed
+    HT6     BOM   DEL  10:00    12:10    fixed
+
+    City pairs that gain a connection
+    From  To   Connections  Passengers  Demand
+    SXR   BOM       0 -> 1     0 -> 30      30
+
+    City pairs that lose a connection
+    None
+
+    Other city pairs whose passengers change
+    None
+
+    Flights moved: 2 of 6
+    Connecting passengers a day: 0 -> 30 (+30)
+
+    """)
+}
+
+test "a pair that keeps its connection but loses its seats is listed" with scenarios {
+  sample = Sample {
+    flights: """
+      HT1,BOM,DEL,05:50,08:00,80,T1,0,0
+      HT2,BLR,DEL,05:35,08:20,80,T1,5,0
+      HT3,DEL,SXR,09:00,10:30,80,T1,0,0
+      HT4,DEL,ATQ,08:40,09:50,80,T1,0,5
+      """,
+    aircraft: "VT1,35,HT1,\nVT2,35,HT2,\nVT3,35,HT3,\nVT4,35,HT4,",
+    demand: "BOM,SXR,80\nBOM,ATQ,80\nBLR,SXR,80",
+  }
+
+  expect_report(sample, """
+    Revised schedule
+    Flight  From  To   Departs  Arrives  Shift
+    HT1     BOM   DEL  05:50    08:00    fixed
+    HT2     BLR   DEL  05:30    08:15       -5
+    HT3     DEL   SXR  09:00    10:30    fixed
+    HT4     DEL   ATQ  08:45    09:55       +5
+
+    City pairs that gain a connection
+    From  To   Connections  Passengers  Demand
+    BOM   ATQ       0 -> 1     0 -> 80      80
+    BLR   SXR       0 -> 1     0 -> 80      80
+
+    City pairs that lose a connection
+    None
+
+    Other city pairs whose passengers change
+    From  To   Connections  Passengers  Demand
+    BOM   SXR       1 -> 1     80 -> 0      80
+
+    Flights moved: 2 of 4
+    Connecting passengers a day: 80 -> 160 (+80)
+
+    """)
+}
+
+test "a pair that trades one connection for a larger one is listed" with scenarios {
+  sample = Sample {
+    flights: """
+      HT1,BOM,DEL,03:50,06:00,20,T1,0,0
+      HT2,BOM,DEL,06:10,08:20,50,T1,0,0
+      HT3,AMD,DEL,04:25,06:00,10,T1,0,0
+      HT4,DEL,SXR,09:00,10:30,80,T1,0,5
+      """,
+    aircraft: "VT1,35,HT1,\nVT2,35,HT2,\nVT3,35,HT3,\nVT4,35,HT4,",
+    demand: "AMD,SXR,8\nBOM,SXR,70",
+  }
+
+  expect_report(sample, """
+    Revised schedule
+    Flight  From  To   Departs  Arrives  Shift
+    HT1     BOM   DEL  03:50    06:00    fixed
+    HT2     BOM   DEL  06:10    08:20    fixed
+    HT3     AMD   DEL  04:25    06:00    fixed
+    HT4     DEL   SXR  09:05    10:35       +5
+
+    City pairs that gain a connection
+    None
+
+    City pairs that lose a connection
+    From  To   Connections  Passengers  Demand
+    AMD   SXR       1 -> 0      8 -> 0       8
+
+    Other city pairs whose passengers change
+    From  To   Connections  Passengers  Demand
+    BOM   SXR       1 -> 1    20 -> 50      70
+
+    Flights moved: 1 of 4
+    Connecting passengers a day: 28 -> 50 (+22)
+
+    """)
 }

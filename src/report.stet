@@ -7,11 +7,12 @@ import ./rules { Breach }
 import ./turns { flown_tomorrow }
 
 pub fn describe_plan(network: Network, plan: Plan, lists_connections: Bool) -> Text {
-  Changes { gains, losses } = find_changes(network, plan)
+  Changes { gains, losses, others } = find_changes(network, plan)
   var sections: List<Text> = [
     "Revised schedule\n{schedule_table(network, plan.shifts)}",
     "City pairs that gain a connection\n{changes_table(network, gains)}",
     "City pairs that lose a connection\n{changes_table(network, losses)}",
+    "Other city pairs whose passengers change\n{changes_table(network, others)}",
   ]
   if lists_connections {
     sections.push("Connections in the revised schedule\n{connections_table(network, plan)}")

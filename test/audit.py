@@ -111,15 +111,22 @@ def check_passengers(airline, after, rows):
     return in_pair
 
 
-def check_changes(airline, before, after, in_pair, gains, losses):
+def check_changes(airline, before, after, in_pair, gains, losses, others):
+    """Returns the sum of the lists' changes in passengers."""
     had, has = Counter(key[:2] for key in before), Counter(key[:2] for key in after)
     for rows, expected in [(gains, has - had), (losses, had - has)]:
         assert sorted(tuple(row[:2]) for row in rows) == sorted(expected)
+    assert len({tuple(row[:2]) for row in others}) == len(others)
+    assert all(row[2] == row[4] and row[5] != row[7] for row in others)
+    order = {pair: n for n, pair in enumerate(airline.demand)}
+    for rows in gains, losses, others:
+        assert rows == sorted(rows, key=lambda row: (-abs(int(row[7]) - int(row[5])), order[tuple(row[:2])]))
         for origin, destination, old, _, new, old_passengers, _, passengers, demand in rows:
             pair = origin, destination
             assert (int(old), int(new)) == (had[pair], has[pair])
             assert (int(passengers), int(demand)) == (in_pair[pair], airline.demand[pair])
             assert int(old_passengers) <= (airline.demand[pair] if had[pair] else 0)
+    return sum(int(row[7]) - int(row[5]) for row in gains + losses + others)
 
 
 def count_unmoved(airline, before, options):
@@ -133,18 +140,18 @@ def count_unmoved(airline, before, options):
 def audit(airline, options=Options()):
     """Returns the connecting passengers before and after."""
     result = run(airline, options)
-    schedule, gains, losses, listed, summary = read_report(result)
+    schedule, gains, losses, others, listed, summary = read_report(result)
     flights = check_schedule(airline, schedule, options.step)
     before, after = connections(airline, airline.flights, options), connections(airline, flights, options)
     in_pair = check_passengers(airline, after, listed)
-    check_changes(airline, before, after, in_pair, gains, losses)
+    rise = check_changes(airline, before, after, in_pair, gains, losses, others)
     warned = [line.split()[3] for line in result.stderr.splitlines()]
     assert warned == [aircraft.name for aircraft in airline.aircraft if not next_day(airline, aircraft)]
 
     moved = sum(old != new for old, new in zip(airline.flights, flights))
     old_total, _, total, _ = summary.split()[-4:]
     assert summary.startswith(f"Flights moved: {moved} of {len(flights)}\n")
-    assert int(total) == sum(in_pair.values())
+    assert int(total) == sum(in_pair.values()) == int(old_total) + rise
     assert int(total) > int(old_total) if moved else total == old_total
     assert int(old_total) >= count_unmoved(airline, before, options)
     assert int(old_total) >= sum(int(row[5]) for row in listed if tuple(row[:4]) in before)
