@@ -72,6 +72,11 @@ At a very large hub, trades are judged by a quicker count, which can miss a smal
 Sharing seats among connections is a heuristic too. A count is nearly always the best possible, but on a
 large airline it can be a few passengers low, and a gain can then be off by that many.
 
+Seats can often be shared in several equally good ways. Among sharings that carry as many, it prefers
+those that change the pairs' passengers least, adding up each pair's rise or fall. All three lists and
+`--connections` use that sharing. On a small airline the change is nearly always the least possible. On a
+large one it needn't be the very least, so a few pairs may be shown changing when they needn't.
+
 A made-up airline with 2,200 flights, each free to move by up to half an hour, takes about 2 seconds, and
 one with 8,000 takes 30. With two hours' freedom the first takes 15 to 30 seconds, and with a whole day's
 it takes a few minutes.
@@ -90,7 +95,8 @@ it takes a few minutes.
   didn't have.
 - Every shift is a whole number of steps.
 - A pair is listed once as a gain if it has more connections than it had, once as a loss if it has fewer,
-  and otherwise not at all. The connections and passengers beside it are the plan's.
+  once in the third list if only its passengers change, and otherwise not at all. The connections and
+  passengers beside it are the plan's, and the lists' changes add up to the change in the total.
 - A schedule that has been read is refused exactly when it breaks a turnaround time or a runway limit.
 
 **Proved,** of files that are accepted, once they've been split into rows and cells:
@@ -107,12 +113,16 @@ it takes a few minutes.
   needed for two flights at once.
 - No runway limit is exceeded.
 
+That check covers trades like any other move. It's also checked on every run that neither total is lowered
+when seats are shared again to change the pairs less.
+
 **Only tested:** the rest of reading the files, which includes that good ones are accepted, that a
 sequence out of order is refused, and each pair's distances; that the search passes the check above; how
-good the search and the counts are; that real gains aren't held back; that needless moves are put back;
-the order of the gains and losses; the warnings; and turning the plan into text. The search and the
-counts are compared with exhaustive ones on small cases. test/audit.py checks the built program's output
-against a separate model, up to 2,200 flights. Its smaller airlines also have tight overnight turns,
-runway hours that pass midnight, and other steps, waits and detours.
+good the search and the counts are; that real gains aren't held back; that trades which pay are found; that
+needless moves are put back; how little the pairs' passengers change; the order of each list; the
+warnings; and turning the plan into text. The search, its trades, the counts and the pairs' changes are
+compared with exhaustive ones on small cases. test/audit.py checks the built program's output against a
+separate model, up to 2,200 flights. Its smaller airlines also have tight overnight turns, runway hours
+that pass midnight, no spare slots at the hub, and other steps, waits and detours.
 
 NOTES.md has the smaller rules.

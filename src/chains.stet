@@ -55,7 +55,7 @@ fn Seating.try_link(
 ) -> Bool {
   var obstacle: Size? = none
   for limit in limits_of(network, @ledger.bookings[link.gainer].route) {
-    if @places_left(network, limit) > 0 or freed.has(limit) { continue }
+    if @ledger.places_left(limit) > 0 or freed.has(limit) { continue }
     if obstacle is not none or search.is_reached[limit] { return false }
     obstacle = limit
   }
@@ -97,9 +97,4 @@ fn exchange(edit ledger: Ledger, chain: [Link]) -> Bool {
 fn Seating.open_under(self, network: Network, limit: Size) -> [Size] {
   market = limit - network.flights.size
   if market < 0 { @open_by_flight[limit] } else { @open_by_market[market] }
-}
-
-fn Seating.places_left(self, network: Network, limit: Size) -> Int {
-  market = limit - network.flights.size
-  if market < 0 { @ledger.seats_left[limit] } else { @ledger.demand_left[market] }
 }

@@ -60,6 +60,12 @@ pub fn Ledger.room(self, at: Size) -> Passengers {
   min(min(@seats_left[route.arrival], @seats_left[route.departure]), @demand_left[route.market])
 }
 
+// A limit is a flight's seats or a market's demand. The flights come first.
+pub fn Ledger.places_left(self, limit: Size) -> Passengers {
+  market = limit - @seats_left.size
+  if market < 0 { @seats_left[limit] } else { @demand_left[market] }
+}
+
 // Adds passengers to a booking, or removes them if `change` is negative.
 pub fn Ledger.book(edit self, at: Size, change: Int) {
   require at < @bookings.size

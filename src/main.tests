@@ -453,3 +453,39 @@ test "a pair that trades one connection for a larger one is listed" with scenari
 
     """)
 }
+
+test "a new connection that needn't disturb the other pairs doesn't" with scenarios {
+  sample = Sample {
+    flights: """
+      HT1,BOM,DEL,05:50,08:00,30,T1,0,0
+      HT2,HYD,DEL,06:10,08:20,60,T1,5,0
+      HT3,DEL,SXR,09:00,10:30,20,T1,0,0
+      HT4,DEL,ATQ,09:00,10:10,30,T1,0,0
+      """,
+    aircraft: "VT1,35,HT1,\nVT2,35,HT2,\nVT3,35,HT3,\nVT4,35,HT4,",
+    demand: "BOM,SXR,60\nHYD,ATQ,30\nBOM,ATQ,20",
+  }
+
+  expect_report(sample, """
+    Revised schedule
+    Flight  From  To   Departs  Arrives  Shift
+    HT1     BOM   DEL  05:50    08:00    fixed
+    HT2     HYD   DEL  06:05    08:15       -5
+    HT3     DEL   SXR  09:00    10:30    fixed
+    HT4     DEL   ATQ  09:00    10:10    fixed
+
+    City pairs that gain a connection
+    From  To   Connections  Passengers  Demand
+    HYD   ATQ       0 -> 1     0 -> 20      30
+
+    City pairs that lose a connection
+    None
+
+    Other city pairs whose passengers change
+    None
+
+    Flights moved: 1 of 4
+    Connecting passengers a day: 30 -> 50 (+20)
+
+    """)
+}

@@ -1,4 +1,5 @@
 // Decides on the revised schedule. Nothing that the search proposes is trusted until it's checked.
+import ./alignment { align_counts }
 import ./ceiling { passenger_ceiling }
 import ./connections { is_connection }
 import ./ledger { Booking }
@@ -75,15 +76,25 @@ pub fn make_plan(network: Network, step: Step) -> Plan {
 
   // Counting is a heuristic, so the revised schedule's count may have found a better way to share
   // seats that the supplied one had too. That mustn't pass as a gain.
-  after = count_passengers(network, shifts)
+  var after = count_passengers(network, shifts)
   fresh = count_passengers(network, unchanged)
   carried = count_from(network, unchanged, after)
-  before = if total_passengers(carried) > total_passengers(fresh) { carried } else { fresh }
+  var before = if total_passengers(carried) > total_passengers(fresh) { carried } else { fresh }
 
   // Both of those counts could still be low, so the gain has to beat any count that there could be.
-  if total_passengers(after) > passenger_ceiling(network, unchanged) {
-    Plan { shifts, before, after }
-  } else {
-    Plan { shifts: unchanged, before, after: before }
+  if total_passengers(after) <= passenger_ceiling(network, unchanged) {
+    return Plan { shifts: unchanged, before, after: before }
+  }
+
+  // Aligning shares the revised schedule's seats anew, so it too may find what the supplied one
+  // had.
+  loop {
+    (before, after) = align_counts(network, shifts, before, after)
+    recounted = count_from(network, unchanged, after)
+    if total_passengers(recounted) <= total_passengers(before) {
+      return Plan { shifts, before, after }
+    }
+
+    before = recounted
   }
 }

@@ -233,6 +233,28 @@ pub fn count_from(network: Network, shifts: [Shift], other: [Booking]) -> List<B
   claim is_fair_count(network, shifts, result)
   claim result.sum(booking => booking.passengers) >= still_connecting(network, shifts, other)
 
+  finish_count(network, shifts, carry_over(network, shifts, other))
+}
+
+// Whether the ledger has the network's seats and demand, and each of the schedule's connections
+// once.
+pub spec fn is_ledger_of(network: Network, shifts: [Shift], ledger: Ledger) -> Bool {
+  routes = ledger.bookings.map(booking => booking.route)
+  ledger.seats == network.flights.map(flight => flight.seats)
+    and ledger.demand == network.markets.map(market => market.demand)
+    and has_no_repeats(routes)
+    and every route: Route { routes.has(route) == is_connection(network, shifts, route) }
+}
+
+// Returns a ledger for the schedule, with just those of these passengers who can connect in it.
+pub fn carry_over(network: Network, shifts: [Shift], other: [Booking]) -> Ledger {
+  require shifts.size == network.flights.size
+  proved require every booking in other { is_route(network, booking.route) }
+  proved require has_no_repeats(other.map(booking => booking.route))
+  proved require is_within_capacity(network, other)
+  claim is_ledger_of(network, shifts, result)
+  claim result.total == still_connecting(network, shifts, other)
+
   kept = other.filter(booking => booking.route.connects(network, shifts))
 
   prove is_within_capacity(network, kept)
@@ -257,16 +279,13 @@ pub fn count_from(network: Network, shifts: [Shift], other: [Booking]) -> List<B
   }
 
   prove ledger.bookings.map(booking => booking.route) == routes
-  finish_count(network, shifts, ledger)
+  ledger.keep()
+  ledger
 }
 
 // Fills any room that's left. A Seating is meant to leave none, but no count depends on that.
-fn finish_count(network: Network, shifts: [Shift], take ledger: Ledger) -> List<Booking> {
-  proved require ledger.seats == network.flights.map(flight => flight.seats)
-  proved require ledger.demand == network.markets.map(market => market.demand)
-  spec routes = (old ledger).bookings.map(booking => booking.route)
-  proved require has_no_repeats(routes)
-  proved require every route: Route { routes.has(route) == is_connection(network, shifts, route) }
+pub fn finish_count(network: Network, shifts: [Shift], take ledger: Ledger) -> List<Booking> {
+  proved require is_ledger_of(network, shifts, ledger)
   claim is_fair_count(network, shifts, result)
   claim result.sum(booking => booking.passengers) >= (old ledger).total
 

@@ -1,6 +1,7 @@
 #!/usr/bin/env python3
 """Runs the built program on made-up airlines, and checks all that it prints against SPEC.md."""
 import copy
+import math
 import os
 import subprocess
 import sys
@@ -137,14 +138,15 @@ def count_unmoved(airline, before, options):
     return sum(check_passengers(fixed, before, listed).values())
 
 
-def audit(airline, options=Options()):
-    """Returns the connecting passengers before and after."""
+def audit(airline, options=Options(), max_fall=math.inf):
+    """Returns the connecting passengers before and after. The pairs may lose `max_fall` between them."""
     result = run(airline, options)
     schedule, gains, losses, others, listed, summary = read_report(result)
     flights = check_schedule(airline, schedule, options.step)
     before, after = connections(airline, airline.flights, options), connections(airline, flights, options)
     in_pair = check_passengers(airline, after, listed)
     rise = check_changes(airline, before, after, in_pair, gains, losses, others)
+    assert sum(max(int(row[5]) - int(row[7]), 0) for row in gains + losses + others) <= max_fall
     warned = [line.split()[3] for line in result.stderr.splitlines()]
     assert warned == [aircraft.name for aircraft in airline.aircraft if not next_day(airline, aircraft)]
 
@@ -196,6 +198,7 @@ for n, options in enumerate(OPTIONS):
 totals = [audit(SlotAirline(seed, city_count=14, aircraft_count=30 + 8 * seed)) for seed in range(5)]
 assert sum(after > before for before, after in totals) >= 4, totals
 
-# About the size of India's largest airline. The search gained 7.5% when this was written.
-before, after = audit(Airline(1, city_count=90, aircraft_count=400))
+# About the size of India's largest airline. The search gained 7.5% when this was written. Its pairs
+# had to lose 41 passengers between them, and two separate counts would have shown them losing 1,182.
+before, after = audit(Airline(1, city_count=90, aircraft_count=400), max_fall=60)
 assert after > 1.07 * before, (before, after)
