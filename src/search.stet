@@ -6,6 +6,14 @@ import ./draft { Draft, Score }
 import ./network { Flight, Network, Shift }
 import ./timetable { Move, Step, is_whole_steps }
 
+// Searching again with trades doubles the time. Unless the hub is small, that only pays if runways
+// had no room for this fraction of annealing's moves. Otherwise, trades are left to `polish`.
+const min_crowding_for_trades = 0.25
+const max_routes_of_small_hub = 200
+
+// Following chains for each trade would take too long on a hub with more routes than this.
+const max_routes_for_chained_trades = 10_000
+
 pub fn propose_shifts(network: Network, step: Step) -> List<Shift> {
   claim every shift in result { is_whole_steps(shift, step) }
 
@@ -14,14 +22,17 @@ pub fn propose_shifts(network: Network, step: Step) -> List<Shift> {
   climb(edit nearby)
 
   var annealed = Draft(network, step)
-  crowding = anneal(edit annealed, makes_trades: false)
+  crowding = anneal(edit annealed)
   climb(edit annealed)
 
   var best = if annealed.score().beats(nearby.score()) { annealed } else { nearby }
-  if crowding > min_crowding_for_trades {
+  is_small = best.routes.size <= max_routes_of_small_hub
+  if crowding > min_crowding_for_trades or (is_small and crowding > 0.0) {
+    climb(edit best, makes_trades: true)
+
     var traded = Draft(network, step)
     _ = anneal(edit traded, makes_trades: true)
-    climb(edit traded)
+    climb(edit traded, makes_trades: true)
     if traded.score().beats(best.score()) { best = traded }
   }
 
@@ -39,8 +50,12 @@ fn polish(edit draft: Draft) {
   loop {
     before = draft.score()
     restore_needless_moves(edit draft)
-    if draft.score() == before { trade_on_full_runways(edit draft) }
+    if draft.score() != before { continue }
+    trade_each_slot(edit draft, follows_chains: draft.routes.size <= max_routes_for_chained_trades)
     if draft.score() == before { return }
+
+    // A trade that was kept by the running count can have left that low again.
+    keep_if_better(edit draft, [], follows_chains: true)
   }
 }
 
@@ -54,23 +69,6 @@ fn restore_needless_moves(edit draft: Draft) {
   }
 }
 
-// Following chains for each trade would take too long on a hub with more routes than this, or where
-// runways have room. There, trades are only judged by the running count.
-const max_routes_for_chained_trades = 10_000
-
-fn trade_on_full_runways(edit draft: Draft) {
-  claim draft.timetable.step == old draft.timetable.step
-
-  if draft.routes.size > max_routes_for_chained_trades { return }
-  for flight in 0..draft.network.flights.size {
-    for (move, counter) in find_trades(draft, flight) {
-      if draft.attempt([move], _ => false) is :runway_full {
-        keep_if_better(edit draft, [move, counter], follows_chains: true)
-      }
-    }
-  }
-}
-
 // These were tuned on made-up airlines. A temperature is a fraction of what a typical route can
 // carry, and the cost of moving a flight by a minute is a fraction of the temperature.
 const tries_per_flight = 2000
@@ -78,14 +76,10 @@ const first_temperature = 0.2
 const last_temperature = 0.02
 const minute_cost = 0.01
 
-// Annealing again with trades doubles the time, which only pays if runways refused this fraction of
-// its moves.
-const min_crowding_for_trades = 0.1
-
 // Simulated annealing: makes random moves, and keeps some that lose passengers, fewer as it goes.
 // That lets a bank of flights form even though its first few moves don't pay. Returns the fraction
 // of its tries that a runway had no room for.
-fn anneal(edit draft: Draft, makes_trades: Bool) -> F64 {
+fn anneal(edit draft: Draft, makes_trades: Bool = false) -> F64 {
   claim draft.timetable.step == old draft.timetable.step
 
   step = draft.timetable.step
@@ -146,7 +140,7 @@ fn typical_route_capacity(draft: Draft) -> F64 {
 }
 
 // Makes every move that improves the score, until there's none left.
-fn climb(edit draft: Draft) {
+fn climb(edit draft: Draft, makes_trades: Bool = false) {
   claim draft.timetable.step == old draft.timetable.step
 
   loop {
@@ -154,7 +148,7 @@ fn climb(edit draft: Draft) {
     move_each_flight(edit draft)
     join_each_route(edit draft)
     restore_pairs(edit draft)
-    if draft.score() == before { trade_each_slot(edit draft) }
+    if makes_trades and draft.score() == before { trade_each_slot(edit draft) }
     if draft.score() == before { return }
   }
 }
@@ -171,13 +165,15 @@ fn move_each_flight(edit draft: Draft) {
   }
 }
 
-// Even where a runway has room, a trade can pay when neither of its moves does.
-fn trade_each_slot(edit draft: Draft) {
+// Even where a runway has room, a trade can pay when neither of its moves does. But chains are only
+// followed where it has none, so that an airline with room isn't slowed down.
+fn trade_each_slot(edit draft: Draft, follows_chains: Bool = false) {
   claim draft.timetable.step == old draft.timetable.step
 
   for flight in 0..draft.network.flights.size {
     for (move, counter) in find_trades(draft, flight) {
-      keep_if_better(edit draft, [move, counter])
+      is_chained = follows_chains and draft.attempt([move], _ => false) is :runway_full
+      keep_if_better(edit draft, [move, counter], follows_chains: is_chained)
     }
   }
 }
