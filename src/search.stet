@@ -59,13 +59,16 @@ fn polish(edit draft: Draft) {
   }
 }
 
+// Putting back more flights than this at once is slow to count, and nearly always loses passengers.
+const max_ring_size = 20
+
 fn restore_needless_moves(edit draft: Draft) {
   claim draft.timetable.step == old draft.timetable.step
 
   for flight in 0..draft.network.flights.size {
     if draft.timetable.shifts[flight] == 0 { continue }
     moves = draft.moves_to_restore(flight)
-    keep_if_better(edit draft, moves, follows_chains: true)
+    if moves.size <= max_ring_size { keep_if_better(edit draft, moves, follows_chains: true) }
   }
 }
 
