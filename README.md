@@ -77,9 +77,20 @@ those that change the pairs' passengers least, adding up each pair's rise or fal
 `--connections` use that sharing. On a small airline the change is nearly always the least possible. On a
 large one it needn't be the very least, so a few pairs may be shown changing when they needn't.
 
-A made-up airline with 2,200 flights, each free to move by up to half an hour, takes about 2 seconds, and
-one with 8,000 takes 30. With two hours' freedom the first takes 15 to 30 seconds, and with a whole day's
-it takes a few minutes.
+## How long it takes
+The time depends mostly on how many connections the hub could have, and on how far flights may move. These
+are for made-up airlines with demand between nearly every pair, whose flights may move by up to half an
+hour, and whose runways have room outside their busiest times.
+
+| Network | Flights | Cities | Flights to or from the hub | Time |
+|-|-|-|-|-|
+| Spread out | 2,200 | 90 | 1 in 6 | 2 to 3 seconds |
+| Spread out | 8,000 | 90 | 1 in 6 | 30 to 40 seconds |
+| Dense | 2,300 | 30 | Just over half | 20 to 70 seconds, rising with demand |
+
+With two hours' freedom the first takes 20 to 30 seconds, and with a whole day's it takes 3 to 5 minutes.
+Crowded runways add a second search, with trades. Held to its own slots at the hub, the first takes 6 to 8
+seconds, and the dense one about 4 minutes. If all of 2,500 flights use the hub, allow 10 minutes or more.
 
 ## What's proved and what's tested
 **Proved,** of the plan for the files as they were read:
