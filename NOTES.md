@@ -14,6 +14,10 @@ None.
 7. A trade never breaks a runway limit or a turnaround time, and never moves a fixed flight.
 8. Every pair whose passengers change is in exactly one list, so the lists' changes add up to the change
    in the total.
+9. Stopping after any stage leaves a schedule that keeps every turnaround time and runway limit, and
+   connects more passengers than stopping one stage sooner.
+10. A plan never moves more flights than `--max-moved`, or gains less than `--min-gain` for each flight
+    moved. Nor does any stage gain less than that.
 
 ## Other rules
 - A supplied schedule that already breaks a turnaround time or a runway limit is refused, with a list of
@@ -26,6 +30,13 @@ None.
 - A city pair may lose its last connection, if more passengers connect overall. It's reported.
 - Flights move even for one more passenger, once it's certain that the supplied schedule couldn't carry
   them. On a large airline, a gain of a few may be too small to be certain.
+- Only a certain gain counts toward `--min-gain`, for a plan or a stage: what it carries beyond the most
+  that the schedule before it could. So on a large airline, a move that seems to gain just enough may be
+  left out.
+- Moves whose gain is too small to be certain join the next stage, or the last one if there's no next.
+- With both `--max-moved` and `--min-gain`, the uncapped plan is the one for the same `--min-gain`, and a
+  plan is better or worse than its stages after that much is taken off for each flight moved.
+- A cap that the uncapped plan fits changes nothing.
 - A sequence is on the day of its first departure. So an aircraft that lands at 23:20, with a `next_day`
   that begins at 23:55, waits 24 hours and 35 minutes, and that flight may move to 23:40.
 - Every flight is in exactly one aircraft's sequence, and leaves from where the one before it landed.
