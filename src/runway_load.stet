@@ -59,6 +59,24 @@ pub fn RunwayLoad.is_crowded(self, flight: Size, shift: Shift) -> Bool {
   false
 }
 
+// Counts the spans with too many movements that the flight would leave, if its shift changed.
+pub fn RunwayLoad.spans_eased(self, flight: Size, from: Shift, to: Shift) -> Int {
+  var eased = 0
+  for movement in @movements_by_flight[flight] {
+    counter = @counters[movement.counter]
+    limit = counter.limit
+    (time, new_time) = (movement.planned.plus(from), movement.planned.plus(to))
+    if not limit.is_in_force(time) { continue }
+    for back in 0..limit.minutes {
+      start = time.plus(-back)
+      if counter.in_span[start.since_midnight] <= limit.limit { continue }
+      if start.until(new_time) >= limit.minutes or not limit.is_in_force(new_time) { eased += 1 }
+    }
+  }
+
+  eased
+}
+
 pub fn RunwayLoad.move_flight(edit self, flight: Size, from: Shift, to: Shift) {
   @count(flight, from, -1)
   @count(flight, to, 1)

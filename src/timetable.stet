@@ -98,6 +98,62 @@ fn Timetable.moved_flight_in_the_way(self) -> Size? {
   none
 }
 
+// Returns up to `max_groups` ways to give these flights their shifts in a plan that can be flown.
+// Each is a sorted list of them and the other flights that then have to take their whole shifts
+// too. There can be several ways, since any of several flights may make room on a runway.
+pub fn Timetable.groups_with(
+  edit self,
+  network: Network,
+  plan: [Shift],
+  flights: [Size],
+  max_groups: Size,
+) -> List<List<Size>> {
+  require @changes.is_empty()
+  proved require every shift in plan { is_whole_steps(shift, @step) }
+
+  var groups = List<List<Size>>(), seen = Set<List<Size>>(), waiting: List<List<Size>> = [flights]
+  while groups.size < max_groups and waiting.pop() is some(wanted) {
+    group = @adopt(network, plan, wanted)
+    is_needless = groups.any(found => found.all(flight => group.has(flight)))
+    if not is_needless and seen.add(group) {
+      if @fits_runways() { groups.push(group) }
+      for flight in @flights_to_make_room(plan) { waiting.push(group + [flight]) }
+    }
+
+    @undo()
+  }
+
+  groups
+}
+
+// Gives the plan's shifts to these flights and to all that they drag, and returns them in order.
+fn Timetable.adopt(edit self, network: Network, plan: [Shift], flights: [Size]) -> List<Size> {
+  proved require every shift in plan { is_whole_steps(shift, @step) }
+
+  var group = copy flights, next = 0
+  while group.get(next) is some(flight) {
+    next += 1
+    first = @changes.size
+    if not @drag(network, flight, plan[flight]) { panic("the plan has room for every turn") }
+    for change in @changes[first..] { _ = group.push_unique(change.flight) }
+  }
+
+  group.sorted()
+}
+
+// The flight that would make the most room comes last.
+fn Timetable.flights_to_make_room(self, plan: [Shift]) -> List<Size> {
+  if @fits_runways() { return [] }
+  var helpers = List<(Int, Size)>()
+  for flight, shift in @shifts {
+    if shift == plan[flight] { continue }
+    eased = @runways.spans_eased(flight, shift, plan[flight])
+    if eased > 0 { helpers.push((eased, flight)) }
+  }
+
+  helpers.sorted().map(((_, flight)) => flight)
+}
+
 pub fn Timetable.keep(edit self) { @changes.clear() }
 
 pub fn Timetable.undo(edit self) {

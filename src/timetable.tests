@@ -33,6 +33,40 @@ test "a move is refused if it would push a flight too far" {
   expect dragged(1, 25) is none and dragged(0, -35) is none
 }
 
+fn groups(sample: Sample, plan: [Shift], flight: Size) -> List<List<Int>> {
+  network = sample.network()
+  var timetable = Timetable(network, 5)
+  found = timetable.groups_with(network, plan, [flight], 9)
+  expect timetable.shifts == network.no_shifts()
+  found.map(group => group.map(each => Int(each))).sorted()
+}
+
+test "a flight is grouped with those that it drags, and they take their whole shifts" {
+  expect groups(shuttle(), [5, 0, 0], 0) == [[0]]
+  expect groups(shuttle(), [10, 5, 10], 2) == [[2]]
+  expect groups(shuttle(), [10, 5, 10], 1) == [[1, 2]]
+
+  // F3 only has to be 5 minutes later, but its whole shift pushes tomorrow's F1.
+  expect groups(shuttle(), [5, 5, 15], 1) == [[0, 1, 2]]
+}
+
+// F2, F3 and F4 are all in the half hour that F1 moves into, and F4 stays in it.
+test "any flight that leaves a full runway can make room" {
+  sample = Sample {
+    flights: """
+      F1,BOM,DEL,06:00,07:00,90,T1,0,60
+      F2,BOM,DEL,06:00,08:00,90,T1,0,60
+      F3,BOM,DEL,06:00,08:00,90,T1,0,60
+      F4,BOM,DEL,06:00,08:00,90,T1,0,60
+      """,
+    aircraft: "A,30,F1,\nB,30,F2,\nC,30,F3,\nD,30,F4,",
+    runways: "DEL,arrivals,08:00,08:30,30,3",
+  }
+
+  expect groups(sample, [60, 30, 60, 5], 0) == [[0, 1], [0, 2]]
+  expect groups(sample, [60, 30, 60, 5], 1) == [[1]]
+}
+
 type Leg = Size where it < 3
 type Steps = Int where -7 <= it <= 7
 
