@@ -1,6 +1,6 @@
 // A timetable together with the passengers it carries. A move updates only what it touches.
 import ./connections { Route, find_routes }
-import ./network { Network }
+import ./network { Network, Shift }
 import ./seating { Seating }
 import ./slots { Slots }
 import ./timetable { Move, Step, Timetable, is_whole_steps }
@@ -54,6 +54,30 @@ pub fn Draft.counter_moves(self, move: Move) -> List<Move> {
 
 pub fn Draft.moves_to_restore(edit self, flight: Size) -> List<Move> {
   @timetable.moves_to_restore(@network, flight)
+}
+
+pub fn Draft.groups_with(
+  edit self,
+  plan: [Shift],
+  flights: [Size],
+  max_groups: Size,
+) -> List<List<Size>> {
+  proved require every shift in plan { is_whole_steps(shift, @timetable.step) }
+
+  @timetable.groups_with(@network, plan, flights, max_groups)
+}
+
+// Returns the score that these moves would give, and leaves the draft as it was.
+pub fn Draft.score_with(edit self, moves: [Move], follows_chains: Bool) -> Score {
+  proved require every move in moves { is_whole_steps(move.shift, @timetable.step) }
+
+  var seen: Score? = none
+  _ = @attempt(moves, score => {
+    seen = score
+    false
+  }, follows_chains)
+
+  seen else panic("the moves can be flown")
 }
 
 // Makes the moves together, and keeps them if they can be flown and `accept` likes the new score.

@@ -1,7 +1,8 @@
 // Small networks for tests, written as the rows of the planners' files.
 import random
+import ./clock { ClockTime }
 import ./input { Files }
-import ./network { Hub, Network, Percent }
+import ./network { Hub, Movements, Network, Percent, RunwayLimit }
 
 // By default, one aircraft feeds another at DEL, but F1 lands 5 minutes too late for F2.
 pub data Sample {
@@ -60,4 +61,47 @@ pub fn busy_hub(flight_count: Int, seed: u64) -> Network {
   }
 
   sample.network()
+}
+
+// Aircraft that land around midnight and leave again, with little time or runway room to spare, and
+// connections that compete for seats and demand. Flights may move by 10 or 20 minutes.
+pub fn tight_bank(aircraft_count: Int, seed: u64) -> Network {
+  var rng = random.new(seed), sample = Sample { flights: "", aircraft: "", demand: "" }
+  for i in 0..aircraft_count {
+    lands = ClockTime { since_midnight: 0 }.plus(10 * rng.between(-4, 2))
+    leaves = lands.plus(10 * rng.between(3, 6))
+    (from, to) = (rng.below(aircraft_count), rng.below(aircraft_count))
+    sample.flights += "I{i},S{from},DEL,{lands.plus(-120)},{lands},0,T1,0,0\n"
+    sample.flights += "O{i},DEL,N{to},{leaves},{leaves.plus(90)},0,T1,0,0\n"
+    sample.aircraft += "A{i},30,I{i} O{i},\n"
+    sample.cities += "\nS{i},15,77\nN{i},33,77"
+    for j in 0..aircraft_count {
+      sample.demand += "S{i},N{j},{max(rng.between(-15, 40), 0)}\n"
+    }
+  }
+
+  var network = sample.network()
+  network.hub.max_wait = 10 * rng.between(5, 7)
+  for edit flight in network.flights {
+    flight.seats = rng.between(10, 60)
+    (flight.earlier, flight.later) = (10 * rng.below(3), 10 * rng.below(3))
+  }
+
+  midnight = ClockTime { since_midnight: 0 }
+  var limit = RunwayLimit {
+    airport: "DEL",
+    movements: Movements.all[rng.below(3)],
+    from: midnight,
+    until: midnight,
+    minutes: 10 * rng.between(1, 2),
+    limit: 0,
+  }
+
+  times = network.flights.filter_map(flight => limit.movement_of(flight))
+  for start in times {
+    limit.limit = max(limit.limit, times.count(time => start.until(time) < limit.minutes))
+  }
+
+  network.runway_limits.push(limit)
+  network
 }
