@@ -1,6 +1,6 @@
 // Which arrivals at the hub connect with which departures.
 import ./clock { Minutes, minutes_per_day }
-import ./network { Hub, Market, Network, Shift }
+import ./network { Hub, Market, Network, Passengers, Shift }
 
 // An arrival and a departure that would serve a market, if their times suited. The three are
 // positions in the network's lists.
@@ -113,6 +113,12 @@ pub fn Route.wait(self, network: Network, shifts: [Shift]) -> Minutes {
 
 pub fn Route.connects(self, network: Network, shifts: [Shift]) -> Bool {
   @min_wait <= @wait(network, shifts) <= network.hub.max_wait
+}
+
+// How many passengers the route could carry if it had no rivals.
+pub fn Route.capacity(self, network: Network) -> Passengers {
+  seats = min(network.flights[@arrival].seats, network.flights[@departure].seats)
+  min(seats, network.markets[@market].demand)
 }
 
 // Returns false if the wait is too short or too long however far the two flights move.

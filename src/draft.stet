@@ -1,5 +1,6 @@
 // A timetable together with the passengers it carries. A move updates only what it touches.
 import ./connections { Route, find_routes }
+import ./ledger { Booking }
 import ./network { Network, Shift }
 import ./seating { Seating }
 import ./slots { Slots }
@@ -41,8 +42,20 @@ pub fn Draft.new(network: Network, step: Step) -> Draft {
 // The running count only makes short exchanges, so after many moves it's a little low.
 pub fn Draft.recount(edit self) { @seating = Seating(@network, @routes, @timetable.shifts) }
 
+// A quicker way to raise the running count, given a share for each of the draft's connections.
+pub fn Draft.reshare(edit self, shares: [F64]) { @seating.reshare(@network, shares) }
+
+// Returns each route that would connect after these shifts, with the passengers that it has now.
+pub fn Draft.bookings_for(self, shifts: [Shift]) -> List<Booking> {
+  @seating.ledger.bookings.filter(booking => booking.route.connects(@network, shifts))
+}
+
 pub fn Draft.score(self) -> Score {
   Score { passengers: @seating.ledger.total, minutes_moved: @timetable.minutes_moved }
+}
+
+pub fn Draft.routes_of(self, flight: Size) -> List<Route> {
+  @routes_by_flight[flight].map(at => @routes[at])
 }
 
 pub fn Draft.has_routes(self, flight: Size) -> Bool { not @routes_by_flight[flight].is_empty() }
@@ -65,19 +78,6 @@ pub fn Draft.groups_with(
   proved require every shift in plan { is_whole_steps(shift, @timetable.step) }
 
   @timetable.groups_with(@network, plan, flights, max_groups)
-}
-
-// Returns the score that these moves would give, and leaves the draft as it was.
-pub fn Draft.score_with(edit self, moves: [Move], follows_chains: Bool) -> Score {
-  proved require every move in moves { is_whole_steps(move.shift, @timetable.step) }
-
-  var seen: Score? = none
-  _ = @attempt(moves, score => {
-    seen = score
-    false
-  }, follows_chains)
-
-  seen else panic("the moves can be flown")
 }
 
 // Makes the moves together, and keeps them if they can be flown and `accept` likes the new score.

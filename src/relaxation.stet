@@ -2,6 +2,7 @@
 // program, so it can be solved for the whole hub at once. The answer is only approximate, and no
 // claim relies on it.
 import ./connections { Route }
+import ./ledger { Booking }
 import ./network { Network, Passengers }
 
 // A limit is a flight's seats or a market's demand. The flights come first.
@@ -20,7 +21,7 @@ pub data Relaxed {
 }
 
 // `stride` scales the route's steps to its size, and `reach` adds up the strides that use a limit.
-data Flow { limits: [Size; 3], stride: F64, passengers: F64 = 0.0 }
+data Flow { limits: [Size; 3], stride: F64, passengers: F64 }
 data Limit { capacity: F64, reach: F64 = 0.0, load: F64 = 0.0, price: F64 = 0.0 }
 
 // These were tuned on made-up airlines.
@@ -28,22 +29,49 @@ const stride_per_place = 0.1
 const max_rounds = 5000
 const tolerance = 1e-7
 
+pub fn relax(network: Network, routes: [Route]) -> Relaxed {
+  nothing = Relaxed {
+    passengers: List.filled(routes.size, 0.0),
+    prices: List.filled(network.flights.size + network.markets.size, 0.0),
+  }
+
+  relax_from(network, routes, nothing, tolerance)
+}
+
+// Begins with the passengers and prices of a schedule that's much like this one, which is quicker.
+// It stops once a round changes nothing by `max_change`.
+pub fn relax_near(
+  network: Network,
+  bookings: [Booking],
+  prices: [F64],
+  max_change: F64,
+) -> Relaxed {
+  start = Relaxed { passengers: bookings.map(booking => F64(booking.passengers)), prices }
+  relax_from(network, bookings.map(booking => booking.route), start, max_change)
+}
+
 // The primal-dual method of Chambolle and Pock. In each round, a route gains passengers if its
 // limits' prices add up to less than 1, and a limit's price rises if it's overloaded.
-pub fn relax(network: Network, routes: [Route]) -> Relaxed {
+fn relax_from(network: Network, routes: [Route], start: Relaxed, max_change: F64) -> Relaxed {
   var limits = capacities(network).map(capacity => Limit { capacity: F64(capacity) })
   var flows = List<Flow>()
-  for route in routes {
+  for i, route in routes {
     used = limits_of(network, route)
     room = min(min(limits[used[0]].capacity, limits[used[1]].capacity), limits[used[2]].capacity)
     stride = stride_per_place * max(room, 1.0)
-    for at in used { limits[at].reach += stride }
-    flows.push(Flow { limits: used, stride })
+    for at in used {
+      limits[at].reach += stride
+      limits[at].price = start.prices[at]
+    }
+
+    flows.push(Flow { limits: used, stride, passengers: start.passengers[i] })
   }
 
+  // Most markets have no connections.
+  in_use = List.filled_by(limits.size, at => Size(at)).filter(at => limits[at].reach > 0.0)
   for _ in 0..max_rounds {
     moved = adjust_passengers(edit flows, edit limits)
-    if max(moved, adjust_prices(edit limits)) < tolerance { break }
+    if max(moved, adjust_prices(edit limits, in_use)) < max_change { break }
   }
 
   Relaxed {
@@ -70,10 +98,10 @@ fn adjust_passengers(edit flows: [Flow], edit limits: [Limit]) -> F64 {
 }
 
 // Returns the largest change.
-fn adjust_prices(edit limits: [Limit]) -> F64 {
+fn adjust_prices(edit limits: [Limit], in_use: [Size]) -> F64 {
   var largest = 0.0
-  for edit limit in limits {
-    if limit.reach == 0.0 { continue }
+  for at in in_use {
+    edit limit = limits[at]
 
     // The method only converges if this step is divided by the 3 limits that each route uses.
     change = max((limit.load - limit.capacity) / (3.0 * limit.reach), -limit.price)

@@ -133,12 +133,7 @@ fn gain_over(before: Score, after: Score, temperature: F64) -> F64 {
 // The mean of what each route could carry if it had no rivals, but at least one passenger.
 fn typical_route_capacity(draft: Draft) -> F64 {
   var total = 0.0
-  for route in draft.routes {
-    seats =
-      min(draft.network.flights[route.arrival].seats, draft.network.flights[route.departure].seats)
-    total += F64(min(seats, draft.network.markets[route.market].demand))
-  }
-
+  for route in draft.routes { total += F64(route.capacity(draft.network)) }
   max(total / F64(draft.routes.size), 1.0)
 }
 

@@ -142,19 +142,32 @@ fn Seating.loaded_rival(self, rivals: [Size], at: Size) -> Size? {
 // Opens these routes together, and shares out the seats among them. It can't be undone.
 fn Seating.open_all(edit self, network: Network, positions: [Size]) {
   shares = relax(network, positions.map(at => @ledger.bookings[at].route)).passengers
-  for i, at in positions {
-    whole = shares[i].to_int_clamped(0, @ledger.room(at))
-    @ledger.book(at, whole)
-  }
-
-  // What rounding left over goes first to the routes that lost most by it.
-  for i in List.filled_by(positions.size, i => i).sorted_by(i => shares[i].floor() - shares[i]) {
-    @open(positions[i])
-  }
-
+  for at in book_shares(edit @ledger, positions, shares) { @open(at) }
   @settle()
   @follow_chains(network)
   @keep()
+}
+
+// Shares the seats again, from a share for each open route, unless that carries fewer passengers.
+pub fn Seating.reshare(edit self, network: Network, shares: [F64]) {
+  before = @ledger.total
+  positions = List.filled_by(@is_open.size, at => Size(at)).filter(at => @is_open[at])
+  for at in positions { @ledger.book(at, -@ledger.bookings[at].passengers) }
+  for at in book_shares(edit @ledger, positions, shares) { fill(edit @ledger, at) }
+  @follow_chains(network)
+  if @ledger.total < before { @undo() } else { @keep() }
+}
+
+// Books each route's share, rounded down. What's left over should go first to the routes that lost
+// most by that, so they're returned in that order.
+fn book_shares(edit ledger: Ledger, positions: [Size], shares: [F64]) -> List<Size> {
+  for i, at in positions {
+    whole = shares[i].to_int_clamped(0, ledger.room(at))
+    ledger.book(at, whole)
+  }
+
+  order = List.filled_by(positions.size, i => i).sorted_by(i => shares[i].floor() - shares[i])
+  order.map(i => positions[i])
 }
 
 const patience_rounds = 20

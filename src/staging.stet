@@ -1,51 +1,74 @@
 // Looks for the group of a plan's remaining moves that gains the most for each flight in it. It
 // only proposes an order for the moves, and src/stages decides.
+//
+// The running count can miss most of what one move gains, so groups are weighed by the relaxation.
 import ./draft { Draft }
-import ./network { Shift }
+import ./network { Network, Shift }
+import ./relaxation { Relaxed, limits_of, relax, relax_near }
 import ./timetable { Move }
 
 // Flights, in the order of flights.csv, and the passengers that their moves would add.
-data Group { flights: List<Size>, gain: Int }
+data Group { flights: List<Size>, gain: F64 }
 
 // Ties go to the fewest flights, and then to those that are listed first.
 fn Group.beats(self, other: Group) -> Bool {
-  lead = i128(@gain) * other.flights.size - i128(other.gain) * @flights.size
-  if lead != 0 { return lead > 0 }
+  lead = @gain * F64(other.flights.size) - other.gain * F64(@flights.size)
+  if lead != 0.0 { return lead > 0.0 }
   (@flights.size, @flights[..]) < (other.flights.size, other.flights[..])
 }
 
-// Every group is tried once no more moves than this are left.
-const max_moves_to_try_all = 12
+fn best_first(groups: [Group]) -> List<Group> {
+  var sorted = copy groups
+  sorted.sort_with((one, other) => one.beats(other))
+  sorted
+}
 
-// Before that, a plan's stages share this many tries, though each gets one for each move that's
-// left.
-const tries_per_plan = 15_000
+// Weighing every group would take too long on a hub with more routes than this. There, their gains
+// are estimated, and only the most promising few are weighed, and less precisely.
+const max_routes_to_weigh_all = 400
 
-// Following chains for each group would take too long on a hub with more routes than this. There,
-// they're only followed for the few groups that the running count likes best.
-const max_routes_for_chained_groups = 10_000
-const chained_finalists = 8
+fn max_finalists(routes: Size) -> Size { max(20_000 / routes, 3) }
 
-// Gives the best group that it finds its shifts in the plan. The draft's step has to be a minute,
-// and each of its flights either has its shift in the plan or hasn't moved.
-pub fn adopt_best_group(edit draft: Draft, plan: [Shift]) {
-  require draft.timetable.step == 1 and draft.timetable.shifts != plan
+// A plan that's being adopted. Each flight either has its shift in the plan, or hasn't moved.
+pub type Stager {
+  pub readonly draft: Draft,
+  pub readonly prices: List<F64>,  // The relaxation's, for the draft as it is now.
+  plan: List<Shift>,
+  letdowns: Map<List<Size>, F64> = Map(),  // By how much a group last fell short of its hopes.
+}
 
-  var search = GroupSearch(draft, plan)
-  for flight in copy search.remaining { search.try_with(edit draft, [flight]) }
-  search.grow(edit draft, only_partners: true)
-  search.grow(edit draft, only_partners: false)
-  search.add(edit draft, copy search.remaining)
+// Begins as the supplied schedule. The plan has to be one that can be flown.
+pub fn Stager.new(network: Network, plan: [Shift]) -> Stager {
+  // Flights only take their whole shifts, so the step plays no part.
+  draft = Draft(network, 1)
+  connections = draft.bookings_for(draft.timetable.shifts).map(booking => booking.route)
+  Stager { draft, prices: relax(network, connections).prices, plan }
+}
 
-  var finalists = best_first(search.groups)
-  finalists.truncate(chained_finalists)
-  for edit group in finalists { group.gain = gain_of(edit draft, plan, group.flights, true) }
-  best = best_first(finalists)[0]
-  _ = draft.attempt(moves_of(plan, best.flights), _ => true, follows_chains: true)
+fn Stager.weighs_all(self) -> Bool { @draft.routes.size <= max_routes_to_weigh_all }
+
+// Gives the best group that it finds its shifts in the plan.
+pub fn Stager.adopt_best_group(edit self) {
+  require @draft.timetable.shifts != @plan
+
+  var search = GroupSearch(@draft, @plan)
+  for flight in copy search.remaining { @try_with(edit search, [flight]) }
+  @grow(edit search, only_partners: true)
+  @grow(edit search, only_partners: false)
+
+  var ranked = best_first(search.groups)
+  if not @weighs_all() { ranked = @weigh_finalists(ranked) }
+  _ = @draft.attempt(
+    ranked[0].flights.map(flight => Move { flight, shift: @plan[flight] }),
+    _ => true,
+  )
+
+  relaxed = @relax_for(@draft.timetable.shifts, if @weighs_all() { 1e-7 } else { 1e-4 })
+  @draft.reshare(relaxed.passengers)
+  @prices = relaxed.prices
 }
 
 type GroupSearch {
-  plan: List<Shift>,
   remaining: List<Size>,
   partners: Set<(Size, Size)>,
   tries_left: Int,
@@ -55,16 +78,27 @@ type GroupSearch {
   groups: List<Group> = [],
 }
 
+// Each stage has a try for each remaining move and each pair of partners. Beyond that, a plan's
+// stages share this many, which are quicker on a smaller hub.
+fn tries_per_plan(routes: Size) -> Int { max(500_000 / max(routes, 30), 1500) }
+
 fn GroupSearch.new(draft: Draft, plan: [Shift]) -> GroupSearch {
   flights = List.filled_by(plan.size, flight => Size(flight))
   remaining = flights.filter(flight => draft.timetable.shifts[flight] != plan[flight])
-  share = tries_per_plan / plan.count(shift => shift != 0)
-  tries = if remaining.size <= max_moves_to_try_all { 1 << remaining.size } else { share }
+  partners = find_partners(draft, plan)
+
+  // Once few enough moves are left, every group of them is tried.
+  budget = tries_per_plan(draft.routes.size)
+  tries = if Int(2).checked_pow(remaining.size) is some(all) and all <= budget / 4 {
+    all
+  } else {
+    budget / plan.count(shift => shift != 0)
+  }
+
   GroupSearch {
-    plan,
     remaining,
-    partners: find_partners(draft, plan),
-    tries_left: remaining.size + tries,
+    partners,
+    tries_left: remaining.size + partners.size / 2 + tries,
     max_ways: 1 + tries / remaining.size,
   }
 }
@@ -93,48 +127,87 @@ fn find_partners(draft: Draft, plan: [Shift]) -> Set<(Size, Size)> {
 }
 
 // Tries each group with one more flight, and then the same for the groups which that finds.
-fn GroupSearch.grow(edit self, edit draft: Draft, only_partners: Bool) {
+fn Stager.grow(edit self, edit search: GroupSearch, only_partners: Bool) {
   var grown = 0
-  while grown < @groups.size {
-    level = best_first(@groups[grown..])
-    grown = @groups.size
+  while grown < search.groups.size {
+    level = best_first(search.groups[grown..])
+    grown = search.groups.size
     for group in level {
-      for flight in copy @remaining {
-        if @tries_left <= 0 { return }
+      for at in 0..search.remaining.size {
+        if search.tries_left <= 0 { return }
+        flight = search.remaining[at]
         if group.flights.has(flight) { continue }
-        if only_partners and not group.flights.any(member => @partners.has((member, flight))) {
-          continue
+        if not only_partners or group.flights.any(member => search.partners.has((member, flight))) {
+          @try_with(edit search, (copy group.flights + [flight]).sorted())
         }
-
-        @try_with(edit draft, (group.flights + [flight]).sorted())
       }
     }
   }
 }
 
-fn GroupSearch.try_with(edit self, edit draft: Draft, flights: [Size]) {
-  if not @tried.add(flights) { return }
-  for group in draft.groups_with(@plan, flights, @max_ways) { @add(edit draft, group) }
+fn Stager.try_with(edit self, edit search: GroupSearch, wanted: [Size]) {
+  if not search.tried.add(wanted) { return }
+  for flights in @draft.groups_with(@plan, wanted, search.max_ways) {
+    if not search.found.add(flights) { continue }
+    search.tries_left -= 1
+    gain = if @weighs_all() {
+      @weigh(flights, 1e-5)
+    } else {
+      @hoped_gain(flights) - (@letdowns.get(flights) else 0.0)
+    }
+
+    search.groups.push(Group { flights, gain })
+  }
 }
 
-fn GroupSearch.add(edit self, edit draft: Draft, flights: [Size]) {
-  if not @found.add(flights) { return }
-  @tries_left -= 1
-  follows_chains = draft.routes.size <= max_routes_for_chained_groups
-  @groups.push(Group { flights, gain: gain_of(edit draft, @plan, flights, follows_chains) })
+// Weighs the groups in order, until one gains more than the next is expected to.
+fn Stager.weigh_finalists(edit self, ranked: [Group]) -> List<Group> {
+  var finalists = List<Group>()
+  for group in ranked.first_items(max_finalists(@draft.routes.size)) {
+    if finalists.any(finalist => finalist.beats(group)) { break }
+    gain = @weigh(group.flights, 1e-3)
+    @letdowns[group.flights] = @hoped_gain(group.flights) - gain
+    finalists.push(Group { ..group, gain })
+  }
+
+  best_first(finalists)
 }
 
-fn gain_of(edit draft: Draft, plan: [Shift], flights: [Size], follows_chains: Bool) -> Int {
-  score = draft.score_with(moves_of(plan, flights), follows_chains)
-  score.passengers - draft.score().passengers
+// Passengers are whole, but the relaxation can stop this far short of a whole one.
+const shortfall = 0.25
+
+fn Stager.weigh(self, flights: [Size], max_change: F64) -> F64 {
+  total = @relax_for(@shifts_with(flights), max_change).passengers.sum()
+  (total + shortfall).floor() - F64(@draft.score().passengers)
 }
 
-fn moves_of(plan: [Shift], flights: [Size]) -> List<Move> {
-  flights.map(flight => Move { flight, shift: plan[flight] })
+// What the new connections would add at today's prices. It leaves out the ones that are lost.
+fn Stager.hoped_gain(self, flights: [Size]) -> F64 {
+  network = @draft.network
+  shifts = @shifts_with(flights)
+  var total = 0.0
+  for flight in flights {
+    var gain = 0.0
+    for route in @draft.routes_of(flight) {
+      is_counted = flight == route.departure and flights.has(route.arrival)
+      if is_counted or route.connects(network, @draft.timetable.shifts) { continue }
+      if not route.connects(network, shifts) { continue }
+      profit = 1.0 - limits_of(network, route).sum(limit => @prices[limit])
+      gain += max(profit, 0.0) * F64(route.capacity(network))
+    }
+
+    total += min(gain, F64(network.flights[flight].seats))
+  }
+
+  total.round()
 }
 
-fn best_first(groups: [Group]) -> List<Group> {
-  var sorted = copy groups
-  sorted.sort_with((one, other) => one.beats(other))
-  sorted
+fn Stager.shifts_with(self, flights: [Size]) -> List<Shift> {
+  var shifts = copy @draft.timetable.shifts
+  for flight in flights { shifts[flight] = @plan[flight] }
+  shifts
+}
+
+fn Stager.relax_for(self, shifts: [Shift], max_change: F64) -> Relaxed {
+  relax_near(@draft.network, @draft.bookings_for(shifts), @prices, max_change)
 }

@@ -1,4 +1,3 @@
-import ./network { Network }
 import ./rules { find_breaches }
 import ./samples { Sample, tight_bank }
 import ./search { propose_shifts }
@@ -30,13 +29,13 @@ fn next_by_trying_all(network: Network, plan: [Shift], now: [Shift]) -> List<Shi
 }
 
 test "in small banks, each group is the one that gains the most for each flight" {
-  network = tight_bank(each(4, 6), u64(each(0..40)))
+  network = tight_bank(each(4, 6), u64(each(0..60)))
   plan = propose_shifts(network, 10)
-  var draft = Draft(network, 1)
-  while draft.timetable.shifts != plan {
-    expected = next_by_trying_all(network, plan, draft.timetable.shifts)
-    adopt_best_group(edit draft, plan)
-    expect draft.timetable.shifts == expected
+  var stager = Stager(network, plan)
+  while stager.draft.timetable.shifts != plan {
+    expected = next_by_trying_all(network, plan, stager.draft.timetable.shifts)
+    stager.adopt_best_group()
+    expect stager.draft.timetable.shifts == expected
   }
 }
 
@@ -51,10 +50,19 @@ test "among too many moves to try every group, those that need each other are fo
     plan.extend([-10, 10])
   }
 
-  network = sample.network()
-  var draft = Draft(network, 1)
+  // These make it a hub where gains are only estimated at first.
+  is_large = each(false, true)
+  for i in 0..21 * Int(is_large) {
+    sample.flights += "J{i},BOM,DEL,06:00,08:00,9,T1,0,0\nP{i},DEL,SXR,09:00,10:00,9,T1,0,0\n"
+    sample.aircraft += "C{i},20,J{i} P{i},\n"
+    plan.extend([0, 0])
+  }
+
+  network = Sample { ..sample, demand: sample.demand + "BOM,SXR,500" }.network()
+  var stager = Stager(network, plan)
+  expect stager.weighs_all() != is_large
   for i in reverse 0..20 {
-    adopt_best_group(edit draft, plan)
-    expect draft.timetable.shifts == List.filled(2 * i, Shift(0)) + plan[2 * i..]
+    stager.adopt_best_group()
+    expect stager.draft.timetable.shifts == List.filled(2 * i, Shift(0)) + plan[2 * i..]
   }
 }
