@@ -3,7 +3,7 @@
 // Put a price on each seat and each place in a market, so that every connection costs at least one
 // fare. Then the passengers can't outnumber the fares that it would take to buy every place. Any
 // such prices give a true ceiling, and the relaxation's make it a close one.
-import ./connections { Route, find_connections }
+import ./connections { Route, find_connections, is_connection }
 import ./ledger { Booking, fits, passengers_in_market, passengers_on_flight }
 import ./network { Network, Shift }
 import ./relaxation { capacities, limits_of, relax }
@@ -22,7 +22,29 @@ pub fn passenger_ceiling(network: Network, shifts: [Shift]) -> i128 {
     }
   }
 
-  prices = find_prices(network, find_connections(network, shifts))
+  connections = find_connections(network, shifts)
+  ceiling_by(network, shifts, connections, relax(network, connections).prices)
+}
+
+// The same, from the schedule's connections and an estimate of each limit's price.
+pub fn ceiling_by(
+  network: Network,
+  shifts: [Shift],
+  connections: [Route],
+  estimates: [F64],
+) -> i128 {
+  require shifts.size == network.flights.size
+  proved require every route: Route {
+    connections.has(route) == is_connection(network, shifts, route)
+  }
+
+  claim every bookings: List<Booking> {
+    if can_carry(network, shifts, bookings) {
+      bookings.sum(booking => booking.passengers) <= result
+    }
+  }
+
+  prices = find_prices(network, connections, estimates)
   var total: i128 = 0
   for limit, capacity in capacities(network) {
     invariant total == cost_of_everything(network, prices, limit)
@@ -42,13 +64,12 @@ pub fn passenger_ceiling(network: Network, shifts: [Shift]) -> i128 {
   total / fare
 }
 
-fn find_prices(network: Network, routes: [Route]) -> List<Price> {
+fn find_prices(network: Network, routes: [Route], estimates: [F64]) -> List<Price> {
   require routes.all(route => fits(route, network.flights.size, network.markets.size))
   claim result.size == network.flights.size + network.markets.size
   claim every route in routes { costs_a_fare(network, result, route) }
 
   places = capacities(network)
-  estimates = relax(network, routes).prices
   var prices =
     List.filled_by(places.size, at => Price((estimates[at] * F64(fare)).to_int_clamped(0, fare)))
   for route in routes {

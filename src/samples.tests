@@ -105,3 +105,14 @@ pub fn tight_bank(aircraft_count: Int, seed: u64) -> Network {
   network.runway_limits.push(limit)
   network
 }
+
+// Few pairs have demand, so that a flight's passengers can't easily be replaced.
+pub fn movable_hub(flight_count: Int, seed: u64) -> Network {
+  var rng = random.new(seed), network = busy_hub(flight_count, seed)
+  for edit flight in network.flights { (flight.earlier, flight.later) = (30, 30) }
+  for edit market in network.markets {
+    market.demand = if rng.below(flight_count) < 16 { rng.between(20, 80) } else { 0 }
+  }
+
+  network
+}

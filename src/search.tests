@@ -1,7 +1,7 @@
 import ./clock { ClockTime }
 import ./network { Movements, RunwayLimit }
 import ./rules { find_breaches }
-import ./samples { Sample, busy_hub }
+import ./samples { Sample, movable_hub }
 import ./seating { count_passengers }
 import ./timetable { Timetable }
 
@@ -91,17 +91,6 @@ test "climbing alone shares a change between two flights" {
   var draft = Draft(network, 5)
   climb(edit draft)
   expect draft.timetable.shifts.map(shift => Int(shift)) == shifts
-}
-
-// Few pairs have demand, so that a flight's passengers can't easily be replaced.
-fn movable_hub(flight_count: Int, seed: u64) -> Network {
-  var rng = random.new(seed), network = busy_hub(flight_count, seed)
-  for edit flight in network.flights { (flight.earlier, flight.later) = (30, 30) }
-  for edit market in network.markets {
-    market.demand = if rng.below(flight_count) < 16 { rng.between(20, 80) } else { 0 }
-  }
-
-  network
 }
 
 test "putting any one flight back would lose passengers" {

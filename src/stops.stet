@@ -1,0 +1,51 @@
+// Makes a plan's moves a group at a time, and counts each schedule on the way.
+import ./ceiling { ceiling_by }
+import ./connections { Route, find_routes, has_no_repeats, is_route }
+import ./ledger { Booking }
+import ./network { Network, Shift }
+import ./seating { can_carry }
+import ./staging { Stager }
+
+// A schedule at which the planners could stop. It can carry the `bookings`, and however its seats
+// are shared, it can't carry more than the `ceiling`.
+pub data Stop { shifts: List<Shift>, bookings: List<Booking>, ceiling: i128 }
+
+pub fn Stop.passengers(self) -> Int { @bookings.sum(booking => booking.passengers) }
+
+pub spec fn is_counted(network: Network, stop: Stop) -> Bool {
+  stop.shifts.size == network.flights.size
+    and can_carry(network, stop.shifts, stop.bookings)
+    and has_no_repeats(stop.bookings.map(booking => booking.route))
+    and every bookings: List<Booking> {
+      if can_carry(network, stop.shifts, bookings) {
+        bookings.sum(booking => booking.passengers) <= stop.ceiling
+      }
+    }
+}
+
+// The first stop is the supplied schedule, and the last is the plan, which has to be flyable.
+pub fn find_stops(network: Network, plan: [Shift]) -> List<Stop> {
+  require plan.size == network.flights.size
+  claim every stop in result { is_counted(network, stop) }
+
+  routes = find_routes(network)
+  var stager = Stager(network, plan), stops = List<Stop>()
+  loop {
+    stops.push(count_stop(network, routes, stager))
+    if stager.draft.timetable.shifts == plan { return stops }
+    stager.adopt_best_group()
+  }
+}
+
+fn count_stop(network: Network, routes: [Route], stager: Stager) -> Stop {
+  proved require every route: Route { routes.has(route) == is_route(network, route) }
+  claim is_counted(network, result)
+
+  shifts = stager.draft.timetable.shifts
+  connections = routes.filter(route => route.connects(network, shifts))
+  Stop {
+    shifts,
+    bookings: stager.draft.bookings_for(shifts).filter(booking => booking.passengers > 0),
+    ceiling: ceiling_by(network, shifts, connections, stager.prices),
+  }
+}
