@@ -12,6 +12,11 @@ pub data Stop { shifts: List<Shift>, bookings: List<Booking>, ceiling: i128 }
 
 pub fn Stop.passengers(self) -> Int { @bookings.sum(booking => booking.passengers) }
 
+pub fn Stop.flights_moved(self) -> Size { @shifts.count(shift => shift != 0) }
+
+// Whether it carries more than any sharing of the other's seats could.
+pub fn Stop.surely_beats(self, other: Stop) -> Bool { @passengers() > other.ceiling }
+
 pub spec fn is_counted(network: Network, stop: Stop) -> Bool {
   stop.shifts.size == network.flights.size
     and can_carry(network, stop.shifts, stop.bookings)

@@ -1,0 +1,99 @@
+// Splits a plan into stages that can be adopted in order, stopping after any of them.
+import ./ceiling { passenger_ceiling }
+import ./ledger { Booking }
+import ./network { Network, Shift }
+import ./plan { Plan }
+import ./rules { find_breaches, is_flyable }
+import ./seating { can_carry, is_fair_count }
+import ./stops { Stop, find_stops }
+
+// Returns the supplied schedule, and then the schedule after each stage.
+pub fn make_stages(network: Network, plan: Plan) -> List<Stop> {
+  require plan.shifts.size == network.flights.size
+  proved require is_fair_count(network, network.no_shifts(), plan.before)
+  proved require is_fair_count(network, plan.shifts, plan.after)
+
+  // The stages lead from the supplied schedule and its count to the revised one and its count.
+  claim result.size > 0
+    and result[0].shifts == network.no_shifts()
+    and result[0].bookings == plan.before
+  claim result[result.size - 1].shifts == plan.shifts
+  claim result.size == 1 or result[result.size - 1].bookings == plan.after
+
+  // A flight moves just once, and takes its whole shift.
+  claim every k in 1..result.size {
+    is_step_toward(plan.shifts, result[k - 1].shifts, result[k].shifts)
+  }
+
+  // Stopping after any stage leaves a schedule that can be flown, and can carry its passengers.
+  claim every k in 1..result.size {
+    is_flyable(network, result[k].shifts)
+      and can_carry(network, result[k].shifts, result[k].bookings)
+  }
+
+  // Stopping one stage sooner would connect fewer passengers, however the seats were shared.
+  claim every k in 1..result.size {
+    every bookings: List<Booking> {
+      if can_carry(network, result[k - 1].shifts, bookings) {
+        bookings.sum(booking => booking.passengers)
+          < result[k].bookings.sum(booking => booking.passengers)
+      }
+    }
+  }
+
+  unchanged = network.no_shifts()
+  ceiling = passenger_ceiling(network, unchanged)
+  supplied = Stop { shifts: unchanged, bookings: plan.before, ceiling }
+  if plan.shifts == unchanged { return [supplied] }
+
+  stops = find_stops(network, plan.shifts)
+  revised = Stop { ..stops[stops.size - 1], bookings: plan.after }
+  stages = join_stops(supplied, stops[1..stops.size - 1], revised)
+  for k in 1..stages.size {
+    (earlier, stage) = (stages[k - 1], stages[k])
+    if not find_breaches(network, stage.shifts).is_empty() { panic("a stage keeps the rules") }
+    if not stage.surely_beats(earlier) { panic("a stage's gain is certain") }
+    for flight, shift in stage.shifts {
+      had = earlier.shifts[flight]
+      if shift != had and (had != 0 or shift != plan.shifts[flight]) {
+        panic("a flight moves once")
+      }
+    }
+  }
+
+  stages
+}
+
+spec fn is_step_toward(plan: [Shift], before: [Shift], after: [Shift]) -> Bool {
+  before.size == plan.size and after.size == plan.size and every flight, shift in plan {
+    after[flight] == before[flight] or (before[flight] == 0 and after[flight] == shift)
+  }
+}
+
+// Passes over each stop that shouldn't end a stage, so that its moves join another.
+fn join_stops(supplied: Stop, between: [Stop], revised: Stop) -> List<Stop> {
+  var stages: List<Stop> = [supplied]
+  for stop in between {
+    drop_weaker_stages(edit stages, stop)
+    if stop.surely_beats(stages[stages.size - 1]) { stages.push(stop) }
+  }
+
+  drop_weaker_stages(edit stages, revised)
+  while stages.size > 1 and not revised.surely_beats(stages[stages.size - 1]) { _ = stages.pop() }
+  stages.push(revised)
+  stages
+}
+
+// If going on to `next` gains more for each flight than the last stage does, then the search missed
+// a better group, and the two together are nearer to it.
+fn drop_weaker_stages(edit stages: List<Stop>, next: Stop) {
+  while stages.size > 1 {
+    (start, last) = (stages[stages.size - 2], stages[stages.size - 1])
+    gain = i128(last.passengers() - start.passengers())
+    next_gain = i128(next.passengers() - last.passengers())
+    flights = last.flights_moved() - start.flights_moved()
+    next_flights = next.flights_moved() - last.flights_moved()
+    if gain * next_flights >= next_gain * flights { return }
+    _ = stages.pop()
+  }
+}
