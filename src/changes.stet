@@ -1,7 +1,7 @@
 // Finds the city pairs that gain or lose a connection, and the others whose passengers change.
 import ./connections { Route, is_connection }
 import ./ledger { Booking, passengers_in_market }
-import ./network { Network }
+import ./network { Network, Shift }
 import ./plan { Plan }
 import ./seating { is_fair_count }
 
@@ -123,6 +123,34 @@ fn service_by_market(network: Network, bookings: [Booking]) -> List<Service> {
   }
 
   services
+}
+
+// Returns the markets that have more connections in one schedule than in the other, in order.
+pub fn better_connected(
+  network: Network,
+  routes: [Route],
+  shifts: [Shift],
+  other: [Shift],
+) -> List<Size> {
+  claim every market in 0..network.markets.size {
+    result.count(each => each == market) == Int(
+      routes.count(route => route.market == market and route.connects(network, shifts))
+        > routes.count(route => route.market == market and route.connects(network, other))
+    )
+  }
+
+  var leads = List.filled(network.markets.size, 0)
+  for route in routes {
+    leads[route.market] += Int(route.connects(network, shifts))
+      - Int(route.connects(network, other))
+  }
+
+  var markets = List<Size>()
+  for market, lead in leads {
+    if lead > 0 { markets.push(market) }
+  }
+
+  markets
 }
 
 // No pair is cut off without the planners being told.

@@ -11,6 +11,7 @@ import ./network { Hub, Network, Percent }
 import ./plan { Unflyable, make_plan }
 import ./report
 import ./sheet { BadInput, Sheet }
+import ./stages { make_stages }
 import ./timetable { Step }
 
 // Moves flights in small steps, so that more passengers can connect at a hub.
@@ -21,6 +22,7 @@ data Options {
   max_wait: Minutes = 180,   // the longest wait that counts as a connection
   max_detour: Percent = 50,  // how much longer than the direct distance a trip may be
   connections: Bool,         // also list every connection and its passengers
+  stages: Bool,              // also split the plan into stages that can be adopted in order
 }
 
 Options is cli.Cli {
@@ -57,7 +59,7 @@ fn report_error(exit_code: u8, message: Str) -> u8 {
 fn main() -> u8 {
   // The report is of the plan that was checked, for the files that were read and the step asked
   // for.
-  claim before report.describe_plan(shown_network, shown_plan, _) {
+  claim before report.describe_plan(shown_network, shown_plan, _, _) {
     any load_network(given) returned loaded {
       identical(loaded, shown_network) and any make_plan(planned, step) returned made {
         identical(planned, loaded) and step == given.step and made == shown_plan
@@ -80,7 +82,8 @@ fn main() -> u8 {
 
   for warning in report.describe_open_ends(network) { _ = report_error(0, "warning: {warning}") }
 
-  output = report.describe_plan(network, plan, options.connections)
+  stages = if options.stages { make_stages(network, plan) } else { none }
+  output = report.describe_plan(network, plan, options.connections, stages)
   io.with_stdout(print => print(output)) catch e {
     return report_error(3, "the output is incomplete: {e}")
   }

@@ -172,11 +172,12 @@ test "a reader that goes away ends the tool with 141" with scenarios {
 }
 
 // Runs the command on the sample, with every city that the reports below name.
-fn expect_report(sample: Sample, stdout: Str) {
+fn expect_report(sample: Sample, stdout: Str, options: Str = "") {
   cities = sample.cities
     + "\nJAI,26.82,75.81\nGOI,15.38,73.83\nATQ,31.71,74.8\nAMD,23.08,72.63\nHYD,17.24,78.43"
+    + "\nMAA,12.99,80.17"
   with_tool(Sample { ..sample, cities }, () => {
-    result = run_command("in --hub DEL")
+    result = run_command("in --hub DEL {options}")
     expect result.exit_code == 0 and result.stdout == stdout
   })
 }
@@ -488,4 +489,192 @@ test "a new connection that needn't disturb the other pairs doesn't" with scenar
     Connecting passengers a day: 30 -> 50 (+20)
 
     """)
+}
+
+fn three_gains() -> Sample {
+  Sample {
+    flights: """
+      HT1,GOI,BOM,04:15,05:25,60,,10,0
+      HT2,BOM,DEL,06:00,08:10,60,T1,10,0
+      HT3,DEL,SXR,08:45,10:15,60,T1,0,0
+      HT4,BLR,DEL,10:20,13:00,60,T1,0,0
+      HT5,DEL,ATQ,13:40,14:50,60,T1,0,15
+      HT6,MAA,DEL,15:15,18:00,60,T1,15,0
+      HT7,DEL,IXC,18:30,19:30,60,T1,0,0
+      """,
+    aircraft: "VT1,35,HT1 HT2,\nVT2,35,HT3,\nVT3,35,HT4,\nVT4,35,HT5,\nVT5,35,HT6,\nVT6,35,HT7,",
+    demand: "BOM,SXR,60\nBLR,ATQ,40\nMAA,IXC,10",
+  }
+}
+
+test "the stage that gains the most for each flight comes first" with scenarios {
+  expect_report(
+    three_gains(),
+    stdout: """
+      Revised schedule
+      Flight  From  To   Departs  Arrives  Shift
+      HT1     GOI   BOM  04:05    05:15      -10
+      HT2     BOM   DEL  05:50    08:00      -10
+      HT3     DEL   SXR  08:45    10:15    fixed
+      HT4     BLR   DEL  10:20    13:00    fixed
+      HT5     DEL   ATQ  13:45    14:55       +5
+      HT6     MAA   DEL  15:00    17:45      -15
+      HT7     DEL   IXC  18:30    19:30    fixed
+
+      City pairs that gain a connection
+      From  To   Connections  Passengers  Demand
+      BOM   SXR       0 -> 1     0 -> 60      60
+      BLR   ATQ       0 -> 1     0 -> 40      40
+      MAA   IXC       0 -> 1     0 -> 10      10
+
+      City pairs that lose a connection
+      None
+
+      Other city pairs whose passengers change
+      None
+
+      Stages
+      Stage 1: passengers 0 -> 40 (+40), flights moved 0 -> 1
+        Moves: HT5 +5
+        Gain a connection: BLR to ATQ
+        Lose a connection: None
+      Stage 2: passengers 40 -> 100 (+60), flights moved 1 -> 3
+        Moves: HT1 -10, HT2 -10
+        Gain a connection: BOM to SXR
+        Lose a connection: None
+      Stage 3: passengers 100 -> 110 (+10), flights moved 3 -> 4
+        Moves: HT6 -15
+        Gain a connection: MAA to IXC
+        Lose a connection: None
+
+      Flights moved: 4 of 7
+      Connecting passengers a day: 0 -> 110 (+110)
+
+      """,
+    options: "--stages",
+  )
+}
+
+test "a trade is one stage, and a stage can lose a connection" with scenarios {
+  sample = Sample {
+    flights: """
+      HT1,BLR,DEL,05:10,07:50,60,T1,0,10
+      HT2,BOM,DEL,05:50,08:00,60,T1,10,0
+      HT3,DEL,SXR,08:35,10:05,60,T1,0,0
+      HT4,MAA,DEL,10:20,13:05,60,T1,0,0
+      HT5,AMD,DEL,09:10,10:45,60,T1,0,0
+      HT6,DEL,ATQ,13:45,14:55,60,T1,0,10
+      """,
+    aircraft: "VT1,35,HT1,\nVT2,35,HT2,\nVT3,35,HT3,\nVT4,35,HT4,\nVT5,35,HT5,\nVT6,35,HT6,",
+    runways: "DEL,arrivals,00:00,24:00,10,1",
+    demand: "BOM,SXR,60\nAMD,ATQ,8\nMAA,ATQ,28",
+  }
+
+  expect_report(
+    sample,
+    stdout: """
+      Revised schedule
+      Flight  From  To   Departs  Arrives  Shift
+      HT1     BLR   DEL  05:20    08:00      +10
+      HT2     BOM   DEL  05:40    07:50      -10
+      HT3     DEL   SXR  08:35    10:05    fixed
+      HT4     MAA   DEL  10:20    13:05    fixed
+      HT5     AMD   DEL  09:10    10:45    fixed
+      HT6     DEL   ATQ  13:50    15:00       +5
+
+      City pairs that gain a connection
+      From  To   Connections  Passengers  Demand
+      BOM   SXR       0 -> 1     0 -> 60      60
+      MAA   ATQ       0 -> 1     0 -> 28      28
+
+      City pairs that lose a connection
+      From  To   Connections  Passengers  Demand
+      AMD   ATQ       1 -> 0      8 -> 0       8
+
+      Other city pairs whose passengers change
+      None
+
+      Stages
+      Stage 1: passengers 8 -> 68 (+60), flights moved 0 -> 2
+        Moves: HT1 +10, HT2 -10
+        Gain a connection: BOM to SXR
+        Lose a connection: None
+      Stage 2: passengers 68 -> 88 (+20), flights moved 2 -> 3
+        Moves: HT6 +5
+        Gain a connection: MAA to ATQ
+        Lose a connection: AMD to ATQ
+
+      Flights moved: 3 of 6
+      Connecting passengers a day: 8 -> 88 (+80)
+
+      """,
+    options: "--stages",
+  )
+}
+
+fn two_feeders() -> Sample {
+  Sample {
+    flights: """
+      HT1,BOM,DEL,21:55,00:05,40,T1,10,0
+      HT2,BOM,DEL,21:50,00:00,40,T1,10,0
+      HT3,DEL,SXR,00:40,02:10,60,T1,0,0
+      """,
+    aircraft: "VT1,35,HT1,\nVT2,35,HT2,\nVT3,35,HT3,",
+    demand: "BOM,SXR,50",
+  }
+}
+
+test "a tie goes to the flight that's listed first, and the next gain is counted afresh"
+    with scenarios {
+  expect_report(
+    two_feeders(),
+    stdout: """
+      Revised schedule
+      Flight  From  To   Departs  Arrives  Shift
+      HT1     BOM   DEL  21:45    23:55      -10
+      HT2     BOM   DEL  21:45    23:55       -5
+      HT3     DEL   SXR  00:40    02:10    fixed
+
+      City pairs that gain a connection
+      From  To   Connections  Passengers  Demand
+      BOM   SXR       0 -> 2     0 -> 50      50
+
+      City pairs that lose a connection
+      None
+
+      Other city pairs whose passengers change
+      None
+
+      Stages
+      Stage 1: passengers 0 -> 40 (+40), flights moved 0 -> 1
+        Moves: HT1 -10
+        Gain a connection: BOM to SXR
+        Lose a connection: None
+      Stage 2: passengers 40 -> 50 (+10), flights moved 1 -> 2
+        Moves: HT2 -5
+        Gain a connection: BOM to SXR
+        Lose a connection: None
+
+      Flights moved: 2 of 3
+      Connecting passengers a day: 0 -> 50 (+50)
+
+      """,
+    options: "--stages",
+  )
+}
+
+test "the stages come after the connections, and change nothing else" with scenarios {
+  (demand, lines) = each(
+    ("BOM,SXR,0", "None\n"),
+    (
+      "BOM,SXR,60",
+      "Stage 1: passengers 0 -> 60 (+60), flights moved 0 -> 1\n  Moves: F1 -5\n"
+        + "  Gain a connection: BOM to SXR\n  Lose a connection: None\n",
+    ),
+  )
+  with_tool(Sample { demand }, () => {
+    plain = run_command("in --hub DEL --connections")
+    stdout = plain.stdout.replace("\nFlights moved", "\nStages\n{lines}\nFlights moved")
+    expect run_command("in --hub DEL --connections --stages") == CommandResult { ..plain, stdout }
+  })
 }

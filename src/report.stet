@@ -1,12 +1,19 @@
 // Lays out what the command prints.
 import unicode
-import ./changes { Changes, MarketChange, find_changes }
+import ./changes { Changes, MarketChange, better_connected, find_changes }
+import ./connections { find_routes }
 import ./network { Network, Shift }
 import ./plan { Plan, total_passengers }
 import ./rules { Breach }
+import ./stops { Stop }
 import ./turns { flown_tomorrow }
 
-pub fn describe_plan(network: Network, plan: Plan, lists_connections: Bool) -> Text {
+pub fn describe_plan(
+  network: Network,
+  plan: Plan,
+  lists_connections: Bool,
+  stages: List<Stop>?,
+) -> Text {
   Changes { gains, losses, others } = find_changes(network, plan)
   var sections: List<Text> = [
     "Revised schedule\n{schedule_table(network, plan.shifts)}",
@@ -17,6 +24,8 @@ pub fn describe_plan(network: Network, plan: Plan, lists_connections: Bool) -> T
   if lists_connections {
     sections.push("Connections in the revised schedule\n{connections_table(network, plan)}")
   }
+
+  if stages is some(stops) { sections.push("Stages\n{describe_stages(network, stops)}") }
 
   sections.push(summary(plan))
   sections.join("\n")
@@ -80,12 +89,53 @@ fn connections_table(network: Network, plan: Plan) -> Text {
   unicode.format_table(rows, [:left, :left, :left, :left, :right, :right])
 }
 
+// The first stop is the supplied schedule, and each of the others ends a stage.
+fn describe_stages(network: Network, stops: [Stop]) -> Text {
+  if stops.size == 1 { return "None\n" }
+  routes = find_routes(network)
+  var text = ""
+  for number in 1..stops.size {
+    (before, after) = (stops[number - 1], stops[number])
+    passengers = describe_rise(before.passengers(), after.passengers())
+    flights = "{before.flights_moved()} -> {after.flights_moved()}"
+    gains = better_connected(network, routes, after.shifts, before.shifts)
+    losses = better_connected(network, routes, before.shifts, after.shifts)
+    text += """
+      Stage {number}: passengers {passengers}, flights moved {flights}
+        Moves: {list_moves(network, before.shifts, after.shifts)}
+        Gain a connection: {list_pairs(network, gains)}
+        Lose a connection: {list_pairs(network, losses)}
+
+      """
+  }
+
+  text
+}
+
+fn list_moves(network: Network, before: [Shift], after: [Shift]) -> Text {
+  var moves = List<Text>()
+  for i, flight in network.flights {
+    if after[i] != before[i] { moves.push("{flight.number} {signed(after[i])}") }
+  }
+
+  moves.join(", ")
+}
+
+fn list_pairs(network: Network, markets: [Size]) -> Text {
+  if markets.is_empty() { return "None" }
+  markets.map(at => "{network.markets[at].from} to {network.markets[at].to}").join(", ")
+}
+
+fn describe_rise(before: Int, after: Int) -> Text {
+  "{before} -> {after} ({signed(after - before)})"
+}
+
 fn summary(plan: Plan) -> Text {
   before = total_passengers(plan.before)
   after = total_passengers(plan.after)
   """
     Flights moved: {plan.shifts.count(shift => shift != 0)} of {plan.shifts.size}
-    Connecting passengers a day: {before} -> {after} ({signed(after - before)})
+    Connecting passengers a day: {describe_rise(before, after)}
 
     """
 }
