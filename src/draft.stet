@@ -4,13 +4,33 @@ import ./ledger { Booking }
 import ./network { Network, Shift }
 import ./seating { Seating }
 import ./slots { Slots }
+import ./terms { Terms }
 import ./timetable { Move, Step, Timetable, is_whole_steps }
 
-pub data Score { passengers: Int, minutes_moved: Int }
+// `charge` is what the moved flights have to be worth, and `over_cap` is how many too many they
+// are.
+pub data Score { passengers: Int, minutes_moved: Int, charge: i128 = 0, over_cap: Int = 0 }
 
-// Passengers come first. Between schedules that carry as many, the one that's changed less wins.
-pub fn Score.beats(self, other: Score) -> Bool {
-  (@passengers, -@minutes_moved) > (other.passengers, -other.minutes_moved)
+pub fn score_under(
+  terms: Terms,
+  passengers: Int,
+  flights_moved: Size,
+  minutes_moved: Int,
+) -> Score {
+  Score {
+    passengers,
+    minutes_moved,
+    charge: terms.charge_for(flights_moved),
+    over_cap: terms.flights_over_cap(flights_moved),
+  }
+}
+
+// Within the cap, passengers come first, with the charge taken off and then without. Between
+// schedules that carry as many, the one that's changed less wins.
+pub fn Score.beats(self, other: Score) -> Bool { @rank() > other.rank() }
+
+fn Score.rank(self) -> (Int, i128, Int, Int) {
+  (-@over_cap, @passengers - @charge, @passengers, -@minutes_moved)
 }
 
 // What came of an attempt. It's `too_far` if a flight would have to move further than it may.

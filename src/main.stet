@@ -7,11 +7,12 @@ import io
 import system
 import ./clock { Minutes }
 import ./input
-import ./network { Hub, Network, Percent }
+import ./network { FlightCount, Hub, Network, Passengers, Percent }
 import ./plan { Unflyable, make_plan }
 import ./report
 import ./sheet { BadInput, Sheet }
 import ./stages { make_stages }
+import ./terms { Terms }
 import ./timetable { Step }
 
 // Moves flights in small steps, so that more passengers can connect at a hub.
@@ -21,6 +22,8 @@ data Options {
   step: Step = 5,            // flights move by whole multiples of this
   max_wait: Minutes = 180,   // the longest wait that counts as a connection
   max_detour: Percent = 50,  // how much longer than the direct distance a trip may be
+  max_moved: FlightCount?,   // the most flights that may move
+  min_gain: Passengers = 0,  // what moving one flight has to be worth
   connections: Bool,         // also list every connection and its passengers
   stages: Bool,              // also split the plan into stages that can be adopted in order
 }
@@ -30,7 +33,9 @@ Options is cli.Cli {
   hub as "--hub CODE",
   step as "--step MINUTES",
   max_wait as "--max-wait MINUTES",
-  max_detour as "--max-detour PERCENT"
+  max_detour as "--max-detour PERCENT",
+  max_moved as "--max-moved FLIGHTS",
+  min_gain as "--min-gain PASSENGERS"
 }
 
 fn read_files(folder: Path) -> input.Files {
@@ -57,12 +62,16 @@ fn report_error(exit_code: u8, message: Str) -> u8 {
 }
 
 fn main() -> u8 {
-  // The report is of the plan that was checked, for the files that were read and the step asked
-  // for.
+  // The report is of the plan that was checked, for the files that were read and the step and terms
+  // asked for.
   claim before report.describe_plan(shown_network, shown_plan, _, _) {
     any load_network(given) returned loaded {
-      identical(loaded, shown_network) and any make_plan(planned, step) returned made {
-        identical(planned, loaded) and step == given.step and made == shown_plan
+      identical(loaded, shown_network) and any make_plan(planned, step, terms) returned made {
+        identical(planned, loaded)
+          and step == given.step
+          and terms.max_moved == given.max_moved
+          and terms.min_gain == given.min_gain
+          and made == shown_plan
       }
     }
   }
@@ -75,14 +84,15 @@ fn main() -> u8 {
     }
   }
 
-  plan = make_plan(network, options.step) catch Unflyable { breaches } {
+  terms = Terms { max_moved: options.max_moved, min_gain: options.min_gain }
+  plan = make_plan(network, options.step, terms) catch Unflyable { breaches } {
     for breach in breaches { _ = report_error(1, report.describe_breach(network, breach)) }
     return report_error(1, "the supplied schedule breaks its own limits, so nothing was moved")
   }
 
   for warning in report.describe_open_ends(network) { _ = report_error(0, "warning: {warning}") }
 
-  stages = if options.stages { make_stages(network, plan) } else { none }
+  stages = if options.stages { make_stages(network, terms, plan) } else { none }
   output = report.describe_plan(network, plan, options.connections, stages)
   io.with_stdout(print => print(output)) catch e {
     return report_error(3, "the output is incomplete: {e}")

@@ -138,6 +138,14 @@ test "a wrong option exits with 2" with scenarios {
   })
 }
 
+test "a negative or fractional cap or gain is a wrong option" with scenarios {
+  (option, number) = (each("max-moved", "min-gain"), each("-1", "1.5"))
+  with_tool(two_feeders(), () => {
+    result = run_command("in --hub DEL --{option} {number}")
+    expect result.exit_code == 2 and result.stdout == "" and result.stderr.contains(option)
+  })
+}
+
 test "a mistake in a file exits with 1" with scenarios {
   with_tool(Sample { flights: Sample {}.flights.replace("F2", "F1") }, () => {
     stderr = "hubtime: flights.csv, line 3: flight F1 is listed twice\n"
@@ -677,4 +685,67 @@ test "the stages come after the connections, and change nothing else" with scena
     stdout = plain.stdout.replace("\nFlights moved", "\nStages\n{lines}\nFlights moved")
     expect run_command("in --hub DEL --connections --stages") == CommandResult { ..plain, stdout }
   })
+}
+
+test "a weak move is left out, and one that gains just enough is made" with scenarios {
+  expect_report(
+    three_gains(),
+    stdout: """
+      Revised schedule
+      Flight  From  To   Departs  Arrives  Shift
+      HT1     GOI   BOM  04:05    05:15      -10
+      HT2     BOM   DEL  05:50    08:00      -10
+      HT3     DEL   SXR  08:45    10:15    fixed
+      HT4     BLR   DEL  10:20    13:00    fixed
+      HT5     DEL   ATQ  13:45    14:55       +5
+      HT6     MAA   DEL  15:15    18:00        0
+      HT7     DEL   IXC  18:30    19:30    fixed
+
+      City pairs that gain a connection
+      From  To   Connections  Passengers  Demand
+      BOM   SXR       0 -> 1     0 -> 60      60
+      BLR   ATQ       0 -> 1     0 -> 40      40
+
+      City pairs that lose a connection
+      None
+
+      Other city pairs whose passengers change
+      None
+
+      Flights moved: 3 of 7
+      Connecting passengers a day: 0 -> 100 (+100)
+
+      """,
+    options: "--min-gain 30",
+  )
+}
+
+test "nothing moves if no move gains enough" with scenarios {
+  expect_report(
+    two_feeders(),
+    stdout: """
+      Revised schedule
+      Flight  From  To   Departs  Arrives  Shift
+      HT1     BOM   DEL  21:55    00:05        0
+      HT2     BOM   DEL  21:50    00:00        0
+      HT3     DEL   SXR  00:40    02:10    fixed
+
+      City pairs that gain a connection
+      None
+
+      City pairs that lose a connection
+      None
+
+      Other city pairs whose passengers change
+      None
+
+      Stages
+      None
+
+      Flights moved: 0 of 3
+      Connecting passengers a day: 0 -> 0 (0)
+
+      """,
+    options: "--min-gain 41 --stages",
+  )
 }

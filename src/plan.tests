@@ -186,3 +186,13 @@ test "two arrivals trade slots on a full runway" {
 
   expect planned_shifts(sample) == [10, -10, 0]
 }
+
+test "nothing moves under a cap of 0, or for a gain that's out of reach" {
+  terms = each(Terms { max_moved: 0 }, Terms { min_gain: 61 }, Terms { min_gain: Int.max_value() })
+  expect make_plan(Sample {}.network(), 5, terms).shifts == [0, 0]
+}
+
+test "terms that the plan just meets change nothing" {
+  terms = Terms { max_moved: each(1, Int.max_value()), min_gain: each(0, 60) }
+  expect make_plan(Sample {}.network(), 5, terms).shifts == [-5, 0]
+}

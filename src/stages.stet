@@ -5,13 +5,15 @@ import ./network { Network, Shift }
 import ./plan { Plan }
 import ./rules { find_breaches, is_flyable }
 import ./seating { can_carry, is_fair_count }
-import ./stops { Stop, find_stops }
+import ./stops { Stop, find_stops, is_counted }
+import ./terms { Terms }
 
 // Returns the supplied schedule, and then the schedule after each stage.
-pub fn make_stages(network: Network, plan: Plan) -> List<Stop> {
+pub fn make_stages(network: Network, terms: Terms, plan: Plan) -> List<Stop> {
   require plan.shifts.size == network.flights.size
   proved require is_fair_count(network, network.no_shifts(), plan.before)
   proved require is_fair_count(network, plan.shifts, plan.after)
+  proved require every stop in plan.stops { is_counted(network, stop) }
 
   // The stages lead from the supplied schedule and its count to the revised one and its count.
   claim result.size > 0
@@ -41,18 +43,30 @@ pub fn make_stages(network: Network, plan: Plan) -> List<Stop> {
     }
   }
 
+  // That gain is at least `min_gain` for each of the stage's flights.
+  claim every k in 1..result.size {
+    flights =
+      result[k].shifts.count(shift => shift != 0) - result[k - 1].shifts.count(shift => shift != 0)
+    every bookings: List<Booking> {
+      if can_carry(network, result[k - 1].shifts, bookings) {
+        bookings.sum(booking => booking.passengers) + terms.min_gain * flights
+          <= result[k].bookings.sum(booking => booking.passengers)
+      }
+    }
+  }
+
   unchanged = network.no_shifts()
   ceiling = passenger_ceiling(network, unchanged)
   supplied = Stop { shifts: unchanged, bookings: plan.before, ceiling }
   if plan.shifts == unchanged { return [supplied] }
 
-  stops = find_stops(network, plan.shifts)
+  stops = if plan.stops.is_empty() { find_stops(network, plan.shifts) } else { plan.stops }
   revised = Stop { ..stops[stops.size - 1], bookings: plan.after }
-  stages = join_stops(supplied, stops[1..stops.size - 1], revised)
+  stages = join_stops(supplied, stops[1..stops.size - 1], revised, terms)
   for k in 1..stages.size {
     (earlier, stage) = (stages[k - 1], stages[k])
     if not find_breaches(network, stage.shifts).is_empty() { panic("a stage keeps the rules") }
-    if not stage.surely_beats(earlier) { panic("a stage's gain is certain") }
+    if not stage.surely_beats(earlier, terms) { panic("a stage's gain is certain") }
     for flight, shift in stage.shifts {
       had = earlier.shifts[flight]
       if shift != had and (had != 0 or shift != plan.shifts[flight]) {
@@ -71,15 +85,18 @@ spec fn is_step_toward(plan: [Shift], before: [Shift], after: [Shift]) -> Bool {
 }
 
 // Passes over each stop that shouldn't end a stage, so that its moves join another.
-fn join_stops(supplied: Stop, between: [Stop], revised: Stop) -> List<Stop> {
+fn join_stops(supplied: Stop, between: [Stop], revised: Stop, terms: Terms) -> List<Stop> {
   var stages: List<Stop> = [supplied]
   for stop in between {
     drop_weaker_stages(edit stages, stop)
-    if stop.surely_beats(stages[stages.size - 1]) { stages.push(stop) }
+    if stop.surely_beats(stages[stages.size - 1], terms) { stages.push(stop) }
   }
 
   drop_weaker_stages(edit stages, revised)
-  while stages.size > 1 and not revised.surely_beats(stages[stages.size - 1]) { _ = stages.pop() }
+  while stages.size > 1 and not revised.surely_beats(stages[stages.size - 1], terms) {
+    _ = stages.pop()
+  }
+
   stages.push(revised)
   stages
 }

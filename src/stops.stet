@@ -5,6 +5,7 @@ import ./ledger { Booking }
 import ./network { Network, Shift }
 import ./seating { can_carry }
 import ./staging { Stager }
+import ./terms { Terms }
 
 // A schedule at which the planners could stop. It can carry the `bookings`, and however its seats
 // are shared, it can't carry more than the `ceiling`.
@@ -14,8 +15,11 @@ pub fn Stop.passengers(self) -> Int { @bookings.sum(booking => booking.passenger
 
 pub fn Stop.flights_moved(self) -> Size { @shifts.count(shift => shift != 0) }
 
-// Whether it carries more than any sharing of the other's seats could.
-pub fn Stop.surely_beats(self, other: Stop) -> Bool { @passengers() > other.ceiling }
+// Whether it gains enough for the further flights that it moves, however the seats of the earlier
+// stop were shared.
+pub fn Stop.surely_beats(self, earlier: Stop, terms: Terms) -> Bool {
+  terms.is_worthwhile(@passengers() - earlier.ceiling, @flights_moved() - earlier.flights_moved())
+}
 
 pub spec fn is_counted(network: Network, stop: Stop) -> Bool {
   stop.shifts.size == network.flights.size

@@ -1,0 +1,44 @@
+// Finds a plan within the planners' terms, given one that was made without them.
+import ./draft { Score, score_under }
+import ./network { Network, Shift }
+import ./stops { Stop, find_stops, is_counted }
+import ./terms { Terms }
+
+// Returns the stops on the way to that plan, or no stops if the terms ask for no change.
+pub fn trim_plan(network: Network, terms: Terms, plan: [Shift]) -> List<Stop> {
+  require plan.size == network.flights.size
+  claim every stop in result { is_counted(network, stop) }
+
+  if terms.min_gain == 0 and terms.flights_over_cap(plan.count(shift => shift != 0)) == 0 {
+    return []
+  }
+
+  // The cap comes last, so that it starts from the same stops as the uncapped plan's stages.
+  var stops = find_stops(network, plan)
+  if terms.min_gain > 0 {
+    stops = up_to_best(stops, Terms { ..terms, max_moved: none })
+  }
+
+  if terms.flights_over_cap(last_of(stops).flights_moved()) > 0 { stops = up_to_best(stops, terms) }
+  stops
+}
+
+// Leaves out the stops after the best one that surely meets the terms. The first is the supplied
+// schedule.
+fn up_to_best(stops: [Stop], terms: Terms) -> List<Stop> {
+  var best = 0
+  for at, stop in stops {
+    if stop.surely_beats(stops[0], terms)
+        and score_of(stop, terms).beats(score_of(stops[best], terms)) {
+      best = at
+    }
+  }
+
+  stops[..best + 1]
+}
+
+fn score_of(stop: Stop, terms: Terms) -> Score {
+  score_under(terms, stop.passengers(), stop.flights_moved(), stop.shifts.sum(shift => shift.abs()))
+}
+
+fn last_of(stops: [Stop]) -> read Stop { stops[stops.size - 1] }
