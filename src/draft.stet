@@ -11,12 +11,7 @@ import ./timetable { Move, Step, Timetable, is_whole_steps }
 // are.
 pub data Score { passengers: Int, minutes_moved: Int, charge: i128 = 0, over_cap: Int = 0 }
 
-pub fn score_under(
-  terms: Terms,
-  passengers: Int,
-  flights_moved: Size,
-  minutes_moved: Int,
-) -> Score {
+pub fn score_under(terms: Terms, passengers: Int, flights_moved: Int, minutes_moved: Int) -> Score {
   Score {
     passengers,
     minutes_moved,
@@ -38,6 +33,7 @@ pub type Outcome = kept | turned_down | runway_full | too_far
 
 pub type Draft {
   pub readonly network: read Network,
+  terms: Terms,
   pub readonly timetable: Timetable,
   pub readonly routes: List<Route>,
   routes_by_flight: List<List<Size>>,
@@ -46,7 +42,7 @@ pub type Draft {
 }
 
 // Begins as the supplied schedule.
-pub fn Draft.new(network: Network, step: Step) -> Draft {
+pub fn Draft.new(network: Network, step: Step, terms: Terms = Terms {}) -> Draft {
   timetable = Timetable(network, step)
   routes = find_routes(network).filter(route => route.could_connect(network))
   var routes_by_flight = List.filled(network.flights.size, List<Size>())
@@ -56,7 +52,7 @@ pub fn Draft.new(network: Network, step: Step) -> Draft {
   }
 
   seating = Seating(network, routes, timetable.shifts)
-  Draft { network, timetable, routes, routes_by_flight, seating, slots: Slots(network) }
+  Draft { network, terms, timetable, routes, routes_by_flight, seating, slots: Slots(network) }
 }
 
 // The running count only makes short exchanges, so after many moves it's a little low.
@@ -71,7 +67,7 @@ pub fn Draft.bookings_for(self, shifts: [Shift]) -> List<Booking> {
 }
 
 pub fn Draft.score(self) -> Score {
-  Score { passengers: @seating.ledger.total, minutes_moved: @timetable.minutes_moved }
+  score_under(@terms, @seating.ledger.total, @timetable.flights_moved, @timetable.minutes_moved)
 }
 
 pub fn Draft.routes_of(self, flight: Size) -> List<Route> {

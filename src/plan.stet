@@ -101,7 +101,7 @@ pub fn make_plan(network: Network, step: Step, terms: Terms = Terms {}) -> Plan 
   if not breaches.is_empty() { fail Unflyable { breaches } }
 
   proposed = search.propose_shifts(network, step)
-  stops = trim_plan(network, terms, proposed)
+  stops = trim_plan(network, step, terms, proposed)
   shifts = if stops.last() is some(last) { last.shifts } else { proposed }
   moved = shifts.count(shift => shift != 0)
   if terms.flights_over_cap(moved) > 0 { panic("the search keeps to the cap") }

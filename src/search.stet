@@ -1,9 +1,12 @@
 // Looks for shifts that let more passengers connect. It only proposes them, and src/plan decides.
+part thrift
+
 import random
 import ./clock { minutes_per_day }
 import ./connections { Route }
-import ./draft { Draft, Score }
+import ./draft { Draft, Outcome, Score }
 import ./network { Flight, Network, Shift }
+import ./terms { Terms }
 import ./timetable { Move, Step, is_whole_steps }
 
 // Searching again with trades doubles the time. Unless the hub is small, that only pays if runways
@@ -85,8 +88,41 @@ const minute_cost = 0.01
 fn anneal(edit draft: Draft, makes_trades: Bool = false) -> F64 {
   claim draft.timetable.step == old draft.timetable.step
 
-  step = draft.timetable.step
-  choices = draft.network.flights.map(flight => allowed_shifts(flight, step))
+  movers = Movers(draft)
+  if movers.at_hub.is_empty() { return 0.0 }
+  var rng = random.new(1)  // The seed is fixed, so that the same files always give the same plan.
+  typical = typical_route_capacity(draft)
+  tries = tries_per_flight * movers.at_hub.size
+  var crowded = 0
+  for done in 0..tries {
+    temperature = typical * first_temperature * cooling(done, tries)
+    move = movers.draw(edit rng)
+    if move.shift == draft.timetable.shifts[move.flight] { continue }
+
+    before = draft.score()
+    tolerated = rng.float().ln()
+    outcome = attempt_or_trade(
+      edit draft,
+      [move],
+      makes_trades,
+      score => gain_over(before, score, temperature) >= tolerated,
+    )
+    if outcome is :runway_full { crowded += 1 }
+  }
+
+  F64(crowded) / F64(tries)
+}
+
+fn cooling(done: Int, tries: Int) -> F64 {
+  (last_temperature / first_temperature).pow(F64(done) / F64(tries))
+}
+
+// The shifts that each flight may have, the flights that have a choice, and those of them with
+// routes.
+data Movers { choices: List<List<Int>>, movable: List<Size>, at_hub: List<Size> }
+
+fn Movers.new(draft: Draft) -> Movers {
+  choices = draft.network.flights.map(flight => allowed_shifts(flight, draft.timetable.step))
   var movable = List<Size>(), at_hub = List<Size>()
   for i in 0..choices.size {
     if choices[i].size == 1 { continue }
@@ -94,34 +130,34 @@ fn anneal(edit draft: Draft, makes_trades: Bool = false) -> F64 {
     if draft.has_routes(i) { at_hub.push(i) }
   }
 
-  if at_hub.is_empty() { return 0.0 }
-  var rng = random.new(1)  // The seed is fixed, so that the same files always give the same plan.
-  typical = typical_route_capacity(draft)
-  tries = tries_per_flight * at_hub.size
-  var crowded = 0
-  for done in 0..tries {
-    cooling = (last_temperature / first_temperature).pow(F64(done) / F64(tries))
-    temperature = typical * first_temperature * cooling
-    flights = if rng.below(4) == 0 { movable } else { at_hub }
-    flight = flights[rng.below(flights.size)]
-    shift = choices[flight][rng.below(choices[flight].size)]
-    if shift == draft.timetable.shifts[flight] { continue }
+  Movers { choices, movable, at_hub }
+}
 
-    before = draft.score()
-    tolerated = rng.float().ln()
-    move = Move { flight, shift }
-    outcome = draft.attempt([move], score => gain_over(before, score, temperature) >= tolerated)
-    if outcome is not :runway_full { continue }
-    crowded += 1
-    if not makes_trades { continue }
-    for counter in draft.counter_moves(move) {
-      traded =
-        draft.attempt([move, counter], score => gain_over(before, score, temperature) >= tolerated)
-      if traded is :kept { break }
+fn Movers.draw(self, edit rng: random.Rng) -> Move {
+  flights = if rng.below(4) == 0 { @movable } else { @at_hub }
+  flight = flights[rng.below(flights.size)]
+  Move { flight, shift: @choices[flight][rng.below(@choices[flight].size)] }
+}
+
+// Returns what came of the moves themselves. If a runway had no room for them, it may go on to try
+// them with each trade for the last one's slot.
+fn attempt_or_trade(
+  edit draft: Draft,
+  moves: [Move],
+  makes_trades: Bool,
+  accept: fn(Score) -> Bool,
+) -> Outcome {
+  proved require every move in moves { is_whole_steps(move.shift, draft.timetable.step) }
+  claim draft.timetable.step == old draft.timetable.step
+
+  outcome = draft.attempt(moves, accept)
+  if outcome is :runway_full and makes_trades {
+    for counter in draft.counter_moves(moves[moves.size - 1]) {
+      if draft.attempt(moves + [counter], accept) is :kept { break }
     }
   }
 
-  F64(crowded) / F64(tries)
+  outcome
 }
 
 // How much better `after` is, as a multiple of the temperature.
@@ -228,11 +264,7 @@ fn wait_change_to_connect(draft: Draft, route: Route, step: Step) -> Int {
 
 // Two flights that have traded places on a full runway can only go back together.
 fn restore_pairs(edit draft: Draft) {
-  var moved = List<Size>()
-  for flight, shift in draft.timetable.shifts {
-    if shift != 0 { moved.push(flight) }
-  }
-
+  moved = moved_flights(draft)
   for i, first in moved {
     for second in moved[..i] {
       keep_if_better(edit draft, [
@@ -241,6 +273,15 @@ fn restore_pairs(edit draft: Draft) {
       ])
     }
   }
+}
+
+fn moved_flights(draft: Draft) -> List<Size> {
+  var moved = List<Size>()
+  for flight, shift in draft.timetable.shifts {
+    if shift != 0 { moved.push(flight) }
+  }
+
+  moved
 }
 
 fn keep_if_better(edit draft: Draft, moves: [Move], follows_chains: Bool = false) {

@@ -4,7 +4,7 @@ import ./network { FlightCount, Passengers }
 // At most `max_moved` flights move, and the plan gains at least `min_gain` for each.
 pub data Terms { max_moved: FlightCount? = none, min_gain: Passengers = 0 }
 
-pub fn Terms.flights_over_cap(self, flights_moved: Size) -> Int {
+pub fn Terms.flights_over_cap(self, flights_moved: Int) -> Int {
   if @max_moved is some(cap) { max(flights_moved - cap, 0) } else { 0 }
 }
 

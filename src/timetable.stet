@@ -15,7 +15,8 @@ pub data Change { flight: Size, previous: Shift }
 
 pub type Timetable {
   pub readonly shifts: List<Shift>,
-  pub readonly minutes_moved: Int = 0,      // Added up over all flights, whichever way they moved.
+  pub readonly minutes_moved: Int = 0,  // Added up over all flights, whichever way they moved.
+  pub readonly flights_moved: Int = 0,
   pub readonly changes: List<Change> = [],  // Those since the last `keep` or `undo`, oldest first.
   pub readonly step: Step,
   turns_by_flight: List<List<Turn>>,
@@ -174,5 +175,6 @@ fn Timetable.set_shift(edit self, flight: Size, shift: Shift) {
 
   @runways.move_flight(flight, @shifts[flight], shift)
   @minutes_moved += shift.abs() - @shifts[flight].abs()
+  @flights_moved += Int(shift != 0) - Int(@shifts[flight] != 0)
   @shifts[flight] = shift
 }

@@ -93,5 +93,6 @@ test "a timetable agrees with the rules after any moves" (moves: List<(Leg, Step
     }
 
     expect timetable.minutes_moved == timetable.shifts.sum(shift => shift.abs())
+    expect timetable.flights_moved == timetable.shifts.count(shift => shift != 0)
   }
 }

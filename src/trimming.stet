@@ -1,11 +1,13 @@
 // Finds a plan within the planners' terms, given one that was made without them.
 import ./draft { Score, score_under }
 import ./network { Network, Shift }
+import ./search { propose_within }
 import ./stops { Stop, find_stops, is_counted }
 import ./terms { Terms }
+import ./timetable { Step }
 
 // Returns the stops on the way to that plan, or no stops if the terms ask for no change.
-pub fn trim_plan(network: Network, terms: Terms, plan: [Shift]) -> List<Stop> {
+pub fn trim_plan(network: Network, step: Step, terms: Terms, plan: [Shift]) -> List<Stop> {
   require plan.size == network.flights.size
   claim every stop in result { is_counted(network, stop) }
 
@@ -16,11 +18,23 @@ pub fn trim_plan(network: Network, terms: Terms, plan: [Shift]) -> List<Stop> {
   // The cap comes last, so that it starts from the same stops as the uncapped plan's stages.
   var stops = find_stops(network, plan)
   if terms.min_gain > 0 {
-    stops = up_to_best(stops, Terms { ..terms, max_moved: none })
+    stops = improve(network, step, stops, Terms { ..terms, max_moved: none })
   }
 
-  if terms.flights_over_cap(last_of(stops).flights_moved()) > 0 { stops = up_to_best(stops, terms) }
+  if terms.flights_over_cap(last_of(stops).flights_moved()) > 0 {
+    stops = improve(network, step, stops, terms)
+  }
+
   stops
+}
+
+// Searches on from the best of these stops, and keeps that one unless it finds a better.
+fn improve(network: Network, step: Step, stops: [Stop], terms: Terms) -> List<Stop> {
+  kept = up_to_best(stops, terms)
+  proposed = propose_within(network, step, terms, last_of(kept).shifts)
+  if proposed == last_of(kept).shifts { return kept }
+  found = up_to_best(find_stops(network, proposed), terms)
+  if score_of(last_of(found), terms).beats(score_of(last_of(kept), terms)) { found } else { kept }
 }
 
 // Leaves out the stops after the best one that surely meets the terms. The first is the supplied
