@@ -11,12 +11,12 @@ sys.dont_write_bytecode = True
 from airline import DAY, HUB, MIN_WAITS, Airline, RoundTheClockAirline, SlotAirline, busiest_span, clock, distance
 
 # An option that has its default value is left off the command line.
-Options = namedtuple("Options", "step max_wait max_detour", defaults=[5, 180, 50])
+Options = namedtuple("Options", "step max_wait max_detour max_moved min_gain", defaults=[5, 180, 50, None, 0])
 
 
-def run(airline, options=Options()):
+def run(airline, options=Options(), *flags):
     airline.write("in")
-    command = [os.environ["PROGRAM"], "in", "--hub", HUB, "--connections"]
+    command = [os.environ["PROGRAM"], "in", "--hub", HUB, "--connections", *flags]
     for name, value in options._asdict().items():
         if value != Options._field_defaults[name]:
             command += ["--" + name.replace("_", "-"), str(value)]
@@ -155,6 +155,8 @@ def audit(airline, options=Options(), max_fall=math.inf):
     assert summary.startswith(f"Flights moved: {moved} of {len(flights)}\n")
     assert int(total) == sum(in_pair.values()) == int(old_total) + rise
     assert int(total) > int(old_total) if moved else total == old_total
+    assert options.max_moved is None or moved <= options.max_moved
+    assert int(total) - int(old_total) >= options.min_gain * moved
     assert int(old_total) >= count_unmoved(airline, before, options)
     assert int(old_total) >= sum(int(row[5]) for row in listed if tuple(row[:4]) in before)
     return int(old_total), int(total)
@@ -177,28 +179,29 @@ def audit_refusals(airline):
     assert [line.removeprefix("hubtime: ").split(" from ")[0] for line in breaches] == expected
 
 
-for seed in range(12):
-    audit(Airline(seed, city_count=8, aircraft_count=4 + 3 * seed))
+if __name__ == "__main__":
+    for seed in range(12):
+        audit(Airline(seed, city_count=8, aircraft_count=4 + 3 * seed))
 
-OPTIONS = [
-    Options(), Options(step=1), Options(step=7, max_wait=75), Options(step=15, max_detour=10),
-    Options(max_wait=DAY - 1, max_detour=20), Options(step=4, max_wait=400, max_detour=300),
-]
-for n, options in enumerate(OPTIONS):
-    gains = 0
-    for size in range(6):
-        airline = RoundTheClockAirline(6 * n + size, city_count=12, aircraft_count=5 + 2 * size)
-        before, after = audit(airline, options)
-        gains += after > before
-        audit_refusals(airline)
-    # With a whole day's wait, nearly every route connects already, so there's seldom anything to gain.
-    assert gains >= 3 or options.max_wait == DAY - 1, f"too few schedules changed to test {options}"
+    OPTIONS = [
+        Options(), Options(step=1), Options(step=7, max_wait=75), Options(step=15, max_detour=10),
+        Options(max_wait=DAY - 1, max_detour=20), Options(step=4, max_wait=400, max_detour=300),
+    ]
+    for n, options in enumerate(OPTIONS):
+        gains = 0
+        for size in range(6):
+            airline = RoundTheClockAirline(6 * n + size, city_count=12, aircraft_count=5 + 2 * size)
+            before, after = audit(airline, options)
+            gains += after > before
+            audit_refusals(airline)
+        # With a whole day's wait, nearly every route connects already, so there's seldom anything to gain.
+        assert gains >= 3 or options.max_wait == DAY - 1, f"too few schedules changed to test {options}"
 
-# No flight at the hub can move here, except by trading its slot. Not every airline has a trade that pays.
-totals = [audit(SlotAirline(seed, city_count=14, aircraft_count=30 + 8 * seed)) for seed in range(5)]
-assert sum(after > before for before, after in totals) >= 4, totals
+    # No flight at the hub can move here, except by trading its slot. Not every airline has a trade that pays.
+    totals = [audit(SlotAirline(seed, city_count=14, aircraft_count=30 + 8 * seed)) for seed in range(5)]
+    assert sum(after > before for before, after in totals) >= 4, totals
 
-# About the size of India's largest airline. The search gained 7.5% when this was written. Its pairs
-# had to lose 41 passengers between them, and two separate counts would have shown them losing 1,182.
-before, after = audit(Airline(1, city_count=90, aircraft_count=400), max_fall=60)
-assert after > 1.07 * before, (before, after)
+    # About the size of India's largest airline. The search gained 7.5% when this was written. Its pairs
+    # had to lose 41 passengers between them, and two separate counts would have shown them losing 1,182.
+    before, after = audit(Airline(1, city_count=90, aircraft_count=400), max_fall=60)
+    assert after > 1.07 * before, (before, after)
