@@ -2,6 +2,7 @@
 import ./connections { Route, find_routes }
 import ./ledger { Booking }
 import ./network { Network, Shift }
+import ./relaxation { relax, relax_near }
 import ./seating { Seating }
 import ./slots { Slots }
 import ./terms { Terms }
@@ -58,8 +59,18 @@ pub fn Draft.new(network: Network, step: Step, terms: Terms = Terms {}) -> Draft
 // The running count only makes short exchanges, so after many moves it's a little low.
 pub fn Draft.recount(edit self) { @seating = Seating(@network, @routes, @timetable.shifts) }
 
-// A quicker way to raise the running count, given a share for each of the draft's connections.
-pub fn Draft.reshare(edit self, shares: [F64]) { @seating.reshare(@network, shares) }
+// Returns the relaxation's prices for the draft as it is now.
+pub fn Draft.fresh_prices(self) -> List<F64> {
+  relax(@network, @bookings_for(@timetable.shifts).map(booking => booking.route)).prices
+}
+
+// A quicker way to raise the running count, given the prices of a similar schedule. Returns its
+// own.
+pub fn Draft.reshare(edit self, prices: [F64], max_change: F64) -> List<F64> {
+  relaxed = relax_near(@network, @bookings_for(@timetable.shifts), prices, max_change)
+  @seating.reshare(@network, relaxed.passengers)
+  relaxed.prices
+}
 
 // Returns each route that would connect after these shifts, with the passengers that it has now.
 pub fn Draft.bookings_for(self, shifts: [Shift]) -> List<Booking> {

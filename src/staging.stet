@@ -4,7 +4,7 @@
 // The running count can miss most of what one move gains, so groups are weighed by the relaxation.
 import ./draft { Draft }
 import ./network { Network, Shift }
-import ./relaxation { Relaxed, limits_of, relax, relax_near }
+import ./relaxation { limits_of, relax_near }
 import ./timetable { Move }
 
 // Flights, in the order of flights.csv, and the passengers that their moves would add.
@@ -41,8 +41,7 @@ pub type Stager {
 pub fn Stager.new(network: Network, plan: [Shift]) -> Stager {
   // Flights only take their whole shifts, so the step plays no part.
   draft = Draft(network, 1)
-  connections = draft.bookings_for(draft.timetable.shifts).map(booking => booking.route)
-  Stager { draft, prices: relax(network, connections).prices, plan }
+  Stager { prices: draft.fresh_prices(), draft, plan }
 }
 
 fn Stager.weighs_all(self) -> Bool { @draft.routes.size <= max_routes_to_weigh_all }
@@ -63,9 +62,7 @@ pub fn Stager.adopt_best_group(edit self) {
     _ => true,
   )
 
-  relaxed = @relax_for(@draft.timetable.shifts, if @weighs_all() { 1e-7 } else { 1e-4 })
-  @draft.reshare(relaxed.passengers)
-  @prices = relaxed.prices
+  @prices = @draft.reshare(@prices, if @weighs_all() { 1e-7 } else { 1e-4 })
 }
 
 type GroupSearch {
@@ -177,7 +174,8 @@ fn Stager.weigh_finalists(edit self, ranked: [Group]) -> List<Group> {
 const shortfall = 0.25
 
 fn Stager.weigh(self, flights: [Size], max_change: F64) -> F64 {
-  total = @relax_for(@shifts_with(flights), max_change).passengers.sum()
+  bookings = @draft.bookings_for(@shifts_with(flights))
+  total = relax_near(@draft.network, bookings, @prices, max_change).passengers.sum()
   (total + shortfall).floor() - F64(@draft.score().passengers)
 }
 
@@ -206,8 +204,4 @@ fn Stager.shifts_with(self, flights: [Size]) -> List<Shift> {
   var shifts = copy @draft.timetable.shifts
   for flight in flights { shifts[flight] = @plan[flight] }
   shifts
-}
-
-fn Stager.relax_for(self, shifts: [Shift], max_change: F64) -> Relaxed {
-  relax_near(@draft.network, @draft.bookings_for(shifts), @prices, max_change)
 }

@@ -33,7 +33,31 @@ pub fn propose_within(network: Network, step: Step, terms: Terms, start: [Shift]
   }
 
   polish(edit best)
+  if terms.min_gain > 0 and best.routes.size <= max_routes_to_weigh_moves {
+    restore_weak_moves(edit best)
+  }
+
   best.timetable.shifts
+}
+
+// Weighing each move would take too long on a hub with more routes than this.
+const max_routes_to_weigh_moves = 10_000
+
+// Even following chains, a move can seem to carry passengers who would have had room without it. So
+// this puts each flight back in turn, and shares the seats by the relaxation.
+fn restore_weak_moves(edit draft: Draft) {
+  claim draft.timetable.step == old draft.timetable.step
+
+  draft.recount()
+  prices = draft.fresh_prices()
+  for flight in moved_flights(draft) {
+    if draft.timetable.shifts[flight] == 0 { continue }
+    var trial = copy draft
+    moves = trial.moves_to_restore(flight)
+    if trial.attempt(moves, _ => true) is not :kept { continue }
+    _ = trial.reshare(prices, 1e-3)
+    if trial.score().beats(draft.score()) { draft = trial }
+  }
 }
 
 fn go_to(edit draft: Draft, shifts: [Shift]) {

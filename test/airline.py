@@ -108,6 +108,13 @@ class Airline:
         save("terminals", ["from", "to", "minutes"], [(*pair, n) for pair, n in MIN_WAITS.items()])
 
 
+class DenseAirline(Airline):
+    """About two thirds of its flights use the hub."""
+
+    def pick_city(self, *excluded):
+        return HUB if HUB not in excluded and self.rng.random() < 0.4 else super().pick_city(*excluded)
+
+
 class SlotAirline(Airline):
     """It has no room at the hub beyond the five-minute slots that it holds, each with a limit of its own."""
 

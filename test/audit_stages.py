@@ -1,12 +1,13 @@
 #!/usr/bin/env python3
 """Checks the built program's stages, cap and least gain against the model in audit.py."""
+import copy
 import re
 import sys
 from collections import Counter
 
 sys.dont_write_bytecode = True
-from airline import Airline, RoundTheClockAirline, SlotAirline, busiest_span
-from audit import Options, audit, check_schedule, connections, run, short_turns
+from airline import Airline, DenseAirline, RoundTheClockAirline, SlotAirline, busiest_span
+from audit import Options, audit, check_schedule, connections, read_report, run, short_turns
 
 STAGE = re.compile(
     r"Stage (\d+): passengers (\d+) -> (\d+) \(\+(\d+)\), flights moved (\d+) -> (\d+)\n"
@@ -56,6 +57,20 @@ def audit_terms(airline, options):
     return len(stops) - 1
 
 
+def audit_weak_moves(airline, options):
+    """Puts each moved flight back, and has the program count what's lost, if that can be flown."""
+    schedule, *_, summary = read_report(run(airline, options))
+    revised = check_schedule(airline, schedule, options.step)
+    assert revised != airline.flights
+    for old, new in zip(airline.flights, revised):
+        if old == new:
+            continue
+        fixed = copy.copy(airline)
+        fixed.flights = [{**(old if f is new else f), "earlier": 0, "later": 0} for f in revised]
+        if (result := run(fixed)).returncode != 1:
+            assert int(read_report(result)[-1].split()[-2]) <= int(summary.split()[-2]) - options.min_gain, old
+
+
 if __name__ == "__main__":
     for airline, options in [
         (Airline(2, city_count=30, aircraft_count=62), Options()),
@@ -64,3 +79,6 @@ if __name__ == "__main__":
         (SlotAirline(0, city_count=14, aircraft_count=40), Options()),
     ]:
         assert audit_terms(airline, options) >= 2, f"too few stages to test {options}"
+
+    # Even following chains, one of this airline's moves seems to carry passengers, and doesn't.
+    audit_weak_moves(DenseAirline(4, city_count=20, aircraft_count=60), Options(min_gain=2))
