@@ -140,13 +140,23 @@ pub fn better_connected(
   }
 
   var leads = List.filled(network.markets.size, 0)
-  for route in routes {
+  for at, route in routes {
+    invariant every market in 0..network.markets.size {
+      leads[market]
+        == routes[..at].count(each => each.market == market and each.connects(network, shifts))
+          - routes[..at].count(each => each.market == market and each.connects(network, other))
+    }
+
     leads[route.market] += Int(route.connects(network, shifts))
       - Int(route.connects(network, other))
   }
 
   var markets = List<Size>()
   for market, lead in leads {
+    invariant every done in 0..leads.size {
+      markets.count(each => each == done) == Int(done < market and leads[done] > 0)
+    }
+
     if lead > 0 { markets.push(market) }
   }
 

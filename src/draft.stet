@@ -44,6 +44,8 @@ pub type Draft {
 
 // Begins as the supplied schedule.
 pub fn Draft.new(network: Network, step: Step, terms: Terms = Terms {}) -> Draft {
+  claim result.timetable.step == step
+
   timetable = Timetable(network, step)
   routes = find_routes(network).filter(route => route.could_connect(network))
   var routes_by_flight = List.filled(network.flights.size, List<Size>())

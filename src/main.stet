@@ -76,6 +76,16 @@ fn main() -> u8 {
     }
   }
 
+  // So are any stages, and they're for the same terms.
+  claim before report.describe_plan(shown_network, shown_plan, _, shown_stages) {
+    shown_stages is none or any make_stages(staged, terms, whole) returned made {
+      identical(staged, shown_network)
+        and shown_stages == made
+        and whole == shown_plan
+        and any make_plan(_, _, asked) returned _ { asked == terms }
+    }
+  }
+
   options = cli.read<Options>("hubtime") catch e { return cli.report(e) }
   network = load_network(options) catch e {
     return match e {

@@ -55,6 +55,8 @@ test "the largest counts don't overflow" {
   }
 
   expect planned_shifts(sample) == [-5, 0]
+  terms = Terms { min_gain: Int.max_value() }
+  expect make_plan(sample.network(), 5, terms).shifts == [-5, 0]
 }
 
 type Ascii = u8 where it < 128

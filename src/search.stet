@@ -40,6 +40,7 @@ pub fn propose_shifts(network: Network, step: Step) -> List<Shift> {
   }
 
   polish(edit best)
+  prove best.timetable.step == step
   best.timetable.shifts
 }
 
@@ -119,10 +120,14 @@ fn cooling(done: Int, tries: Int) -> F64 {
 
 // The shifts that each flight may have, the flights that have a choice, and those of them with
 // routes.
-data Movers { choices: List<List<Int>>, movable: List<Size>, at_hub: List<Size> }
+type Movers { step: Step, choices: List<List<Int>>, movable: List<Size>, at_hub: List<Size> }
+  claim every shifts in @choices {
+    every shift in shifts { is_whole_steps(shift, @step) }
+  }
 
 fn Movers.new(draft: Draft) -> Movers {
-  choices = draft.network.flights.map(flight => allowed_shifts(flight, draft.timetable.step))
+  step = draft.timetable.step
+  choices = draft.network.flights.map(flight => allowed_shifts(flight, step))
   var movable = List<Size>(), at_hub = List<Size>()
   for i in 0..choices.size {
     if choices[i].size == 1 { continue }
@@ -130,10 +135,12 @@ fn Movers.new(draft: Draft) -> Movers {
     if draft.has_routes(i) { at_hub.push(i) }
   }
 
-  Movers { choices, movable, at_hub }
+  Movers { step, choices, movable, at_hub }
 }
 
 fn Movers.draw(self, edit rng: random.Rng) -> Move {
+  claim is_whole_steps(result.shift, @step)
+
   flights = if rng.below(4) == 0 { @movable } else { @at_hub }
   flight = flights[rng.below(flights.size)]
   Move { flight, shift: @choices[flight][rng.below(@choices[flight].size)] }

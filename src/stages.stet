@@ -56,26 +56,56 @@ pub fn make_stages(network: Network, terms: Terms, plan: Plan) -> List<Stop> {
   }
 
   unchanged = network.no_shifts()
-  ceiling = passenger_ceiling(network, unchanged)
-  supplied = Stop { shifts: unchanged, bookings: plan.before, ceiling }
+  supplied = stop_at(network, unchanged, plan.before)
   if plan.shifts == unchanged { return [supplied] }
 
   stops = if plan.stops.is_empty() { find_stops(network, plan.shifts) } else { plan.stops }
-  revised = Stop { ..stops[stops.size - 1], bookings: plan.after }
+  revised = stop_at(network, plan.shifts, plan.after)
   stages = join_stops(supplied, stops[1..stops.size - 1], revised, terms)
   for k in 1..stages.size {
-    (earlier, stage) = (stages[k - 1], stages[k])
-    if not find_breaches(network, stage.shifts).is_empty() { panic("a stage keeps the rules") }
-    if not stage.surely_beats(earlier, terms) { panic("a stage's gain is certain") }
-    for flight, shift in stage.shifts {
-      had = earlier.shifts[flight]
-      if shift != had and (had != 0 or shift != plan.shifts[flight]) {
-        panic("a flight moves once")
-      }
+    invariant every done in 1..k {
+      is_stage(network, terms, plan.shifts, stages[done - 1], stages[done])
     }
+
+    check_stage(network, terms, plan.shifts, stages[k - 1], stages[k])
   }
 
   stages
+}
+
+fn stop_at(network: Network, shifts: [Shift], bookings: [Booking]) -> Stop {
+  require shifts.size == network.flights.size
+  proved require is_fair_count(network, shifts, bookings)
+  claim result.shifts == shifts and result.bookings == bookings and is_counted(network, result)
+
+  Stop { shifts, bookings, ceiling: passenger_ceiling(network, shifts) }
+}
+
+spec fn is_stage(
+  network: Network,
+  terms: Terms,
+  plan: [Shift],
+  earlier: Stop,
+  stage: Stop,
+) -> Bool {
+  gain = stage.bookings.sum(booking => booking.passengers) - earlier.ceiling
+  flights = stage.shifts.count(shift => shift != 0) - earlier.shifts.count(shift => shift != 0)
+  is_step_toward(plan, earlier.shifts, stage.shifts)
+    and is_flyable(network, stage.shifts)
+    and gain > 0
+    and gain >= terms.min_gain * flights
+}
+
+fn check_stage(network: Network, terms: Terms, plan: [Shift], earlier: Stop, stage: Stop) {
+  require plan.size == earlier.shifts.size == stage.shifts.size
+  claim is_stage(network, terms, plan, earlier, stage)
+
+  if not find_breaches(network, stage.shifts).is_empty() { panic("a stage keeps the rules") }
+  if not stage.surely_beats(earlier, terms) { panic("a stage's gain is certain") }
+  for flight, shift in stage.shifts {
+    had = earlier.shifts[flight]
+    if shift != had and (had != 0 or shift != plan[flight]) { panic("a flight moves once") }
+  }
 }
 
 spec fn is_step_toward(plan: [Shift], before: [Shift], after: [Shift]) -> Bool {
@@ -86,6 +116,9 @@ spec fn is_step_toward(plan: [Shift], before: [Shift], after: [Shift]) -> Bool {
 
 // Passes over each stop that shouldn't end a stage, so that its moves join another.
 fn join_stops(supplied: Stop, between: [Stop], revised: Stop, terms: Terms) -> List<Stop> {
+  claim result.size >= 2 and result[0] == supplied and result[result.size - 1] == revised
+  claim every stage in result { stage == supplied or between.has(stage) or stage == revised }
+
   var stages: List<Stop> = [supplied]
   for stop in between {
     drop_weaker_stages(edit stages, stop)
@@ -104,6 +137,8 @@ fn join_stops(supplied: Stop, between: [Stop], revised: Stop, terms: Terms) -> L
 // If going on to `next` gains more for each flight than the last stage does, then the search missed
 // a better group, and the two together are nearer to it.
 fn drop_weaker_stages(edit stages: List<Stop>, next: Stop) {
+  claim stages.size >= min((old stages).size, 1) and (old stages).starts_with(stages)
+
   while stages.size > 1 {
     (start, last) = (stages[stages.size - 2], stages[stages.size - 1])
     gain = i128(last.passengers() - start.passengers())

@@ -36,6 +36,7 @@ pub type Stager {
   plan: List<Shift>,
   letdowns: Map<List<Size>, F64> = Map(),  // By how much a group last fell short of its hopes.
 }
+  claim @draft.timetable.step == 1
 
 // Begins as the supplied schedule. The plan has to be one that can be flown.
 pub fn Stager.new(network: Network, plan: [Shift]) -> Stager {
@@ -43,6 +44,8 @@ pub fn Stager.new(network: Network, plan: [Shift]) -> Stager {
   draft = Draft(network, 1)
   Stager { prices: draft.fresh_prices(), draft, plan }
 }
+
+pub fn Stager.has_moved(self, flight: Size) -> Bool { @draft.timetable.shifts[flight] != 0 }
 
 fn Stager.weighs_all(self) -> Bool { @draft.routes.size <= max_routes_to_weigh_all }
 

@@ -1,7 +1,7 @@
 // Makes a plan's moves a group at a time, and counts each schedule on the way.
 import ./ceiling { ceiling_by }
 import ./connections { Route, find_routes, has_no_repeats, is_route }
-import ./ledger { Booking }
+import ./ledger { Booking, Ledger }
 import ./network { Network, Shift }
 import ./seating { can_carry }
 import ./staging { Stager }
@@ -35,26 +35,48 @@ pub spec fn is_counted(network: Network, stop: Stop) -> Bool {
 // The first stop is the supplied schedule, and the last is the plan, which has to be flyable.
 pub fn find_stops(network: Network, plan: [Shift]) -> List<Stop> {
   require plan.size == network.flights.size
-  claim every stop in result { is_counted(network, stop) }
+  claim result.size > 0 and every stop in result { is_counted(network, stop) }
+  claim every stop in result {
+    every flight, shift in stop.shifts { shift == 0 or shift == plan[flight] }
+  }
 
   routes = find_routes(network)
   var stager = Stager(network, plan), stops = List<Stop>()
   loop {
-    stops.push(count_stop(network, routes, stager))
-    if stager.draft.timetable.shifts == plan { return stops }
+    shifts = List.filled_by(plan.size, flight => if stager.has_moved(flight) {
+      plan[flight]
+    } else {
+      Shift(0)
+    })
+
+    stops.push(count_stop(network, routes, shifts, stager))
+    if shifts == plan { return stops }
     stager.adopt_best_group()
   }
 }
 
-fn count_stop(network: Network, routes: [Route], stager: Stager) -> Stop {
+// The stager's count and prices are only proposals, so neither has to be trusted.
+fn count_stop(network: Network, routes: [Route], shifts: [Shift], stager: Stager) -> Stop {
+  require shifts.size == network.flights.size
   proved require every route: Route { routes.has(route) == is_route(network, route) }
-  claim is_counted(network, result)
+  proved require has_no_repeats(routes)
+  claim result.shifts == shifts and is_counted(network, result)
 
-  shifts = stager.draft.timetable.shifts
   connections = routes.filter(route => route.connects(network, shifts))
+  var ledger = Ledger(network, connections)
+  for at, booking in stager.draft.bookings_for(shifts) {
+    if booking.passengers > ledger.room(at) {
+      panic("the stager has these connections, in this order")
+    }
+
+    ledger.book(at, booking.passengers)
+  }
+
+  prove ledger.bookings.map(booking => booking.route) == connections
+  prove has_no_repeats(connections)
   Stop {
     shifts,
-    bookings: stager.draft.bookings_for(shifts).filter(booking => booking.passengers > 0),
+    bookings: ledger.bookings.filter(booking => booking.passengers > 0),
     ceiling: ceiling_by(network, shifts, connections, stager.prices),
   }
 }

@@ -72,6 +72,7 @@ fn go_to(edit draft: Draft, shifts: [Shift]) {
 // hard to swap one group of moves for another. So each flight beyond the cap pays a toll instead,
 // which rises for as long as there are any, and otherwise falls.
 fn anneal_within(edit draft: Draft, movers: Movers, tries: Int, edit rng: random.Rng) {
+  proved require movers.step == draft.timetable.step
   claim draft.timetable.step == old draft.timetable.step
 
   typical = typical_route_capacity(draft)
@@ -99,6 +100,8 @@ fn anneal_within(edit draft: Draft, movers: Movers, tries: Int, edit rng: random
 
 // Returns moves that put back a few random flights, so that another move can take their place.
 fn draw_returns(draft: Draft, edit rng: random.Rng) -> List<Move> {
+  claim every move in result { move.shift == 0 }
+
   var moved = moved_flights(draft), moves = List<Move>()
   while not moved.is_empty() and (moves.is_empty() or rng.below(2) == 0) {
     moves.push(Move { flight: moved.swap_remove(rng.below(moved.size)), shift: 0 })

@@ -4,12 +4,19 @@ import ./network { Network, Shift }
 import ./search { propose_within }
 import ./stops { Stop, find_stops, is_counted }
 import ./terms { Terms }
-import ./timetable { Step }
+import ./timetable { Step, is_whole_steps }
+
+pub spec fn are_sound(network: Network, step: Step, stops: [Stop]) -> Bool {
+  every stop in stops {
+    is_counted(network, stop) and every shift in stop.shifts { is_whole_steps(shift, step) }
+  }
+}
 
 // Returns the stops on the way to that plan, or no stops if the terms ask for no change.
 pub fn trim_plan(network: Network, step: Step, terms: Terms, plan: [Shift]) -> List<Stop> {
   require plan.size == network.flights.size
-  claim every stop in result { is_counted(network, stop) }
+  proved require every shift in plan { is_whole_steps(shift, step) }
+  claim are_sound(network, step, result)
 
   if terms.min_gain == 0 and terms.flights_over_cap(plan.count(shift => shift != 0)) == 0 {
     return []
@@ -30,6 +37,9 @@ pub fn trim_plan(network: Network, step: Step, terms: Terms, plan: [Shift]) -> L
 
 // Searches on from the best of these stops, and keeps that one unless it finds a better.
 fn improve(network: Network, step: Step, stops: [Stop], terms: Terms) -> List<Stop> {
+  proved require are_sound(network, step, stops)
+  claim are_sound(network, step, result)
+
   kept = up_to_best(stops, terms)
   proposed = propose_within(network, step, terms, last_of(kept).shifts)
   if proposed == last_of(kept).shifts { return kept }
@@ -40,6 +50,8 @@ fn improve(network: Network, step: Step, stops: [Stop], terms: Terms) -> List<St
 // Leaves out the stops after the best one that surely meets the terms. The first is the supplied
 // schedule.
 fn up_to_best(stops: [Stop], terms: Terms) -> List<Stop> {
+  claim 0 < result.size <= stops.size and result == stops[..result.size]
+
   var best = 0
   for at, stop in stops {
     if stop.surely_beats(stops[0], terms)
