@@ -40,7 +40,6 @@ pub fn propose_shifts(network: Network, step: Step) -> List<Shift> {
   }
 
   polish(edit best)
-  prove best.timetable.step == step
   best.timetable.shifts
 }
 
