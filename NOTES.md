@@ -32,8 +32,9 @@ None.
   them. On a large airline, a gain of a few may be too small to be certain.
 - Only a certain gain counts toward `--min-gain`, for a plan or a stage: what it carries beyond the most
   that the schedule before it could. So on a large airline, a move that seems to gain just enough may be
-  left out.
+  left out, or join another stage.
 - Moves whose gain is too small to be certain join the next stage, or the last one if there's no next.
+- No stage gains more for each flight than the one before it. If one would, the two are joined.
 - With both `--max-moved` and `--min-gain`, the uncapped plan is the one for the same `--min-gain`, and a
   plan is better or worse than its stages after that much is taken off for each flight moved.
 - A cap that the uncapped plan fits changes nothing.

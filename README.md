@@ -2,7 +2,8 @@
 
 Nudges an airline's flight times so that more passengers can connect at its hub, within runway limits
 and aircraft turnaround times. It prints the revised schedule, the city pairs that gain or lose a
-connection, and every other pair whose passengers change. It changes no files.
+connection, and every other pair whose passengers change. It can split the plan into stages, and limit how
+many flights move. It changes no files.
 
     stet build
     tmp/main example --hub DEL
@@ -34,7 +35,10 @@ That prints, in part:
 | `--step MINUTES` | Flights move by whole multiples of this | 5 |
 | `--max-wait MINUTES` | The longest wait that counts as a connection | 180 |
 | `--max-detour PERCENT` | How much longer than the direct distance a trip through the hub may be | 50 |
+| `--max-moved FLIGHTS` | The most flights that may move, counting those that are dragged or traded | No cap |
+| `--min-gain PASSENGERS` | What moving one flight has to be worth | 0 |
 | `--connections` | Also list every connection, with its wait and passengers | |
+| `--stages` | Also split the plan into stages that can be adopted in order | |
 
 It exits with 1 for a mistake in the files or a schedule that already breaks its limits, with 2 for a
 wrong option or a file that can't be read, and with 3 if the output couldn't be written.
@@ -77,6 +81,37 @@ those that change the pairs' passengers least, adding up each pair's rise or fal
 `--connections` use that sharing. On a small airline the change is nearly always the least possible. On a
 large one it needn't be the very least, so a few pairs may be shown changing when they needn't.
 
+## Taking part of a plan
+`--stages` adds a section before the totals, and changes nothing else. For example/, it begins:
+
+    Stages
+    Stage 1: passengers 63 -> 123 (+60), flights moved 0 -> 1
+      Moves: HT101 -10
+      Gain a connection: BOM to SXR, BOM to IXL
+      Lose a connection: None
+
+Adopt the stages in order, and stop after any of them. Each moved flight is in one stage, with its whole
+shift, so moves that need each other share a stage. The next stage is the set of remaining moves that can
+be flown and gains the most for each flight in it. Ties go to the fewest flights, and then to those that
+come first in flights.csv. Moves whose gain is too small to be certain join another stage.
+
+With `--max-moved`, it looks for the best plan within the cap, which may use other flights or shifts. That's
+never worse than stopping the uncapped plan at a stage that fits. With `--min-gain`, it looks for the most
+passengers after taking off that many for each flight moved, then for the most passengers, and then for the
+fewest minutes moved. Every stage gains at least that much for each of its flights, and printed figures have
+nothing taken off.
+
+These are heuristics too, with these limits:
+- Every set of moves is weighed once 8 to 12 or fewer are left, on a hub that could have up to 400
+  connections. That's about 600 flights, if 1 in 4 uses the hub. With more moves, it weighs each one with
+  those that it needs, and as many larger sets as it has time for.
+- On a larger hub, it estimates the sets' gains and weighs only the most promising. If a good set turns up
+  late, it's joined to the weaker stages before it. So the largest hubs can have stages of 40 flights or more.
+- A stage's passengers can be a few low on a large airline, as any count can.
+- On small airlines, the plan within a cap or a least gain was the best possible in all but about 1 of
+  1,000 trials. On 300 flights or more, a capped plan can gain a tenth less than another that fits.
+- A weak move can be left in, mostly on a hub that could have more than 10,000 connections.
+
 ## How long it takes
 The time depends mostly on how many connections the hub could have, and on how far flights may move. These
 are for made-up airlines with demand between nearly every pair, whose flights may move by up to half an
@@ -92,6 +127,17 @@ With two hours' freedom the first takes 20 to 30 seconds, and with a whole day's
 Crowded runways add a second search, with trades. Held to its own slots at the hub, the first takes 6 to 8
 seconds, and the dense one about 4 minutes. If all of 2,500 flights use the hub, allow 10 minutes or more.
 
+`--stages`, `--max-moved` and `--min-gain` each start from the plain plan, so they add to its time. These
+were measured on a noisy machine.
+
+| Network | Flights | No option | `--stages` | All three |
+|-|-|-|-|-|
+| Spread out | 338 | Half a second | Under 1 second | 1 to 1.5 seconds |
+| Spread out | 2,200 | 3 seconds | 5 to 6 seconds | 6 to 7 seconds |
+| Held to its slots | 2,200 | 6 to 8 seconds | 8 to 10 seconds | 13 to 16 seconds |
+| Spread out | 8,000 | 40 to 55 seconds | 75 seconds | 2.5 minutes |
+| Dense, with very heavy demand | 2,300 | 2.5 minutes | 3.5 minutes | 7.5 minutes |
+
 ## What's proved and what's tested
 **Proved,** of the plan for the files as they were read:
 - For a pair in demand.csv, a connection counts exactly when its wait is between its terminals' minimum
@@ -104,6 +150,11 @@ seconds, and the dense one about 4 minutes. If all of 2,500 flights use the hub,
   supplied one could, however its seats were shared. That's of the plan as a whole, and not of each move.
 - The rise that's reported is never more than the passengers on connections that the supplied schedule
   didn't have.
+- If flights move, the revised schedule carries at least `--min-gain` more for each of them than the
+  supplied one could, however its seats were shared.
+- The stages start from the supplied schedule and its total, and end at the revised one and its total.
+  After each stage, there are connections, seats and demand for the passengers that it gives. One step of
+  that count relies on a test at run time.
 - Every shift is a whole number of steps.
 - A pair is listed once as a gain if it has more connections than it had, once as a loss if it has fewer,
   once in the third list if only its passengers change, and otherwise not at all. The connections and
@@ -124,16 +175,23 @@ seconds, and the dense one about 4 minutes. If all of 2,500 flights use the hub,
   needed for two flights at once.
 - No runway limit is exceeded.
 
-That check covers trades like any other move. It's also checked on every run that neither total is lowered
-when seats are shared again to change the pairs less.
+That check covers trades like any other move, and the schedule after each stage. These are also checked on
+every run:
+- No more flights move than `--max-moved`.
+- A flight moves in just one stage, and takes its whole shift.
+- Each stage carries more than the schedule before it could, however its seats were shared, and at least
+  `--min-gain` more for each of its flights. The ceiling that this goes by is proved.
+- Neither total is lowered when seats are shared again to change the pairs less.
 
 **Only tested:** the rest of reading the files, which includes that good ones are accepted, that a
 sequence out of order is refused, and each pair's distances; that the search passes the check above; how
 good the search and the counts are; that real gains aren't held back; that trades which pay are found; that
-needless moves are put back; how little the pairs' passengers change; the order of each list; the
-warnings; and turning the plan into text. The search, its trades, the counts and the pairs' changes are
-compared with exhaustive ones on small cases. test/audit.py checks the built program's output against a
-separate model, up to 2,200 flights. Its smaller airlines also have tight overnight turns, runway hours
+needless moves are put back; how little the pairs' passengers change; the order of each list; which
+moves make up each stage, and the pairs listed under it; that a capped plan is no worse than a stage that
+fits; that weak moves are left out; the warnings; and turning the plan into text. The search, with and
+without a cap or a least gain, its trades, the stages, the counts and the pairs' changes are compared with
+exhaustive ones on small cases. The Python scripts in test/ check the built program's output against a
+separate model, up to 2,200 flights. Their smaller airlines also have tight overnight turns, runway hours
 that pass midnight, no spare slots at the hub, and other steps, waits and detours.
 
 NOTES.md has the smaller rules.

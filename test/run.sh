@@ -27,6 +27,10 @@ expect_text out 'AMD   GAU       1 -> 0      8 -> 0       8'
 expect_text out 'Flights moved: 12 of 18'
 expect_text out 'Connecting passengers a day: 63 -> 250 (+187)'
 
+expect_exit 0 "$PROGRAM" "$(dirname "$0")/../example" --hub DEL --stages
+expect_text out 'Stage 1: passengers 63 -> 123 (+60), flights moved 0 -> 1'
+expect_text out '  Gain a connection: BOM to SXR, BOM to IXL'
+
 expect_exit 2 "$PROGRAM" missing --hub DEL
 expect_text err 'no such file or folder'
 
