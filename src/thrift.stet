@@ -2,33 +2,47 @@
 // can take other flights or shifts than the best plan without those terms.
 part of search
 
-// These were tuned on made-up airlines. A small one can afford several runs.
-const thrifty_tries_per_flight = 500
-const min_thrifty_tries = 20_000
-const max_runs = 4
+// These were tuned on made-up airlines.
+const tries_per_flight_in_a_run = 250
+const recounts_per_run = 20
+
+// Each run begins at this fraction of the usual temperature. The first two are cool, to keep most
+// of the plan that they start from. Only a small hub can afford the rest.
+const warmths = [0.4, 0.4, 1.0, 1.0, 1.0, 1.0]
+const tries_for_extra_runs = 20_000
 
 // The toll changes by this fraction of the temperature while each flight has one try.
 const toll_rate = 0.2
 
-// `start` has to be a schedule that can be flown, within the cap.
-pub fn propose_within(network: Network, step: Step, terms: Terms, start: [Shift]) -> List<Shift> {
+// Both schedules have to be ones that can be flown. `start` is within the cap, and `beyond` is a
+// larger plan, which may only need a little taken off.
+pub fn propose_within(
+  network: Network,
+  step: Step,
+  terms: Terms,
+  start: [Shift],
+  beyond: [Shift],
+) -> List<Shift> {
   proved require every shift in start { is_whole_steps(shift, step) }
+  proved require every shift in beyond { is_whole_steps(shift, step) }
   claim every shift in result { is_whole_steps(shift, step) }
 
   var best = Draft(network, step, terms)
   go_to(edit best, start)
-  best.recount()
+  var prices = best.fresh_prices()
+  prices = best.reshare(prices, 1e-4)
   climb(edit best)
 
   movers = Movers(best)
   if movers.at_hub.is_empty() { return start }
   var rng = random.new(1)  // The seed is fixed, so that the same files always give the same plan.
-  tries = thrifty_tries_per_flight * movers.at_hub.size
-  for _ in 0..(min_thrifty_tries / tries).clamp(1, max_runs) {
+  tries = tries_per_flight_in_a_run * movers.at_hub.size
+  for run, warmth in warmths.first_items(max(tries_for_extra_runs / tries, 2)) {
     var draft = copy best
-    anneal_within(edit draft, movers, tries, edit rng)
+    if run % 2 == 1 { go_to(edit draft, beyond) }
+    anneal_within(edit draft, movers, tries, warmth, edit prices, edit rng)
     climb(edit draft)
-    draft.recount()
+    prices = draft.reshare(prices, 1e-4)
     if draft.score().beats(best.score()) { best = draft }
   }
 
@@ -71,21 +85,30 @@ fn go_to(edit draft: Draft, shifts: [Shift]) {
 // Anneals, and ends at the best schedule that it passed. Refusing to pass the cap would make it
 // hard to swap one group of moves for another. So each flight beyond the cap pays a toll instead,
 // which rises for as long as there are any, and otherwise falls.
-fn anneal_within(edit draft: Draft, movers: Movers, tries: Int, edit rng: random.Rng) {
+fn anneal_within(
+  edit draft: Draft,
+  movers: Movers,
+  tries: Int,
+  warmth: F64,
+  edit prices: List<F64>,
+  edit rng: random.Rng,
+) {
   proved require movers.step == draft.timetable.step
   claim draft.timetable.step == old draft.timetable.step
 
   typical = typical_route_capacity(draft)
   var best = (draft.score(), copy draft.timetable.shifts), toll = 0.0
   for done in 0..tries {
-    temperature = typical * first_temperature * cooling(done, tries)
+    // Left to drift, the running count would never come up to that of the schedule it started from.
+    if done % (tries / recounts_per_run) == 0 { prices = draft.reshare(prices, 1e-3) }
+
+    temperature = warmth * typical * first_temperature * cooling(done, tries)
     before = draft.score()
     change = temperature * toll_rate / F64(movers.at_hub.size)
     toll = max(toll + if before.over_cap > 0 { change } else { -change }, 0.0)
 
     tolerated = rng.float().ln()
-    var moves = if rng.below(4) == 0 { draw_returns(draft, edit rng) } else { [] }
-    moves += if rng.below(4) == 0 { draw_join(draft, edit rng) } else { [movers.draw(edit rng)] }
+    moves = draw_moves(draft, movers, edit rng)
     if moves.all(move => move.shift == draft.timetable.shifts[move.flight]) { continue }
     _ = attempt_or_trade(edit draft, moves, true, score => {
       paid = F64(score.charge - before.charge) + toll * F64(score.over_cap - before.over_cap)
@@ -98,7 +121,16 @@ fn anneal_within(edit draft: Draft, movers: Movers, tries: Int, edit rng: random
   go_to(edit draft, best.1)
 }
 
-// Returns moves that put back a few random flights, so that another move can take their place.
+// Sometimes puts a few flights back, either alone or so that a new move can take their place.
+fn draw_moves(draft: Draft, movers: Movers, edit rng: random.Rng) -> List<Move> {
+  proved require movers.step == draft.timetable.step
+  claim every move in result { is_whole_steps(move.shift, draft.timetable.step) }
+
+  returns = if rng.below(4) == 0 { draw_returns(draft, edit rng) } else { [] }
+  if not returns.is_empty() and rng.below(2) == 0 { return returns }
+  returns + if rng.below(4) == 0 { draw_join(draft, edit rng) } else { [movers.draw(edit rng)] }
+}
+
 fn draw_returns(draft: Draft, edit rng: random.Rng) -> List<Move> {
   claim every move in result { move.shift == 0 }
 

@@ -41,7 +41,9 @@ fn improve(network: Network, step: Step, stops: [Stop], terms: Terms) -> List<St
   claim are_sound(network, step, result)
 
   kept = up_to_best(stops, terms)
-  proposed = propose_within(network, step, terms, last_of(kept).shifts)
+  beyond =
+    stops.first_where(stop => terms.flights_over_cap(stop.flights_moved()) > 0) else last_of(stops)
+  proposed = propose_within(network, step, terms, last_of(kept).shifts, beyond.shifts)
   if proposed == last_of(kept).shifts { return kept }
   found = up_to_best(find_stops(network, proposed), terms)
   if score_of(last_of(found), terms).beats(score_of(last_of(kept), terms)) { found } else { kept }

@@ -82,3 +82,7 @@ if __name__ == "__main__":
 
     # Even following chains, one of this airline's moves seems to carry passengers, and doesn't.
     audit_weak_moves(DenseAirline(4, city_count=20, aircraft_count=60), Options(min_gain=2))
+
+    # The stages that fit gain 214 here, and the next takes them to 247 with one flight too many.
+    before, after = audit(Airline(1, city_count=30, aircraft_count=62), Options(max_moved=12))
+    assert after - before > 225, (before, after)
