@@ -27,7 +27,7 @@ fn best_first(groups: [Group]) -> List<Group> {
 // are estimated, and only the most promising few are weighed, and less precisely.
 const max_routes_to_weigh_all = 400
 
-fn max_finalists(routes: Size) -> Size { max(20_000 / routes, 3) }
+fn max_finalists(routes: Size) -> Size { max(20_000 / routes, 2) }
 
 // A plan that's being adopted. Each flight either has its shift in the plan, or hasn't moved.
 pub type Stager {

@@ -11,6 +11,9 @@ const recounts_per_run = 20
 const warmths = [0.4, 0.4, 1.0, 1.0, 1.0, 1.0]
 const tries_for_extra_runs = 20_000
 
+// A second run, or weighing each move, would take too long on a hub with more routes than this.
+const max_routes_for_full_effort = 10_000
+
 // The toll changes by this fraction of the temperature while each flight has one try.
 const toll_rate = 0.2
 
@@ -37,7 +40,9 @@ pub fn propose_within(
   if movers.at_hub.is_empty() { return start }
   var rng = random.new(1)  // The seed is fixed, so that the same files always give the same plan.
   tries = tries_per_flight_in_a_run * movers.at_hub.size
-  for run, warmth in warmths.first_items(max(tries_for_extra_runs / tries, 2)) {
+  is_very_large = best.routes.size > max_routes_for_full_effort
+  runs = if is_very_large { 1 } else { max(tries_for_extra_runs / tries, 2) }
+  for run, warmth in warmths.first_items(runs) {
     var draft = copy best
     if run % 2 == 1 { go_to(edit draft, beyond) }
     anneal_within(edit draft, movers, tries, warmth, edit prices, edit rng)
@@ -47,15 +52,10 @@ pub fn propose_within(
   }
 
   polish(edit best)
-  if terms.min_gain > 0 and best.routes.size <= max_routes_to_weigh_moves {
-    restore_weak_moves(edit best)
-  }
+  if terms.min_gain > 0 and not is_very_large { restore_weak_moves(edit best) }
 
   best.timetable.shifts
 }
-
-// Weighing each move would take too long on a hub with more routes than this.
-const max_routes_to_weigh_moves = 10_000
 
 // Even following chains, a move can seem to carry passengers who would have had room without it. So
 // this puts each flight back in turn, and shares the seats by the relaxation.
