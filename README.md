@@ -109,7 +109,7 @@ These are heuristics too, with these limits:
   late, it's joined to the weaker stages before it. So the largest hubs can have stages of 40 flights or more.
 - A stage's passengers can be a few low on a large airline, as any count can.
 - On small airlines, the plan within a cap or a least gain was the best possible in all but about 1 of
-  1,000 trials. On 300 flights or more, a capped plan can gain a tenth less than another that fits.
+  1,000 trials. On 300 flights or more, a capped plan can gain up to a fifth less than another that fits.
 - A weak move can be left in, mostly on a hub that could have more than 10,000 connections.
 
 ## How long it takes
@@ -127,16 +127,17 @@ With two hours' freedom the first takes 20 to 30 seconds, and with a whole day's
 Crowded runways add a second search, with trades. Held to its own slots at the hub, the first takes 6 to 8
 seconds, and the dense one about 4 minutes. If all of 2,500 flights use the hub, allow 10 minutes or more.
 
-`--stages`, `--max-moved` and `--min-gain` each start from the plain plan, so they add to its time. These
-were measured on a noisy machine.
+`--stages`, `--max-moved` and `--min-gain` each start from the plain plan, so they add to its time. One
+alone takes up to about 2.5 times as long, and all three up to about three times. These were measured on a noisy
+machine.
 
 | Network | Flights | No option | `--stages` | All three |
 |-|-|-|-|-|
 | Spread out | 338 | Half a second | Under 1 second | 1 to 1.5 seconds |
-| Spread out | 2,200 | 3 seconds | 5 to 6 seconds | 6 to 7 seconds |
-| Held to its slots | 2,200 | 6 to 8 seconds | 8 to 10 seconds | 13 to 16 seconds |
-| Spread out | 8,000 | 40 to 55 seconds | 75 seconds | 2.5 minutes |
-| Dense, with very heavy demand | 2,300 | 2.5 minutes | 3.5 minutes | 7.5 minutes |
+| Spread out | 2,200 | 3 seconds | 5 to 6 seconds | 6 to 8 seconds |
+| Held to its slots | 2,200 | 6 to 8 seconds | 7 to 10 seconds | 11 to 16 seconds |
+| Spread out | 8,000 | 40 to 55 seconds | 60 to 85 seconds | Just over 2 minutes |
+| Dense, with very heavy demand | 2,300 | 2 to 2.5 minutes | 3 minutes | 6.5 minutes |
 
 ## What's proved and what's tested
 **Proved,** of the plan for the files as they were read:
@@ -150,8 +151,6 @@ were measured on a noisy machine.
   supplied one could, however its seats were shared. That's of the plan as a whole, and not of each move.
 - The rise that's reported is never more than the passengers on connections that the supplied schedule
   didn't have.
-- If flights move, the revised schedule carries at least `--min-gain` more for each of them than the
-  supplied one could, however its seats were shared.
 - The stages start from the supplied schedule and its total, and end at the revised one and its total.
   After each stage, there are connections, seats and demand for the passengers that it gives. One step of
   that count relies on a test at run time.
@@ -178,9 +177,11 @@ were measured on a noisy machine.
 That check covers trades like any other move, and the schedule after each stage. These are also checked on
 every run:
 - No more flights move than `--max-moved`.
+- The schedule is left as it was unless the revised one carries at least `--min-gain` more for each flight
+  moved than the supplied one could, however its seats were shared.
 - A flight moves in just one stage, and takes its whole shift.
 - Each stage carries more than the schedule before it could, however its seats were shared, and at least
-  `--min-gain` more for each of its flights. The ceiling that this goes by is proved.
+  `--min-gain` more for each of its flights. The ceiling on what a schedule could carry is proved.
 - Neither total is lowered when seats are shared again to change the pairs less.
 
 **Only tested:** the rest of reading the files, which includes that good ones are accepted, that a
