@@ -134,7 +134,7 @@ machine.
 | Network | Flights | No option | `--stages` | All three |
 |-|-|-|-|-|
 | Spread out | 338 | Half a second | Under 1 second | 1 to 1.5 seconds |
-| Spread out | 2,200 | 3 seconds | 5 to 6 seconds | 6 to 8 seconds |
+| Spread out | 2,200 | 3 seconds | 5 to 6 seconds | 6 to 9 seconds |
 | Held to its slots | 2,200 | 6 to 8 seconds | 7 to 10 seconds | 11 to 16 seconds |
 | Spread out | 8,000 | 40 to 55 seconds | 60 to 85 seconds | Just over 2 minutes |
 | Dense, with very heavy demand | 2,300 | 2 to 2.5 minutes | 3 minutes | 6.5 minutes |
