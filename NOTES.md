@@ -1,7 +1,14 @@
 # Notes
 
 ## Open questions for the owner
-None.
+1. Do `earlier` and `later` limit a flight over all the rounds, or afresh in each? The ticket on `--save`
+   doesn't say. Copied unchanged, they'd let a flight that may move 10 minutes drift 10 more in every round,
+   against rule 1. So for now, a moved flight's are saved so as to allow the same clock times as before: 10
+   and 10 become 5 and 15 once it has moved 5 minutes earlier.
+2. Should flights.csv be able to say which day a flight is on? It has only clock times, so if a sequence's
+   first flight moves across midnight, the next round can take a `next_day` turn to be a day longer or
+   shorter. The same goes for a sequence that stretches to 24 hours. For now, the schedule is saved as
+   printed, and a warning on standard error names each such turn, to be put right in aircraft.csv.
 
 ## Rules that must always hold
 1. A fixed flight never moves, and no flight moves further than I allowed.
@@ -18,6 +25,8 @@ None.
    connects more passengers than stopping one stage sooner.
 10. A plan never moves more flights than `--max-moved`, or gains less than `--min-gain` for each flight
     moved. Nor does any stage gain less than that.
+11. The saved times are exactly those that were printed.
+12. A run that fails leaves the `--save` file as it was, and never half written.
 
 ## Other rules
 - A supplied schedule that already breaks a turnaround time or a runway limit is refused, with a list of
@@ -63,3 +72,9 @@ None.
 - A runway limit for an airport that no flight uses is refused, as a likely misspelling. So is a hub,
   and so is a flight to or from a city that cities.csv doesn't list.
 - terminals.csv needs a row for every terminal that has arrivals with every one that has departures.
+- The schedule is saved only once the whole plan has been printed. If the output is lost, nothing is saved.
+- Every saved time is written as it's printed, even if its flight doesn't move. So 6:00 becomes 06:00, and
+  24:00 becomes 00:00.
+- A saved `earlier` or `later` is at most 1439, which is the most that flights.csv may give.
+- The saved schedule comes from flights.csv as it was when the run began. An edit that's made to the
+  `--save` file during the run is replaced too.
