@@ -40,7 +40,7 @@ data FlightRow {
 
 FlightRow is csv.Csv
 
-fn read_flights(text: Str, cities: Map<Text, City>, hub: Str) -> List<Flight> {
+pub fn read_flights(text: Str, cities: Map<Text, City>, hub: Str) -> List<Flight> {
   claim if succeeds {
     every flight in result {
       cities.has(flight.from) and cities.has(flight.to) and flight.departs != flight.arrives

@@ -22,6 +22,26 @@ pub fn Flight.is_fixed(self) -> Bool { @earlier == 0 and @later == 0 }
 
 pub fn Flight.may_shift(self, shift: Int) -> Bool { -@earlier <= shift <= @later }
 
+// Returns the flight as the next round should be given it. Its limits stay at the same clock times,
+// or it could drift further in every round. No limit can be a whole day, so one may have to shrink.
+pub fn Flight.moved(self, shift: Shift) -> Flight {
+  require @may_shift(shift)
+  claim result.departs == @departs.plus(shift) and result.arrives == @arrives.plus(shift)
+  claim result.is_fixed() == @is_fixed()
+  claim if shift == 0 { result == self }
+
+  // Another round can't take it further than it was first allowed to go, but may take it as far.
+  claim every further: Shift { result.may_shift(further) == @may_shift(shift + further) }
+
+  Flight {
+    ..self,
+    departs: @departs.plus(shift),
+    arrives: @arrives.plus(shift),
+    earlier: min(@earlier + shift, minutes_per_day - 1),
+    later: min(@later - shift, minutes_per_day - 1),
+  }
+}
+
 pub fn Flight.duration(self) -> Minutes { @departs.until(@arrives) }
 
 // Positions in the list of flights, in the order that they're flown.

@@ -1,4 +1,5 @@
-// Reads one CSV file into records, and remembers their lines for error messages.
+// Reads one CSV file into records, and remembers their lines for error messages. It can also put
+// new values in the file's rows.
 import csv
 
 pub table Sheet | file_name: Str {
@@ -36,17 +37,14 @@ pub fn read_rows<T: csv.Csv + Owned>(
 ) -> List<Row<T>> {
   var rows = List<Row<T>>()
   {
-    var reader = csv.named_reader(text, ',')
-    reader.rename_columns(name => name.trim().lower_ascii())
+    var reader = new_reader(text)
     for name in csv.column_names<T>() {
       if not reader.names.has(name) and not optional_columns.has(name) {
         fail sheet.error("there's no column named {name}")
       }
     }
 
-    while reader.next() {
-      // Spreadsheets save an empty row as a line of commas.
-      if reader.row.all(cell => cell.is_blank()) { continue }
+    while next_row(edit reader) {
       cells =
         reader.decode<T>(csv.RecordOptions { trim_cells: true, allow_missing: optional_columns })
       rows.push(Row { sheet, line: reader.line, cells })
@@ -67,4 +65,40 @@ pub fn read_rows<T: csv.Csv + Owned>(
   }
 
   rows
+}
+
+pub data Cell { column: Text, value: Text }
+
+// Returns a text that `read_rows` has accepted, with a list of new cells for each of its rows. All
+// the rest stays as it was written.
+pub fn with_cells(text: Str, rows: [List<Cell>]) -> Text {
+  {
+    var reader = new_reader(text), changes = List<csv.Change>()
+    for cells in rows {
+      if not next_row(edit reader) { panic("the text has each of the rows") }
+      for cell in cells {
+        column = reader.names.find(cell.column) else panic("the text has each of the columns")
+        changes.push(:set(reader.row_number, column, cell.value))
+      }
+    }
+
+    csv.with_changes(text, csv.Writer.for_programs(','), changes)
+  } catch _ {
+    panic("the text has been read before")
+  }
+}
+
+fn new_reader(text: Str) -> csv.Reader {
+  var reader = csv.named_reader(text, ',')
+  reader.rename_columns(name => name.trim().lower_ascii())
+  reader
+}
+
+// Skips empty rows, which spreadsheets save as a line of commas.
+fn next_row(edit reader: csv.Reader) -> Bool {
+  while reader.next() {
+    if not reader.row.all(cell => cell.is_blank()) { return true }
+  }
+
+  false
 }

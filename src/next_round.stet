@@ -1,0 +1,46 @@
+// Turns the revised schedule into a flights.csv that the next round of planning can start from.
+import ./input { Files, read_flights }
+import ./markets { read_cities }
+import ./network { Flight, Network, Shift }
+import ./sheet { Cell, with_cells }
+
+// `network` has to be the one that was read from `files`.
+pub fn revise_flights(files: Files, network: Network, shifts: [Shift]) -> Text {
+  require shifts.size == network.flights.size
+
+  // The next round reads the same flights in the same order, each moved by its shift.
+  claim any read_flights(text, _, _) returned flights {
+    text == result
+      and flights.size == network.flights.size
+      and every i, flight in network.flights { flights[i] == flight.moved(shifts[i]) }
+  }
+
+  moved = moved_flights(network, shifts)
+  revised =
+    with_cells(files.flights, List.filled_by(moved.size, i => new_cells(moved[i], shifts[i])))
+  hub = network.hub.code
+  read_back = read_flights(revised, read_cities(files.cities, hub), hub) catch _ {
+    panic("the revised flights can be read")
+  }
+
+  if read_back != moved { panic("the revised flights read back as they were planned") }
+  revised
+}
+
+fn moved_flights(network: Network, shifts: [Shift]) -> List<Flight> {
+  List.filled_by(network.flights.size, i => network.flights[i].moved(shifts[i]))
+}
+
+// The times are written even if they haven't changed, so that 6:45 is saved as it's printed.
+fn new_cells(moved: Flight, shift: Shift) -> List<Cell> {
+  var cells: List<Cell> = [
+    Cell { column: "departs", value: "{moved.departs}" },
+    Cell { column: "arrives", value: "{moved.arrives}" },
+  ]
+  if shift != 0 {
+    cells.push(Cell { column: "earlier", value: "{moved.earlier}" })
+    cells.push(Cell { column: "later", value: "{moved.later}" })
+  }
+
+  cells
+}
