@@ -1,13 +1,14 @@
 // hubtime FOLDER --hub CODE
 //
 // Reads the planners' files from a folder, and prints the revised schedule and the city pairs that
-// gain or lose a connection or passengers.
+// gain or lose a connection or passengers. It can also save that schedule for the next round.
 import cli
 import io
 import system
 import ./clock { Minutes }
 import ./input
 import ./network { FlightCount, Hub, Network, Passengers, Percent }
+import ./next_round { revise_flights }
 import ./plan { Unflyable, make_plan }
 import ./report
 import ./sheet { BadInput, Sheet }
@@ -26,6 +27,7 @@ data Options {
   min_gain: Passengers = 0,  // what moving one flight has to be worth
   connections: Bool,         // also list every connection and its passengers
   stages: Bool,              // also split the plan into stages that can be adopted in order
+  save: cli.File?,           // write the revised schedule here, as the next round's flights.csv
 }
 
 Options is cli.Cli {
@@ -35,7 +37,8 @@ Options is cli.Cli {
   max_wait as "--max-wait MINUTES",
   max_detour as "--max-detour PERCENT",
   max_moved as "--max-moved FLIGHTS",
-  min_gain as "--min-gain PASSENGERS"
+  min_gain as "--min-gain PASSENGERS",
+  save as "--save FILE"
 }
 
 fn read_files(folder: Path) -> input.Files {
@@ -51,9 +54,12 @@ fn read_files(folder: Path) -> input.Files {
 
 fn read_file(folder: Path, sheet: Sheet) -> Text { io.read_text("{folder}/{sheet.file_name}") }
 
-fn load_network(options: Options) -> Network {
+data Supplied { files: input.Files, network: Network }
+
+fn load(options: Options) -> Supplied {
   hub = Hub { code: options.hub, max_wait: options.max_wait, max_detour: options.max_detour }
-  input.read_network(read_files(options.folder.path()), hub)
+  files = read_files(options.folder.path())
+  Supplied { files, network: input.read_network(files, hub) }
 }
 
 // Prints the message on standard error, with any control characters escaped, and returns the code.
@@ -61,18 +67,44 @@ fn report_error(exit_code: u8, message: Str) -> u8 {
   io.report(exit_code, "hubtime: {system.unquoted_line(message)}")
 }
 
+// A failing disk can report an error after the file has been replaced, so that has to be undone.
+fn save_schedule(file: Path, text: Str) {
+  previous = contents_of(file)
+  io.save(file, text) catch e {
+    if e.reason is :other {
+      put_back(file, previous, text) catch again {
+        _ = report_error(3, "the file may have been replaced, and can't be put back: {again}")
+      }
+    }
+
+    fail e
+  }
+}
+
+fn put_back(file: Path, previous: List<u8>?, text: Str) {
+  current = contents_of(file)
+  if current == previous or current != text.bytes { return }
+  if previous is some(bytes) { io.save(file, bytes) } else { io.remove(file) }
+}
+
+// Only a regular file is read, since reading a pipe would wait for a writer.
+fn contents_of(file: Path) -> List<u8>? {
+  if io.stat(file) is some(found) and found.kind is :file { io.read(file) } else { none }
+}
+
 fn main() -> u8 {
   // The report is of the plan that was checked, for the files that were read and the step and terms
   // asked for.
   claim before report.describe_plan(shown_network, shown_plan, _, _) {
-    any load_network(given) returned loaded {
-      identical(loaded, shown_network) and any make_plan(planned, step, terms) returned made {
-        identical(planned, loaded)
-          and step == given.step
-          and terms.max_moved == given.max_moved
-          and terms.min_gain == given.min_gain
-          and made == shown_plan
-      }
+    any load(given) returned loaded {
+      identical(loaded.network, shown_network)
+        and any make_plan(planned, step, terms) returned made {
+          identical(planned, loaded.network)
+            and step == given.step
+            and terms.max_moved == given.max_moved
+            and terms.min_gain == given.min_gain
+            and made == shown_plan
+        }
     }
   }
 
@@ -87,7 +119,7 @@ fn main() -> u8 {
   }
 
   options = cli.read<Options>("hubtime") catch e { return cli.report(e) }
-  network = load_network(options) catch e {
+  Supplied { files, network } = load(options) catch e {
     return match e {
       BadInput(bad) => report_error(1, bad.describe())
       io.Error(error) => report_error(2, "{error}")
@@ -106,6 +138,13 @@ fn main() -> u8 {
   output = report.describe_plan(network, plan, options.connections, stages)
   io.with_stdout(print => print(output)) catch e {
     return report_error(3, "the output is incomplete: {e}")
+  }
+
+  // This comes last, so that a run which fails in any other way leaves the file alone.
+  if options.save is some(file) {
+    save_schedule(file.path(), revise_flights(files, network, plan.shifts)) catch e {
+      return report_error(3, "the schedule wasn't saved: {e}")
+    }
   }
 
   0

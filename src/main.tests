@@ -1,19 +1,26 @@
 // These tests run the real main on a simulated machine.
-import server/scenarios { CommandResult, run_command, start_command, write_file }
+import server/scenarios {
+  CommandResult, check_all_or_nothing, check_concurrent, main_host, run_command, start_command,
+  write_file,
+}
 import ./samples { Sample }
 
 // Runs a test's commands on a machine that has the sample's files in the folder `in`.
 fn with_tool(sample: Sample, scene: fn()) {
-  files = sample.files()
   scenarios.run(main, autostart: false, () => {
-    write_file("in/flights.csv", files.flights)
-    write_file("in/aircraft.csv", files.aircraft)
-    write_file("in/runways.csv", files.runways)
-    write_file("in/cities.csv", files.cities)
-    write_file("in/demand.csv", files.demand)
-    write_file("in/terminals.csv", files.terminals)
+    write_file("in/flights.csv", sample.files().flights)
+    write_all_but_flights("in", sample)
     scene()
   })
+}
+
+fn write_all_but_flights(folder: Str, sample: Sample) {
+  files = sample.files()
+  write_file("{folder}/aircraft.csv", files.aircraft)
+  write_file("{folder}/runways.csv", files.runways)
+  write_file("{folder}/cities.csv", files.cities)
+  write_file("{folder}/demand.csv", files.demand)
+  write_file("{folder}/terminals.csv", files.terminals)
 }
 
 fn open_end(aircraft: Str, from: Str, to: Str) -> Text {
@@ -179,12 +186,16 @@ test "a reader that goes away ends the tool with 141" with scenarios {
   })
 }
 
-// Runs the command on the sample, with every city that the reports below name.
-fn expect_report(sample: Sample, stdout: Str, options: Str = "") {
+// Adds every city that the reports below name.
+fn with_more_cities(sample: Sample) -> Sample {
   cities = sample.cities
     + "\nJAI,26.82,75.81\nGOI,15.38,73.83\nATQ,31.71,74.8\nAMD,23.08,72.63\nHYD,17.24,78.43"
     + "\nMAA,12.99,80.17"
-  with_tool(Sample { ..sample, cities }, () => {
+  Sample { ..sample, cities }
+}
+
+fn expect_report(sample: Sample, stdout: Str, options: Str = "") {
+  with_tool(with_more_cities(sample), () => {
     result = run_command("in --hub DEL {options}")
     expect result.exit_code == 0 and result.stdout == stdout
   })
@@ -837,4 +848,310 @@ test "the best plan within a cap can use another shift" with scenarios {
       """,
     options: "--max-moved 1 --stages",
   )
+}
+
+test "a saved schedule starts the next round, and is saved even if nothing moves" with scenarios {
+  sample = Sample {
+    flights: """
+      HT1,BOM,DEL,06:00,08:10,60,T1,10,10
+      HT2,DEL,SXR,08:50,10:20,60,T1,0,0
+      HT3,SXR,DEL,19:40,21:10,60,T1,0,0
+      HT4,DEL,BOM,21:45,23:55,60,T1,5,15
+      """,
+    aircraft: "VT1,35,HT1 HT4,\nVT2,35,HT2 HT3,",
+    cities: "DEL,28.57,77.1\nBOM,19.09,72.87\nSXR,33.99,74.77",
+    demand: "BOM,SXR,30\nSXR,BOM,20",
+  }
+
+  first = """
+    Revised schedule
+    Flight  From  To   Departs  Arrives  Shift
+    HT1     BOM   DEL  05:55    08:05       -5
+    HT2     DEL   SXR  08:50    10:20    fixed
+    HT3     SXR   DEL  19:40    21:10    fixed
+    HT4     DEL   BOM  21:55    00:05      +10
+
+    City pairs that gain a connection
+    From  To   Connections  Passengers  Demand
+    BOM   SXR       0 -> 1     0 -> 30      30
+    SXR   BOM       0 -> 1     0 -> 20      20
+
+    City pairs that lose a connection
+    None
+
+    Other city pairs whose passengers change
+    None
+
+    Flights moved: 2 of 4
+    Connecting passengers a day: 0 -> 50 (+50)
+
+    """
+  saved = """
+    flight,from,to,departs,arrives,seats,terminal,earlier,later
+    HT1,BOM,DEL,05:55,08:05,60,T1,5,15
+    HT2,DEL,SXR,08:50,10:20,60,T1,0,0
+    HT3,SXR,DEL,19:40,21:10,60,T1,0,0
+    HT4,DEL,BOM,21:55,00:05,60,T1,15,5
+    """
+  second = """
+    Revised schedule
+    Flight  From  To   Departs  Arrives  Shift
+    HT1     BOM   DEL  05:55    08:05        0
+    HT2     DEL   SXR  08:50    10:20    fixed
+    HT3     SXR   DEL  19:40    21:10    fixed
+    HT4     DEL   BOM  21:55    00:05        0
+
+    City pairs that gain a connection
+    None
+
+    City pairs that lose a connection
+    None
+
+    Other city pairs whose passengers change
+    None
+
+    Flights moved: 0 of 4
+    Connecting passengers a day: 50 -> 50 (0)
+
+    """
+  with_tool(sample, () => {
+    write_all_but_flights("next", sample)
+    write_all_but_flights("summer", Sample { ..sample, demand: "BOM,SXR,45\nSXR,BOM,25" })
+    expect run_command("in --hub DEL --save next/flights.csv") == CommandResult { stdout: first }
+    expect scenarios.read_file("next/flights.csv") == saved
+    expect run_command("next --hub DEL --save summer/flights.csv")
+      == CommandResult { stdout: second }
+    expect scenarios.read_file("summer/flights.csv") == saved
+    expect run_command("summer --hub DEL")
+      == CommandResult { stdout: second.replace("50 -> 50", "70 -> 70") }
+  })
+}
+
+test "the flights.csv that was read can be replaced, and keeps the planners' columns"
+    with scenarios {
+  flights = """
+    flight,remark,arrives,departs,from,to,terminal,later,earlier,seats,type
+    HT1,"Crew base, Chennai",05:15,04:15,MAA,BLR,,5,15,60,A320
+    HT2,"The \"\"early bird\"\"",08:35,05:50,BLR,DEL,T1,5,15,60,A320
+    HT3,,15:50,13:00,DEL,MAA,T1,10,5,60,A320
+    HT4,Slot held,10:20,09:10,DEL,ATQ,T1,0,0,60,A320
+    HT5,,12:20,11:10,ATQ,DEL,T1,0,0,60,A320
+
+    """
+  sample = Sample {
+    aircraft: "VT1,35,HT1 HT2 HT3,\nVT2,35,HT4 HT5,",
+    cities: "DEL,28.57,77.1\nBLR,13.2,77.71\nMAA,12.99,80.17\nATQ,31.71,74.8",
+    demand: "BLR,ATQ,40\nATQ,MAA,15",
+  }
+
+  first = """
+    Revised schedule
+    Flight  From  To   Departs  Arrives  Shift
+    HT1     MAA   BLR  04:05    05:05      -10
+    HT2     BLR   DEL  05:40    08:25      -10
+    HT3     DEL   MAA  13:00    15:50        0
+    HT4     DEL   ATQ  09:10    10:20    fixed
+    HT5     ATQ   DEL  11:10    12:20    fixed
+
+    City pairs that gain a connection
+    From  To   Connections  Passengers  Demand
+    BLR   ATQ       0 -> 1     0 -> 40      40
+
+    City pairs that lose a connection
+    None
+
+    Other city pairs whose passengers change
+    None
+
+    Flights moved: 2 of 5
+    Connecting passengers a day: 0 -> 40 (+40)
+
+    """
+  second = """
+    Revised schedule
+    Flight  From  To   Departs  Arrives  Shift
+    HT1     MAA   BLR  04:05    05:05        0
+    HT2     BLR   DEL  05:40    08:25        0
+    HT3     DEL   MAA  13:05    15:55       +5
+    HT4     DEL   ATQ  09:10    10:20    fixed
+    HT5     ATQ   DEL  11:10    12:20    fixed
+
+    City pairs that gain a connection
+    From  To   Connections  Passengers  Demand
+    ATQ   MAA       0 -> 1     0 -> 15      15
+
+    City pairs that lose a connection
+    None
+
+    Other city pairs whose passengers change
+    None
+
+    Stages
+    Stage 1: passengers 40 -> 55 (+15), flights moved 0 -> 1
+      Moves: HT3 +5
+      Gain a connection: ATQ to MAA
+      Lose a connection: None
+
+    Flights moved: 1 of 5
+    Connecting passengers a day: 40 -> 55 (+15)
+
+    """
+  saved = flights
+    .replace("05:15,04:15,MAA,BLR,,5,15", "05:05,04:05,MAA,BLR,,15,5")
+    .replace("08:35,05:50,BLR,DEL,T1,5,15", "08:25,05:40,BLR,DEL,T1,15,5")
+  with_tool(sample, () => {
+    write_file("in/flights.csv", flights)
+    expect run_command("in --hub DEL --max-moved 2 --save in/flights.csv")
+      == CommandResult { stdout: first }
+    expect scenarios.read_file("in/flights.csv") == saved
+    expect run_command("in --hub DEL --stages") == CommandResult { stdout: second }
+  })
+}
+
+fn one_move() -> Sample {
+  Sample {
+    flights: """
+      HT1,BOM,DEL,06:00,08:10,60,T1,10,10
+      HT2,DEL,SXR,08:50,10:20,60,T1,0,0
+      HT3,SXR,DEL,11:00,12:30,60,T1,0,0
+      HT4,DEL,BOM,13:30,15:40,60,T1,0,0
+      """,
+    aircraft: "VT1,35,HT1 HT4,\nVT2,35,HT2 HT3,",
+    cities: "DEL,28.57,77.1\nBOM,19.09,72.87\nSXR,33.99,74.77",
+    demand: "BOM,SXR,30",
+  }
+}
+
+fn one_move_saved() -> Text {
+  one_move().files().flights.replace("06:00,08:10,60,T1,10,10", "05:55,08:05,60,T1,5,15")
+}
+
+const one_move_report = """
+  Revised schedule
+  Flight  From  To   Departs  Arrives  Shift
+  HT1     BOM   DEL  05:55    08:05       -5
+  HT2     DEL   SXR  08:50    10:20    fixed
+  HT3     SXR   DEL  11:00    12:30    fixed
+  HT4     DEL   BOM  13:30    15:40    fixed
+
+  City pairs that gain a connection
+  From  To   Connections  Passengers  Demand
+  BOM   SXR       0 -> 1     0 -> 30      30
+
+  City pairs that lose a connection
+  None
+
+  Other city pairs whose passengers change
+  None
+
+  Flights moved: 1 of 4
+  Connecting passengers a day: 0 -> 30 (+30)
+
+  """
+
+test "a schedule that's refused leaves the file as it was" with scenarios {
+  flights =
+    one_move().flights.replace("06:00,08:10", "06:30,08:40").replace("11:00,12:30", "10:40,12:10")
+  with_tool(Sample { ..one_move(), flights }, () => {
+    write_file("next/flights.csv", one_move().files().flights)
+    write_all_but_flights("next", one_move())
+    result = run_command("in --hub DEL --save next/flights.csv")
+    expect result.exit_code == 1 and result.stdout == "" and result.stderr.contains("HT3")
+    expect scenarios.read_file("next/flights.csv") == one_move().files().flights
+    expect run_command("next --hub DEL") == CommandResult { stdout: one_move_report }
+  })
+}
+
+test "a schedule that can't be saved is still printed, and no folder is made" with scenarios {
+  stderr = "hubtime: the schedule wasn't saved: \"nowhere/flights.csv\": no such file or folder\n"
+  with_tool(one_move(), () => {
+    expect run_command("in --hub DEL --save nowhere/flights.csv")
+      == CommandResult { exit_code: 3, stdout: one_move_report, stderr }
+    expect not main_host().edit_disk(disk => disk.is_folder("nowhere"))
+  })
+}
+
+test "saving changes nothing that's printed, and no other file" with scenarios {
+  options = each("", "--stages --connections", "--max-moved 1", "--min-gain 20 --step 15")
+  with_tool(with_more_cities(three_gains()), () => {
+    before = main_host().edit_disk(disk => copy disk.files)
+    plain = run_command("in --hub DEL {options}")
+    expect plain.exit_code == 0 and main_host().edit_disk(disk => disk.files == before)
+    expect run_command("in --hub DEL {options} --save saved.csv") == plain
+    scenarios.remove_file("saved.csv")
+    expect main_host().edit_disk(disk => disk.files == before)
+  })
+}
+
+test "with stages, the whole plan is saved" with scenarios {
+  with_tool(with_more_cities(three_gains()), () => {
+    expect run_command("in --hub DEL --save plain.csv").exit_code == 0
+    expect run_command("in --hub DEL --save staged.csv --stages").stdout.contains("Stage 2")
+    expect scenarios.read_file("staged.csv") == scenarios.read_file("plain.csv")
+  })
+}
+
+// F1 has to move by 20 minutes to connect with F3, but may only move by 15.
+test "a flight doesn't drift past its limit in a later round" with scenarios {
+  sample = Sample {
+    flights: Sample {}.flights + "\nF3,DEL,IXC,08:25,09:30,80,T1,0,0",
+    aircraft: "A,30,F1,\nB,30,F2,\nC,30,F3,",
+    demand: "BOM,SXR,60\nBOM,IXC,20",
+  }
+
+  with_tool(sample, () => {
+    for shift in ["-5", " 0"] {
+      result = run_command("in --hub DEL --save in/flights.csv")
+      expect result.stdout.contains("F1      BOM   DEL  05:55    07:55       {shift}\n")
+    }
+  })
+}
+
+test "nothing is saved if the plan can't be printed" with scenarios {
+  with_tool(one_move(), () => {
+    process = start_command("in --hub DEL --save in/flights.csv")
+    process.close_output()
+    expect process.wait_for_exit(1m) == 141
+    expect scenarios.read_file("in/flights.csv") == one_move().files().flights
+  })
+}
+
+test "whatever fails, the file is the old one or the new one" with scenarios {
+  with_tool(one_move(), () => check_all_or_nothing("in --hub DEL --save in/flights.csv"))
+}
+
+test "two runs that save one file act as if one ran after the other" with scenarios {
+  with_tool(one_move(), () => {
+    check_concurrent("in --hub DEL --save saved.csv", "in --hub DEL --step 10 --save saved.csv")
+  })
+}
+
+test "a run that a disk fault fails leaves the file as it was" with scenarios {
+  (file, fault) = (each("in/flights.csv", "in/new.csv"), each(0..12))
+  with_tool(one_move(), () => {
+    before = scenarios.read_file(file)
+    main_host().edit_disk(disk => { disk.failing_changes = [fault] })
+    result = run_command("in --hub DEL --save {file}")
+    if result.exit_code == 0 {
+      expect scenarios.read_file(file) == one_move_saved()
+    } else {
+      expect result.exit_code == 3 and result.stderr.contains(file)
+      expect scenarios.read_file(file) == before
+    }
+
+    expect result.stdout == one_move_report
+  })
+}
+
+test "a disk that fails too often to put the file back is reported" with scenarios {
+  reason = "\"in/flights.csv\": the system reported an error"
+  stderr = "hubtime: the file may have been replaced, and can't be put back: {reason}\n"
+    + "hubtime: the schedule wasn't saved: {reason}\n"
+  with_tool(one_move(), () => {
+    // The first sync is of the new contents, and the second is of the folder, after the rename.
+    main_host().edit_disk(disk => { disk.syncs_before_failure = 1 })
+    expect run_command("in --hub DEL --save in/flights.csv")
+      == CommandResult { exit_code: 3, stdout: one_move_report, stderr }
+    expect scenarios.read_file("in/flights.csv") == one_move_saved()
+  })
 }
