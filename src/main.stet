@@ -8,7 +8,7 @@ import system
 import ./clock { Minutes }
 import ./input
 import ./network { FlightCount, Hub, Network, Passengers, Percent }
-import ./next_round { revise_flights }
+import ./next_round { find_misread_turns, revise_flights }
 import ./plan { Unflyable, make_plan }
 import ./report
 import ./sheet { BadInput, Sheet }
@@ -142,6 +142,10 @@ fn main() -> u8 {
 
   // This comes last, so that a run which fails in any other way leaves the file alone.
   if options.save is some(file) {
+    for turn in find_misread_turns(network, plan.shifts) {
+      _ = report_error(0, "warning: {report.describe_misread_turn(network, turn)}")
+    }
+
     save_schedule(file.path(), revise_flights(files, network, plan.shifts)) catch e {
       return report_error(3, "the schedule wasn't saved: {e}")
     }

@@ -1107,6 +1107,39 @@ test "a flight doesn't drift past its limit in a later round" with scenarios {
   })
 }
 
+test "a turn that the next round will misread is pointed out, and can be put right" with scenarios {
+  sample = Sample {
+    flights: """
+      F1,BOM,DEL,00:05,03:00,90,T1,15,15
+      F2,DEL,BOM,20:00,22:00,90,T1,0,0
+      F3,DEL,SXR,03:30,05:00,90,T1,0,0
+      F4,SXR,DEL,06:00,07:30,90,T1,0,0
+      F5,BOM,BLR,06:00,07:30,90,,0,0
+      F6,BLR,BOM,09:00,10:30,90,,0,0
+      """,
+    aircraft: "A,30,F1 F2,C\nB,30,F3 F4,\nC,30,F5 F6,A",
+  }
+
+  warnings = ["F2 and F5", "F6 and F1"].map(
+    between => "hubtime: warning: the saved times have no dates, "
+      + "so the next round will misread the turn between {between} unless aircraft.csv is changed\n"
+  )
+  with_tool(sample, () => {
+    plain = run_command("in --hub DEL")
+    expect plain.stdout.contains("23:50    02:45      -15") and plain.stderr == ""
+    expect run_command("in --hub DEL --save in/flights.csv")
+      == CommandResult { stdout: plain.stdout, stderr: warnings.join("") }
+    expect run_command("in --hub DEL").exit_code == 1
+
+    write_all_but_flights("in", Sample {
+      ..sample,
+      aircraft: "A,30,F2,C\nB,30,F3 F4,\nC,30,F5 F6 F1,A",
+    })
+
+    expect run_command("in --hub DEL").stdout.contains("23:50    02:45        0")
+  })
+}
+
 test "nothing is saved if the plan can't be printed" with scenarios {
   with_tool(one_move(), () => {
     process = start_command("in --hub DEL --save in/flights.csv")

@@ -3,6 +3,7 @@ import ./input { Files, read_flights }
 import ./markets { read_cities }
 import ./network { Flight, Network, Shift }
 import ./sheet { Cell, with_cells }
+import ./turns { Turn, find_turns }
 
 // `network` has to be the one that was read from `files`.
 pub fn revise_flights(files: Files, network: Network, shifts: [Shift]) -> Text {
@@ -25,6 +26,23 @@ pub fn revise_flights(files: Files, network: Network, shifts: [Shift]) -> Text {
 
   if read_back != moved { panic("the revised flights read back as they were planned") }
   revised
+}
+
+// Returns the turns that the next round will take to be longer or shorter than they are. The saved
+// times have no dates, so they don't show that a sequence now begins on another day, or that its
+// last flight is 24 hours or more after its first.
+pub fn find_misread_turns(network: Network, shifts: [Shift]) -> List<Turn> {
+  require shifts.size == network.flights.size
+
+  as_read = find_turns(Network { ..network, flights: moved_flights(network, shifts) })
+  var misread = List<Turn>()
+  for i, turn in find_turns(network) {
+    if as_read[i].ground != turn.ground + shifts[turn.outbound] - shifts[turn.inbound] {
+      misread.push(turn)
+    }
+  }
+
+  misread
 }
 
 fn moved_flights(network: Network, shifts: [Shift]) -> List<Flight> {

@@ -50,3 +50,28 @@ test "the planners' own cells are kept, whatever they hold" (heading: Text, one:
   rows[1] = [one, "F1", "BOM", "DEL", "05:55", "07:55", "90", "T1", "10", "20"]
   expect csv.rows(revise(flights, [-5, 0]), ',') == rows
 }
+
+// F1 leaves at this time, and moves by this much.
+fn misread_turns(aircraft: Str, departs: Str, shift: Shift) -> Text {
+  flights = "F1,BOM,DEL,{departs},02:00,90,T1,15,15\nF2,DEL,BOM,20:00,22:00,90,T1,0,0"
+  find_misread_turns(Sample { flights, aircraft }.network(), [shift, 0])
+    .map(turn => "F{turn.inbound + 1}-F{turn.outbound + 1}")
+    .join(", ")
+}
+
+test misread_turns {
+  "A,30,F1,B\nB,30,F2,A", "00:05", -5  => ""
+  "A,30,F1,B\nB,30,F2,A", "00:05", -10 => "F1-F2, F2-F1"
+  "A,30,F1,\nB,30,F2,A", "00:05", -10  => "F2-F1"
+  "A,30,F1,B\nB,30,F2,A", "23:50", 5   => ""
+  "A,30,F1,B\nB,30,F2,A", "23:50", 10  => "F1-F2, F2-F1"
+  "A,30,F1 F2,", "00:05", -10          => ""
+  "A,30,F2 F1,", "23:50", 10           => ""
+}
+
+test "a sequence that stretches to 24 hours is misread" {
+  flights = "F1,BOM,DEL,06:00,08:00,90,T1,15,15\nF2,DEL,SXR,05:50,07:00,90,T1,15,15"
+  network = Sample { flights, aircraft: "A,30,F1 F2," }.network()
+  expect find_misread_turns(network, [0, 5]).is_empty()
+  expect find_misread_turns(network, [-5, 5]).map(turn => (turn.inbound, turn.outbound)) == [(0, 1)]
+}

@@ -6,7 +6,7 @@ import ./network { Network, Shift }
 import ./plan { Plan, total_passengers }
 import ./rules { Breach }
 import ./stops { Stop }
-import ./turns { flown_tomorrow }
+import ./turns { Turn, flown_tomorrow }
 
 pub fn describe_plan(
   network: Network,
@@ -170,4 +170,10 @@ pub fn describe_open_ends(network: Network) -> List<Text> {
   }
 
   warnings
+}
+
+pub fn describe_misread_turn(network: Network, turn: Turn) -> Text {
+  between = "{network.flights[turn.inbound].number} and {network.flights[turn.outbound].number}"
+  "the saved times have no dates, so the next round will misread the turn between {between} "
+    + "unless aircraft.csv is changed"
 }
