@@ -31,12 +31,32 @@ expect_exit 0 "$PROGRAM" "$(dirname "$0")/../example" --hub DEL --stages
 expect_text out 'Stage 1: passengers 63 -> 123 (+60), flights moved 0 -> 1'
 expect_text out '  Gain a connection: BOM to SXR, BOM to IXL'
 
+# The rounds in README.md.
+cp -R "$(dirname "$0")/../example" plan
+chmod -R u+w plan
+expect_exit 0 "$PROGRAM" plan --hub DEL --max-moved 1 --save plan/flights.csv
+expect_text out 'Connecting passengers a day: 63 -> 123 (+60)'
+expect_text plan/flights.csv 'HT101,BOM,DEL,05:50,08:00,70,T1,5,25'
+expect_exit 0 "$PROGRAM" plan --hub DEL --max-moved 3 --save plan/flights.csv
+expect_text out 'Connecting passengers a day: 123 -> 193 (+70)'
+
+# A folder or a pipe isn't replaced, and a missing folder isn't made.
+mkfifo pipe
+for file in plan pipe nowhere/flights.csv; do
+  expect_exit 3 "$PROGRAM" plan --hub DEL --save "$file"
+  expect_text out 'Flights moved'
+  expect_text err "wasn't saved: \"$file\""
+done
+test ! -e nowhere
+
 expect_exit 2 "$PROGRAM" missing --hub DEL
 expect_text err 'no such file or folder'
 
 if [ -c /dev/full ]; then
   expect_exit 3 sh -c '"$PROGRAM" "$1" --hub DEL > /dev/full' sh "$(dirname "$0")/../example"
   expect_text err 'the output is incomplete'
+  expect_exit 3 sh -c '"$PROGRAM" plan --hub DEL --save unprinted.csv > /dev/full'
+  test ! -e unprinted.csv
 fi
 
 expect_exit 0 "$PROGRAM" --help

@@ -1,0 +1,72 @@
+#!/usr/bin/env python3
+"""Plans made-up airlines in rounds, each from the flights.csv that the last one saved."""
+import copy
+import csv
+import os
+import subprocess
+import sys
+
+sys.dont_write_bytecode = True
+from airline import DAY, HUB, Airline, RoundTheClockAirline, clock
+from audit import check_schedule, next_day, read_report
+
+
+def read_saved():
+    with open("in/flights.csv", newline="") as file:
+        return list(csv.DictReader(file))
+
+
+def plan_in_rounds(airline, rounds, *options):
+    """Returns the flights that moved in each round, and whether a misread turn cut the rounds short."""
+    for n, flight in enumerate(airline.flights):
+        flight["Our remark"] = ["", 'The "early", bird', "two\nlines", " 007 "][n % 4]
+    airline.write("in")
+    names, moves, current = sorted(os.listdir("in")), [], copy.copy(airline)
+    for _ in range(rounds):
+        command = [os.environ["PROGRAM"], "in", "--hub", HUB, "--save", "in/flights.csv", *options]
+        result = subprocess.run(command, text=True, capture_output=True)
+        printed, *_ = read_report(result)
+
+        # The model's times run on from round to round, so this checks the turns as they'll really be flown.
+        flights = check_schedule(current, printed, step=5)
+        for first, flight in zip(airline.flights, flights):
+            drift = flight["departs"] - first["departs"]
+            assert -first["earlier"] <= drift <= first["later"]
+            flight["earlier"], flight["later"] = first["earlier"] + drift, first["later"] - drift
+        moves.append(sum(old != new for old, new in zip(current.flights, flights)))
+        current.flights = flights
+
+        saved = read_saved()
+        assert [(row["departs"], row["arrives"]) for row in saved] == [(row[3], row[4]) for row in printed]
+        assert [list(row.items()) for row in saved] == [
+            [(key, clock(value) if key in ("departs", "arrives") else str(value)) for key, value in flight.items()]
+            for flight in flights
+        ]
+        assert sorted(os.listdir("in")) == names
+        is_misread = "will misread" in result.stderr
+        assert is_misread == changes_day(current), result.stderr
+        if is_misread:
+            return moves, True
+    return moves, False
+
+
+def changes_day(airline):
+    """Whether a sequence now spans 24 hours, or begins on another day than the one that follows it."""
+    departs = {flight["flight"]: flight["departs"] for flight in airline.flights}
+    for aircraft in airline.aircraft:
+        starts, tomorrow = departs[aircraft.legs[0]], next_day(airline, aircraft)
+        if departs[aircraft.legs[-1]] - starts >= DAY or tomorrow and departs[tomorrow.legs[0]] // DAY != starts // DAY:
+            return True
+    return False
+
+
+results = [
+    plan_in_rounds(RoundTheClockAirline(seed, city_count=12, aircraft_count=12), 3, "--max-moved", "4")
+    for seed in range(20)
+]
+assert sum(sum(moves[1:]) > 0 for moves, _ in results) >= 10, f"too few later rounds moved a flight: {results}"
+assert any(is_misread for _, is_misread in results), "no sequence crossed midnight"
+
+# About the size of India's largest airline.
+moves, is_misread = plan_in_rounds(Airline(1, city_count=90, aircraft_count=400), 2)
+assert moves[0] > 100 and not is_misread, moves
