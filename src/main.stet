@@ -69,6 +69,10 @@ fn report_error(exit_code: u8, message: Str) -> u8 {
 
 // A failing disk can report an error after the file has been replaced, so that has to be undone.
 fn save_schedule(file: Path, text: Str) {
+  claim if succeeds {
+    any io.save(path, saved, _) returned _ { path == file and saved == text.bytes }
+  }
+
   previous = contents_of(file)
   io.save(file, text) catch e {
     if e.reason is :other {
@@ -116,6 +120,30 @@ fn main() -> u8 {
         and whole == shown_plan
         and any make_plan(_, _, asked) returned _ { asked == terms }
     }
+  }
+
+  // What's saved is the plan that has been printed, in the flights.csv that was read for it, and it
+  // goes to the file that was asked for.
+  claim before save_schedule(file, text) {
+    io.with_stdout returned _ and any load(given) returned loaded {
+      given.save is some(asked)
+        and file == asked.path()
+        and any report.describe_plan(shown_network, shown_plan, _, _) returned _ {
+          any revise_flights(files, network, shifts) returned revised {
+            files == loaded.files
+              and identical(network, shown_network)
+              and shifts == shown_plan.shifts
+              and text == revised
+          }
+        }
+    }
+  }
+
+  // Nothing else writes a file. A run that's asked to save succeeds exactly if it has saved.
+  claim never uses files except [files.read, save_schedule]
+  claim save_schedule.calls.size <= 1
+  claim if any load(given) returned _ { given.save is not none } {
+    (result == 0) == (save_schedule returned _)
   }
 
   options = cli.read<Options>("hubtime") catch e { return cli.report(e) }
