@@ -3,7 +3,7 @@
 Nudges an airline's flight times so that more passengers can connect at its hub, within runway limits
 and aircraft turnaround times. It prints the revised schedule, the city pairs that gain or lose a
 connection, and every other pair whose passengers change. It can split the plan into stages, and limit how
-many flights move. It changes no files.
+many flights move. It changes no files, unless you ask it to save the revised schedule.
 
     stet build
     tmp/main example --hub DEL
@@ -39,9 +39,11 @@ That prints, in part:
 | `--min-gain PASSENGERS` | What moving one flight has to be worth | 0 |
 | `--connections` | Also list every connection, with its wait and passengers | |
 | `--stages` | Also split the plan into stages that can be adopted in order | |
+| `--save FILE` | Also write the revised schedule to FILE, as the next round's flights.csv | |
 
 It exits with 1 for a mistake in the files or a schedule that already breaks its limits, with 2 for a
-wrong option or a file that can't be read, and with 3 if the output couldn't be written.
+wrong option or a file that can't be read, and with 3 if the output couldn't be written or the schedule
+couldn't be saved.
 
 ## The files
 The folder holds six CSV files, as example/ does. They're in UTF-8. Columns can be in any order, and
@@ -60,7 +62,8 @@ minutes.
 
 `next_day` always means the day after. So a flight that leaves the evening before belongs at the end of
 the previous sequence. If a revised schedule takes a sequence's first flight back across midnight, move
-it there before you supply that schedule again, or it can be refused for a short turn.
+it there before you supply that schedule again, or it can be refused for a short turn. `--save` warns of
+this.
 
 ## How it chooses
 It tries moving flights a few steps, dragging along the same aircraft's other flights. It looks for the
@@ -111,6 +114,39 @@ These are heuristics too, with these limits:
 - On small airlines, the plan within a cap or a least gain was the best possible in all but about 1 of
   1,000 trials. On 300 flights or more, a capped plan can gain up to a fifth less than another that fits.
 - A weak move can be left in, mostly on a hub that could have more than 10,000 connections.
+
+## Planning in rounds
+`--save FILE` writes the whole revised schedule as a flights.csv, even if nothing moves. FILE is replaced,
+and may be the flights.csv that was read, so one round can lead to the next:
+
+    cp -R example plan
+    tmp/main plan --hub DEL --max-moved 1 --save plan/flights.csv
+
+That moves HT101 10 minutes earlier, and ends with `Connecting passengers a day: 63 -> 123 (+60)`. Its row in
+plan/flights.csv changes from the first of these to the second:
+
+    flight,from,to,departs,arrives,seats,terminal,earlier,later
+    HT101,BOM,DEL,06:00,08:10,70,T1,15,15
+    HT101,BOM,DEL,05:50,08:00,70,T1,5,25
+
+Once that's agreed, bring demand.csv up to date if you like, and carry on from the new times:
+
+    tmp/main plan --hub DEL --max-moved 3 --save plan/flights.csv
+
+This round ends with `Connecting passengers a day: 123 -> 193 (+70)`.
+
+- **A moved flight's `earlier` and `later` change with its times,** so that it can't drift further than you
+  allowed over several rounds. HT101 may still leave from 05:45 to 06:15. To allow it more, edit them.
+- All times are written as 06:45. Everything else stays as it was written, including your own columns.
+- If the schedule can't be saved, as when FILE's folder doesn't exist, the plan is still printed. Standard
+  error says why, and the exit code is 3.
+- A run that fails leaves FILE as it was, and never half written. The exception is a disk that fails just
+  after FILE is replaced, and again as it's put back. Standard error then says that it may have been replaced.
+- The times have no dates. So if a sequence's first flight moves across midnight, or the sequence stretches
+  to 24 hours, the next round can take a turn to be a day longer or shorter than it is. A warning names each
+  such turn. Change aircraft.csv before you carry on, or that round may be refused, or leave the turn too short.
+
+Saving adds no noticeable time, even for 8,000 flights.
 
 ## How long it takes
 The time depends mostly on how many connections the hub could have, and on how far flights may move. These
@@ -166,6 +202,12 @@ machine.
 - No two aircraft fly the same sequence tomorrow.
 - Both ends of every flight are in cities.csv.
 
+**Proved,** of `--save`:
+- Saving starts only after the output has been written, and is of the plan that was reported, to the file
+  that was asked for. Nothing else writes a file. A run that's asked to save returns 0 exactly if it has saved.
+- A moved flight's new `earlier` and `later` allow no shift that its old ones ruled out, and it's fixed only
+  if it was before.
+
 **Checked on every run,** before anything is printed, by a check that's proved to match these rules:
 - Fixed flights don't move, and no flight moves further than it may.
 - Every aircraft keeps its turnaround time between each flight and the next, going by the flights' own
@@ -183,16 +225,20 @@ every run:
 - Each stage carries more than the schedule before it could, however its seats were shared, and at least
   `--min-gain` more for each of its flights. The ceiling on what a schedule could carry is proved.
 - Neither total is lowered when seats are shared again to change the pairs less.
+- Before a schedule is saved, it reads back as the same flights in the same order, each at the plan's times.
 
-**Only tested:** the rest of reading the files, which includes that good ones are accepted, that a
-sequence out of order is refused, and each pair's distances; that the search passes the check above; how
-good the search and the counts are; that real gains aren't held back; that trades which pay are found; that
-needless moves are put back; how little the pairs' passengers change; the order of each list; which
-moves make up each stage, and the pairs listed under it; that a capped plan is no worse than a stage that
-fits; that weak moves are left out; the warnings; and turning the plan into text. The search, with and
-without a cap or a least gain, its trades, the stages, the counts and the pairs' changes are compared with
-exhaustive ones on small cases. The Python scripts in test/ check the built program's output against a
-separate model, up to 2,200 flights. Their smaller airlines also have tight overnight turns, runway hours
-that pass midnight, no spare slots at the hub, and other steps, waits and detours.
+**Only tested:** the rest of reading the files, which includes that good ones are accepted, that a sequence
+out of order is refused, and each pair's distances; that the search passes the check above; how good the
+search and the counts are; that real gains aren't held back; that trades which pay are found; that needless
+moves are put back; how little the pairs' passengers change; the order of each list; which moves make up
+each stage, and the pairs listed under it; that a capped plan is no worse than a stage that fits; that weak
+moves are left out; the warnings; turning the plan into text, and so that the printed times are the saved
+ones; that your own columns are kept; and that a save which fails, is killed or loses power leaves a whole
+file, and one that fails leaves the old one. The search, with and without a cap or a least gain, its
+trades, the stages, the counts and the pairs' changes are compared with exhaustive ones on small cases. The
+Python scripts in test/ check the built program's output against a separate model, up to 2,200 flights.
+Their smaller airlines also have tight overnight turns, runway hours that pass midnight, no spare slots at
+the hub, and other steps, waits and detours. Some are planned in several rounds, each from the file that
+the last one saved.
 
 NOTES.md has the smaller rules.
