@@ -78,5 +78,3 @@
 - A saved `earlier` or `later` is at most 1439, which is the most that flights.csv may give.
 - The saved schedule comes from flights.csv as it was when the run began. An edit that's made to the
   `--save` file during the run is replaced too.
-- If the disk fails just after the `--save` file is replaced, the old one is put back. Should that fail too,
-  the file can be left holding the whole revised schedule, and standard error says so.
