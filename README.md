@@ -176,25 +176,24 @@ machine.
 | Dense, with very heavy demand | 2,300 | 2 to 2.5 minutes | 3 minutes | 6.5 minutes |
 
 ## What's proved and what's tested
-**Proved,** of the plan for the files as they were read:
+These rules are about the files and options as the program read them, and the plan before it's turned into
+text. Most of the reading, and the printing, are only tested. Nor do the rules reach from one round to the
+next: after a warning that a turn will be misread, the next round can leave that turn too short.
+
+**Proved,** of the plan:
 - For a pair in demand.csv, a connection counts exactly when its wait is between its terminals' minimum
   and the maximum, and its detour is within the limit. It's counted once.
-- Counted passengers never exceed a pair's demand or a flight's seats. One step of the counting, undoing
-  an exchange, relies on a test at run time.
+- Counted passengers never exceed a pair's demand or a flight's seats.
 - No connection has room for one more passenger: one of its flights is full, or its pair's demand is
   met. Another way of sharing the seats might still carry more.
-- The schedule is left as it was unless the revised one carries more connecting passengers than the
-  supplied one could, however its seats were shared. That's of the plan as a whole, and not of each move.
-- The rise that's reported is never more than the passengers on connections that the supplied schedule
-  didn't have.
+- The reported gain is never more than the passengers on connections that the supplied schedule didn't have.
 - The stages start from the supplied schedule and its total, and end at the revised one and its total.
-  After each stage, there are connections, seats and demand for the passengers that it gives. One step of
-  that count relies on a test at run time.
 - Every shift is a whole number of steps.
 - A pair is listed once as a gain if it has more connections than it had, once as a loss if it has fewer,
   once in the third list if only its passengers change, and otherwise not at all. The connections and
   passengers beside it are the plan's, and the lists' changes add up to the change in the total.
-- A schedule that has been read is refused exactly when it breaks a turnaround time or a runway limit.
+- Once the files are accepted, the supplied schedule is refused exactly when it breaks a turnaround time or
+  a runway limit.
 
 **Proved,** of files that are accepted, once they've been split into rows and cells:
 - Each aircraft has the turnaround, flights and `next_day` that its row gives, and every flight is in
@@ -203,42 +202,51 @@ machine.
 - Both ends of every flight are in cities.csv.
 
 **Proved,** of `--save`:
-- Saving starts only after the output has been written, and is of the plan that was reported, to the file
-  that was asked for. Nothing else writes a file. A run that's asked to save returns 0 exactly if it has saved.
-- A moved flight's new `earlier` and `later` allow no shift that its old ones ruled out, and it's fixed only
-  if it was before.
+- The plan that was reported is the one that's saved. It's saved only after the output has been written, and
+  to the file that you named. Nothing else writes a file.
+- Once the files are accepted, the exit code is 0 exactly when the schedule has been saved.
+- A moved flight's new `earlier` and `later` let it go no further than the old ones did. It's saved as fixed
+  only if it was fixed before.
 
-**Checked on every run,** before anything is printed, by a check that's proved to match these rules:
+**Checked on every run,** by checks that are proved to match these rules. If one fails, the program stops
+before it prints a plan:
 - Fixed flights don't move, and no flight moves further than it may.
-- Every aircraft keeps its turnaround time between each flight and the next, going by the flights' own
-  times. That includes the overnight turn, if it has a `next_day` or ends where it began, and every other
-  sequence that it goes on to fly. It's proved to follow that an aircraft which repeats its day is never
-  needed for two flights at once.
+- Every aircraft keeps its turnaround time between each flight and the next, in every sequence that it goes
+  on to fly. That includes the overnight turn, if it has a `next_day` or ends where it began. So an aircraft
+  that repeats its day is never needed for two flights at once.
 - No runway limit is exceeded.
-
-That check covers trades like any other move, and the schedule after each stage. These are also checked on
-every run:
+- Those three rules also hold after each stage, and there are connections, seats and demand for the
+  passengers that the stage shows.
 - No more flights move than `--max-moved`.
-- The schedule is left as it was unless the revised one carries at least `--min-gain` more for each flight
-  moved than the supplied one could, however its seats were shared.
 - A flight moves in just one stage, and takes its whole shift.
 - Each stage carries more than the schedule before it could, however its seats were shared, and at least
-  `--min-gain` more for each of its flights. The ceiling on what a schedule could carry is proved.
+  `--min-gain` more for each of its flights.
 - Neither total is lowered when seats are shared again to change the pairs less.
-- Before a schedule is saved, it reads back as the same flights in the same order, each at the plan's times.
 
-**Only tested:** the rest of reading the files, which includes that good ones are accepted, that a sequence
-out of order is refused, and each pair's distances; that the search passes the check above; how good the
-search and the counts are; that real gains aren't held back; that trades which pay are found; that needless
-moves are put back; how little the pairs' passengers change; the order of each list; which moves make up
-each stage, and the pairs listed under it; that a capped plan is no worse than a stage that fits; that weak
-moves are left out; the warnings; turning the plan into text, and so that the printed times are the saved
-ones; that your own columns are kept; and that a save which fails, is killed or loses power leaves a whole
-file, and one that fails leaves the old one. The search, with and without a cap or a least gain, its
-trades, the stages, the counts and the pairs' changes are compared with exhaustive ones on small cases. The
-Python scripts in test/ check the built program's output against a separate model, up to 2,200 flights.
-Their smaller airlines also have tight overnight turns, runway hours that pass midnight, no spare slots at
-the hub, and other steps, waits and detours. Some are planned in several rounds, each from the file that
-the last one saved.
+Two more rules are checked in the same way, but end differently if they fail:
+- The revised schedule carries more than the supplied one could, however its seats were shared, and at least
+  `--min-gain` more for each flight moved. If not, nothing moves. That's of the whole plan, and not of each move.
+- The schedule to be saved reads back as the same flights in the same order, each at the plan's times. If not,
+  the program stops without saving.
+
+**Only tested:**
+- The rest of the reading. That includes the times, seats, limits and demand, each pair's distances, that
+  `--hub`, `--max-wait` and `--max-detour` are applied as given, that good files are accepted, and that a
+  sequence out of order is refused.
+- That the search finishes, and that its plan passes the checks above.
+- How good the plan is: that real gains and trades are found, that needless or weak moves are put back, and
+  that a capped plan is no worse than a stage that fits.
+- How near the counts are to the best, and how little the pairs' passengers change.
+- Which moves make up each stage, the pairs listed under it, and the order of each list.
+- The warnings, the other exit codes, and turning the plan into text, and so that the printed times are the
+  saved ones.
+- That a save keeps your own columns. That one which is killed or loses power leaves a whole file, and one
+  that fails leaves the old file.
+
+The search, with and without a cap or a least gain, its trades, the stages, the counts and the pairs' changes
+are compared with exhaustive ones on small cases. The Python scripts in test/ check the built program's output
+against a separate model, up to 2,200 flights. Their smaller airlines also have tight overnight turns, runway
+hours that pass midnight, no spare slots at the hub, and other steps, waits and detours. Some are planned in
+several rounds, each from the file that the last one saved.
 
 NOTES.md has the smaller rules.
