@@ -1107,36 +1107,105 @@ test "a flight doesn't drift past its limit in a later round" with scenarios {
   })
 }
 
-test "a turn that the next round will misread is pointed out, and can be put right" with scenarios {
-  sample = Sample {
+// HT1 has to leave before midnight to connect with HT5.
+fn just_after_midnight() -> Sample {
+  Sample {
     flights: """
-      F1,BOM,DEL,00:05,03:00,90,T1,15,15
-      F2,DEL,BOM,20:00,22:00,90,T1,0,0
-      F3,DEL,SXR,03:30,05:00,90,T1,0,0
-      F4,SXR,DEL,06:00,07:30,90,T1,0,0
-      F5,BOM,BLR,06:00,07:30,90,,0,0
-      F6,BLR,BOM,09:00,10:30,90,,0,0
+      HT1,BOM,DEL,00:05,02:15,60,T1,15,0
+      HT2,DEL,BLR,10:00,12:45,60,T1,0,0
+      HT3,BLR,DEL,06:00,08:45,60,T1,0,0
+      HT4,DEL,BOM,20:00,22:10,60,T1,0,0
+      HT5,DEL,SXR,02:50,04:20,60,T1,0,0
+      HT6,SXR,DEL,05:00,06:30,60,T1,0,0
       """,
-    aircraft: "A,30,F1 F2,C\nB,30,F3 F4,\nC,30,F5 F6,A",
+    aircraft: "VT1,35,HT1 HT2,VT2\nVT2,35,HT3 HT4,VT1\nVT3,35,HT5 HT6,",
+    demand: "BOM,SXR,30",
+  }
+}
+
+fn misread_refusal(turns: [Str], remedy: Str) -> Text {
+  lines = turns.map(
+    between => "hubtime: the saved times would have no dates, "
+      + "so the next round would misread the turn between {between}\n"
+  )
+  lines.join("")
+    + "hubtime: the schedule wasn't saved: to get a plan that saves, "
+    + "lower `earlier` or `later` in flights.csv so that {remedy}, and run again\n"
+}
+
+test "a schedule isn't saved if the next round would misread a turn" with scenarios {
+  stdout = """
+    Revised schedule
+    Flight  From  To   Departs  Arrives  Shift
+    HT1     BOM   DEL  23:55    02:05      -10
+    HT2     DEL   BLR  10:00    12:45    fixed
+    HT3     BLR   DEL  06:00    08:45    fixed
+    HT4     DEL   BOM  20:00    22:10    fixed
+    HT5     DEL   SXR  02:50    04:20    fixed
+    HT6     SXR   DEL  05:00    06:30    fixed
+
+    City pairs that gain a connection
+    From  To   Connections  Passengers  Demand
+    BOM   SXR       0 -> 1     0 -> 30      30
+
+    City pairs that lose a connection
+    None
+
+    Other city pairs whose passengers change
+    None
+
+    Flights moved: 1 of 6
+    Connecting passengers a day: 0 -> 30 (+30)
+
+    """
+  stderr = misread_refusal(["HT2 and HT3", "HT4 and HT1"], "HT1 can't cross midnight")
+  flights = just_after_midnight().files().flights
+  with_tool(just_after_midnight(), () => {
+    expect run_command("in --hub DEL --save in/flights.csv")
+      == CommandResult { exit_code: 3, stdout, stderr }
+    expect scenarios.read_file("in/flights.csv") == flights
+    expect run_command("in --hub DEL") == CommandResult { stdout }
+
+    write_file("in/flights.csv", flights.replace("T1,15,0", "T1,5,0"))
+    expect run_command("in --hub DEL --save in/flights.csv").exit_code == 0
+  })
+}
+
+test "nor is it if a sequence would stretch to 24 hours" with scenarios {
+  sample = Sample {
+    flights: Sample {}.flights + "\nF3,DEL,BLR,05:55,08:00,90,T1,0,0",
+    aircraft: "A,30,F1 F3,\nB,30,F2,",
   }
 
-  warnings = ["F2 and F5", "F6 and F1"].map(
-    between => "hubtime: warning: the saved times have no dates, "
-      + "so the next round will misread the turn between {between} unless aircraft.csv is changed\n"
-  )
+  stderr = open_end("A", "BOM", "BLR")
+    + open_end("B", "DEL", "SXR")
+    + misread_refusal(["F1 and F3"], "F3 always leaves less than 24 hours after F1")
   with_tool(sample, () => {
-    plain = run_command("in --hub DEL")
-    expect plain.stdout.contains("23:50    02:45      -15") and plain.stderr == ""
-    expect run_command("in --hub DEL --save in/flights.csv")
-      == CommandResult { stdout: plain.stdout, stderr: warnings.join("") }
-    expect run_command("in --hub DEL").exit_code == 1
+    stdout = run_command("in --hub DEL").stdout
+    expect run_command("in --hub DEL --save next.csv")
+      == CommandResult { exit_code: 3, stdout, stderr }
+    expect scenarios.read_file("next.csv") is none
+  })
+}
 
-    write_all_but_flights("in", Sample {
-      ..sample,
-      aircraft: "A,30,F2,C\nB,30,F3 F4,\nC,30,F5 F6 F1,A",
-    })
+test "a move across midnight is saved if every turn would be read rightly" with scenarios {
+  sample = Sample {
+    flights: """
+      HT1,BOM,DEL,00:05,02:15,60,T1,15,0
+      HT2,DEL,BOM,10:00,12:10,60,T1,0,0
+      HT5,DEL,SXR,02:50,04:20,60,T1,0,0
+      HT6,SXR,DEL,05:00,06:30,60,T1,0,0
+      """,
+    aircraft: "VT1,35,HT1 HT2,\nVT2,35,HT5 HT6,",
+    demand: "BOM,SXR,30",
+  }
 
-    expect run_command("in --hub DEL").stdout.contains("23:50    02:45        0")
+  with_tool(sample, () => {
+    stdout = run_command("in --hub DEL").stdout
+    expect stdout.ends_with("Flights moved: 1 of 4\nConnecting passengers a day: 0 -> 30 (+30)\n")
+    expect run_command("in --hub DEL --save in/flights.csv") == CommandResult { stdout }
+    expect scenarios.read_file("in/flights.csv")
+      == sample.files().flights.replace("00:05,02:15,60,T1,15,0", "23:55,02:05,60,T1,5,10")
   })
 }
 
