@@ -3,7 +3,7 @@ import ./input { Files, read_flights }
 import ./markets { read_cities }
 import ./network { Flight, Network, Shift }
 import ./sheet { Cell, with_cells }
-import ./turns { Turn, find_turns }
+import ./turns { Turn, find_turns, keeps_turnarounds }
 
 // `network` has to be the one that was read from `files`.
 pub fn revise_flights(files: Files, network: Network, shifts: [Shift]) -> Text {
@@ -16,6 +16,14 @@ pub fn revise_flights(files: Files, network: Network, shifts: [Shift]) -> Text {
       and every i, flight in network.flights { flights[i] == flight.moved(shifts[i]) }
   }
 
+  // However the next round moves them, it keeps its turnarounds exactly when the aircraft really
+  // have the time that this round had to leave them.
+  claim if succeeds {
+    any read_flights(text, _, _) returned flights {
+      text == result and has_same_turnarounds(network, shifts, flights)
+    }
+  }
+
   moved = moved_flights(network, shifts)
   revised =
     with_cells(files.flights, List.filled_by(moved.size, i => new_cells(moved[i], shifts[i])))
@@ -26,6 +34,20 @@ pub fn revise_flights(files: Files, network: Network, shifts: [Shift]) -> Text {
 
   if read_back != moved { panic("the revised flights read back as they were planned") }
   revised
+}
+
+spec fn has_same_turnarounds(network: Network, shifts: [Shift], saved: List<Flight>) -> Bool {
+  count = network.flights.size
+  shifts.size == count and saved.size == count and every further: List<Shift> {
+    every both: List<Shift> {
+      if further.size == count
+          and both.size == count
+          and every i in 0..count { both[i] == shifts[i] + further[i] } {
+        keeps_turnarounds(Network { ..network, flights: saved }, further)
+          == keeps_turnarounds(network, both)
+      }
+    }
+  }
 }
 
 // Returns the turns that the next round will take to be longer or shorter than they are. The saved
