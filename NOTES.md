@@ -1,14 +1,7 @@
 # Notes
 
 ## Open questions for the owner
-1. Do `earlier` and `later` limit a flight over all the rounds, or afresh in each? The ticket on `--save`
-   doesn't say. Copied unchanged, they'd let a flight that may move 10 minutes drift 10 more in every round,
-   against rule 1. So for now, a moved flight's are saved so as to allow the same clock times as before: 10
-   and 10 become 5 and 15 once it has moved 5 minutes earlier.
-2. Should flights.csv be able to say which day a flight is on? It has only clock times, so if a sequence's
-   first flight moves across midnight, the next round can take a `next_day` turn to be a day longer or
-   shorter. The same goes for a sequence that stretches to 24 hours. For now, the schedule is saved as
-   printed, and a warning on standard error names each such turn, to be put right in aircraft.csv.
+None.
 
 ## Rules that must always hold
 1. A fixed flight never moves, and no flight moves further than I allowed.
@@ -27,6 +20,7 @@
     moved. Nor does any stage gain less than that.
 11. The saved times are exactly those that were printed.
 12. A run that fails leaves the `--save` file as it was, and never half written.
+13. A round that starts from a saved schedule keeps every turnaround time that the first round had to keep.
 
 ## Other rules
 - A supplied schedule that already breaks a turnaround time or a runway limit is refused, with a list of

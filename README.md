@@ -62,8 +62,8 @@ minutes.
 
 `next_day` always means the day after. So a flight that leaves the evening before belongs at the end of
 the previous sequence. If a revised schedule takes a sequence's first flight back across midnight, move
-it there before you supply that schedule again, or it can be refused for a short turn. `--save` warns of
-this.
+it there before you type that schedule in, or its overnight turn will be misread. `--save` refuses such a
+schedule.
 
 ## How it chooses
 It tries moving flights a few steps, dragging along the same aircraft's other flights. It looks for the
@@ -142,9 +142,10 @@ This round ends with `Connecting passengers a day: 123 -> 193 (+70)`.
   error says why, and the exit code is 3.
 - A run that fails leaves FILE as it was, and never half written. The exception is a disk that fails just
   after FILE is replaced, and again as it's put back. Standard error then says that it may have been replaced.
-- The times have no dates. So if a sequence's first flight moves across midnight, or the sequence stretches
-  to 24 hours, the next round can take a turn to be a day longer or shorter than it is. A warning names each
-  such turn. Change aircraft.csv before you carry on, or that round may be refused, or leave the turn too short.
+- **A schedule isn't saved if the next round would misread a turn.** The times have no dates. So if a sequence's
+  first flight moves across midnight, a turn to or from another sequence can seem a day longer or shorter than it
+  is. So can a turn in a sequence that stretches to 24 hours. Standard error names each such turn, and the flights
+  to hold back: lower their `earlier` or `later`, and run again. Other moves across midnight are saved.
 
 Saving adds no noticeable time, even for 8,000 flights.
 
@@ -177,8 +178,7 @@ machine.
 
 ## What's proved and what's tested
 These rules are about the files and options as the program read them, and the plan before it's turned into
-text. Most of the reading, and the printing, are only tested. Nor do the rules reach from one round to the
-next: after a warning that a turn will be misread, the next round can leave that turn too short.
+text. Most of the reading, and the printing, are only tested.
 
 **Proved,** of the plan:
 - For a pair in demand.csv, a connection counts exactly when its wait is between its terminals' minimum
@@ -223,11 +223,13 @@ before it prints a plan:
   `--min-gain` more for each of its flights.
 - Neither total is lowered when seats are shared again to change the pairs less.
 
-Two more rules are checked in the same way, but end differently if they fail:
+Three more rules are checked in the same way, but end differently if they fail:
 - The revised schedule carries more than the supplied one could, however its seats were shared, and at least
   `--min-gain` more for each flight moved. If not, nothing moves. That's of the whole plan, and not of each move.
 - The schedule to be saved reads back as the same flights in the same order, each at the plan's times. If not,
   the program stops without saving.
+- A round that starts from the saved schedule, with the same aircraft.csv, has to keep exactly the turnaround
+  times that this one had to. If not, nothing is saved.
 
 **Only tested:**
 - The rest of the reading. That includes the times, seats, limits and demand, each pair's distances, that

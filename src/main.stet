@@ -8,7 +8,7 @@ import system
 import ./clock { Minutes }
 import ./input
 import ./network { FlightCount, Hub, Network, Passengers, Percent }
-import ./next_round { find_misread_turns, revise_flights }
+import ./next_round { Misread, revise_flights }
 import ./plan { Unflyable, make_plan }
 import ./report
 import ./sheet { BadInput, Sheet }
@@ -170,11 +170,16 @@ fn main() -> u8 {
 
   // This comes last, so that a run which fails in any other way leaves the file alone.
   if options.save is some(file) {
-    for turn in find_misread_turns(network, plan.shifts) {
-      _ = report_error(0, "warning: {report.describe_misread_turn(network, turn)}")
+    revised = revise_flights(files, network, plan.shifts) catch Misread { turns, causes } {
+      for turn in turns {
+        _ = report_error(3, report.describe_misread_turn(network, turn))
+      }
+
+      remedy = report.describe_remedy(network, causes)
+      return report_error(3, "the schedule wasn't saved: {remedy}")
     }
 
-    save_schedule(file.path(), revise_flights(files, network, plan.shifts)) catch e {
+    save_schedule(file.path(), revised) catch e {
       return report_error(3, "the schedule wasn't saved: {e}")
     }
   }

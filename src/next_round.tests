@@ -51,12 +51,18 @@ test "the planners' own cells are kept, whatever they hold" (heading: Text, one:
   expect csv.rows(revise(flights, [-5, 0]), ',') == rows
 }
 
+// Returns none if the schedule can be saved.
+fn misread_of(sample: Sample, shifts: [Shift]) -> Misread? {
+  _ = revise_flights(sample.files(), sample.network(), shifts) catch misread { return misread }
+  none
+}
+
 // F1 leaves at this time, and moves by this much.
 fn misread_turns(aircraft: Str, departs: Str, shift: Shift) -> Text {
   flights = "F1,BOM,DEL,{departs},02:00,90,T1,15,15\nF2,DEL,BOM,20:00,22:00,90,T1,0,0"
-  find_misread_turns(Sample { flights, aircraft }.network(), [shift, 0])
-    .map(turn => "F{turn.inbound + 1}-F{turn.outbound + 1}")
-    .join(", ")
+  misread = misread_of(Sample { flights, aircraft }, [shift, 0]) else return ""
+  if misread.causes != [:crosses_midnight(0)] { panic("F1 is the cause") }
+  misread.turns.map(turn => "F{turn.inbound + 1}-F{turn.outbound + 1}").join(", ")
 }
 
 test misread_turns {
@@ -71,7 +77,9 @@ test misread_turns {
 
 test "a sequence that stretches to 24 hours is misread" {
   flights = "F1,BOM,DEL,06:00,08:00,90,T1,15,15\nF2,DEL,SXR,05:50,07:00,90,T1,15,15"
-  network = Sample { flights, aircraft: "A,30,F1 F2," }.network()
-  expect find_misread_turns(network, [0, 5]).is_empty()
-  expect find_misread_turns(network, [-5, 5]).map(turn => (turn.inbound, turn.outbound)) == [(0, 1)]
+  sample = Sample { flights, aircraft: "A,30,F1 F2," }
+  expect misread_of(sample, [0, 5]) is none
+  misread = misread_of(sample, [-5, 5]) else panic("it's refused")
+  expect misread.turns.map(turn => (turn.inbound, turn.outbound)) == [(0, 1)]
+  expect misread.causes == [:stretches(0, 1)]
 }

@@ -3,6 +3,7 @@ import unicode
 import ./changes { Changes, MarketChange, better_connected, find_changes }
 import ./connections { find_routes }
 import ./network { Network, Shift }
+import ./next_round { Cause }
 import ./plan { Plan, total_passengers }
 import ./rules { Breach }
 import ./stops { Stop }
@@ -174,6 +175,19 @@ pub fn describe_open_ends(network: Network) -> List<Text> {
 
 pub fn describe_misread_turn(network: Network, turn: Turn) -> Text {
   between = "{network.flights[turn.inbound].number} and {network.flights[turn.outbound].number}"
-  "the saved times have no dates, so the next round will misread the turn between {between} "
-    + "unless aircraft.csv is changed"
+  "the saved times would have no dates, so the next round would misread the turn between {between}"
+}
+
+pub fn describe_remedy(network: Network, causes: [Cause]) -> Text {
+  flights = network.flights
+  aims = causes
+    .map(cause => match cause {
+      :crosses_midnight(first) => "{flights[first].number} can't cross midnight"
+      :stretches(first, last) => {
+        "{flights[last].number} always leaves less than 24 hours after {flights[first].number}"
+      }
+    })
+    .join(" and ")
+
+  "to get a plan that saves, lower `earlier` or `later` in flights.csv so that {aims}, and run again"
 }

@@ -23,9 +23,9 @@ def run(airline, options=Options(), *flags):
     return subprocess.run(command, text=True, capture_output=True)
 
 
-def read_report(result):
+def read_report(result, exit_code=0):
     """Returns the rows of each table, and then the summary."""
-    assert result.returncode == 0, result.stderr
+    assert result.returncode == exit_code, result.stderr
     *tables, summary = result.stdout.split("\n\n")
     return *([row.split() for row in table.splitlines()[2:]] for table in tables), summary
 

@@ -3,6 +3,7 @@
 import copy
 import csv
 import os
+import re
 import subprocess
 import sys
 
@@ -17,15 +18,17 @@ def read_saved():
 
 
 def plan_in_rounds(airline, rounds, *options):
-    """Returns the flights that moved in each round, and whether a misread turn cut the rounds short."""
+    """Returns the flights that moved in each round, and whether a refused save cut the rounds short."""
     for n, flight in enumerate(airline.flights):
         flight["Our remark"] = ["", 'The "early", bird', "two\nlines", " 007 "][n % 4]
     airline.write("in")
     names, moves, current = sorted(os.listdir("in")), [], copy.copy(airline)
     for _ in range(rounds):
         command = [os.environ["PROGRAM"], "in", "--hub", HUB, "--save", "in/flights.csv", *options]
+        had = read_saved()
         result = subprocess.run(command, text=True, capture_output=True)
-        printed, *_ = read_report(result)
+        is_refused = "would misread" in result.stderr
+        printed, *_ = read_report(result, exit_code=3 if is_refused else 0)
 
         # The model's times run on from round to round, so this checks the turns as they'll really be flown.
         flights = check_schedule(current, printed, step=5)
@@ -37,16 +40,16 @@ def plan_in_rounds(airline, rounds, *options):
         current.flights = flights
 
         saved = read_saved()
+        assert sorted(os.listdir("in")) == names
+        assert is_refused == changes_day(current), result.stderr
+        if is_refused:
+            assert saved == had and re.search(r"so that F\d+ ", result.stderr), result.stderr
+            return moves, True
         assert [(row["departs"], row["arrives"]) for row in saved] == [(row[3], row[4]) for row in printed]
         assert [list(row.items()) for row in saved] == [
             [(key, clock(value) if key in ("departs", "arrives") else str(value)) for key, value in flight.items()]
             for flight in flights
         ]
-        assert sorted(os.listdir("in")) == names
-        is_misread = "will misread" in result.stderr
-        assert is_misread == changes_day(current), result.stderr
-        if is_misread:
-            return moves, True
     return moves, False
 
 
@@ -65,8 +68,8 @@ results = [
     for seed in range(20)
 ]
 assert sum(sum(moves[1:]) > 0 for moves, _ in results) >= 10, f"too few later rounds moved a flight: {results}"
-assert any(is_misread for _, is_misread in results), "no sequence crossed midnight"
+assert any(is_refused for _, is_refused in results), "no sequence crossed midnight"
 
 # About the size of India's largest airline. Its first round moved 69 flights when this was written.
-moves, is_misread = plan_in_rounds(Airline(1, city_count=90, aircraft_count=400), 2)
-assert moves[0] > 50 and not is_misread, moves
+moves, is_refused = plan_in_rounds(Airline(1, city_count=90, aircraft_count=400), 2)
+assert moves[0] > 50 and not is_refused, moves
