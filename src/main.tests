@@ -160,6 +160,53 @@ test "a mistake in a file exits with 1" with scenarios {
   })
 }
 
+// HT1 would connect with HT3 if it left during BOM's curfew.
+fn before_the_curfew_ends() -> Sample {
+  Sample {
+    flights: """
+      HT1,BOM,DEL,06:00,08:10,60,T1,15,0
+      HT2,DEL,BOM,10:00,12:10,60,T1,0,0
+      HT3,DEL,SXR,08:45,10:15,60,T1,0,0
+      HT4,SXR,DEL,11:30,13:00,60,T1,0,0
+      """,
+    aircraft: "VT1,35,HT1 HT2,\nVT2,35,HT3 HT4,",
+    demand: "BOM,SXR,30",
+  }
+}
+
+fn write_curfew(source_above: Str, source: Str) {
+  write_file(
+    "in/runways.csv",
+    """
+      airport,movements,from,until,minutes,limit,source
+      DEL,arrivals,00:00,24:00,15,2,AAI
+      DEL,departures,00:00,24:00,15,1,{source_above}
+      BOM,departures,22:00,06:00,1,0,{source}
+
+      """,
+  )
+}
+
+test "ditto marks that would hide a curfew are refused" with scenarios {
+  stderr = "hubtime: runways.csv, line 3: a quoted cell begins here and seems to hold another row, "
+    + "so check for a ditto mark or a stray quote\n"
+  with_tool(before_the_curfew_ends(), () => {
+    write_curfew("\"", "\"")
+    expect run_command("in --hub DEL") == CommandResult { exit_code: 1, stderr }
+  })
+}
+
+test "a quoted ditto mark, and a remark of two lines, hide nothing" with scenarios {
+  with_tool(before_the_curfew_ends(), () => {
+    write_curfew(`""""`, "\"Night curfew, agreed\nwith AAI\"")
+    result = run_command("in --hub DEL")
+    expect result.exit_code == 0 and result.stdout.contains("06:00    08:10        0\n")
+    expect result.stdout.ends_with(
+      "Flights moved: 0 of 4\nConnecting passengers a day: 0 -> 0 (0)\n"
+    )
+  })
+}
+
 test "a schedule that can't be flown exits with 1" with scenarios {
   stderr = """
     hubtime: aircraft A needs 45 minutes between F1 and F2
