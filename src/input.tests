@@ -1,4 +1,4 @@
-import ./samples { Sample, refusal }
+import ./samples { Sample, refusal, with_file }
 
 fn flights_refusal(flights: Str) -> Text { refusal(Sample { flights }.files()) }
 
@@ -26,6 +26,36 @@ test "reads a file as a spreadsheet saves it" {
     + "DEL,SXR,F2,8:40,10:00,80,T1,0,0,\r\n"
   expect read_network(Files { ..Sample {}.files(), flights }, Sample {}.hub())
     == Sample {}.network()
+}
+
+// Adds a column as it would be typed by hand, with a ditto mark on each line whose bit is set.
+fn with_remarks(text: Str, position: Int, dittos: Int, line_end: Str) -> Text {
+  var typed = ""
+  for i, line in text.lines() {
+    var cells = line.split(',').map(cell => "{cell}")
+    cells.insert(min(position, cells.size), if (dittos >> i) & 1 == 1 { "\"" } else { "remark" })
+    typed += "{cells.join(",")}{line_end}"
+  }
+
+  typed
+}
+
+test "a column of the planners' own changes nothing that's read, unless the file is refused" {
+  sample = Sample {
+    runways: "DEL,both,00:00,24:00,15,2\nBOM,both,22:00,05:00,1,0\nSXR,both,20:00,06:00,1,0",
+    demand: "BOM,SXR,60\nBLR,SXR,50\nBOM,IXC,40",
+  }
+
+  (sheet, position, line_end) = (each(Sheet.all), each(0, 2, 9), each("\n", "\r\n"))
+  for dittos in 0..32 {
+    files = with_file(sample.files(), sheet, text => with_remarks(text, position, dittos, line_end))
+    network = read_network(files, sample.hub()) catch bad {
+      expect dittos > 0 and bad.sheet == sheet
+      continue
+    }
+
+    expect network == sample.network()
+  }
 }
 
 test flights_refusal {

@@ -3,6 +3,7 @@ import random
 import ./clock { ClockTime }
 import ./input { Files }
 import ./network { Hub, Movements, Network, Percent, RunwayLimit }
+import ./sheet { Sheet }
 
 // By default, one aircraft feeds another at DEL, but F1 lands 5 minutes too late for F2.
 pub data Sample {
@@ -31,6 +32,19 @@ pub fn Sample.hub(self) -> Hub { Hub { code: "DEL", max_wait: 180, max_detour: @
 
 pub fn Sample.network(self) -> Network {
   input.read_network(@files(), @hub()) catch bad { panic("{bad.describe()}") }
+}
+
+pub fn with_file(take files: Files, sheet: Sheet, change: fn(Str) -> Text) -> Files {
+  match sheet {
+    :flights => files.flights = change(files.flights)
+    :aircraft => files.aircraft = change(files.aircraft)
+    :runways => files.runways = change(files.runways)
+    :cities => files.cities = change(files.cities)
+    :demand => files.demand = change(files.demand)
+    :terminals => files.terminals = change(files.terminals)
+  }
+
+  files
 }
 
 // Returns the message with which the files are refused.
