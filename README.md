@@ -60,6 +60,10 @@ minutes.
 | demand.csv | from, to, passengers | How many people a day would travel through the hub, in that direction. |
 | cities.csv | city, latitude, longitude | Every city that a flight or the demand names. The degrees are for measuring detours. |
 
+A file is refused if a quoted cell holds a line break, and also at least as many commas as separate the
+file's headings. That's what two ditto marks (`"`) make of the rows between them, which would be lost. Write
+the words out, or type the mark as `""""`. Other quoted cells may hold commas and line breaks.
+
 `next_day` always means the day after. So a flight that leaves the evening before belongs at the end of
 the previous sequence. If a revised schedule takes a sequence's first flight back across midnight, move
 it there before you type that schedule in, or its overnight turn will be misread. `--save` refuses such a

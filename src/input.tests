@@ -58,6 +58,27 @@ test "a column of the planners' own changes nothing that's read, unless the file
   }
 }
 
+// The file has five headings, and so four commas between them. Returns the line that's refused.
+fn line_with_hidden_row(heading: Str, remarks: Str) -> Int? {
+  demand = "\nfrom,to,passengers,source,{heading}\nBLR,SXR,9,,\nBOM,SXR,60,{remarks}"
+  _ = read_network(Files { ..Sample {}.files(), demand }, Sample {}.hub()) catch bad {
+    return bad.line else panic("the line is named")
+  }
+
+  none
+}
+
+test line_with_hidden_row {
+  "note", "\"a,b,c,d\ne\","           => none
+  "note", "\"a,b,c,d,e,f\","          => none
+  "note", "\"a,b,c\nd\",\"a,b,c\nd\"" => none
+  "note", "\"a,b,c,d,\ne\","          => 4
+  "note", "\"a,b,c,d,\re\","          => 4
+  "note", "\"a\r\nb\",\",,,,\n\""     => 5
+  "\"\n,,,\"", ","                    => none
+  "\"\n,,,,\"", ","                   => 2
+}
+
 test flights_refusal {
   "6E 1,BOM,DEL,06:00,08:00,90,T1,0,0" => "flights.csv, line 2: flight 6E 1 has a space, which separates flights in aircraft.csv"
   "F1,BOM,DEL,06:00,08:00,90,,0,0"     => "flights.csv, line 2: flight F1 needs a terminal at DEL"

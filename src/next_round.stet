@@ -40,8 +40,11 @@ pub fn revise_flights(files: Files, network: Network, shifts: [Shift]) -> Text {
     fail Misread { turns, causes: find_causes(network, shifts, turns) }
   }
 
-  revised =
-    with_cells(files.flights, List.filled_by(moved.size, i => new_cells(moved[i], shifts[i])))
+  revised = with_cells(
+    :flights,
+    files.flights,
+    List.filled_by(moved.size, i => new_cells(moved[i], shifts[i])),
+  )
   hub = network.hub.code
   read_back = read_flights(revised, read_cities(files.cities, hub), hub) catch _ {
     panic("the revised flights can be read")

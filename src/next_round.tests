@@ -44,6 +44,12 @@ test "the planners' own cells are kept, whatever they hold" (heading: Text, one:
     [one, "F1", "BOM", "DEL", "06:00", "08:00", "90", "T1", "15", "15"],
     [two, "F2", "DEL", "SXR", "08:40", "10:00", "80", "T1", "0", "0"],
   ]
+
+  // A file is refused if a cell seems to hold another row.
+  if [heading, one, two].any(cell => (cell.has('\n') or cell.has('\r')) and cell.count(",") >= 9) {
+    return
+  }
+
   var flights = ""
   for row in rows { csv.add_exact_row(edit flights, row, ',') }
 

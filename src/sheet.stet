@@ -37,14 +37,14 @@ pub fn read_rows<T: csv.Csv + Owned>(
 ) -> List<Row<T>> {
   var rows = List<Row<T>>()
   {
-    var reader = new_reader(text)
+    var reader = new_reader(sheet, text)
     for name in csv.column_names<T>() {
       if not reader.names.has(name) and not optional_columns.has(name) {
         fail sheet.error("there's no column named {name}")
       }
     }
 
-    while next_row(edit reader) {
+    while next_row(sheet, edit reader) {
       cells =
         reader.decode<T>(csv.RecordOptions { trim_cells: true, allow_missing: optional_columns })
       rows.push(Row { sheet, line: reader.line, cells })
@@ -71,11 +71,11 @@ pub data Cell { column: Text, value: Text }
 
 // Returns a text that `read_rows` has accepted, with a list of new cells for each of its rows. All
 // the rest stays as it was written.
-pub fn with_cells(text: Str, rows: [List<Cell>]) -> Text {
+pub fn with_cells(sheet: Sheet, text: Str, rows: [List<Cell>]) -> Text {
   {
-    var reader = new_reader(text), changes = List<csv.Change>()
+    var reader = new_reader(sheet, text), changes = List<csv.Change>()
     for cells in rows {
-      if not next_row(edit reader) { panic("the text has each of the rows") }
+      if not next_row(sheet, edit reader) { panic("the text has each of the rows") }
       for cell in cells {
         column = reader.names.find(cell.column) else panic("the text has each of the columns")
         changes.push(:set(reader.row_number, column, cell.value))
@@ -88,17 +88,34 @@ pub fn with_cells(text: Str, rows: [List<Cell>]) -> Text {
   }
 }
 
-fn new_reader(text: Str) -> csv.Reader {
+fn new_reader(sheet: Sheet, text: Str) -> csv.Reader {
   var reader = csv.named_reader(text, ',')
+  refuse_hidden_rows(sheet, reader.line, reader.names)
   reader.rename_columns(name => name.trim().lower_ascii())
   reader
 }
 
 // Skips empty rows, which spreadsheets save as a line of commas.
-fn next_row(edit reader: csv.Reader) -> Bool {
+fn next_row(sheet: Sheet, edit reader: csv.Reader) -> Bool {
   while reader.next() {
+    refuse_hidden_rows(sheet, reader.line, reader.row)
     if not reader.row.all(cell => cell.is_blank()) { return true }
   }
 
   false
+}
+
+// In CSV, everything from one ditto mark to the next is a single cell, which takes in a whole row's
+// commas. There's one of these cells for each heading.
+fn refuse_hidden_rows(sheet: Sheet, first_line: Int, cells: [Text]) {
+  var line = first_line
+  for cell in cells {
+    if (cell.has('\n') or cell.has('\r')) and cell.count(",") >= cells.size - 1 {
+      message = "a quoted cell begins here and seems to hold another row, "
+        + "so check for a ditto mark or a stray quote"
+      fail BadInput { sheet, line, message }
+    }
+
+    line += cell.count("\n")
+  }
 }
