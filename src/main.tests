@@ -1118,6 +1118,17 @@ test "a schedule that can't be saved is still printed, and no folder is made" wi
   })
 }
 
+test "the schedule isn't saved over another input" with scenarios {
+  stderr = "hubtime: the schedule wasn't saved: in/./demand.csv is this run's demand.csv\n"
+  with_tool(before_the_curfew_ends(), () => {
+    stdout = run_command("in --hub DEL").stdout
+    expect stdout.ends_with("Flights moved: 1 of 4\nConnecting passengers a day: 0 -> 30 (+30)\n")
+    expect run_command("in --hub DEL --save in/./demand.csv")
+      == CommandResult { exit_code: 3, stdout, stderr }
+    expect scenarios.read_file("in/demand.csv") == before_the_curfew_ends().files().demand
+  })
+}
+
 test "saving changes nothing that's printed, and no other file" with scenarios {
   options = each("", "--stages --connections", "--max-moved 1", "--min-gain 20 --step 15")
   with_tool(with_more_cities(three_gains()), () => {
