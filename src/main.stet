@@ -52,7 +52,9 @@ fn read_files(folder: Path) -> input.Files {
   }
 }
 
-fn read_file(folder: Path, sheet: Sheet) -> Text { io.read_text("{folder}/{sheet.file_name}") }
+fn read_file(folder: Path, sheet: Sheet) -> Text { io.read_text(path_of(folder, sheet)) }
+
+fn path_of(folder: Path, sheet: Sheet) -> Path { "{folder}/{sheet.file_name}" }
 
 data Supplied { files: input.Files, network: Network }
 
@@ -136,6 +138,16 @@ fn main() -> u8 {
               and text == revised
           }
         }
+    }
+  }
+
+  // That file has been found to be none of the inputs, unless it's flights.csv.
+  claim before save_schedule(file, _) {
+    any load(given) returned _ {
+      every sheet: Sheet {
+        sheet == :flights
+          or io.is_same_file(file, path_of(given.folder.path(), sheet)) returned false
+      }
     }
   }
 
