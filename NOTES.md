@@ -21,6 +21,7 @@ None.
 11. The saved times are exactly those that were printed.
 12. A run that fails leaves the `--save` file as it was, and never half written.
 13. A round that starts from a saved schedule keeps every turnaround time that the first round had to keep.
+14. Saving never changes aircraft.csv, runways.csv, terminals.csv, demand.csv or cities.csv.
 
 ## Other rules
 - A supplied schedule that already breaks a turnaround time or a runway limit is refused, with a list of

@@ -142,6 +142,7 @@ This round ends with `Connecting passengers a day: 123 -> 193 (+70)`.
 - **A moved flight's `earlier` and `later` change with its times,** so that it can't drift further than you
   allowed over several rounds. HT101 may still leave from 05:45 to 06:15. To allow it more, edit them.
 - All times are written as 06:45. Everything else stays as it was written, including your own columns.
+- FILE may not be one of the other five files that were read, by any name or link. Another folder's are not protected.
 - If the schedule can't be saved, as when FILE's folder doesn't exist, the plan is still printed. Standard
   error says why, and the exit code is 3.
 - A run that fails leaves FILE as it was, and never half written. The exception is a disk that fails just

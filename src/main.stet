@@ -69,6 +69,23 @@ fn report_error(exit_code: u8, message: Str) -> u8 {
   io.report(exit_code, "hubtime: {system.unquoted_line(message)}")
 }
 
+data IsInput { sheet: Sheet }
+
+// Only flights.csv may be saved over.
+fn refuse_other_inputs(file: Path, folder: Path) {
+  claim if succeeds {
+    every sheet: Sheet {
+      sheet == :flights or io.is_same_file(file, path_of(folder, sheet)) returned false
+    }
+  }
+
+  for sheet in Sheet.all {
+    if sheet != :flights and io.is_same_file(file, path_of(folder, sheet)) {
+      fail IsInput { sheet }
+    }
+  }
+}
+
 // A failing disk can report an error after the file has been replaced, so that has to be undone.
 fn save_schedule(file: Path, text: Str) {
   claim if succeeds {
@@ -182,17 +199,23 @@ fn main() -> u8 {
 
   // This comes last, so that a run which fails in any other way leaves the file alone.
   if options.save is some(file) {
-    revised = revise_flights(files, network, plan.shifts) catch Misread { turns, causes } {
-      for turn in turns {
-        _ = report_error(3, report.describe_misread_turn(network, turn))
+    {
+      refuse_other_inputs(file.path(), options.folder.path())
+      save_schedule(file.path(), revise_flights(files, network, plan.shifts))
+    } catch e {
+      reason = match e {
+        IsInput(clash) => "{file.text()} is this run's {clash.sheet.file_name}"
+        Misread(misread) => {
+          for turn in misread.turns {
+            _ = report_error(3, report.describe_misread_turn(network, turn))
+          }
+
+          report.describe_remedy(network, misread.causes)
+        }
+        io.Error(error) => "{error}"
       }
 
-      remedy = report.describe_remedy(network, causes)
-      return report_error(3, "the schedule wasn't saved: {remedy}")
-    }
-
-    save_schedule(file.path(), revised) catch e {
-      return report_error(3, "the schedule wasn't saved: {e}")
+      return report_error(3, "the schedule wasn't saved: {reason}")
     }
   }
 
