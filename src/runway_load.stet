@@ -88,10 +88,26 @@ fn RunwayLoad.count(edit self, flight: Size, shift: Shift, change: Int) {
     edit counter = @counters[movement.counter]
     time = movement.planned.plus(shift)
     if not counter.limit.is_in_force(time) { continue }
-    for back in 0..counter.limit.minutes {
-      edit count = counter.in_span[time.plus(-back).since_midnight]
-      @crowded_spans += Int(count + change > counter.limit.limit) - Int(count > counter.limit.limit)
-      count += change
+
+    // Some of those spans may start before midnight.
+    end = time.since_midnight + 1
+    start = end - counter.limit.minutes
+    limit = counter.limit.limit
+    @crowded_spans += add_to_each(edit counter.in_span[max(start, 0)..end], change, limit)
+    if start < 0 {
+      @crowded_spans += add_to_each(edit counter.in_span[start + minutes_per_day..], change, limit)
     }
   }
+}
+
+// Returns how many more of the counts are then over the limit. A search spends much of its time
+// here.
+fn add_to_each(edit counts: [Int], change: Int, limit: Int) -> Int {
+  var crowded = 0
+  for edit count in counts {
+    crowded += Int(count + change > limit) - Int(count > limit)
+    count += change
+  }
+
+  crowded
 }
