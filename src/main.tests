@@ -745,6 +745,52 @@ test "the stages come after the connections, and change nothing else" with scena
   })
 }
 
+// F0's passengers miss F1 by five minutes. They only add to the total if F2's then take their
+// seats.
+fn crowded_feeders() -> Sample {
+  Sample {
+    flights: """
+      F0,BOM,DEL,06:00,08:00,70,T1,0,0
+      F1,DEL,IXL,08:40,10:40,30,T1,10,10
+      F2,BLR,DEL,05:00,07:00,80,T1,0,0
+      F3,DEL,SXR,09:00,11:00,50,T1,0,0
+      F4,DEL,ATQ,09:00,11:00,60,T1,0,0
+      F5,DEL,ATQ,09:00,11:00,70,T1,0,0
+      """,
+    aircraft: List.filled_by(6, i => "VT{i + 1},35,F{i},").join("\n"),
+    cities: Sample {}.cities + "\nIXL,34.14,77.55",
+    demand: "BOM,SXR,50\nBOM,ATQ,40\nBOM,IXL,30\nBLR,SXR,60\nBLR,ATQ,40",
+  }
+}
+
+test "a move is made whose gain needs the seats to be shared anew" with scenarios {
+  stdout = """
+    Revised schedule
+    Flight  From  To   Departs  Arrives  Shift
+    F0      BOM   DEL  06:00    08:00    fixed
+    F1      DEL   IXL  08:45    10:45       +5
+    F2      BLR   DEL  05:00    07:00    fixed
+    F3      DEL   SXR  09:00    11:00    fixed
+    F4      DEL   ATQ  09:00    11:00    fixed
+    F5      DEL   ATQ  09:00    11:00    fixed
+
+    City pairs that gain a connection
+    From  To   Connections  Passengers  Demand
+    BOM   IXL       0 -> 1     0 -> 20      30
+
+    City pairs that lose a connection
+    None
+
+    Other city pairs whose passengers change
+    None
+
+    Flights moved: 1 of 6
+    Connecting passengers a day: 130 -> 150 (+20)
+
+    """
+  expect_report(crowded_feeders(), stdout)
+}
+
 test "a weak move is left out, and one that gains just enough is made" with scenarios {
   expect_report(
     three_gains(),

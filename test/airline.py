@@ -115,6 +115,20 @@ class DenseAirline(Airline):
         return HUB if HUB not in excluded and self.rng.random() < 0.4 else super().pick_city(*excluded)
 
 
+class SpokeAirline(Airline):
+    """Every flight uses the hub, and most are fixed."""
+
+    def __init__(self, seed, city_count, aircraft_count):
+        super().__init__(seed, city_count, aircraft_count)
+        rng = random.Random(1)
+        for flight in self.flights:
+            if rng.random() > 0.3:
+                flight["earlier"] = flight["later"] = 0
+
+    def pick_city(self, *excluded):
+        return super().pick_city(*excluded) if HUB in excluded else HUB
+
+
 class SlotAirline(Airline):
     """It has no room at the hub beyond the five-minute slots that it holds, each with a limit of its own."""
 
