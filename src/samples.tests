@@ -101,13 +101,37 @@ pub fn tight_bank(aircraft_count: Int, seed: u64) -> Network {
     (flight.earlier, flight.later) = (10 * rng.below(3), 10 * rng.below(3))
   }
 
+  limit_to_busiest(edit network, Movements.all[rng.below(3)], 10 * rng.between(1, 2))
+  network
+}
+
+// Seats are so scarce that a gain often takes a long chain of exchanges, and few flights may move.
+// The hub has no room for more departures in any 10 minutes than it has in its busiest.
+pub fn crowded_hub(flight_count: Int, seed: u64) -> Network {
+  var rng = random.new(seed), network = busy_hub(flight_count, seed)
+  network.hub.max_wait = 120
+  for edit flight in network.flights {
+    minutes = 10 * rng.below(6)
+    (flight.departs, flight.arrives) = (flight.departs.plus(minutes), flight.arrives.plus(minutes))
+    if rng.below(3) == 0 { (flight.earlier, flight.later) = (20, 20) }
+  }
+
+  for edit market in network.markets {
+    market.demand = rng.below(2) * rng.below(2400 / flight_count)
+  }
+
+  limit_to_busiest(edit network, :departures, 10)
+  network
+}
+
+fn limit_to_busiest(edit network: Network, movements: Movements, minutes: Int) {
   midnight = ClockTime { since_midnight: 0 }
   var limit = RunwayLimit {
     airport: "DEL",
-    movements: Movements.all[rng.below(3)],
+    movements,
     from: midnight,
     until: midnight,
-    minutes: 10 * rng.between(1, 2),
+    minutes,
     limit: 0,
   }
 
@@ -117,7 +141,6 @@ pub fn tight_bank(aircraft_count: Int, seed: u64) -> Network {
   }
 
   network.runway_limits.push(limit)
-  network
 }
 
 // Few pairs have demand, so that a flight's passengers can't easily be replaced.

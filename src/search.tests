@@ -1,7 +1,9 @@
+import ./ceiling { passenger_ceiling }
 import ./clock { ClockTime }
 import ./network { Movements, RunwayLimit }
+import ./plan { make_plan }
 import ./rules { find_breaches }
-import ./samples { Sample, movable_hub }
+import ./samples { Sample, crowded_hub, movable_hub, tight_bank }
 import ./seating { count_passengers }
 import ./timetable { Timetable }
 
@@ -174,6 +176,36 @@ test "no trade of two slots is left that would carry more, or as many with less 
   for traded in all_trades(network, network.runway_limits[0], shifts) {
     score = fresh_score(network, traded) else continue
     expect not score.beats(proposed)
+  }
+}
+
+// Returns each schedule in which one flight has moved, and dragged any others that it had to.
+fn all_moves(network: Network, shifts: [Shift]) -> List<List<Shift>> {
+  var schedules = List<List<Shift>>(), timetable = Timetable(network, 10)
+  for flight, shift in shifts { _ = timetable.drag(network, flight, shift) }
+  timetable.keep()
+  for at, flight in network.flights {
+    for shift in -Int(flight.earlier)..=flight.later by 10 {
+      if shift != shifts[at] and timetable.drag(network, at, shift) {
+        schedules.push(timetable.shifts)
+      }
+
+      timetable.undo()
+    }
+  }
+
+  schedules
+}
+
+test "no single move or trade is left that's certain to carry more" {
+  seed = u64(each(0..40))
+  network = if each(true, false) { crowded_hub(48, seed) } else { tight_bank(8, seed) }
+  shifts = make_plan(network, 10).shifts
+  most = passenger_ceiling(network, shifts)
+  for changed in all_moves(network, shifts)
+      + all_trades(network, network.runway_limits[0], shifts) {
+    score = fresh_score(network, changed) else continue
+    expect score.passengers <= most
   }
 }
 
