@@ -78,7 +78,12 @@ moves turn out to carry nobody extra, though it can miss a few.
 It also tries trading slots between any two flights that count toward the same runway limit, at any
 airport. Each takes the other's time on the runway, and drags its aircraft's other flights as usual. A
 trade is between two flights: it doesn't look for rings of three or more that all have to move at once.
-At a very large hub, trades are judged by a quicker count, which can miss a small gain.
+
+On up to 500 flights, a plan with no cap or least gain leaves no single move, with the flights that it drags, and
+no trade, that's certain to carry more. A gain is certain if the count beats the most that the plan could carry,
+however its seats were shared. On more than 500 flights, moves and trades are judged only by quicker counts. Those
+can miss all of a gain that needs many other passengers to change flights, which can be a few dozen passengers for
+one move. The program can then even say that nothing should move.
 
 Sharing seats among connections is a heuristic too. A count is nearly always the best possible, but on a
 large airline it can be a few passengers low, and a gain can then be off by that many.

@@ -29,6 +29,20 @@ fn Score.rank(self) -> (Int, i128, Int, Int) {
   (-@over_cap, @passengers - @charge, @passengers, -@minutes_moved)
 }
 
+// Returns how many passengers it would take, or none if no number would do.
+pub fn Score.passengers_to_beat(self, other: Score) -> Int? {
+  if @over_cap != other.over_cap {
+    return if @over_cap < other.over_cap { 0 } else { none }
+  }
+
+  level = try Int.of(max(other.passengers - other.charge + @charge, 0))
+  if (Score { ..self, passengers: level }).beats(other) { level } else { level.checked_add(1) }
+}
+
+// What some moves would do. The routes are positions, in order, and the score has today's
+// passengers.
+pub data Preview { opened: List<Size>, closed: List<Size>, score: Score }
+
 // What came of an attempt. It's `too_far` if a flight would have to move further than it may.
 pub type Outcome = kept | turned_down | runway_full | too_far
 
@@ -65,6 +79,9 @@ pub fn Draft.recount(edit self) { @seating = Seating(@network, @routes, @timetab
 pub fn Draft.fresh_prices(self) -> List<F64> {
   relax(@network, @bookings_for(@timetable.shifts).map(booking => booking.route)).prices
 }
+
+// Returns the prices with which it was last counted afresh, which takes no time.
+pub fn Draft.counted_prices(self) -> List<F64> { @seating.prices }
 
 // A quicker way to raise the running count, given the prices of a similar schedule. Returns its
 // own.
@@ -140,6 +157,48 @@ pub fn Draft.attempt(
   }
 
   outcome
+}
+
+// Returns none if the moves can't be flown together.
+pub fn Draft.preview(edit self, moves: [Move]) -> Preview? {
+  proved require every move in moves { is_whole_steps(move.shift, @timetable.step) }
+  claim @timetable.step == old @timetable.step
+
+  var preview: Preview? = none
+  if moves.all(move => @timetable.drag(@network, move.flight, move.shift))
+      and @timetable.fits_runways() {
+    var toggled = List<Size>()
+    for change in @timetable.changes {
+      for at in @routes_by_flight[change.flight] {
+        if @routes[at].connects(@network, @timetable.shifts) != @seating.is_open[at] {
+          toggled.push(at)
+        }
+      }
+    }
+
+    toggled.sort()
+    toggled.dedup()
+    preview = Preview {
+      opened: toggled.filter(at => not @seating.is_open[at]),
+      closed: toggled.filter(at => @seating.is_open[at]),
+      score: @score(),
+    }
+  }
+
+  @timetable.undo()
+  preview
+}
+
+// Returns each route that would then connect, with the passengers that it has now.
+pub fn Draft.bookings_after(self, preview: Preview) -> List<Booking> {
+  var is_open = copy @seating.is_open, bookings = List<Booking>()
+  for at in preview.opened { is_open[at] = true }
+  for at in preview.closed { is_open[at] = false }
+  for at, booking in @seating.ledger.bookings {
+    if is_open[at] { bookings.push(booking) }
+  }
+
+  bookings
 }
 
 // Opens and closes the routes of the flights that have just moved.

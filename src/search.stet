@@ -6,6 +6,7 @@ import ./clock { minutes_per_day }
 import ./connections { Route }
 import ./draft { Draft, Outcome, Score }
 import ./network { Flight, Network, Shift }
+import ./scales { after_best_change }
 import ./terms { Terms }
 import ./timetable { Move, Step, is_whole_steps }
 
@@ -40,7 +41,60 @@ pub fn propose_shifts(network: Network, step: Step) -> List<Shift> {
   }
 
   polish(edit best)
+  make_sure(edit best, Terms {})
   best.timetable.shifts
+}
+
+// The owner needs to be sure of this many flights. Weighing every move of many more can take longer
+// than the whole search.
+const max_flights_to_be_sure = 500
+
+// Leaves no single move or trade that's certain to make the draft better, and none that would be
+// better than the whole draft if it were made to the supplied schedule.
+fn make_sure(edit draft: Draft, terms: Terms) {
+  claim draft.timetable.step == old draft.timetable.step
+
+  if draft.network.flights.size > max_flights_to_be_sure { return }
+  make_certain_gains(edit draft)
+  var supplied = Draft(draft.network, draft.timetable.step, terms)
+  draft = after_best_change(edit supplied, moves_and_trades(supplied), draft.score()) else return
+  make_certain_gains(edit draft)
+}
+
+fn make_certain_gains(edit draft: Draft) {
+  claim draft.timetable.step == old draft.timetable.step
+
+  loop {
+    draft.recount()
+    before = draft.score()
+    while after_best_change(edit draft, moves_and_trades(draft)) is some(changed) {
+      draft = changed
+    }
+
+    if draft.score() == before { return }
+
+    // Those gains can leave earlier moves needless, and putting them back can make room for more.
+    sure = copy draft.timetable.shifts
+    polish(edit draft)
+    if draft.timetable.shifts == sure { return }
+  }
+}
+
+fn moves_and_trades(draft: Draft) -> List<List<Move>> {
+  claim every moves in result {
+    every move in moves { is_whole_steps(move.shift, draft.timetable.step) }
+  }
+
+  var changes = List<List<Move>>()
+  for flight in 0..draft.network.flights.size {
+    for shift in allowed_shifts(draft.network.flights[flight], draft.timetable.step) {
+      if shift != draft.timetable.shifts[flight] { changes.push([Move { flight, shift }]) }
+    }
+
+    for (move, counter) in find_trades(draft, flight) { changes.push([move, counter]) }
+  }
+
+  changes
 }
 
 // The running count can miss a trade's gain, and by it a move can seem to carry passengers who

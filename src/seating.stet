@@ -16,6 +16,7 @@ import ./relaxation { limits_of, relax }
 pub type Seating {
   pub readonly ledger: Ledger,
   pub readonly is_open: List<Bool>,
+  pub readonly prices: List<F64> = [],  // The relaxation's, for the routes that it began with.
   open_by_flight: List<List<Size>>,
   open_by_market: List<List<Size>>,
   // The routes that were opened or closed since the last `keep` or `undo`.
@@ -141,8 +142,9 @@ fn Seating.loaded_rival(self, rivals: [Size], at: Size) -> Size? {
 
 // Opens these routes together, and shares out the seats among them. It can't be undone.
 fn Seating.open_all(edit self, network: Network, positions: [Size]) {
-  shares = relax(network, positions.map(at => @ledger.bookings[at].route)).passengers
-  for at in book_shares(edit @ledger, positions, shares) { @open(at) }
+  relaxed = relax(network, positions.map(at => @ledger.bookings[at].route))
+  @prices = relaxed.prices
+  for at in book_shares(edit @ledger, positions, relaxed.passengers) { @open(at) }
   @settle()
   @follow_chains(network)
   @keep()
