@@ -788,7 +788,7 @@ test "a move is made whose gain needs the seats to be shared anew" with scenario
     Connecting passengers a day: 130 -> 150 (+20)
 
     """
-  expect_report(crowded_feeders(), stdout)
+  expect_report(crowded_feeders(), stdout, each("", "--max-moved 1"))
 }
 
 test "a weak move is left out, and one that gains just enough is made" with scenarios {
