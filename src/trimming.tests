@@ -1,6 +1,7 @@
+import ./ceiling { passenger_ceiling }
 import ./plan { make_plan, total_passengers }
 import ./rules { find_breaches }
-import ./samples { movable_hub, tight_bank }
+import ./samples { crowded_hub, movable_hub, tight_bank }
 import ./seating { count_passengers }
 
 data Outcome { passengers: Int, moved: Int, minutes: Int }
@@ -41,6 +42,26 @@ test "in small banks, the plan is the best there is within the terms" {
     best = outcomes.filter(each => each.moved <= cap).map(each => merit(each, min_gain)).max()
     expect merit(outcome_of(plan.shifts, total_passengers(plan.after)), min_gain) == best
   }
+}
+
+test "with a cap of 1, the plan is the single move with the greatest certain gain" {
+  seed = u64(each(0..10))
+  network = if each(true, false) { crowded_hub(80, seed) } else { tight_bank(14, seed) }
+  most = passenger_ceiling(network, network.no_shifts())
+  var certain = List<Outcome>()
+  for at, flight in network.flights {
+    for shift in -Int(flight.earlier)..=flight.later by 10 {
+      var shifts = network.no_shifts()
+      shifts[at] = shift
+      if shift == 0 or not find_breaches(network, shifts).is_empty() { continue }
+      passengers = total_passengers(count_passengers(network, shifts))
+      if passengers > most { certain.push(outcome_of(shifts, passengers)) }
+    }
+  }
+
+  plan = make_plan(network, 10, Terms { max_moved: 1 })
+  made = outcome_of(plan.shifts, total_passengers(plan.after))
+  expect (if made.moved == 0 { none } else { made }) == certain.max_by(each => merit(each, 0))
 }
 
 test "a weak move doesn't ride on a strong one" {
