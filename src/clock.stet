@@ -36,5 +36,6 @@ pub fn ClockTime.plus(self, minutes: Int) -> ClockTime {
 pub fn ClockTime.until(self, later: ClockTime) -> Minutes {
   claim @plus(result) == later
 
-  (later.since_midnight - @since_midnight).floor_mod(minutes_per_day)
+  minutes = later.since_midnight - @since_midnight
+  if minutes < 0 { minutes + minutes_per_day } else { minutes }
 }

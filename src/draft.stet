@@ -1,8 +1,9 @@
 // A timetable together with the passengers it carries. A move updates only what it touches.
+import random
 import ./connections { Route, find_routes }
 import ./ledger { Booking }
 import ./network { Network, Shift }
-import ./relaxation { relax, relax_near }
+import ./relaxation { relax, relax_near, surplus_of }
 import ./seating { Seating }
 import ./slots { Slots }
 import ./terms { Terms }
@@ -115,6 +116,16 @@ pub fn Draft.moves_to_restore(edit self, flight: Size) -> List<Move> {
   @timetable.moves_to_restore(@network, flight)
 }
 
+pub fn Draft.with_room_made(edit self, moves: [Move], edit rng: random.Rng) -> List<Move>? {
+  proved require every move in moves { is_whole_steps(move.shift, @timetable.step) }
+  claim @timetable.step == old @timetable.step
+  claim if result is some(all) {
+    every move in all { is_whole_steps(move.shift, @timetable.step) }
+  }
+
+  @timetable.with_room_made(@network, moves, edit rng)
+}
+
 pub fn Draft.groups_with(
   edit self,
   plan: [Shift],
@@ -127,12 +138,14 @@ pub fn Draft.groups_with(
 }
 
 // Makes the moves together, and keeps them if they can be flown and `accept` likes the new score.
-// Following chains makes that score more exact, but takes a look at the whole hub.
+// Following chains makes that score more exact, but takes a look at the whole hub. Given the prices
+// of a similar schedule, it takes that look only if they show that it could matter.
 pub fn Draft.attempt(
   edit self,
   moves: [Move],
   accept: fn(Score) -> Bool,
   follows_chains: Bool = false,
+  prices: [F64]? = none,
 ) -> Outcome {
   proved require every move in moves { is_whole_steps(move.shift, @timetable.step) }
   claim @timetable.step == old @timetable.step
@@ -143,8 +156,12 @@ pub fn Draft.attempt(
   } else if not @timetable.fits_runways() {
     :runway_full
   } else {
+    before = @seating.ledger.total
     @reseat()
-    if follows_chains { @seating.follow_chains(@network) }
+    if follows_chains or (prices is some(known) and @is_count_in_doubt(before, known, accept)) {
+      @seating.follow_chains(@network)
+    }
+
     if accept(@score()) { :kept } else { :turned_down }
   }
 
@@ -157,6 +174,24 @@ pub fn Draft.attempt(
   }
 
   outcome
+}
+
+// Whether the moves may carry more than the running count shows, and may be kept. Their new routes
+// can only add their surplus to the passengers that there were before.
+fn Draft.is_count_in_doubt(self, before: Int, prices: [F64], accept: fn(Score) -> Bool) -> Bool {
+  var surplus = 0.0
+  for at in @seating.toggled {
+    if @seating.is_open[at] { surplus += surplus_of(@network, @routes[at], prices) }
+  }
+
+  score = @score()
+  hoped = Score {
+    ..score,
+    passengers: before + surplus.to_int_clamped(0, Int.max_value() - before),
+  }
+
+  hoped.passengers > score.passengers
+    and (accept(score) or (hoped.passengers > before and accept(hoped)))
 }
 
 // Returns none if the moves can't be flown together.

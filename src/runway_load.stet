@@ -3,14 +3,22 @@ import ./clock { ClockTime, minutes_per_day }
 import ./network { Network, RunwayLimit, Shift }
 
 // `in_span` has the number of movements in the span that starts at each minute of the day.
-data Counter { limit: RunwayLimit, in_span: List<Int> }
+data Counter {
+  limit: RunwayLimit,
+  in_span: List<Int>,
+  crowded_spans: Int = 0,
+  users: List<User> = [],
+}
+
+// A flight that can reach a limit's hours.
+data User { flight: Size, planned: ClockTime }
 
 data Movement { counter: Size, planned: ClockTime }
 
 pub type RunwayLoad {
   counters: List<Counter>,
   movements_by_flight: List<List<Movement>>,
-  crowded_spans: Int = 0,
+  pub readonly crowded_spans: Int = 0,
 }
 
 // Begins with every flight at its supplied time.
@@ -35,6 +43,7 @@ pub fn RunwayLoad.new(network: Network) -> RunwayLoad {
       }
 
       load.movements_by_flight[i].push(Movement { counter, planned })
+      load.counters[counter].users.push(User { flight: i, planned })
     }
 
     load.count(i, 0, 1)
@@ -47,16 +56,34 @@ pub fn RunwayLoad.is_within_limits(self) -> Bool { @crowded_spans == 0 }
 
 // Whether the flight, which has this shift, is in a span that has too many movements.
 pub fn RunwayLoad.is_crowded(self, flight: Size, shift: Shift) -> Bool {
+  @crowded_span(flight, shift) is not none
+}
+
+// Returns the flights in such a span, including this one, or no flights if it isn't in any.
+pub fn RunwayLoad.crowd_around(self, flight: Size, shifts: [Shift]) -> List<Size> {
+  (at, start) = @crowded_span(flight, shifts[flight]) else return []
+  limit = @counters[at].limit
+  @counters[at].users.filter_map(user => {
+    time = user.planned.plus(shifts[user.flight])
+    if start.until(time) < limit.minutes and limit.is_in_force(time) { user.flight } else { none }
+  })
+}
+
+// Returns the position of its counter, and its start.
+fn RunwayLoad.crowded_span(self, flight: Size, shift: Shift) -> (Size, ClockTime)? {
   for movement in @movements_by_flight[flight] {
     counter = @counters[movement.counter]
     time = movement.planned.plus(shift)
-    if not counter.limit.is_in_force(time) { continue }
+    if counter.crowded_spans == 0 or not counter.limit.is_in_force(time) { continue }
     for back in 0..counter.limit.minutes {
-      if counter.in_span[time.plus(-back).since_midnight] > counter.limit.limit { return true }
+      start = time.plus(-back)
+      if counter.in_span[start.since_midnight] > counter.limit.limit {
+        return (movement.counter, start)
+      }
     }
   }
 
-  false
+  none
 }
 
 // Counts the spans with too many movements that the flight would leave, if its shift changed.
@@ -93,10 +120,13 @@ fn RunwayLoad.count(edit self, flight: Size, shift: Shift, change: Int) {
     end = time.since_midnight + 1
     start = end - counter.limit.minutes
     limit = counter.limit.limit
-    @crowded_spans += add_to_each(edit counter.in_span[max(start, 0)..end], change, limit)
+    var crowded = add_to_each(edit counter.in_span[max(start, 0)..end], change, limit)
     if start < 0 {
-      @crowded_spans += add_to_each(edit counter.in_span[start + minutes_per_day..], change, limit)
+      crowded += add_to_each(edit counter.in_span[start + minutes_per_day..], change, limit)
     }
+
+    counter.crowded_spans += crowded
+    @crowded_spans += crowded
   }
 }
 

@@ -5,10 +5,11 @@ import random
 import ./clock { minutes_per_day }
 import ./connections { Route }
 import ./draft { Draft, Outcome, Score }
-import ./network { Flight, Network, Shift }
+import ./network { Network, Shift }
+import ./relaxation { surplus_of }
 import ./scales { after_best_change }
 import ./terms { Terms }
-import ./timetable { Move, Step, is_whole_steps }
+import ./timetable { Move, Step, allowed_shifts, is_whole_steps }
 
 // Searching again with trades doubles the time. Unless the hub is small, that only pays if runways
 // had no room for this fraction of annealing's moves. Otherwise, trades are left to `polish`.
@@ -38,6 +39,12 @@ pub fn propose_shifts(network: Network, step: Step) -> List<Shift> {
     _ = anneal(edit traded, makes_trades: true)
     climb(edit traded, makes_trades: true)
     if traded.score().beats(best.score()) { best = traded }
+
+    // A search within a cap finds rings, but there's no such search if this plan fits the cap.
+    if is_thorough(network) {
+      runs = affordable_runs(edit best)
+      anneal_in_runs(edit best, copy best.timetable.shifts, runs)
+    }
   }
 
   polish(edit best)
@@ -45,16 +52,16 @@ pub fn propose_shifts(network: Network, step: Step) -> List<Shift> {
   best.timetable.shifts
 }
 
-// The owner needs to be sure of this many flights. Weighing every move of many more can take longer
-// than the whole search.
-const max_flights_to_be_sure = 500
+// The owner needs the slower, surer searches on up to this many flights. On many more, they'd take
+// longer than all the rest.
+fn is_thorough(network: Network) -> Bool { network.flights.size <= 500 }
 
 // Leaves no single move or trade that's certain to make the draft better, and none that would be
 // better than the whole draft if it were made to the supplied schedule.
 fn make_sure(edit draft: Draft, terms: Terms) {
   claim draft.timetable.step == old draft.timetable.step
 
-  if draft.network.flights.size > max_flights_to_be_sure { return }
+  if not is_thorough(draft.network) { return }
   make_certain_gains(edit draft)
   var supplied = Draft(draft.network, draft.timetable.step, terms)
   draft = after_best_change(edit supplied, moves_and_trades(supplied), draft.score()) else return
@@ -195,7 +202,12 @@ fn Movers.draw(self, edit rng: random.Rng) -> Move {
   claim is_whole_steps(result.shift, @step)
 
   flights = if rng.below(4) == 0 { @movable } else { @at_hub }
-  flight = flights[rng.below(flights.size)]
+  @draw_for(flights[rng.below(flights.size)], edit rng)
+}
+
+fn Movers.draw_for(self, flight: Size, edit rng: random.Rng) -> Move {
+  claim is_whole_steps(result.shift, @step)
+
   Move { flight, shift: @choices[flight][rng.below(@choices[flight].size)] }
 }
 
@@ -206,14 +218,15 @@ fn attempt_or_trade(
   moves: [Move],
   makes_trades: Bool,
   accept: fn(Score) -> Bool,
+  prices: [F64]? = none,
 ) -> Outcome {
   proved require every move in moves { is_whole_steps(move.shift, draft.timetable.step) }
   claim draft.timetable.step == old draft.timetable.step
 
-  outcome = draft.attempt(moves, accept)
+  outcome = draft.attempt(moves, accept, prices: prices)
   if outcome is :runway_full and makes_trades {
     for counter in draft.counter_moves(moves[moves.size - 1]) {
-      if draft.attempt(moves + [counter], accept) is :kept { break }
+      if draft.attempt(moves + [counter], accept, prices: prices) is :kept { break }
     }
   }
 
@@ -349,11 +362,4 @@ fn keep_if_better(edit draft: Draft, moves: [Move], follows_chains: Bool = false
 
   before = draft.score()
   _ = draft.attempt(moves, score => score.beats(before), follows_chains)
-}
-
-fn allowed_shifts(flight: Flight, step: Step) -> List<Int> {
-  claim every shift in result { is_whole_steps(shift, step) }
-
-  steps_earlier = flight.earlier / step
-  List.filled_by(steps_earlier + flight.later / step + 1, i => (i - steps_earlier) * step)
 }

@@ -20,7 +20,7 @@ pub type Seating {
   open_by_flight: List<List<Size>>,
   open_by_market: List<List<Size>>,
   // The routes that were opened or closed since the last `keep` or `undo`.
-  toggled: List<Size> = [],
+  pub readonly toggled: List<Size> = [],
 }
 
 // Begins with the routes open that connect after these shifts, and the seats shared among them.

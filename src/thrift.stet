@@ -4,12 +4,13 @@ part of search
 
 // These were tuned on made-up airlines.
 const tries_per_flight_in_a_run = 250
-const recounts_per_run = 20
+const max_recounts_per_run = 20
+const min_tries_per_recount = 5000
 
 // Each run begins at this fraction of the usual temperature. The first two are cool, to keep most
 // of the plan that they start from. Only a small hub can afford the rest.
-const warmths = [0.4, 0.4, 1.0, 1.0, 1.0, 1.0]
-const tries_for_extra_runs = 20_000
+const warmths = [0.4, 0.4, 1.0, 1.0, 2.0, 2.0, 1.0, 1.0]
+const routes_for_all_runs = 3600
 
 // A second run, or weighing each move, would take too long on a hub with more routes than this.
 const max_routes_for_full_effort = 10_000
@@ -32,29 +33,66 @@ pub fn propose_within(
 
   var best = Draft(network, step, terms)
   go_to(edit best, start)
+
+  // If two flights can't move, `make_sure` tries every plan.
+  if terms.flights_over_cap(2) == 0 or not is_thorough(network) {
+    is_very_large = best.routes.size > max_routes_for_full_effort
+    runs = if is_very_large { 1 } else { max(affordable_runs(edit best), 2) }
+    anneal_in_runs(edit best, beyond, runs)
+    polish(edit best)
+    if terms.min_gain > 0 and not is_very_large { restore_weak_moves(edit best) }
+  }
+
+  make_sure(edit best, terms)
+  best.timetable.shifts
+}
+
+// Where the hub's runways seldom have room, good moves are hard to come by, but tries are quick.
+fn affordable_runs(edit draft: Draft) -> Size {
+  claim draft.timetable.step == old draft.timetable.step
+
+  runs = min(routes_for_all_runs / max(draft.routes.size, 1), warmths.size)
+  if is_thorough(draft.network) and is_held_to_slots(edit draft) { 2 * runs } else { runs }
+}
+
+fn is_held_to_slots(edit draft: Draft) -> Bool {
+  claim draft.timetable.step == old draft.timetable.step
+
+  movers = Movers(draft)
+  var with_room = 0, without = 0
+  for flight in movers.at_hub {
+    for shift in movers.choices[flight] {
+      if shift == draft.timetable.shifts[flight] { continue }
+      outcome = draft.attempt([Move { flight, shift }], _ => false)
+      with_room += Int(outcome is :turned_down)
+      without += Int(outcome is :runway_full)
+    }
+  }
+
+  without > 9 * with_room
+}
+
+// The runs take turns to start from the best draft so far and from `beyond`.
+fn anneal_in_runs(edit best: Draft, beyond: [Shift], runs: Size) {
+  proved require every shift in beyond { is_whole_steps(shift, best.timetable.step) }
+  claim best.timetable.step == old best.timetable.step
+
+  movers = Movers(best)
+  if movers.at_hub.is_empty() or runs == 0 { return }
   var prices = best.fresh_prices()
   prices = best.reshare(prices, 1e-4)
   climb(edit best)
 
-  movers = Movers(best)
-  if movers.at_hub.is_empty() { return start }
   var rng = random.new(1)  // The seed is fixed, so that the same files always give the same plan.
   tries = tries_per_flight_in_a_run * movers.at_hub.size
-  is_very_large = best.routes.size > max_routes_for_full_effort
-  runs = if is_very_large { 1 } else { max(tries_for_extra_runs / tries, 2) }
-  for run, warmth in warmths.first_items(runs) {
+  for run in 0..runs {
     var draft = copy best
     if run % 2 == 1 { go_to(edit draft, beyond) }
-    anneal_within(edit draft, movers, tries, warmth, edit prices, edit rng)
+    anneal_within(edit draft, movers, tries, warmths[run % warmths.size], edit prices, edit rng)
     climb(edit draft)
     prices = draft.reshare(prices, 1e-4)
     if draft.score().beats(best.score()) { best = draft }
   }
-
-  polish(edit best)
-  if terms.min_gain > 0 and not is_very_large { restore_weak_moves(edit best) }
-
-  best.timetable.shifts
 }
 
 // Even following chains, a move can seem to carry passengers who would have had room without it. So
@@ -97,10 +135,12 @@ fn anneal_within(
   claim draft.timetable.step == old draft.timetable.step
 
   typical = typical_route_capacity(draft)
+  is_guided = is_thorough(draft.network)
+  tries_per_recount = max(tries / max_recounts_per_run, min_tries_per_recount)
   var best = (draft.score(), copy draft.timetable.shifts), toll = 0.0
   for done in 0..tries {
     // Left to drift, the running count would never come up to that of the schedule it started from.
-    if done % (tries / recounts_per_run) == 0 { prices = draft.reshare(prices, 1e-3) }
+    if done % tries_per_recount == 0 { prices = draft.reshare(prices, 1e-3) }
 
     temperature = warmth * typical * first_temperature * cooling(done, tries)
     before = draft.score()
@@ -108,12 +148,23 @@ fn anneal_within(
     toll = max(toll + if before.over_cap > 0 { change } else { -change }, 0.0)
 
     tolerated = rng.float().ln()
-    moves = draw_moves(draft, movers, edit rng)
+    moves = if is_guided and rng.below(4) == 0 {
+      draw_opening(edit draft, movers, prices, edit rng) else continue
+    } else {
+      draw_moves(edit draft, movers, edit rng)
+    }
+
     if moves.all(move => move.shift == draft.timetable.shifts[move.flight]) { continue }
-    _ = attempt_or_trade(edit draft, moves, true, score => {
-      paid = F64(score.charge - before.charge) + toll * F64(score.over_cap - before.over_cap)
-      gain_over(before, score, temperature) - paid / temperature >= tolerated
-    })
+    _ = attempt_or_trade(
+      edit draft,
+      moves,
+      true,
+      score => {
+        paid = F64(score.charge - before.charge) + toll * F64(score.over_cap - before.over_cap)
+        gain_over(before, score, temperature) - paid / temperature >= tolerated
+      },
+      prices: if is_guided { prices[..] } else { none },
+    )
 
     if draft.score().beats(best.0) { best = (draft.score(), draft.timetable.shifts) }
   }
@@ -122,21 +173,30 @@ fn anneal_within(
 }
 
 // Sometimes puts a few flights back, either alone or so that a new move can take their place.
-fn draw_moves(draft: Draft, movers: Movers, edit rng: random.Rng) -> List<Move> {
+fn draw_moves(edit draft: Draft, movers: Movers, edit rng: random.Rng) -> List<Move> {
   proved require movers.step == draft.timetable.step
   claim every move in result { is_whole_steps(move.shift, draft.timetable.step) }
+  claim draft.timetable.step == old draft.timetable.step
 
-  returns = if rng.below(4) == 0 { draw_returns(draft, edit rng) } else { [] }
+  returns = if rng.below(4) == 0 { draw_returns(edit draft, edit rng) } else { [] }
   if not returns.is_empty() and rng.below(2) == 0 { return returns }
   returns + if rng.below(4) == 0 { draw_join(draft, edit rng) } else { [movers.draw(edit rng)] }
 }
 
-fn draw_returns(draft: Draft, edit rng: random.Rng) -> List<Move> {
+fn draw_returns(edit draft: Draft, edit rng: random.Rng) -> List<Move> {
   claim every move in result { move.shift == 0 }
+  claim draft.timetable.step == old draft.timetable.step
 
   var moved = moved_flights(draft), moves = List<Move>()
   while not moved.is_empty() and (moves.is_empty() or rng.below(2) == 0) {
-    moves.push(Move { flight: moved.swap_remove(rng.below(moved.size)), shift: 0 })
+    flight = moved.swap_remove(rng.below(moved.size))
+
+    // Another move may clear its old slot. Otherwise, those that are in the way have to go too.
+    if rng.below(2) == 0 {
+      moves.push(Move { flight, shift: 0 })
+    } else {
+      moves.append(draft.moves_to_restore(flight))
+    }
   }
 
   moves
@@ -155,4 +215,42 @@ fn draw_join(draft: Draft, edit rng: random.Rng) -> List<Move> {
     Move { flight: route.arrival, shift: draft.timetable.shifts[route.arrival] - share },
     Move { flight: route.departure, shift: draft.timetable.shifts[route.departure] + gap - share },
   ]
+}
+
+const max_draws_for_an_opening = 30
+
+// Returns moves that open a random route which has a surplus at these prices, and make room for
+// that on the runways. That can take a ring of flights, none of whose trades would be kept alone.
+fn draw_opening(
+  edit draft: Draft,
+  movers: Movers,
+  prices: [F64],
+  edit rng: random.Rng,
+) -> List<Move>? {
+  proved require movers.step == draft.timetable.step
+  claim draft.timetable.step == old draft.timetable.step
+  claim if result is some(moves) {
+    every move in moves { is_whole_steps(move.shift, draft.timetable.step) }
+  }
+
+  network = draft.network
+  var shifts = copy draft.timetable.shifts
+  for _ in 0..max_draws_for_an_opening {
+    route = draft.routes[rng.below(draft.routes.size)]
+    if route.connects(network, shifts) or surplus_of(network, route, prices) < 1.0 { continue }
+    var moves = List<Move>()
+    for flight in [route.arrival, route.departure] {
+      if rng.below(3) > 0 { moves.push(movers.draw_for(flight, edit rng)) }
+    }
+
+    for move in moves { shifts[move.flight] = move.shift }
+    if route.connects(network, shifts) {
+      returns = if rng.below(4) == 0 { draw_returns(edit draft, edit rng) } else { [] }
+      return draft.with_room_made(returns + moves, edit rng)
+    }
+
+    for move in moves { shifts[move.flight] = draft.timetable.shifts[move.flight] }
+  }
+
+  none
 }

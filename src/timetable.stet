@@ -1,6 +1,7 @@
 // A schedule that's being changed. Moving a flight drags along the others that its aircraft flies.
+import random
 import ./clock { minutes_per_day }
-import ./network { Network, Shift }
+import ./network { Flight, Network, Shift }
 import ./runway_load { RunwayLoad }
 import ./turns { Turn, find_turns }
 
@@ -8,6 +9,13 @@ import ./turns { Turn, find_turns }
 pub type Step = Int where 1 <= it < minutes_per_day
 
 pub spec fn is_whole_steps(minutes: Int, step: Step) -> Bool { minutes.floor_mod(step) == 0 }
+
+pub fn allowed_shifts(flight: Flight, step: Step) -> List<Int> {
+  claim every shift in result { is_whole_steps(shift, step) }
+
+  steps_earlier = flight.earlier / step
+  List.filled_by(steps_earlier + flight.later / step + 1, i => (i - steps_earlier) * step)
+}
 
 pub data Move { flight: Size, shift: Int }
 
@@ -72,6 +80,70 @@ fn Timetable.push_for(self, turn: Turn, moved: Size) -> (Size, Int)? {
 
 // `drag` leaves this to its caller, so that two flights can trade places on a full runway.
 pub fn Timetable.fits_runways(self) -> Bool { @runways.is_within_limits() }
+
+// These were tuned on made-up airlines.
+const max_flights_to_make_room = 6
+const max_shifts_to_compare = 13
+
+// Returns these moves, and then random ones that make room for them on the runways, if it finds
+// any. Each flight that's in the way moves on, and may displace another, until one finds a free
+// slot.
+pub fn Timetable.with_room_made(
+  edit self,
+  network: Network,
+  moves: [Move],
+  edit rng: random.Rng,
+) -> List<Move>? {
+  require @changes.is_empty()
+  proved require every move in moves { is_whole_steps(move.shift, @step) }
+  claim if result is some(all) {
+    every move in all { is_whole_steps(move.shift, @step) }
+  }
+
+  var all = copy moves
+  is_in_reach = moves.all(move => @drag(network, move.flight, move.shift))
+  while is_in_reach and not @fits_runways() and all.size < moves.size + max_flights_to_make_room {
+    flight = rng.choice(@unchanged_flights_in_the_way()) else break
+    shift = @roomy_shift(network, flight, edit rng) else break
+    _ = @drag(network, flight, shift)
+    all.push(Move { flight, shift })
+  }
+
+  fits = is_in_reach and @fits_runways()
+  @undo()
+  if fits { all } else { none }
+}
+
+fn Timetable.unchanged_flights_in_the_way(self) -> List<Size> {
+  for change in reverse @changes {
+    crowd = @runways.crowd_around(change.flight, @shifts)
+    if crowd.is_empty() { continue }
+    return crowd.filter(flight => not @changes.any(each => each.flight == flight))
+  }
+
+  []
+}
+
+// Draws another shift for the flight. The less crowding one leaves, the likelier it is, and then
+// the fewer flights it drags.
+fn Timetable.roomy_shift(edit self, network: Network, flight: Size, edit rng: random.Rng) -> Int? {
+  claim if result is some(shift) { is_whole_steps(shift, @step) }
+
+  kept = @changes.size
+  var choices = allowed_shifts(network.flights[flight], @step)
+  var best: Int? = none, least = F64.infinity()
+  for _ in 0..min(choices.size, max_shifts_to_compare) {
+    shift = choices.swap_remove(rng.below(choices.size))
+    if shift != @shifts[flight] and @drag(network, flight, shift) {
+      cost = (F64(@runways.crowded_spans) + 0.01 * F64(@changes.size - kept)) * rng.float()
+      if cost < least { (best, least) = (shift, cost) }
+    }
+
+    @undo_to(kept)
+  }
+
+  best
+}
 
 // Returns moves that put the flight back, along with each moved flight that's then in the way on a
 // runway. Several trades can leave a ring of flights, which can only go back together.
@@ -157,8 +229,12 @@ fn Timetable.flights_to_make_room(self, plan: [Shift]) -> List<Size> {
 
 pub fn Timetable.keep(edit self) { @changes.clear() }
 
-pub fn Timetable.undo(edit self) {
-  while @changes.pop() is some(change) { @set_shift(change.flight, change.previous) }
+pub fn Timetable.undo(edit self) { @undo_to(0) }
+
+fn Timetable.undo_to(edit self, kept: Size) {
+  while @changes.size > kept and @changes.pop() is some(change) {
+    @set_shift(change.flight, change.previous)
+  }
 }
 
 fn Timetable.shift_if_allowed(edit self, network: Network, flight: Size, shift: Int) -> Bool {

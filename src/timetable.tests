@@ -67,6 +67,26 @@ test "any flight that leaves a full runway can make room" {
   expect groups(sample, [60, 30, 60, 5], 1) == [[1]]
 }
 
+// F1 takes F2's slot, and F2 takes F3's. F3 then has to go back as far as F1's.
+test "room is made by a ring of flights, if there's one" {
+  (earlier, shifts) = each((20, [10, 10, -20]), (10, [0, 0, 0]))
+  network = Sample {
+    flights: """
+      F1,BOM,DEL,06:00,08:00,90,T1,0,10
+      F2,BOM,DEL,06:00,08:10,90,T1,0,10
+      F3,BOM,DEL,06:00,08:20,90,T1,{earlier},0
+      """,
+    aircraft: "A,30,F1,\nB,30,F2,\nC,30,F3,",
+    runways: "DEL,arrivals,00:00,24:00,10,1",
+  }.network()
+
+  var timetable = Timetable(network, 10), rng = random.new(u64(each(0..5)))
+  moves = timetable.with_room_made(network, [Move { flight: 0, shift: 10 }], edit rng)
+  expect timetable.shifts == network.no_shifts()
+  for move in moves else [] { expect timetable.drag(network, move.flight, move.shift) }
+  expect timetable.fits_runways() and timetable.shifts.map(shift => Int(shift)) == shifts
+}
+
 type Leg = Size where it < 3
 type Steps = Int where -7 <= it <= 7
 
