@@ -249,8 +249,10 @@ pub proof fn is_never_needed_twice(network: Network, shifts: [Shift], at: Size, 
   claim one.departs.plus(shifts[legs[i]]).until(other.departs.plus(shifts[legs[j]]))
     >= one.duration() + network.fleet[at].turnaround
 
-  // The earlier flight leaves after the day's first, and the later one after that.
+  // The earlier flight leaves after the day's first.
   flies_in_order(network, shifts, at, 0, min(i, j))
+
+  // The later one leaves after that.
   flies_in_order(network, shifts, at, min(i, j), max(i, j))
 
   // The day's last lands in time for tomorrow's first, so the two are less than a day apart.
@@ -262,6 +264,8 @@ pub proof fn is_never_needed_twice(network: Network, shifts: [Shift], at: Size, 
   prove one.duration() + network.fleet[at].turnaround
     <= (if i < j { gap } else { gap + minutes_per_day })
     < minutes_per_day
+
+  // The clock shows that gap, less any whole days.
   matches_the_clock(first, one, shifts[legs[i]], other, shifts[legs[j]])
 }
 
