@@ -12,7 +12,8 @@ const min_tries_per_recount = 5000
 const warmths = [0.4, 0.4, 1.0, 1.0, 2.0, 2.0, 1.0, 1.0]
 const routes_for_all_runs = 3600
 
-// A second run, or weighing each move, would take too long on a hub with more routes than this.
+// A second run, following chains or weighing each move would take too long with more routes than
+// this.
 const max_routes_for_full_effort = 10_000
 
 // The toll changes by this fraction of the temperature while each flight has one try.
@@ -36,16 +37,17 @@ pub fn propose_within(
 
   // If two flights can't move, `make_sure` tries every plan.
   if terms.flights_over_cap(2) == 0 or not is_thorough(network) {
-    is_very_large = best.routes.size > max_routes_for_full_effort
-    runs = if is_very_large { 1 } else { max(affordable_runs(edit best), 2) }
+    runs = if is_very_large(best) { 1 } else { max(affordable_runs(edit best), 2) }
     anneal_in_runs(edit best, beyond, runs)
     polish(edit best)
-    if terms.min_gain > 0 and not is_very_large { restore_weak_moves(edit best) }
+    if terms.min_gain > 0 and not is_very_large(best) { restore_weak_moves(edit best) }
   }
 
   make_sure(edit best, terms)
   best.timetable.shifts
 }
+
+fn is_very_large(draft: Draft) -> Bool { draft.routes.size > max_routes_for_full_effort }
 
 // Where the hub's runways seldom have room, good moves are hard to come by, but tries are quick.
 fn affordable_runs(edit draft: Draft) -> Size {
@@ -135,7 +137,7 @@ fn anneal_within(
   claim draft.timetable.step == old draft.timetable.step
 
   typical = typical_route_capacity(draft)
-  is_guided = is_thorough(draft.network)
+  is_guided = is_thorough(draft.network) or not is_very_large(draft)
   tries_per_recount = max(tries / max_recounts_per_run, min_tries_per_recount)
   var best = (draft.score(), copy draft.timetable.shifts), toll = 0.0
   for done in 0..tries {

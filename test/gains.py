@@ -20,6 +20,7 @@ for airline, known in [
     (SlotAirline(29, city_count=20, aircraft_count=25), {6: 17}),
     (DenseAirline(50, city_count=20, aircraft_count=55), {1: 36, 2: 63}),
     (DenseAirline(0, city_count=14, aircraft_count=70), {3: 86, 6: 139}),
+    (SlotAirline(402, city_count=30, aircraft_count=115), {6: 75}),
 ]:
     for cap, gain in known.items():
         before, after = audit(airline, Options(max_moved=cap))
