@@ -34,6 +34,8 @@ None.
 - A city pair may lose its last connection, if more passengers connect overall. It's reported.
 - Flights move even for one more passenger, once it's certain that the supplied schedule couldn't carry
   them. On a large airline, a gain of a few may be too small to be certain.
+- On up to 500 flights, a plan is never worse than the best single move or trade that's certain to gain
+  and meets the terms.
 - Only a certain gain counts toward `--min-gain`, for a plan or a stage: what it carries beyond the most
   that the schedule before it could. So on a large airline, a move that seems to gain just enough may be
   left out, or join another stage.
@@ -67,7 +69,10 @@ None.
 - A runway limit for an airport that no flight uses is refused, as a likely misspelling. So is a hub,
   and so is a flight to or from a city that cities.csv doesn't list.
 - terminals.csv needs a row for every terminal that has arrivals with every one that has departures.
+- A quoted heading can hide a row as any other cell can, and is refused by the same rule. The line that's
+  named is the one on which the cell begins.
 - The schedule is saved only once the whole plan has been printed. If the output is lost, nothing is saved.
+- A turn that would be misread stops a save whether it would seem longer or shorter.
 - Every saved time is written as it's printed, even if its flight doesn't move. So 6:00 becomes 06:00, and
   24:00 becomes 00:00.
 - A saved `earlier` or `later` is at most 1439, which is the most that flights.csv may give.

@@ -76,13 +76,14 @@ schedule may exist, but the same input always gives the same answer. Last, it pu
 moves turn out to carry nobody extra, though it can miss a few.
 
 It also tries trading slots between any two flights that count toward the same runway limit, at any
-airport. Each takes the other's time on the runway, and drags its aircraft's other flights as usual. A
-trade is between two flights: it doesn't look for rings of three or more that all have to move at once.
+airport. Each takes the other's time on the runway, and drags its aircraft's other flights as usual. On
+up to 500 flights with crowded runways, it also tries some rings of three or more that all have to move at
+once, but it can miss one.
 
 On up to 500 flights, a plan with no cap or least gain leaves no single move, with the flights that it drags, and
 no trade, that's certain to carry more. A gain is certain if the count beats the most that the plan could carry,
 however its seats were shared. On more than 500 flights, moves and trades are judged only by quicker counts. Those
-can miss all of a gain that needs many other passengers to change flights, which can be a few dozen passengers for
+can miss all of a gain that needs many other passengers to change flights, which can be 50 passengers or more for
 one move. The program can then even say that nothing should move.
 
 Sharing seats among connections is a heuristic too. A count is nearly always the best possible, but on a
@@ -120,8 +121,19 @@ These are heuristics too, with these limits:
 - On a larger hub, it estimates the sets' gains and weighs only the most promising. If a good set turns up
   late, it's joined to the weaker stages before it. So the largest hubs can have stages of 40 flights or more.
 - A stage's passengers can be a few low on a large airline, as any count can.
-- On small airlines, the plan within a cap or a least gain was the best possible in all but about 1 of
-  1,000 trials. On 300 flights or more, a capped plan can gain up to a fifth less than another that fits.
+- On up to 500 flights, a cap of 1 finds the single move with the greatest certain gain.
+- A larger cap can fall short of another plan that fits. These were measured on made-up airlines, with caps up to 25:
+
+  | Flights | Compared with | Plans | Share of the best gain | More than a fifth short | Worst |
+  |-|-|-|-|-|-|
+  | 6 | Every schedule | 3,000 | The very best in all but 5 | None | 14% short |
+  | 130 to 450 | What it prints under other options | 200 | Over 99% on average | None | 3% short |
+  | 130 to 450 | That, and much longer searches | 600 | Over 99% on average | 3 | 35% short |
+  | 550 to 1,150 | The same | 54 | 96% on average | 4 | 38% short |
+
+  Each that was more than a fifth short was on a hub that's held to its slots. There, a gain can take one rare ring
+  of flights, so even all of it could be missed. If a cap gains little, try a larger one with `--stages` before you stop.
+- On a hub that could have more than 10,000 connections, the search within a cap is rougher, and wasn't measured.
 - A weak move can be left in, mostly on a hub that could have more than 10,000 connections.
 
 ## Planning in rounds
@@ -147,15 +159,16 @@ This round ends with `Connecting passengers a day: 123 -> 193 (+70)`.
 - **A moved flight's `earlier` and `later` change with its times,** so that it can't drift further than you
   allowed over several rounds. HT101 may still leave from 05:45 to 06:15. To allow it more, edit them.
 - All times are written as 06:45. Everything else stays as it was written, including your own columns.
-- FILE may not be one of the other five files that were read, by any name or link. Another folder's are not protected.
 - If the schedule can't be saved, as when FILE's folder doesn't exist, the plan is still printed. Standard
   error says why, and the exit code is 3.
+- FILE may not be one of the other five files that were read, by any name or link. That exits with 3 too. Files in
+  any other folder aren't protected.
 - A run that fails leaves FILE as it was, and never half written. The exception is a disk that fails just
   after FILE is replaced, and again as it's put back. Standard error then says that it may have been replaced.
 - **A schedule isn't saved if the next round would misread a turn.** The times have no dates. So if a sequence's
   first flight moves across midnight, a turn to or from another sequence can seem a day longer or shorter than it
   is. So can a turn in a sequence that stretches to 24 hours. Standard error names each such turn, and the flights
-  to hold back: lower their `earlier` or `later`, and run again. Other moves across midnight are saved.
+  to hold back, and the exit code is 3. Lower their `earlier` or `later`, and run again. Other moves across midnight are saved.
 
 Saving adds no noticeable time, even for 8,000 flights.
 
@@ -166,25 +179,28 @@ hour, and whose runways have room outside their busiest times.
 
 | Network | Flights | Cities | Flights to or from the hub | Time |
 |-|-|-|-|-|
-| Spread out | 2,200 | 90 | 1 in 6 | 2 to 3 seconds |
-| Spread out | 8,000 | 90 | 1 in 6 | 30 to 40 seconds |
-| Dense | 2,300 | 30 | Just over half | 20 to 70 seconds, rising with demand |
+| Spread out | 2,200 | 90 | 1 in 6 | About 1 second |
+| Spread out | 8,000 | 90 | 1 in 6 | About 20 seconds |
+| Dense | 2,300 | 30 | Just over half | 15 to 65 seconds, rising with demand |
 
-With two hours' freedom the first takes 20 to 30 seconds, and with a whole day's it takes 3 to 5 minutes.
-Crowded runways add a second search, with trades. Held to its own slots at the hub, the first takes 6 to 8
-seconds, and the dense one about 4 minutes. If all of 2,500 flights use the hub, allow 10 minutes or more.
+With two hours' freedom the first takes 7 seconds, and with a whole day's about a minute. Crowded runways add a
+second search, with trades. Held to its own slots at the hub, the first takes 2 seconds, and the dense one half a
+minute with light demand, or minutes with heavy. If all of 2,500 flights use the hub, allow 10 minutes or more.
+Up to 500 flights are searched more thoroughly, which usually takes under 3 seconds.
 
-`--stages`, `--max-moved` and `--min-gain` each start from the plain plan, so they add to its time. One
-alone takes up to about 2.5 times as long, and all three up to about three times. These were measured on a noisy
-machine.
+`--stages`, `--max-moved` and `--min-gain` each start from the plain plan, so they add to its time. One alone
+usually takes up to about 2.5 times as long, and all three about three times. On a hub that's held to its slots,
+whose flights may move by an hour or more, any of them can take ten times as long.
 
 | Network | Flights | No option | `--stages` | All three |
 |-|-|-|-|-|
-| Spread out | 338 | Half a second | Under 1 second | 1 to 1.5 seconds |
-| Spread out | 2,200 | 3 seconds | 5 to 6 seconds | 6 to 9 seconds |
-| Held to its slots | 2,200 | 6 to 8 seconds | 7 to 10 seconds | 11 to 16 seconds |
-| Spread out | 8,000 | 40 to 55 seconds | 60 to 85 seconds | Just over 2 minutes |
-| Dense, with very heavy demand | 2,300 | 2 to 2.5 minutes | 3 minutes | 6.5 minutes |
+| Spread out | 338 | A quarter of a second | Under half a second | Half a second |
+| Spread out | 2,200 | 1 second | 2 seconds | 3 seconds |
+| Held to its slots | 2,200 | 2 seconds | 3 seconds | 4 seconds |
+| Spread out | 8,000 | 20 seconds | 40 seconds | 1 minute |
+| Dense, with very heavy demand | 2,300 | 65 seconds | 100 seconds | 3 minutes |
+
+These were all measured on one machine, and a busy one can take twice as long.
 
 ## What's proved and what's tested
 These rules are about the files and options as the program read them, and the plan before it's turned into
@@ -214,6 +230,7 @@ text. Most of the reading, and the printing, are only tested.
 **Proved,** of `--save`:
 - The plan that was reported is the one that's saved. It's saved only after the output has been written, and
   to the file that you named. Nothing else writes a file.
+- That file is saved only once the system has said that it's none of the five inputs other than flights.csv.
 - Once the files are accepted, the exit code is 0 exactly when the schedule has been saved.
 - A moved flight's new `earlier` and `later` let it go no further than the old ones did. It's saved as fixed
   only if it was fixed before.
@@ -244,14 +261,16 @@ Three more rules are checked in the same way, but end differently if they fail:
 **Only tested:**
 - The rest of the reading. That includes the times, seats, limits and demand, each pair's distances, that
   `--hub`, `--max-wait` and `--max-detour` are applied as given, that good files are accepted, and that a
-  sequence out of order is refused.
+  sequence out of order, or a cell that hides a row, is refused.
 - That the search finishes, and that its plan passes the checks above.
-- How good the plan is: that real gains and trades are found, that needless or weak moves are put back, and
-  that a capped plan is no worse than a stage that fits.
+- How good the plan is: that no certain move or trade is left on up to 500 flights, that needless or weak moves
+  are put back, that a cap of 1 finds the best move, and that a capped plan is no worse than a stage that fits.
 - How near the counts are to the best, and how little the pairs' passengers change.
 - Which moves make up each stage, the pairs listed under it, and the order of each list.
 - The warnings, the other exit codes, and turning the plan into text, and so that the printed times are the
   saved ones.
+- That each spelling of an input, or link to it, is known for the same file. That a schedule is refused only if a
+  turn would be misread, and which flights are named.
 - That a save keeps your own columns. That one which is killed or loses power leaves a whole file, and one
   that fails leaves the old file.
 
@@ -259,6 +278,7 @@ The search, with and without a cap or a least gain, its trades, the stages, the 
 are compared with exhaustive ones on small cases. The Python scripts in test/ check the built program's output
 against a separate model, up to 2,200 flights. Their smaller airlines also have tight overnight turns, runway
 hours that pass midnight, no spare slots at the hub, and other steps, waits and detours. Some are planned in
-several rounds, each from the file that the last one saved.
+several rounds, each from the file that the last one saved. slow/capped_gains.py measures the second row of the
+table of shortfalls, and takes several minutes.
 
 NOTES.md has the smaller rules.
