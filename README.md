@@ -121,12 +121,12 @@ These are heuristics too, with these limits:
 - On a larger hub, it estimates the sets' gains and weighs only the most promising. If a good set turns up
   late, it's joined to the weaker stages before it. So the largest hubs can have stages of 40 flights or more.
 - A stage's passengers can be a few low on a large airline, as any count can.
+- On airlines of six flights, the plan within a cap or a least gain was the best possible in all but 5 of 3,000 trials.
 - On up to 500 flights, a cap of 1 finds the single move with the greatest certain gain.
 - A larger cap can fall short of another plan that fits. These were measured on made-up airlines, with caps up to 25:
 
   | Flights | Compared with | Plans | Share of the best gain | More than a fifth short | Worst |
   |-|-|-|-|-|-|
-  | 6 | Every schedule | 3,000 | The very best in all but 5 | None | 14% short |
   | 130 to 450 | What it prints under other options | 200 | Over 99% on average | None | 3% short |
   | 130 to 450 | That, and much longer searches | 600 | Over 99% on average | 3 | 35% short |
   | 550 to 1,150 | The same | 54 | 96% on average | 4 | 38% short |
@@ -161,14 +161,15 @@ This round ends with `Connecting passengers a day: 123 -> 193 (+70)`.
 - All times are written as 06:45. Everything else stays as it was written, including your own columns.
 - If the schedule can't be saved, as when FILE's folder doesn't exist, the plan is still printed. Standard
   error says why, and the exit code is 3.
-- FILE may not be one of the other five files that were read, by any name or link. That exits with 3 too. Files in
-  any other folder aren't protected.
+- FILE may not be one of the other five files that were read, by any name or link. That exits with 3 too. Copies of
+  them elsewhere aren't protected.
 - A run that fails leaves FILE as it was, and never half written. The exception is a disk that fails just
   after FILE is replaced, and again as it's put back. Standard error then says that it may have been replaced.
 - **A schedule isn't saved if the next round would misread a turn.** The times have no dates. So if a sequence's
   first flight moves across midnight, a turn to or from another sequence can seem a day longer or shorter than it
   is. So can a turn in a sequence that stretches to 24 hours. Standard error names each such turn, and the flights
-  to hold back, and the exit code is 3. Lower their `earlier` or `later`, and run again. Other moves across midnight are saved.
+  to hold back, and the exit code is 3. Lower their `earlier` or `later`, and run again.
+  Other moves across midnight are saved.
 
 Saving adds no noticeable time, even for 8,000 flights.
 
@@ -278,7 +279,7 @@ The search, with and without a cap or a least gain, its trades, the stages, the 
 are compared with exhaustive ones on small cases. The Python scripts in test/ check the built program's output
 against a separate model, up to 2,200 flights. Their smaller airlines also have tight overnight turns, runway
 hours that pass midnight, no spare slots at the hub, and other steps, waits and detours. Some are planned in
-several rounds, each from the file that the last one saved. slow/capped_gains.py measures the second row of the
+several rounds, each from the file that the last one saved. slow/capped_gains.py measures the first row of the
 table of shortfalls, and takes several minutes.
 
 NOTES.md has the smaller rules.
