@@ -129,7 +129,7 @@ These are heuristics too, with these limits:
   |-|-|-|-|-|-|
   | 130 to 450 | What it prints under other options | 200 | Over 99% on average | None | 3% short |
   | 130 to 450 | That, and much longer searches | 600 | Over 99% on average | 3 | 35% short |
-  | 550 to 1,150 | The same | 54 | 96% on average | 4 | 38% short |
+  | 550 to 1,150 | The same | 54 | 96% on average | 3 | 38% short |
 
   Each that was more than a fifth short was on a hub that's held to its slots. There, a gain can take one rare ring
   of flights, so even all of it could be missed. If a cap gains little, try a larger one with `--stages` before you stop.

@@ -112,8 +112,8 @@ pub fn Draft.counter_moves(self, move: Move) -> List<Move> {
   @slots.counter_moves(@network, @timetable, move)
 }
 
-pub fn Draft.moves_to_restore(edit self, flight: Size) -> List<Move> {
-  @timetable.moves_to_restore(@network, flight)
+pub fn Draft.moves_to_restore(edit self, flight: Size, max_moves: Size? = none) -> List<Move> {
+  @timetable.moves_to_restore(@network, flight, max_moves)
 }
 
 pub fn Draft.with_room_made(edit self, moves: [Move], edit rng: random.Rng) -> List<Move>? {

@@ -185,6 +185,9 @@ fn draw_moves(edit draft: Draft, movers: Movers, edit rng: random.Rng) -> List<M
   returns + if rng.below(4) == 0 { draw_join(draft, edit rng) } else { [movers.draw(edit rng)] }
 }
 
+// Where flights may move far, much of a plan can be one ring, which is slow to follow.
+const max_ring_to_draw = 8
+
 fn draw_returns(edit draft: Draft, edit rng: random.Rng) -> List<Move> {
   claim every move in result { move.shift == 0 }
   claim draft.timetable.step == old draft.timetable.step
@@ -197,7 +200,7 @@ fn draw_returns(edit draft: Draft, edit rng: random.Rng) -> List<Move> {
     if rng.below(2) == 0 {
       moves.push(Move { flight, shift: 0 })
     } else {
-      moves.append(draft.moves_to_restore(flight))
+      moves.append(draft.moves_to_restore(flight, max_ring_to_draw))
     }
   }
 

@@ -146,13 +146,19 @@ fn Timetable.roomy_shift(edit self, network: Network, flight: Size, edit rng: ra
 }
 
 // Returns moves that put the flight back, along with each moved flight that's then in the way on a
-// runway. Several trades can leave a ring of flights, which can only go back together.
-pub fn Timetable.moves_to_restore(edit self, network: Network, flight: Size) -> List<Move> {
+// runway. Several trades can leave a ring of flights, which can only go back together. Given
+// `max_moves`, it leaves out the rest of a longer ring.
+pub fn Timetable.moves_to_restore(
+  edit self,
+  network: Network,
+  flight: Size,
+  max_moves: Size? = none,
+) -> List<Move> {
   require @changes.is_empty()
   claim every move in result { move.shift == 0 }
 
   var moves = List<Move>(), next: Size? = flight
-  while next is some(moved) {
+  while moves.size != max_moves and next is some(moved) {
     if not @drag(network, moved, 0) { panic("the supplied schedule has room for every turn") }
     moves.push(Move { flight: moved, shift: 0 })
     next = @moved_flight_in_the_way()
