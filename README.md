@@ -187,7 +187,8 @@ hour, and whose runways have room outside their busiest times.
 With two hours' freedom the first takes 7 seconds, and with a whole day's about a minute. Crowded runways add a
 second search, with trades. Held to its own slots at the hub, the first takes 2 seconds, and the dense one half a
 minute with light demand, or minutes with heavy. If all of 2,500 flights use the hub, allow 10 minutes or more.
-Up to 500 flights are searched more thoroughly, which usually takes under 3 seconds.
+Up to 500 flights are searched more thoroughly, which usually takes under 3 seconds. If seats and demand both
+run to hundreds of millions, allow 15.
 
 `--stages`, `--max-moved` and `--min-gain` each start from the plain plan, so they add to its time. One alone
 usually takes up to about 2.5 times as long, and all three about three times. On a hub that's held to its slots,
