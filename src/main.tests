@@ -3,6 +3,7 @@ import server/scenarios {
   CommandResult, check_all_or_nothing, check_concurrent, main_host, run_command, start_command,
   write_file,
 }
+import ./printouts { Printout, open_end, totals }
 import ./samples { Sample }
 
 // Runs a test's commands on a machine that has the sample's files in the folder `in`.
@@ -21,11 +22,6 @@ fn write_all_but_flights(folder: Str, sample: Sample) {
   write_file("{folder}/cities.csv", files.cities)
   write_file("{folder}/demand.csv", files.demand)
   write_file("{folder}/terminals.csv", files.terminals)
-}
-
-fn open_end(aircraft: Str, from: Str, to: Str) -> Text {
-  "hubtime: warning: aircraft {aircraft} goes from {from} to {to} and has no next_day, "
-    + "so no overnight turnaround is kept for it\n"
 }
 
 test "prints the revised schedule, and the pairs that gain or lose" with scenarios {
@@ -110,23 +106,19 @@ test "an overnight turn that's lost to a misnamed column is pointed out" with sc
 }
 
 test "the options set the step, the longest wait and the detour" with scenarios {
+  unchanged = Printout {
+    schedule: """
+      F1      BOM   DEL  06:00    08:00        0
+      F2      DEL   SXR  08:40    10:00    fixed
+      """,
+    moved: "0 of 2",
+    passengers: "0 -> 0 (0)",
+  }
+
   with_tool(Sample {}, () => {
     expect run_command("in --hub DEL --step 15").stdout.contains("05:45    07:45      -15")
     for option in ["--step 20", "--max-wait 44", "--max-detour 6"] {
-      expect run_command("in --hub DEL {option}").stdout.ends_with("""
-        City pairs that gain a connection
-        None
-
-        City pairs that lose a connection
-        None
-
-        Other city pairs whose passengers change
-        None
-
-        Flights moved: 0 of 2
-        Connecting passengers a day: 0 -> 0 (0)
-
-        """)
+      expect run_command("in --hub DEL {option}").stdout == unchanged.text()
     }
   })
 }
@@ -201,9 +193,7 @@ test "a quoted ditto mark, and a remark of two lines, hide nothing" with scenari
     write_curfew(`""""`, "\"Night curfew, agreed\nwith AAI\"")
     result = run_command("in --hub DEL")
     expect result.exit_code == 0 and result.stdout.contains("06:00    08:10        0\n")
-    expect result.stdout.ends_with(
-      "Flights moved: 0 of 4\nConnecting passengers a day: 0 -> 0 (0)\n"
-    )
+    expect result.stdout.ends_with(totals("0 of 4", "0 -> 0 (0)"))
   })
 }
 
@@ -241,10 +231,10 @@ fn with_more_cities(sample: Sample) -> Sample {
   Sample { ..sample, cities }
 }
 
-fn expect_report(sample: Sample, stdout: Str, options: Str = "") {
+fn expect_printout(sample: Sample, printout: Printout, options: Str = "") {
   with_tool(with_more_cities(sample), () => {
     result = run_command("in --hub DEL {options}")
-    expect result.exit_code == 0 and result.stdout == stdout
+    expect result.exit_code == 0 and result.stdout == printout.text()
   })
 }
 
@@ -260,27 +250,16 @@ test "two arrivals trade slots on a full runway" with scenarios {
     demand: "BOM,SXR,60",
   }
 
-  expect_report(sample, """
-    Revised schedule
-    Flight  From  To   Departs  Arrives  Shift
-    HT1     BLR   DEL  05:15    08:00      +10
-    HT2     BOM   DEL  05:40    07:50      -10
-    HT3     DEL   SXR  08:35    10:05    fixed
-
-    City pairs that gain a connection
-    From  To   Connections  Passengers  Demand
-    BOM   SXR       0 -> 1     0 -> 60      60
-
-    City pairs that lose a connection
-    None
-
-    Other city pairs whose passengers change
-    None
-
-    Flights moved: 2 of 3
-    Connecting passengers a day: 0 -> 60 (+60)
-
-    """)
+  expect_printout(sample, Printout {
+    schedule: """
+      HT1     BLR   DEL  05:15    08:00      +10
+      HT2     BOM   DEL  05:40    07:50      -10
+      HT3     DEL   SXR  08:35    10:05    fixed
+      """,
+    gains: "BOM   SXR       0 -> 1     0 -> 60      60",
+    moved: "2 of 3",
+    passengers: "0 -> 60 (+60)",
+  })
 }
 
 test "a flight gives up its slot, and the other drags its aircraft's next flight" with scenarios {
@@ -298,30 +277,19 @@ test "a flight gives up its slot, and the other drags its aircraft's next flight
     demand: "BOM,SXR,45",
   }
 
-  expect_report(sample, """
-    Revised schedule
-    Flight  From  To   Departs  Arrives  Shift
-    HT1     BOM   DEL  06:10    08:20    fixed
-    HT2     DEL   BOM  18:00    20:10    fixed
-    HT3     DEL   SXR  09:10    10:40      +10
-    HT4     SXR   DEL  11:15    12:45       +5
-    HT5     JAI   DEL  07:25    08:25        0
-    HT6     DEL   JAI  09:00    10:00      -10
-
-    City pairs that gain a connection
-    From  To   Connections  Passengers  Demand
-    BOM   SXR       0 -> 1     0 -> 45      45
-
-    City pairs that lose a connection
-    None
-
-    Other city pairs whose passengers change
-    None
-
-    Flights moved: 3 of 6
-    Connecting passengers a day: 0 -> 45 (+45)
-
-    """)
+  expect_printout(sample, Printout {
+    schedule: """
+      HT1     BOM   DEL  06:10    08:20    fixed
+      HT2     DEL   BOM  18:00    20:10    fixed
+      HT3     DEL   SXR  09:10    10:40      +10
+      HT4     SXR   DEL  11:15    12:45       +5
+      HT5     JAI   DEL  07:25    08:25        0
+      HT6     DEL   JAI  09:00    10:00      -10
+      """,
+    gains: "BOM   SXR       0 -> 1     0 -> 45      45",
+    moved: "3 of 6",
+    passengers: "0 -> 45 (+45)",
+  })
 }
 
 test "two flights trade slots away from the hub" with scenarios {
@@ -339,30 +307,19 @@ test "two flights trade slots away from the hub" with scenarios {
     demand: "BOM,SXR,45",
   }
 
-  expect_report(sample, """
-    Revised schedule
-    Flight  From  To   Departs  Arrives  Shift
-    HT1     BOM   DEL  06:00    08:10      -10
-    HT2     DEL   BOM  18:00    20:10    fixed
-    HT3     BOM   GOI  06:10    07:20      +10
-    HT4     GOI   BOM  07:55    09:05      +10
-    HT5     DEL   SXR  09:00    10:30    fixed
-    HT6     SXR   DEL  11:10    12:40    fixed
-
-    City pairs that gain a connection
-    From  To   Connections  Passengers  Demand
-    BOM   SXR       0 -> 1     0 -> 45      45
-
-    City pairs that lose a connection
-    None
-
-    Other city pairs whose passengers change
-    None
-
-    Flights moved: 3 of 6
-    Connecting passengers a day: 0 -> 45 (+45)
-
-    """)
+  expect_printout(sample, Printout {
+    schedule: """
+      HT1     BOM   DEL  06:00    08:10      -10
+      HT2     DEL   BOM  18:00    20:10    fixed
+      HT3     BOM   GOI  06:10    07:20      +10
+      HT4     GOI   BOM  07:55    09:05      +10
+      HT5     DEL   SXR  09:00    10:30    fixed
+      HT6     SXR   DEL  11:10    12:40    fixed
+      """,
+    gains: "BOM   SXR       0 -> 1     0 -> 45      45",
+    moved: "3 of 6",
+    passengers: "0 -> 45 (+45)",
+  })
 }
 
 test "a trade that would drag a fixed flight isn't made" with scenarios {
@@ -380,29 +337,18 @@ test "a trade that would drag a fixed flight isn't made" with scenarios {
     demand: "BOM,SXR,45",
   }
 
-  expect_report(sample, """
-    Revised schedule
-    Flight  From  To   Departs  Arrives  Shift
-    HT1     BOM   DEL  06:10    08:20        0
-    HT2     DEL   BOM  18:00    20:10    fixed
-    HT3     BOM   GOI  06:00    07:10        0
-    HT4     GOI   BOM  07:45    08:55    fixed
-    HT5     DEL   SXR  09:00    10:30    fixed
-    HT6     SXR   DEL  11:10    12:40    fixed
-
-    City pairs that gain a connection
-    None
-
-    City pairs that lose a connection
-    None
-
-    Other city pairs whose passengers change
-    None
-
-    Flights moved: 0 of 6
-    Connecting passengers a day: 0 -> 0 (0)
-
-    """)
+  expect_printout(sample, Printout {
+    schedule: """
+      HT1     BOM   DEL  06:10    08:20        0
+      HT2     DEL   BOM  18:00    20:10    fixed
+      HT3     BOM   GOI  06:00    07:10        0
+      HT4     GOI   BOM  07:45    08:55    fixed
+      HT5     DEL   SXR  09:00    10:30    fixed
+      HT6     SXR   DEL  11:10    12:40    fixed
+      """,
+    moved: "0 of 6",
+    passengers: "0 -> 0 (0)",
+  })
 }
 
 test "an arrival trades with a departure across midnight" with scenarios {
@@ -420,30 +366,19 @@ test "an arrival trades with a departure across midnight" with scenarios {
     demand: "SXR,BOM,30",
   }
 
-  expect_report(sample, """
-    Revised schedule
-    Flight  From  To   Departs  Arrives  Shift
-    HT1     DEL   SXR  18:00    19:30    fixed
-    HT2     SXR   DEL  22:25    23:55      -10
-    HT3     BLR   DEL  19:00    21:45    fixed
-    HT4     DEL   BLR  00:05    02:50      +10
-    HT5     DEL   BOM  00:40    02:50    fixed
-    HT6     BOM   DEL  10:00    12:10    fixed
-
-    City pairs that gain a connection
-    From  To   Connections  Passengers  Demand
-    SXR   BOM       0 -> 1     0 -> 30      30
-
-    City pairs that lose a connection
-    None
-
-    Other city pairs whose passengers change
-    None
-
-    Flights moved: 2 of 6
-    Connecting passengers a day: 0 -> 30 (+30)
-
-    """)
+  expect_printout(sample, Printout {
+    schedule: """
+      HT1     DEL   SXR  18:00    19:30    fixed
+      HT2     SXR   DEL  22:25    23:55      -10
+      HT3     BLR   DEL  19:00    21:45    fixed
+      HT4     DEL   BLR  00:05    02:50      +10
+      HT5     DEL   BOM  00:40    02:50    fixed
+      HT6     BOM   DEL  10:00    12:10    fixed
+      """,
+    gains: "SXR   BOM       0 -> 1     0 -> 30      30",
+    moved: "2 of 6",
+    passengers: "0 -> 30 (+30)",
+  })
 }
 
 test "a pair that keeps its connection but loses its seats is listed" with scenarios {
@@ -458,30 +393,21 @@ test "a pair that keeps its connection but loses its seats is listed" with scena
     demand: "BOM,SXR,80\nBOM,ATQ,80\nBLR,SXR,80",
   }
 
-  expect_report(sample, """
-    Revised schedule
-    Flight  From  To   Departs  Arrives  Shift
-    HT1     BOM   DEL  05:50    08:00    fixed
-    HT2     BLR   DEL  05:30    08:15       -5
-    HT3     DEL   SXR  09:00    10:30    fixed
-    HT4     DEL   ATQ  08:45    09:55       +5
-
-    City pairs that gain a connection
-    From  To   Connections  Passengers  Demand
-    BOM   ATQ       0 -> 1     0 -> 80      80
-    BLR   SXR       0 -> 1     0 -> 80      80
-
-    City pairs that lose a connection
-    None
-
-    Other city pairs whose passengers change
-    From  To   Connections  Passengers  Demand
-    BOM   SXR       1 -> 1     80 -> 0      80
-
-    Flights moved: 2 of 4
-    Connecting passengers a day: 80 -> 160 (+80)
-
-    """)
+  expect_printout(sample, Printout {
+    schedule: """
+      HT1     BOM   DEL  05:50    08:00    fixed
+      HT2     BLR   DEL  05:30    08:15       -5
+      HT3     DEL   SXR  09:00    10:30    fixed
+      HT4     DEL   ATQ  08:45    09:55       +5
+      """,
+    gains: """
+      BOM   ATQ       0 -> 1     0 -> 80      80
+      BLR   SXR       0 -> 1     0 -> 80      80
+      """,
+    others: "BOM   SXR       1 -> 1     80 -> 0      80",
+    moved: "2 of 4",
+    passengers: "80 -> 160 (+80)",
+  })
 }
 
 test "a pair that trades one connection for a larger one is listed" with scenarios {
@@ -496,29 +422,18 @@ test "a pair that trades one connection for a larger one is listed" with scenari
     demand: "AMD,SXR,8\nBOM,SXR,70",
   }
 
-  expect_report(sample, """
-    Revised schedule
-    Flight  From  To   Departs  Arrives  Shift
-    HT1     BOM   DEL  03:50    06:00    fixed
-    HT2     BOM   DEL  06:10    08:20    fixed
-    HT3     AMD   DEL  04:25    06:00    fixed
-    HT4     DEL   SXR  09:05    10:35       +5
-
-    City pairs that gain a connection
-    None
-
-    City pairs that lose a connection
-    From  To   Connections  Passengers  Demand
-    AMD   SXR       1 -> 0      8 -> 0       8
-
-    Other city pairs whose passengers change
-    From  To   Connections  Passengers  Demand
-    BOM   SXR       1 -> 1    20 -> 50      70
-
-    Flights moved: 1 of 4
-    Connecting passengers a day: 28 -> 50 (+22)
-
-    """)
+  expect_printout(sample, Printout {
+    schedule: """
+      HT1     BOM   DEL  03:50    06:00    fixed
+      HT2     BOM   DEL  06:10    08:20    fixed
+      HT3     AMD   DEL  04:25    06:00    fixed
+      HT4     DEL   SXR  09:05    10:35       +5
+      """,
+    losses: "AMD   SXR       1 -> 0      8 -> 0       8",
+    others: "BOM   SXR       1 -> 1    20 -> 50      70",
+    moved: "1 of 4",
+    passengers: "28 -> 50 (+22)",
+  })
 }
 
 test "a new connection that needn't disturb the other pairs doesn't" with scenarios {
@@ -533,28 +448,17 @@ test "a new connection that needn't disturb the other pairs doesn't" with scenar
     demand: "BOM,SXR,60\nHYD,ATQ,30\nBOM,ATQ,20",
   }
 
-  expect_report(sample, """
-    Revised schedule
-    Flight  From  To   Departs  Arrives  Shift
-    HT1     BOM   DEL  05:50    08:00    fixed
-    HT2     HYD   DEL  06:05    08:15       -5
-    HT3     DEL   SXR  09:00    10:30    fixed
-    HT4     DEL   ATQ  09:00    10:10    fixed
-
-    City pairs that gain a connection
-    From  To   Connections  Passengers  Demand
-    HYD   ATQ       0 -> 1     0 -> 20      30
-
-    City pairs that lose a connection
-    None
-
-    Other city pairs whose passengers change
-    None
-
-    Flights moved: 1 of 4
-    Connecting passengers a day: 30 -> 50 (+20)
-
-    """)
+  expect_printout(sample, Printout {
+    schedule: """
+      HT1     BOM   DEL  05:50    08:00    fixed
+      HT2     HYD   DEL  06:05    08:15       -5
+      HT3     DEL   SXR  09:00    10:30    fixed
+      HT4     DEL   ATQ  09:00    10:10    fixed
+      """,
+    gains: "HYD   ATQ       0 -> 1     0 -> 20      30",
+    moved: "1 of 4",
+    passengers: "30 -> 50 (+20)",
+  })
 }
 
 fn three_gains() -> Sample {
@@ -574,11 +478,8 @@ fn three_gains() -> Sample {
 }
 
 test "the stage that gains the most for each flight comes first" with scenarios {
-  expect_report(
-    three_gains(),
-    stdout: """
-      Revised schedule
-      Flight  From  To   Departs  Arrives  Shift
+  printout = Printout {
+    schedule: """
       HT1     GOI   BOM  04:05    05:15      -10
       HT2     BOM   DEL  05:50    08:00      -10
       HT3     DEL   SXR  08:45    10:15    fixed
@@ -586,20 +487,13 @@ test "the stage that gains the most for each flight comes first" with scenarios 
       HT5     DEL   ATQ  13:45    14:55       +5
       HT6     MAA   DEL  15:00    17:45      -15
       HT7     DEL   IXC  18:30    19:30    fixed
-
-      City pairs that gain a connection
-      From  To   Connections  Passengers  Demand
+      """,
+    gains: """
       BOM   SXR       0 -> 1     0 -> 60      60
       BLR   ATQ       0 -> 1     0 -> 40      40
       MAA   IXC       0 -> 1     0 -> 10      10
-
-      City pairs that lose a connection
-      None
-
-      Other city pairs whose passengers change
-      None
-
-      Stages
+      """,
+    stages: """
       Stage 1: passengers 0 -> 40 (+40), flights moved 0 -> 1
         Moves: HT5 +5
         Gain a connection: BLR to ATQ
@@ -612,13 +506,12 @@ test "the stage that gains the most for each flight comes first" with scenarios 
         Moves: HT6 -15
         Gain a connection: MAA to IXC
         Lose a connection: None
-
-      Flights moved: 4 of 7
-      Connecting passengers a day: 0 -> 110 (+110)
-
       """,
-    options: "--stages",
-  )
+    moved: "4 of 7",
+    passengers: "0 -> 110 (+110)",
+  }
+
+  expect_printout(three_gains(), printout, "--stages")
 }
 
 test "a trade is one stage, and a stage can lose a connection" with scenarios {
@@ -636,31 +529,21 @@ test "a trade is one stage, and a stage can lose a connection" with scenarios {
     demand: "BOM,SXR,60\nAMD,ATQ,8\nMAA,ATQ,28",
   }
 
-  expect_report(
-    sample,
-    stdout: """
-      Revised schedule
-      Flight  From  To   Departs  Arrives  Shift
+  printout = Printout {
+    schedule: """
       HT1     BLR   DEL  05:20    08:00      +10
       HT2     BOM   DEL  05:40    07:50      -10
       HT3     DEL   SXR  08:35    10:05    fixed
       HT4     MAA   DEL  10:20    13:05    fixed
       HT5     AMD   DEL  09:10    10:45    fixed
       HT6     DEL   ATQ  13:50    15:00       +5
-
-      City pairs that gain a connection
-      From  To   Connections  Passengers  Demand
+      """,
+    gains: """
       BOM   SXR       0 -> 1     0 -> 60      60
       MAA   ATQ       0 -> 1     0 -> 28      28
-
-      City pairs that lose a connection
-      From  To   Connections  Passengers  Demand
-      AMD   ATQ       1 -> 0      8 -> 0       8
-
-      Other city pairs whose passengers change
-      None
-
-      Stages
+      """,
+    losses: "AMD   ATQ       1 -> 0      8 -> 0       8",
+    stages: """
       Stage 1: passengers 8 -> 68 (+60), flights moved 0 -> 2
         Moves: HT1 +10, HT2 -10
         Gain a connection: BOM to SXR
@@ -669,13 +552,12 @@ test "a trade is one stage, and a stage can lose a connection" with scenarios {
         Moves: HT6 +5
         Gain a connection: MAA to ATQ
         Lose a connection: AMD to ATQ
-
-      Flights moved: 3 of 6
-      Connecting passengers a day: 8 -> 88 (+80)
-
       """,
-    options: "--stages",
-  )
+    moved: "3 of 6",
+    passengers: "8 -> 88 (+80)",
+  }
+
+  expect_printout(sample, printout, "--stages")
 }
 
 fn two_feeders() -> Sample {
@@ -692,26 +574,14 @@ fn two_feeders() -> Sample {
 
 test "a tie goes to the flight that's listed first, and the next gain is counted afresh"
     with scenarios {
-  expect_report(
-    two_feeders(),
-    stdout: """
-      Revised schedule
-      Flight  From  To   Departs  Arrives  Shift
+  printout = Printout {
+    schedule: """
       HT1     BOM   DEL  21:45    23:55      -10
       HT2     BOM   DEL  21:45    23:55       -5
       HT3     DEL   SXR  00:40    02:10    fixed
-
-      City pairs that gain a connection
-      From  To   Connections  Passengers  Demand
-      BOM   SXR       0 -> 2     0 -> 50      50
-
-      City pairs that lose a connection
-      None
-
-      Other city pairs whose passengers change
-      None
-
-      Stages
+      """,
+    gains: "BOM   SXR       0 -> 2     0 -> 50      50",
+    stages: """
       Stage 1: passengers 0 -> 40 (+40), flights moved 0 -> 1
         Moves: HT1 -10
         Gain a connection: BOM to SXR
@@ -720,13 +590,12 @@ test "a tie goes to the flight that's listed first, and the next gain is counted
         Moves: HT2 -5
         Gain a connection: BOM to SXR
         Lose a connection: None
-
-      Flights moved: 2 of 3
-      Connecting passengers a day: 0 -> 50 (+50)
-
       """,
-    options: "--stages",
-  )
+    moved: "2 of 3",
+    passengers: "0 -> 50 (+50)",
+  }
+
+  expect_printout(two_feeders(), printout, "--stages")
 }
 
 test "the stages come after the connections, and change nothing else" with scenarios {
@@ -764,39 +633,26 @@ fn crowded_feeders() -> Sample {
 }
 
 test "a move is made whose gain needs the seats to be shared anew" with scenarios {
-  stdout = """
-    Revised schedule
-    Flight  From  To   Departs  Arrives  Shift
-    F0      BOM   DEL  06:00    08:00    fixed
-    F1      DEL   IXL  08:45    10:45       +5
-    F2      BLR   DEL  05:00    07:00    fixed
-    F3      DEL   SXR  09:00    11:00    fixed
-    F4      DEL   ATQ  09:00    11:00    fixed
-    F5      DEL   ATQ  09:00    11:00    fixed
+  printout = Printout {
+    schedule: """
+      F0      BOM   DEL  06:00    08:00    fixed
+      F1      DEL   IXL  08:45    10:45       +5
+      F2      BLR   DEL  05:00    07:00    fixed
+      F3      DEL   SXR  09:00    11:00    fixed
+      F4      DEL   ATQ  09:00    11:00    fixed
+      F5      DEL   ATQ  09:00    11:00    fixed
+      """,
+    gains: "BOM   IXL       0 -> 1     0 -> 20      30",
+    moved: "1 of 6",
+    passengers: "130 -> 150 (+20)",
+  }
 
-    City pairs that gain a connection
-    From  To   Connections  Passengers  Demand
-    BOM   IXL       0 -> 1     0 -> 20      30
-
-    City pairs that lose a connection
-    None
-
-    Other city pairs whose passengers change
-    None
-
-    Flights moved: 1 of 6
-    Connecting passengers a day: 130 -> 150 (+20)
-
-    """
-  expect_report(crowded_feeders(), stdout, each("", "--max-moved 1"))
+  expect_printout(crowded_feeders(), printout, each("", "--max-moved 1"))
 }
 
 test "a weak move is left out, and one that gains just enough is made" with scenarios {
-  expect_report(
-    three_gains(),
-    stdout: """
-      Revised schedule
-      Flight  From  To   Departs  Arrives  Shift
+  printout = Printout {
+    schedule: """
       HT1     GOI   BOM  04:05    05:15      -10
       HT2     BOM   DEL  05:50    08:00      -10
       HT3     DEL   SXR  08:45    10:15    fixed
@@ -804,62 +660,36 @@ test "a weak move is left out, and one that gains just enough is made" with scen
       HT5     DEL   ATQ  13:45    14:55       +5
       HT6     MAA   DEL  15:15    18:00        0
       HT7     DEL   IXC  18:30    19:30    fixed
-
-      City pairs that gain a connection
-      From  To   Connections  Passengers  Demand
+      """,
+    gains: """
       BOM   SXR       0 -> 1     0 -> 60      60
       BLR   ATQ       0 -> 1     0 -> 40      40
-
-      City pairs that lose a connection
-      None
-
-      Other city pairs whose passengers change
-      None
-
-      Flights moved: 3 of 7
-      Connecting passengers a day: 0 -> 100 (+100)
-
       """,
-    options: "--min-gain 30",
-  )
+    moved: "3 of 7",
+    passengers: "0 -> 100 (+100)",
+  }
+
+  expect_printout(three_gains(), printout, "--min-gain 30")
 }
 
 test "nothing moves if no move gains enough" with scenarios {
-  expect_report(
-    two_feeders(),
-    stdout: """
-      Revised schedule
-      Flight  From  To   Departs  Arrives  Shift
+  printout = Printout {
+    schedule: """
       HT1     BOM   DEL  21:55    00:05        0
       HT2     BOM   DEL  21:50    00:00        0
       HT3     DEL   SXR  00:40    02:10    fixed
-
-      City pairs that gain a connection
-      None
-
-      City pairs that lose a connection
-      None
-
-      Other city pairs whose passengers change
-      None
-
-      Stages
-      None
-
-      Flights moved: 0 of 3
-      Connecting passengers a day: 0 -> 0 (0)
-
       """,
-    options: "--min-gain 41 --stages",
-  )
+    stages: "",
+    moved: "0 of 3",
+    passengers: "0 -> 0 (0)",
+  }
+
+  expect_printout(two_feeders(), printout, "--min-gain 41 --stages")
 }
 
 test "the best plan within a cap can use other flights" with scenarios {
-  expect_report(
-    three_gains(),
-    stdout: """
-      Revised schedule
-      Flight  From  To   Departs  Arrives  Shift
+  printout = Printout {
+    schedule: """
       HT1     GOI   BOM  04:05    05:15      -10
       HT2     BOM   DEL  05:50    08:00      -10
       HT3     DEL   SXR  08:45    10:15    fixed
@@ -867,29 +697,19 @@ test "the best plan within a cap can use other flights" with scenarios {
       HT5     DEL   ATQ  13:40    14:50        0
       HT6     MAA   DEL  15:15    18:00        0
       HT7     DEL   IXC  18:30    19:30    fixed
-
-      City pairs that gain a connection
-      From  To   Connections  Passengers  Demand
-      BOM   SXR       0 -> 1     0 -> 60      60
-
-      City pairs that lose a connection
-      None
-
-      Other city pairs whose passengers change
-      None
-
-      Stages
+      """,
+    gains: "BOM   SXR       0 -> 1     0 -> 60      60",
+    stages: """
       Stage 1: passengers 0 -> 60 (+60), flights moved 0 -> 2
         Moves: HT1 -10, HT2 -10
         Gain a connection: BOM to SXR
         Lose a connection: None
-
-      Flights moved: 2 of 7
-      Connecting passengers a day: 0 -> 60 (+60)
-
       """,
-    options: "--max-moved 2 --stages",
-  )
+    moved: "2 of 7",
+    passengers: "0 -> 60 (+60)",
+  }
+
+  expect_printout(three_gains(), printout, "--max-moved 2 --stages")
 }
 
 test "the best plan within a cap can use another shift" with scenarios {
@@ -907,40 +727,27 @@ test "the best plan within a cap can use another shift" with scenarios {
     demand: "BOM,SXR,60\nAMD,ATQ,25\nMAA,ATQ,20",
   }
 
-  expect_report(
-    sample,
-    stdout: """
-      Revised schedule
-      Flight  From  To   Departs  Arrives  Shift
+  printout = Printout {
+    schedule: """
       HT1     BLR   DEL  05:10    07:50        0
       HT2     BOM   DEL  05:50    08:00        0
       HT3     DEL   SXR  08:35    10:05    fixed
       HT4     MAA   DEL  10:15    13:00    fixed
       HT5     AMD   DEL  11:45    13:20        0
       HT6     DEL   ATQ  13:45    14:55       +5
-
-      City pairs that gain a connection
-      From  To   Connections  Passengers  Demand
-      MAA   ATQ       0 -> 1     0 -> 20      20
-
-      City pairs that lose a connection
-      None
-
-      Other city pairs whose passengers change
-      None
-
-      Stages
+      """,
+    gains: "MAA   ATQ       0 -> 1     0 -> 20      20",
+    stages: """
       Stage 1: passengers 0 -> 20 (+20), flights moved 0 -> 1
         Moves: HT6 +5
         Gain a connection: MAA to ATQ
         Lose a connection: None
-
-      Flights moved: 1 of 6
-      Connecting passengers a day: 0 -> 20 (+20)
-
       """,
-    options: "--max-moved 1 --stages",
-  )
+    moved: "1 of 6",
+    passengers: "0 -> 20 (+20)",
+  }
+
+  expect_printout(sample, printout, "--max-moved 1 --stages")
 }
 
 test "a saved schedule starts the next round, and is saved even if nothing moves" with scenarios {
@@ -956,29 +763,21 @@ test "a saved schedule starts the next round, and is saved even if nothing moves
     demand: "BOM,SXR,30\nSXR,BOM,20",
   }
 
-  first = """
-    Revised schedule
-    Flight  From  To   Departs  Arrives  Shift
-    HT1     BOM   DEL  05:55    08:05       -5
-    HT2     DEL   SXR  08:50    10:20    fixed
-    HT3     SXR   DEL  19:40    21:10    fixed
-    HT4     DEL   BOM  21:55    00:05      +10
+  first = Printout {
+    schedule: """
+      HT1     BOM   DEL  05:55    08:05       -5
+      HT2     DEL   SXR  08:50    10:20    fixed
+      HT3     SXR   DEL  19:40    21:10    fixed
+      HT4     DEL   BOM  21:55    00:05      +10
+      """,
+    gains: """
+      BOM   SXR       0 -> 1     0 -> 30      30
+      SXR   BOM       0 -> 1     0 -> 20      20
+      """,
+    moved: "2 of 4",
+    passengers: "0 -> 50 (+50)",
+  }.text()
 
-    City pairs that gain a connection
-    From  To   Connections  Passengers  Demand
-    BOM   SXR       0 -> 1     0 -> 30      30
-    SXR   BOM       0 -> 1     0 -> 20      20
-
-    City pairs that lose a connection
-    None
-
-    Other city pairs whose passengers change
-    None
-
-    Flights moved: 2 of 4
-    Connecting passengers a day: 0 -> 50 (+50)
-
-    """
   saved = """
     flight,from,to,departs,arrives,seats,terminal,earlier,later
     HT1,BOM,DEL,05:55,08:05,60,T1,5,15
@@ -986,27 +785,17 @@ test "a saved schedule starts the next round, and is saved even if nothing moves
     HT3,SXR,DEL,19:40,21:10,60,T1,0,0
     HT4,DEL,BOM,21:55,00:05,60,T1,15,5
     """
-  second = """
-    Revised schedule
-    Flight  From  To   Departs  Arrives  Shift
-    HT1     BOM   DEL  05:55    08:05        0
-    HT2     DEL   SXR  08:50    10:20    fixed
-    HT3     SXR   DEL  19:40    21:10    fixed
-    HT4     DEL   BOM  21:55    00:05        0
+  second = Printout {
+    schedule: """
+      HT1     BOM   DEL  05:55    08:05        0
+      HT2     DEL   SXR  08:50    10:20    fixed
+      HT3     SXR   DEL  19:40    21:10    fixed
+      HT4     DEL   BOM  21:55    00:05        0
+      """,
+    moved: "0 of 4",
+    passengers: "50 -> 50 (0)",
+  }.text()
 
-    City pairs that gain a connection
-    None
-
-    City pairs that lose a connection
-    None
-
-    Other city pairs whose passengers change
-    None
-
-    Flights moved: 0 of 4
-    Connecting passengers a day: 50 -> 50 (0)
-
-    """
   with_tool(sample, () => {
     write_all_but_flights("next", sample)
     write_all_but_flights("summer", Sample { ..sample, demand: "BOM,SXR,45\nSXR,BOM,25" })
@@ -1037,58 +826,38 @@ test "the flights.csv that was read can be replaced, and keeps the planners' col
     demand: "BLR,ATQ,40\nATQ,MAA,15",
   }
 
-  first = """
-    Revised schedule
-    Flight  From  To   Departs  Arrives  Shift
-    HT1     MAA   BLR  04:05    05:05      -10
-    HT2     BLR   DEL  05:40    08:25      -10
-    HT3     DEL   MAA  13:00    15:50        0
-    HT4     DEL   ATQ  09:10    10:20    fixed
-    HT5     ATQ   DEL  11:10    12:20    fixed
+  first = Printout {
+    schedule: """
+      HT1     MAA   BLR  04:05    05:05      -10
+      HT2     BLR   DEL  05:40    08:25      -10
+      HT3     DEL   MAA  13:00    15:50        0
+      HT4     DEL   ATQ  09:10    10:20    fixed
+      HT5     ATQ   DEL  11:10    12:20    fixed
+      """,
+    gains: "BLR   ATQ       0 -> 1     0 -> 40      40",
+    moved: "2 of 5",
+    passengers: "0 -> 40 (+40)",
+  }.text()
 
-    City pairs that gain a connection
-    From  To   Connections  Passengers  Demand
-    BLR   ATQ       0 -> 1     0 -> 40      40
+  second = Printout {
+    schedule: """
+      HT1     MAA   BLR  04:05    05:05        0
+      HT2     BLR   DEL  05:40    08:25        0
+      HT3     DEL   MAA  13:05    15:55       +5
+      HT4     DEL   ATQ  09:10    10:20    fixed
+      HT5     ATQ   DEL  11:10    12:20    fixed
+      """,
+    gains: "ATQ   MAA       0 -> 1     0 -> 15      15",
+    stages: """
+      Stage 1: passengers 40 -> 55 (+15), flights moved 0 -> 1
+        Moves: HT3 +5
+        Gain a connection: ATQ to MAA
+        Lose a connection: None
+      """,
+    moved: "1 of 5",
+    passengers: "40 -> 55 (+15)",
+  }.text()
 
-    City pairs that lose a connection
-    None
-
-    Other city pairs whose passengers change
-    None
-
-    Flights moved: 2 of 5
-    Connecting passengers a day: 0 -> 40 (+40)
-
-    """
-  second = """
-    Revised schedule
-    Flight  From  To   Departs  Arrives  Shift
-    HT1     MAA   BLR  04:05    05:05        0
-    HT2     BLR   DEL  05:40    08:25        0
-    HT3     DEL   MAA  13:05    15:55       +5
-    HT4     DEL   ATQ  09:10    10:20    fixed
-    HT5     ATQ   DEL  11:10    12:20    fixed
-
-    City pairs that gain a connection
-    From  To   Connections  Passengers  Demand
-    ATQ   MAA       0 -> 1     0 -> 15      15
-
-    City pairs that lose a connection
-    None
-
-    Other city pairs whose passengers change
-    None
-
-    Stages
-    Stage 1: passengers 40 -> 55 (+15), flights moved 0 -> 1
-      Moves: HT3 +5
-      Gain a connection: ATQ to MAA
-      Lose a connection: None
-
-    Flights moved: 1 of 5
-    Connecting passengers a day: 40 -> 55 (+15)
-
-    """
   saved = flights
     .replace("05:15,04:15,MAA,BLR,,5,15", "05:05,04:05,MAA,BLR,,15,5")
     .replace("08:35,05:50,BLR,DEL,T1,5,15", "08:25,05:40,BLR,DEL,T1,15,5")
@@ -1119,28 +888,17 @@ fn one_move_saved() -> Text {
   one_move().files().flights.replace("06:00,08:10,60,T1,10,10", "05:55,08:05,60,T1,5,15")
 }
 
-const one_move_report = """
-  Revised schedule
-  Flight  From  To   Departs  Arrives  Shift
-  HT1     BOM   DEL  05:55    08:05       -5
-  HT2     DEL   SXR  08:50    10:20    fixed
-  HT3     SXR   DEL  11:00    12:30    fixed
-  HT4     DEL   BOM  13:30    15:40    fixed
-
-  City pairs that gain a connection
-  From  To   Connections  Passengers  Demand
-  BOM   SXR       0 -> 1     0 -> 30      30
-
-  City pairs that lose a connection
-  None
-
-  Other city pairs whose passengers change
-  None
-
-  Flights moved: 1 of 4
-  Connecting passengers a day: 0 -> 30 (+30)
-
-  """
+const one_move_report = Printout {
+  schedule: """
+    HT1     BOM   DEL  05:55    08:05       -5
+    HT2     DEL   SXR  08:50    10:20    fixed
+    HT3     SXR   DEL  11:00    12:30    fixed
+    HT4     DEL   BOM  13:30    15:40    fixed
+    """,
+  gains: "BOM   SXR       0 -> 1     0 -> 30      30",
+  moved: "1 of 4",
+  passengers: "0 -> 30 (+30)",
+}.text()
 
 test "a schedule that's refused leaves the file as it was" with scenarios {
   flights =
@@ -1168,7 +926,7 @@ test "the schedule isn't saved over another input" with scenarios {
   stderr = "hubtime: the schedule wasn't saved: in/./demand.csv is this run's demand.csv\n"
   with_tool(before_the_curfew_ends(), () => {
     stdout = run_command("in --hub DEL").stdout
-    expect stdout.ends_with("Flights moved: 1 of 4\nConnecting passengers a day: 0 -> 30 (+30)\n")
+    expect stdout.ends_with(totals("1 of 4", "0 -> 30 (+30)"))
     expect run_command("in --hub DEL --save in/./demand.csv")
       == CommandResult { exit_code: 3, stdout, stderr }
     expect scenarios.read_file("in/demand.csv") == before_the_curfew_ends().files().demand
@@ -1238,30 +996,20 @@ fn misread_refusal(turns: [Str], remedy: Str) -> Text {
 }
 
 test "a schedule isn't saved if the next round would misread a turn" with scenarios {
-  stdout = """
-    Revised schedule
-    Flight  From  To   Departs  Arrives  Shift
-    HT1     BOM   DEL  23:55    02:05      -10
-    HT2     DEL   BLR  10:00    12:45    fixed
-    HT3     BLR   DEL  06:00    08:45    fixed
-    HT4     DEL   BOM  20:00    22:10    fixed
-    HT5     DEL   SXR  02:50    04:20    fixed
-    HT6     SXR   DEL  05:00    06:30    fixed
+  stdout = Printout {
+    schedule: """
+      HT1     BOM   DEL  23:55    02:05      -10
+      HT2     DEL   BLR  10:00    12:45    fixed
+      HT3     BLR   DEL  06:00    08:45    fixed
+      HT4     DEL   BOM  20:00    22:10    fixed
+      HT5     DEL   SXR  02:50    04:20    fixed
+      HT6     SXR   DEL  05:00    06:30    fixed
+      """,
+    gains: "BOM   SXR       0 -> 1     0 -> 30      30",
+    moved: "1 of 6",
+    passengers: "0 -> 30 (+30)",
+  }.text()
 
-    City pairs that gain a connection
-    From  To   Connections  Passengers  Demand
-    BOM   SXR       0 -> 1     0 -> 30      30
-
-    City pairs that lose a connection
-    None
-
-    Other city pairs whose passengers change
-    None
-
-    Flights moved: 1 of 6
-    Connecting passengers a day: 0 -> 30 (+30)
-
-    """
   stderr = misread_refusal(["HT2 and HT3", "HT4 and HT1"], "HT1 can't cross midnight")
   flights = just_after_midnight().files().flights
   with_tool(just_after_midnight(), () => {
@@ -1306,7 +1054,7 @@ test "a move across midnight is saved if every turn would be read rightly" with 
 
   with_tool(sample, () => {
     stdout = run_command("in --hub DEL").stdout
-    expect stdout.ends_with("Flights moved: 1 of 4\nConnecting passengers a day: 0 -> 30 (+30)\n")
+    expect stdout.ends_with(totals("1 of 4", "0 -> 30 (+30)"))
     expect run_command("in --hub DEL --save in/flights.csv") == CommandResult { stdout }
     expect scenarios.read_file("in/flights.csv")
       == sample.files().flights.replace("00:05,02:15,60,T1,15,0", "23:55,02:05,60,T1,5,10")
