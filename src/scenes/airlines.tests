@@ -23,6 +23,19 @@ pub fn before_the_curfew_ends() -> Sample {
   }
 }
 
+// HT1 has to leave earlier to connect with HT2, and its aircraft flies HT3 just under a day later.
+pub fn nearly_a_whole_day() -> Sample {
+  Sample {
+    flights: """
+      HT1,BOM,DEL,06:00,08:10,60,T1,10,0
+      HT2,DEL,SXR,08:50,10:20,60,T1,0,0
+      HT3,DEL,BLR,05:55,08:40,60,T1,0,0
+      """,
+    aircraft: "VT1,35,HT1 HT3,\nVT2,35,HT2,",
+    demand: "BOM,SXR,30",
+  }
+}
+
 pub fn three_gains() -> Sample {
   Sample {
     flights: """

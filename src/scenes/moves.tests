@@ -182,3 +182,116 @@ test "a move is made whose gain needs the seats to be shared anew" with scenario
 
   expect_printout(crowded_feeders(), printout, each("", "--max-moved 1"))
 }
+
+test "each connection waits the minimum from its arrival's terminal to its departure's"
+    with scenarios {
+  sample = Sample {
+    flights: """
+      HT1,BOM,DEL,05:50,08:00,50,T1,15,0
+      HT2,DEL,SXR,09:20,10:50,30,T2,0,0
+      HT3,BLR,DEL,10:15,13:00,60,T2,0,0
+      HT4,DEL,ATQ,14:10,15:20,60,T1,0,20
+      """,
+    aircraft: "VT1,35,HT1,\nVT2,35,HT2,\nVT3,35,HT3,\nVT4,35,HT4,",
+    demand: "BOM,SXR,45\nBLR,ATQ,25",
+  }
+
+  printout = Printout {
+    schedule: """
+      HT1     BOM   DEL  05:40    07:50      -10
+      HT2     DEL   SXR  09:20    10:50    fixed
+      HT3     BLR   DEL  10:15    13:00    fixed
+      HT4     DEL   ATQ  14:15    15:25       +5
+      """,
+    gains: """
+      BOM   SXR       0 -> 1     0 -> 30      45
+      BLR   ATQ       0 -> 1     0 -> 25      25
+      """,
+    connections: """
+      BOM   SXR  HT1      HT2          90          30
+      BLR   ATQ  HT3      HT4          75          25
+      """,
+    moved: "2 of 4",
+    passengers: "0 -> 55 (+55)",
+  }
+
+  expect_printout(sample, printout, "--connections")
+}
+
+test "two flights close a wait that's too long, by whole steps" with scenarios {
+  sample = Sample {
+    flights: "HT1,BOM,DEL,05:50,08:00,60,T1,0,20\nHT2,DEL,SXR,10:20,11:50,60,T1,20,0",
+    aircraft: "VT1,35,HT1,\nVT2,35,HT2,",
+    demand: "BOM,SXR,40",
+  }
+
+  printout = Printout {
+    schedule: """
+      HT1     BOM   DEL  06:05    08:15      +15
+      HT2     DEL   SXR  10:05    11:35      -15
+      """,
+    gains: "BOM   SXR       0 -> 1     0 -> 40      40",
+    moved: "2 of 2",
+    passengers: "0 -> 40 (+40)",
+  }
+
+  expect_printout(sample, printout, "--step 15 --max-wait 120")
+}
+
+// VT1 flies HT3 and HT4 on every other day, so HT4 can't leave early enough to connect with HT5.
+test "a sequence is held to the turnaround of the slowest aircraft that flies it" with scenarios {
+  sample = Sample {
+    flights: """
+      HT1,DEL,BOM,06:00,08:10,60,T1,0,0
+      HT2,BOM,DEL,15:00,17:10,60,T1,0,0
+      HT3,DEL,SXR,09:00,10:30,60,T1,0,0
+      HT4,SXR,DEL,11:30,13:00,60,T1,25,0
+      HT5,DEL,BLR,13:20,16:05,60,T1,0,0
+      HT6,DEL,HYD,13:35,15:45,60,T1,0,0
+      """,
+    aircraft: "VT1,50,HT1 HT2,VT2\nVT2,35,HT3 HT4,VT1\nVT3,35,HT5,\nVT4,35,HT6,",
+    demand: "SXR,BLR,30\nSXR,HYD,15",
+  }
+
+  expect_printout(sample, Printout {
+    schedule: """
+      HT1     DEL   BOM  06:00    08:10    fixed
+      HT2     BOM   DEL  15:00    17:10    fixed
+      HT3     DEL   SXR  09:00    10:30    fixed
+      HT4     SXR   DEL  11:20    12:50      -10
+      HT5     DEL   BLR  13:20    16:05    fixed
+      HT6     DEL   HYD  13:35    15:45    fixed
+      """,
+    gains: "SXR   HYD       0 -> 1     0 -> 15      15",
+    moved: "1 of 6",
+    passengers: "0 -> 15 (+15)",
+  })
+}
+
+test "three arrivals move round a ring of slots" with scenarios {
+  sample = Sample {
+    flights: """
+      HT1,BLR,DEL,05:15,08:00,60,T1,0,10
+      HT2,HYD,DEL,06:00,08:10,60,T1,0,10
+      HT3,BOM,DEL,06:10,08:20,60,T1,20,0
+      HT4,DEL,SXR,08:45,10:15,60,T1,0,0
+      """,
+    aircraft: "VT1,35,HT1,\nVT2,35,HT2,\nVT3,35,HT3,\nVT4,35,HT4,",
+    runways: "DEL,arrivals,00:00,24:00,10,1",
+    demand: "BOM,SXR,50",
+  }
+
+  printout = Printout {
+    schedule: """
+      HT1     BLR   DEL  05:25    08:10      +10
+      HT2     HYD   DEL  06:10    08:20      +10
+      HT3     BOM   DEL  05:50    08:00      -20
+      HT4     DEL   SXR  08:45    10:15    fixed
+      """,
+    gains: "BOM   SXR       0 -> 1     0 -> 50      50",
+    moved: "3 of 4",
+    passengers: "0 -> 50 (+50)",
+  }
+
+  expect_printout(sample, printout, "--step 10")
+}

@@ -1,7 +1,7 @@
 // What --save writes, and how the next round reads it.
 import server/scenarios { CommandResult, main_host, run_command, write_file }
 import ../samples { Sample }
-import ./airlines { three_gains, with_more_cities }
+import ./airlines { nearly_a_whole_day, three_gains, with_more_cities }
 import ./printouts { Printout, open_end, totals }
 import ./tool { with_tool, write_all_but_flights }
 
@@ -229,6 +229,28 @@ test "nor is it if a sequence would stretch to 24 hours" with scenarios {
     expect run_command("in --hub DEL --save next.csv")
       == CommandResult { exit_code: 3, stdout, stderr }
     expect scenarios.read_file("next.csv") is none
+  })
+}
+
+test "a sequence that would stretch leaves the flights.csv that was read as it was" with scenarios {
+  stdout = Printout {
+    schedule: """
+      HT1     BOM   DEL  05:55    08:05       -5
+      HT2     DEL   SXR  08:50    10:20    fixed
+      HT3     DEL   BLR  05:55    08:40    fixed
+      """,
+    gains: "BOM   SXR       0 -> 1     0 -> 30      30",
+    moved: "1 of 3",
+    passengers: "0 -> 30 (+30)",
+  }.text()
+
+  stderr = open_end("VT1", "BOM", "BLR")
+    + open_end("VT2", "DEL", "SXR")
+    + misread_refusal(["HT1 and HT3"], "HT3 always leaves less than 24 hours after HT1")
+  with_tool(nearly_a_whole_day(), () => {
+    expect run_command("in --hub DEL --save in/flights.csv")
+      == CommandResult { exit_code: 3, stdout, stderr }
+    expect scenarios.read_file("in/flights.csv") == nearly_a_whole_day().files().flights
   })
 }
 
