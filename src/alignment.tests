@@ -1,5 +1,6 @@
 import ./changes { find_changes }
 import ./connections { Route, find_connections }
+import ./models { all_sharings }
 import ./plan { make_plan, total_passengers }
 import ./samples { Sample, busy_hub }
 import ./seating { count_passengers }
@@ -12,26 +13,6 @@ fn by_market(network: Network, bookings: [Booking]) -> List<Int> {
 
 fn distance(before: [Int], after: [Int]) -> Int {
   List.filled_by(before.size, market => (after[market] - before[market]).abs()).sum()
-}
-
-// Returns the passengers in each market, for every way of putting passengers on these routes.
-fn all_sharings(network: Network, routes: [Route]) -> List<List<Int>> {
-  [route, ..] = routes else return [List.filled(network.markets.size, 0)]
-  room = min(
-    min(network.flights[route.arrival].seats, network.flights[route.departure].seats),
-    network.markets[route.market].demand,
-  )
-  var sharings = List<List<Int>>(), rest = copy network
-  for passengers in 0..=room {
-    rest.flights[route.arrival].seats = network.flights[route.arrival].seats - passengers
-    rest.flights[route.departure].seats = network.flights[route.departure].seats - passengers
-    rest.markets[route.market].demand = network.markets[route.market].demand - passengers
-    var others = all_sharings(rest, routes[1..])
-    for edit sharing in others { sharing[route.market] += passengers }
-    sharings.append(others)
-  }
-
-  sharings
 }
 
 fn best_sharings(network: Network, shifts: [Shift]) -> List<List<Int>> {

@@ -1,6 +1,6 @@
 // A ceiling that's too high would meet its claim, and hold back real gains.
+import ./models { fresh_count }
 import ./samples { Sample, busy_hub }
-import ./seating { count_passengers }
 
 test "one connection's ceiling is its scarcest limit, however large the others are" {
   sizes = [0, 1, 60, 1_000_000_000_000]
@@ -16,6 +16,6 @@ test "one connection's ceiling is its scarcest limit, however large the others a
 
 test "in a busy hub, the count reaches the ceiling" {
   network = busy_hub(each(8, 20, 60), u64(each(0..20)))
-  count = count_passengers(network, network.no_shifts()).sum(booking => booking.passengers)
-  expect passenger_ceiling(network, network.no_shifts()) == count
+  unchanged = network.no_shifts()
+  expect passenger_ceiling(network, unchanged) == fresh_count(network, unchanged)
 }

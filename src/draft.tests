@@ -1,5 +1,5 @@
+import ./models { fresh_count }
 import ./samples { Sample }
-import ./seating { count_passengers }
 
 // Both arrivals can feed both departures, and there are seats for everyone.
 fn bank() -> Sample {
@@ -33,8 +33,7 @@ test "the running count agrees with a fresh one" (moves: List<(Leg, Steps, Bool)
   var draft = Draft(network, 5)
   for (flight, steps, is_wanted) in moves {
     _ = draft.attempt([Move { flight, shift: steps * 5 }], _ => is_wanted)
-    bookings = count_passengers(network, draft.timetable.shifts)
-    expect draft.score().passengers == bookings.sum(booking => booking.passengers)
+    expect draft.score().passengers == fresh_count(network, draft.timetable.shifts)
   }
 }
 

@@ -1,31 +1,10 @@
 import ./ceiling { passenger_ceiling }
 import ./clock { ClockTime }
+import ./models { all_schedules, all_shifts, fresh_figures }
 import ./network { Movements, RunwayLimit }
 import ./plan { make_plan }
-import ./rules { find_breaches }
 import ./samples { Sample, crowded_hub, movable_hub, tight_bank }
-import ./seating { count_passengers }
 import ./timetable { Timetable }
-
-// Returns none for a schedule that can't be flown.
-fn fresh_score(network: Network, shifts: [Shift]) -> Score? {
-  if not find_breaches(network, shifts).is_empty() { return none }
-  Score {
-    passengers: count_passengers(network, shifts).sum(booking => booking.passengers),
-    minutes_moved: shifts.sum(shift => shift.abs()),
-  }
-}
-
-// Tries every schedule that begins with these shifts, in steps of 10 minutes.
-fn best_score(network: Network, shifts: List<Shift>) -> Score? {
-  flight = network.flights.get(shifts.size) else return fresh_score(network, shifts)
-  var scores = List<Score>()
-  for shift in -Int(flight.earlier)..=flight.later by 10 {
-    scores.push(best_score(network, shifts + [Shift(shift)]) else continue)
-  }
-
-  scores.max_by(score => (score.passengers, -score.minutes_moved))
-}
 
 // Two aircraft that each land and leave again, near the edges of their connections.
 fn small_bank(seed: u64) -> Network {
@@ -54,7 +33,9 @@ fn small_bank(seed: u64) -> Network {
 
 test "in small banks, the search finds the best schedule there is" {
   network = small_bank(u64(each(0..40)))
-  expect fresh_score(network, propose_shifts(network, 10)) == best_score(network, [])
+  proposed =
+    fresh_figures(network, propose_shifts(network, 10)) else panic("the search keeps the rules")
+  expect proposed.merit() == all_schedules(network).map(figures => figures.merit()).max()
 }
 
 test "flights move together when no one or two of them can gain alone" {
@@ -98,12 +79,13 @@ test "climbing alone shares a change between two flights" {
 test "putting any one flight back would lose passengers" {
   network = movable_hub(each(20, 40), u64(each(0..15)))
   shifts = propose_shifts(network, 15)
-  proposed = fresh_score(network, shifts) else panic("the search keeps the rules")
+  proposed = fresh_figures(network, shifts) else panic("the search keeps the rules")
   for flight, shift in shifts {
     if shift == 0 { continue }
     var others = copy shifts
     others[flight] = 0
-    expect fresh_score(network, others) is some(score) and score.passengers < proposed.passengers
+    expect fresh_figures(network, others) is some(figures)
+      and figures.passengers < proposed.passengers
   }
 }
 
@@ -172,10 +154,10 @@ test "no trade of two slots is left that would carry more, or as many with less 
   )
   network = held_to_its_slots(airport, movements, u64(each(0..12)))
   shifts = propose_shifts(network, 10)
-  proposed = fresh_score(network, shifts) else panic("the search keeps the rules")
+  proposed = fresh_figures(network, shifts) else panic("the search keeps the rules")
   for traded in all_trades(network, network.runway_limits[0], shifts) {
-    score = fresh_score(network, traded) else continue
-    expect not score.beats(proposed)
+    figures = fresh_figures(network, traded) else continue
+    expect figures.merit() <= proposed.merit()
   }
 }
 
@@ -185,7 +167,7 @@ fn all_moves(network: Network, shifts: [Shift]) -> List<List<Shift>> {
   for flight, shift in shifts { _ = timetable.drag(network, flight, shift) }
   timetable.keep()
   for at, flight in network.flights {
-    for shift in -Int(flight.earlier)..=flight.later by 10 {
+    for shift in all_shifts(flight) {
       if shift != shifts[at] and timetable.drag(network, at, shift) {
         schedules.push(timetable.shifts)
       }
@@ -204,8 +186,8 @@ test "no single move or trade is left that's certain to carry more" {
   most = passenger_ceiling(network, shifts)
   for changed in all_moves(network, shifts)
       + all_trades(network, network.runway_limits[0], shifts) {
-    score = fresh_score(network, changed) else continue
-    expect score.passengers <= most
+    figures = fresh_figures(network, changed) else continue
+    expect figures.passengers <= most
   }
 }
 

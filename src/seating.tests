@@ -1,3 +1,4 @@
+import ./models { all_sharings, fresh_count }
 import ./samples { Sample }
 
 fn counts(sample: Sample) -> List<Int> {
@@ -47,25 +48,6 @@ test "one connection is displaced when that lets two others fill" {
   expect counts(bank("BOM,SXR,10\nBOM,IXC,10\nBLR,SXR,10")) == [0, 10, 10]
 }
 
-// Tries every way of putting passengers on the connections.
-fn best_total(network: Network, routes: [Route]) -> Int {
-  [route, ..] = routes else return 0
-  room = min(
-    min(network.flights[route.arrival].seats, network.flights[route.departure].seats),
-    network.markets[route.market].demand,
-  )
-  var best = 0
-  for passengers in 0..=room {
-    var rest = copy network
-    rest.flights[route.arrival].seats -= passengers
-    rest.flights[route.departure].seats -= passengers
-    rest.markets[route.market].demand -= passengers
-    best = max(best, passengers + best_total(rest, routes[1..]))
-  }
-
-  best
-}
-
 type Few = Int where 0 <= it <= 4
 
 test "in a small bank, the count is the best possible" (seats: [Few; 4], demand: [Few; 4]) {
@@ -75,9 +57,8 @@ test "in a small bank, the count is the best possible" (seats: [Few; 4], demand:
     network.markets[i].demand = demand[i]
   }
 
-  bookings = count_passengers(network, network.no_shifts())
-  expect bookings.sum(booking => booking.passengers)
-    == best_total(network, find_connections(network, network.no_shifts()))
+  sharings = all_sharings(network, find_connections(network, network.no_shifts()))
+  expect fresh_count(network, network.no_shifts()) == sharings.map(sharing => sharing.sum()).max()
 }
 
 // Each arrival could fill a departure of its own, but has demand for its neighbor's too. Mending a
@@ -101,7 +82,7 @@ fn line_of_flights(length: Int, seed: u64) -> Network {
 
 test "a line of flights that could all be full is counted as full" {
   network = line_of_flights(each(5, 10, 40), u64(each(0..20)))
-  expect 2 * count_passengers(network, network.no_shifts()).sum(booking => booking.passengers)
+  expect 2 * fresh_count(network, network.no_shifts())
     == network.flights.sum(flight => flight.seats)
 }
 

@@ -1,7 +1,7 @@
 import ./connections { Route }
+import ./models { fresh_count }
 import ./plan { make_plan, total_passengers }
 import ./samples { tight_bank }
-import ./seating { count_passengers }
 
 // Each stop is given as its flights moved, its passengers and its ceiling. Returns the flights
 // moved after each stage.
@@ -45,7 +45,7 @@ test "stopping at any stage carries what it says, and more than stopping sooner"
   network = tight_bank(each(3, 8), u64(each(0..20)))
   stages = make_stages(network, Terms {}, make_plan(network, 10))
   for k, stage in stages {
-    fresh = count_passengers(network, stage.shifts).sum(booking => booking.passengers)
+    fresh = fresh_count(network, stage.shifts)
     expect stage.passengers() == fresh and (k == 0 or fresh > stages[k - 1].passengers())
   }
 }

@@ -1,14 +1,10 @@
+import ./models { fresh_count }
 import ./rules { find_breaches }
 import ./samples { Sample, tight_bank }
 import ./search { propose_shifts }
-import ./seating { count_passengers }
 
-fn carried(network: Network, shifts: [Shift]) -> Int {
-  count_passengers(network, shifts).sum(booking => booking.passengers)
-}
-
-// Returns the schedule after the next stage, as the ticket defines it, by trying every set of
-// moves.
+// Tries every set of the remaining moves that can be flown, and makes the one that gains the most
+// for each flight in it. Ties go to the fewest flights, and then to those that are listed first.
 fn next_by_trying_all(network: Network, plan: [Shift], now: [Shift]) -> List<Shift> {
   left = List.filled_by(plan.size, flight => flight).filter(flight => now[flight] != plan[flight])
   var options = List<((F64, Int, List<Int>), List<Shift>)>()
@@ -21,7 +17,7 @@ fn next_by_trying_all(network: Network, plan: [Shift], now: [Shift]) -> List<Shi
     }
 
     if not find_breaches(network, shifts).is_empty() { continue }
-    gain = carried(network, shifts) - carried(network, now)
+    gain = fresh_count(network, shifts) - fresh_count(network, now)
     options.push(((-F64(gain) / F64(flights.size), flights.size, flights), shifts))
   }
 

@@ -1,7 +1,7 @@
 import ./ceiling { passenger_ceiling }
+import ./models { fresh_count }
 import ./samples { movable_hub, tight_bank }
 import ./search { propose_shifts }
-import ./seating { count_passengers }
 
 test "each stop's count and ceiling are as good as fresh ones" {
   seed = u64(each(0..15))
@@ -10,7 +10,7 @@ test "each stop's count and ceiling are as good as fresh ones" {
   stops = find_stops(network, plan)
   expect stops[0].shifts == network.no_shifts() and stops[stops.size - 1].shifts == plan
   for stop in stops {
-    fresh = count_passengers(network, stop.shifts).sum(booking => booking.passengers)
+    fresh = fresh_count(network, stop.shifts)
     expect stop.passengers() >= fresh and stop.ceiling <= passenger_ceiling(network, stop.shifts)
   }
 }
