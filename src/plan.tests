@@ -1,5 +1,5 @@
 import ./input
-import ./samples { Sample }
+import ./samples { Sample, with_file }
 import ./sheet { Sheet }
 
 fn planned_shifts(sample: Sample, step: Step = 5) -> List<Int> {
@@ -62,9 +62,9 @@ test "the largest counts don't overflow" {
 type Ascii = u8 where it < 128
 
 // Changes one character of the text, or cuts it off there.
-fn damage(edit text: Text, position: u16, replacement: Ascii?) {
+fn damaged(text: Str, position: u16, replacement: Ascii?) -> Text {
   at = Int(position) % text.size
-  text = if replacement is some(byte) {
+  if replacement is some(byte) {
     "{text[..at]}{Char(byte)}{text[at + 1..]}"
   } else {
     "{text[..at]}"
@@ -76,16 +76,8 @@ test "a damaged file is refused or planned, without a panic" (
   position: u16,
   replacement: Ascii?,
 ) {
-  var files = Sample { aircraft: "A,30,F1 F2,", runways: "DEL,both,06:00,10:00,30,1" }.files()
-  match sheet {
-    :flights => damage(edit files.flights, position, replacement)
-    :aircraft => damage(edit files.aircraft, position, replacement)
-    :runways => damage(edit files.runways, position, replacement)
-    :cities => damage(edit files.cities, position, replacement)
-    :demand => damage(edit files.demand, position, replacement)
-    :terminals => damage(edit files.terminals, position, replacement)
-  }
-
+  sample = Sample { aircraft: "A,30,F1 F2,", runways: "DEL,both,06:00,10:00,30,1" }
+  files = with_file(sample.files(), sheet, text => damaged(text, position, replacement))
   network = input.read_network(files, Sample {}.hub()) catch _ { return }
   plan = make_plan(network, 5) catch _ { return }
   expect plan.shifts.size == 2

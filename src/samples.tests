@@ -1,6 +1,6 @@
 // Small networks for tests, written as the rows of the planners' files.
 import random
-import ./clock { ClockTime }
+import ./clock { ClockTime, minutes_per_day }
 import ./input { Files }
 import ./network { Hub, Movements, Network, Percent, RunwayLimit }
 import ./sheet { Sheet }
@@ -77,17 +77,39 @@ pub fn busy_hub(flight_count: Int, seed: u64) -> Network {
   sample.network()
 }
 
-// Aircraft that land around midnight and leave again, with little time or runway room to spare, and
-// connections that compete for seats and demand. Flights may move by 10 or 20 minutes.
+// Adds an aircraft that lands at the hub around midnight and leaves again, with little time to
+// spare. It comes from one of the `origins`, and goes on to one of the `destinations`.
+fn Sample.add_midnight_turn(
+  edit self,
+  i: Int,
+  origins: [Text],
+  destinations: [Text],
+  edit rng: random.Rng,
+) {
+  lands = ClockTime { since_midnight: 0 }.plus(10 * rng.between(-4, 2))
+  leaves = lands.plus(10 * rng.between(3, 6))
+  (from, to) = (origins[rng.below(origins.size)], destinations[rng.below(destinations.size)])
+  @flights += "I{i},{from},DEL,{lands.plus(-120)},{lands},0,T1,0,0\n"
+  @flights += "O{i},DEL,{to},{leaves},{leaves.plus(90)},0,T1,0,0\n"
+  @aircraft += "A{i},30,I{i} O{i},\n"
+}
+
+// Each flight may move by up to `max_steps` steps of 10 minutes, either way.
+fn draw_seats_and_leeway(edit network: Network, max_steps: Int, edit rng: random.Rng) {
+  for edit flight in network.flights {
+    flight.seats = rng.between(10, 60)
+    (flight.earlier, flight.later) = (10 * rng.below(max_steps + 1), 10 * rng.below(max_steps + 1))
+  }
+}
+
+// Aircraft that turn around midnight, with little runway room to spare, and connections that
+// compete for seats and demand. Flights may move by 10 or 20 minutes.
 pub fn tight_bank(aircraft_count: Int, seed: u64) -> Network {
   var rng = random.new(seed), sample = Sample { flights: "", aircraft: "", demand: "" }
+  origins = List.filled_by(aircraft_count, i => "S{i}")
+  destinations = List.filled_by(aircraft_count, i => "N{i}")
   for i in 0..aircraft_count {
-    lands = ClockTime { since_midnight: 0 }.plus(10 * rng.between(-4, 2))
-    leaves = lands.plus(10 * rng.between(3, 6))
-    (from, to) = (rng.below(aircraft_count), rng.below(aircraft_count))
-    sample.flights += "I{i},S{from},DEL,{lands.plus(-120)},{lands},0,T1,0,0\n"
-    sample.flights += "O{i},DEL,N{to},{leaves},{leaves.plus(90)},0,T1,0,0\n"
-    sample.aircraft += "A{i},30,I{i} O{i},\n"
+    sample.add_midnight_turn(i, origins, destinations, edit rng)
     sample.cities += "\nS{i},15,77\nN{i},33,77"
     for j in 0..aircraft_count {
       sample.demand += "S{i},N{j},{max(rng.between(-15, 40), 0)}\n"
@@ -96,12 +118,30 @@ pub fn tight_bank(aircraft_count: Int, seed: u64) -> Network {
 
   var network = sample.network()
   network.hub.max_wait = 10 * rng.between(5, 7)
-  for edit flight in network.flights {
-    flight.seats = rng.between(10, 60)
-    (flight.earlier, flight.later) = (10 * rng.below(3), 10 * rng.below(3))
+  draw_seats_and_leeway(edit network, 2, edit rng)
+  limit_to_busiest(edit network, Movements.all[rng.below(3)], 10 * rng.between(1, 2))
+  network
+}
+
+// Six aircraft that turn around midnight. The airline has no room at this airport beyond the
+// 10-minute slots that it holds, and some of its flights have no connections.
+pub fn held_to_its_slots(airport: Str, movements: Movements, seed: u64) -> Network {
+  var rng = random.new(seed), sample = Sample { flights: "", aircraft: "", demand: "" }
+  for i in 0..6 {
+    sample.add_midnight_turn(i, ["BOM", "BLR"], ["SXR", "IXC"], edit rng)
   }
 
-  limit_to_busiest(edit network, Movements.all[rng.below(3)], 10 * rng.between(1, 2))
+  for pair in ["BOM,SXR", "BOM,IXC", "BLR,SXR"] { sample.demand += "{pair},{rng.below(120)}\n" }
+  var network = sample.network()
+  network.hub.max_wait = 60
+  draw_seats_and_leeway(edit network, 3, edit rng)
+  for since_midnight in 0..minutes_per_day by 10 {
+    from = ClockTime { since_midnight }
+    slot = RunwayLimit { airport, movements, from, until: from.plus(10), minutes: 10, limit: 0 }
+    held = network.flights.count(flight => slot.movement_of(flight) == from)
+    network.runway_limits.push(RunwayLimit { ..slot, limit: held })
+  }
+
   network
 }
 

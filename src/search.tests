@@ -1,9 +1,8 @@
 import ./ceiling { passenger_ceiling }
-import ./clock { ClockTime }
 import ./models { all_schedules, all_shifts, fresh_figures }
 import ./network { Movements, RunwayLimit }
 import ./plan { make_plan }
-import ./samples { Sample, crowded_hub, movable_hub, tight_bank }
+import ./samples { Sample, crowded_hub, held_to_its_slots, movable_hub, tight_bank }
 import ./timetable { Timetable }
 
 // Two aircraft that each land and leave again, near the edges of their connections.
@@ -87,37 +86,6 @@ test "putting any one flight back would lose passengers" {
     expect fresh_figures(network, others) is some(figures)
       and figures.passengers < proposed.passengers
   }
-}
-
-// Six aircraft land at the hub around midnight and leave again. The airline has no room at this
-// airport beyond the 10-minute slots that it holds, and some of its flights have no connections.
-fn held_to_its_slots(airport: Str, movements: Movements, seed: u64) -> Network {
-  var rng = random.new(seed), sample = Sample { flights: "", aircraft: "", demand: "" }
-  for i in 0..6 {
-    lands = ClockTime { since_midnight: 0 }.plus(10 * rng.between(-4, 2))
-    leaves = lands.plus(10 * rng.between(3, 6))
-    (from, to) = (["BOM", "BLR"][rng.below(2)], ["SXR", "IXC"][rng.below(2)])
-    sample.flights += "I{i},{from},DEL,{lands.plus(-120)},{lands},0,T1,0,0\n"
-    sample.flights += "O{i},DEL,{to},{leaves},{leaves.plus(90)},0,T1,0,0\n"
-    sample.aircraft += "A{i},30,I{i} O{i},\n"
-  }
-
-  for pair in ["BOM,SXR", "BOM,IXC", "BLR,SXR"] { sample.demand += "{pair},{rng.below(120)}\n" }
-  var network = sample.network()
-  network.hub.max_wait = 60
-  for edit flight in network.flights {
-    flight.seats = rng.between(10, 60)
-    (flight.earlier, flight.later) = (10 * rng.below(4), 10 * rng.below(4))
-  }
-
-  for since_midnight in 0..minutes_per_day by 10 {
-    from = ClockTime { since_midnight }
-    slot = RunwayLimit { airport, movements, from, until: from.plus(10), minutes: 10, limit: 0 }
-    held = network.flights.count(flight => slot.movement_of(flight) == from)
-    network.runway_limits.push(RunwayLimit { ..slot, limit: held })
-  }
-
-  network
 }
 
 // Returns each schedule in which two flights have exchanged their times under this limit.
