@@ -5,23 +5,20 @@ It takes several minutes. Run it in an empty folder, with the built program as $
 """
 import os
 import random
-import re
 import sys
 
 sys.dont_write_bytecode = True
 sys.path.insert(0, os.path.join(os.path.dirname(__file__), "../test"))
 from airline import DenseAirline, SlotAirline
-from audit import Options, run
+from program import Options, read_report, run
 
 CAPS = [2, 3, 4, 6, 10]
-STAGE = re.compile(r"passengers \d+ -> (\d+) .* flights moved \d+ -> (\d+)")
 
 
 def offers(airline, options):
     """Returns the flights moved and the gain, with no stages and after each."""
-    report = run(airline, options, "--stages").stdout
-    supplied = int(report.split()[-4])
-    return [(0, 0)] + [(int(moved), int(total) - supplied) for total, moved in STAGE.findall(report)]
+    report = read_report(run(airline, options, "--stages"))
+    return [(0, 0)] + [(stage.moved, stage.after - report.before) for stage in report.stages]
 
 
 def shares(airline):

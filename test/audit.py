@@ -2,32 +2,12 @@
 """Runs the built program on made-up airlines, and checks all that it prints against SPEC.md."""
 import copy
 import math
-import os
-import subprocess
 import sys
-from collections import Counter, namedtuple
+from collections import Counter
 
 sys.dont_write_bytecode = True
 from airline import DAY, HUB, MIN_WAITS, Airline, RoundTheClockAirline, SlotAirline, busiest_span, clock, distance
-
-# An option that has its default value is left off the command line.
-Options = namedtuple("Options", "step max_wait max_detour max_moved min_gain", defaults=[5, 180, 50, None, 0])
-
-
-def run(airline, options=Options(), *flags):
-    airline.write("in")
-    command = [os.environ["PROGRAM"], "in", "--hub", HUB, "--connections", *flags]
-    for name, value in options._asdict().items():
-        if value != Options._field_defaults[name]:
-            command += ["--" + name.replace("_", "-"), str(value)]
-    return subprocess.run(command, text=True, capture_output=True)
-
-
-def read_report(result, exit_code=0):
-    """Returns the rows of each table, and then the summary."""
-    assert result.returncode == exit_code, result.stderr
-    *tables, summary = result.stdout.split("\n\n")
-    return *([row.split() for row in table.splitlines()[2:]] for table in tables), summary
+from program import Options, read_report, run
 
 
 def connections(airline, flights, options):
@@ -134,32 +114,30 @@ def count_unmoved(airline, before, options):
     """Returns the program's count of the supplied schedule, checked connection by connection."""
     fixed = copy.copy(airline)
     fixed.flights = [{**f, "earlier": 0, "later": 0} for f in airline.flights]
-    *_, listed, _ = read_report(run(fixed, options))
-    return sum(check_passengers(fixed, before, listed).values())
+    return sum(check_passengers(fixed, before, read_report(run(fixed, options)).connections).values())
 
 
 def audit(airline, options=Options(), max_fall=math.inf):
     """Returns the connecting passengers before and after. The pairs may lose `max_fall` between them."""
     result = run(airline, options)
-    schedule, gains, losses, others, listed, summary = read_report(result)
-    flights = check_schedule(airline, schedule, options.step)
+    report = read_report(result)
+    flights = check_schedule(airline, report.schedule, options.step)
     before, after = connections(airline, airline.flights, options), connections(airline, flights, options)
-    in_pair = check_passengers(airline, after, listed)
-    rise = check_changes(airline, before, after, in_pair, gains, losses, others)
-    assert sum(max(int(row[5]) - int(row[7]), 0) for row in gains + losses + others) <= max_fall
+    in_pair = check_passengers(airline, after, report.connections)
+    rise = check_changes(airline, before, after, in_pair, report.gains, report.losses, report.others)
+    assert sum(max(int(row[5]) - int(row[7]), 0) for row in report.gains + report.losses + report.others) <= max_fall
     warned = [line.split()[3] for line in result.stderr.splitlines()]
     assert warned == [aircraft.name for aircraft in airline.aircraft if not next_day(airline, aircraft)]
 
     moved = sum(old != new for old, new in zip(airline.flights, flights))
-    old_total, _, total, _ = summary.split()[-4:]
-    assert summary.startswith(f"Flights moved: {moved} of {len(flights)}\n")
-    assert int(total) == sum(in_pair.values()) == int(old_total) + rise
-    assert int(total) > int(old_total) if moved else total == old_total
+    assert (report.moved, report.flight_count, report.stages) == (moved, len(flights), None)
+    assert report.after == sum(in_pair.values()) == report.before + rise
+    assert report.after > report.before if moved else report.after == report.before
     assert options.max_moved is None or moved <= options.max_moved
-    assert int(total) - int(old_total) >= options.min_gain * moved
-    assert int(old_total) >= count_unmoved(airline, before, options)
-    assert int(old_total) >= sum(int(row[5]) for row in listed if tuple(row[:4]) in before)
-    return int(old_total), int(total)
+    assert report.after - report.before >= options.min_gain * moved
+    assert report.before >= count_unmoved(airline, before, options)
+    assert report.before >= sum(int(row[5]) for row in report.connections if tuple(row[:4]) in before)
+    return report.before, report.after
 
 
 def audit_refusals(airline):

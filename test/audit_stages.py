@@ -1,48 +1,42 @@
 #!/usr/bin/env python3
 """Checks the built program's stages, cap and least gain against the model in audit.py."""
 import copy
-import re
 import sys
 from collections import Counter
 
 sys.dont_write_bytecode = True
 from airline import Airline, DenseAirline, RoundTheClockAirline, SlotAirline, busiest_span
-from audit import Options, audit, check_schedule, connections, read_report, run, short_turns
-
-STAGE = re.compile(
-    r"Stage (\d+): passengers (\d+) -> (\d+) \(\+(\d+)\), flights moved (\d+) -> (\d+)\n"
-    r"  Moves: (.+)\n  Gain a connection: (.+)\n  Lose a connection: (.+)\n")
+from audit import audit, check_schedule, connections, short_turns
+from program import Options, read_report, run
 
 
 def audit_stages(airline, options):
     """Returns the flights moved and the passengers, as supplied and after each stage."""
-    *tables, section, summary = run(airline, options, "--stages").stdout.split("\n\n")
-    assert "\n\n".join([*tables, summary]) == run(airline, options).stdout
-    stages = list(STAGE.finditer(section + "\n"))
-    assert section + "\n" == "Stages\n" + ("".join(stage[0] for stage in stages) or "None\n")
+    result = run(airline, options, "--stages")
+    report = read_report(result)
+    *tables, _, totals = result.stdout.split("\n\n")
+    assert "\n\n".join([*tables, totals]) == run(airline, options).stdout
 
-    rows = [row.split() for row in tables[0].splitlines()[2:]]
-    waiting = {row[0]: row[-1] for row in rows if row[-1] not in ("fixed", "0")}
-    revised = check_schedule(airline, rows, options.step)
-    old_total, _, total, _ = summary.split()[-4:]
-    stops, had = [(0, int(old_total))], Counter(key[:2] for key in connections(airline, airline.flights, options))
-    for n, stage in enumerate(stages, 1):
-        number, before, after, gain, moved_before, moved = map(int, stage.groups()[:6])
-        moves = stage[7].split(", ")
+    waiting = {row[0]: row[-1] for row in report.schedule if row[-1] not in ("fixed", "0")}
+    revised = check_schedule(airline, report.schedule, options.step)
+    stops, had = [(0, report.before)], Counter(key[:2] for key in connections(airline, airline.flights, options))
+    for n, stage in enumerate(report.stages, 1):
+        moves = stage.moves
         assert moves == [f"{flight} {shift}" for flight, shift in waiting.items() if f"{flight} {shift}" in moves]
         waiting = {flight: shift for flight, shift in waiting.items() if f"{flight} {shift}" not in moves}
-        assert (number, (moved_before, before)) == (n, stops[-1])
-        assert moved == moved_before + len(moves) and gain == after - before >= max(options.min_gain * len(moves), 1)
+        assert (stage.number, (stage.moved_before, stage.before)) == (n, stops[-1])
+        assert stage.moved == stage.moved_before + len(moves)
+        assert stage.gain == stage.after - stage.before >= max(options.min_gain * len(moves), 1)
 
         flights = [old if old["flight"] in waiting else new for old, new in zip(airline.flights, revised)]
         assert short_turns(airline, flights) == []
         assert all(busiest_span(limit, flights) <= limit["limit"] for limit in airline.limits)
         has = Counter(key[:2] for key in connections(airline, flights, options))
-        for listed, pairs in [(stage[8], has - had), (stage[9], had - has)]:
+        for listed, pairs in [(stage.gains, has - had), (stage.losses, had - has)]:
             assert listed == (", ".join(f"{a} to {b}" for a, b in airline.demand if (a, b) in pairs) or "None")
-        stops.append((moved, after))
+        stops.append((stage.moved, stage.after))
         had = has
-    assert not waiting and stops[-1][1] == int(total)
+    assert not waiting and stops[-1][1] == report.after
     return stops
 
 
@@ -59,8 +53,8 @@ def audit_terms(airline, options):
 
 def audit_weak_moves(airline, options):
     """Puts each moved flight back, and has the program count what's lost, if that can be flown."""
-    schedule, *_, summary = read_report(run(airline, options))
-    revised = check_schedule(airline, schedule, options.step)
+    report = read_report(run(airline, options))
+    revised = check_schedule(airline, report.schedule, options.step)
     assert revised != airline.flights
     for old, new in zip(airline.flights, revised):
         if old == new:
@@ -68,7 +62,7 @@ def audit_weak_moves(airline, options):
         fixed = copy.copy(airline)
         fixed.flights = [{**(old if f is new else f), "earlier": 0, "later": 0} for f in revised]
         if (result := run(fixed)).returncode != 1:
-            assert int(read_report(result)[-1].split()[-2]) <= int(summary.split()[-2]) - options.min_gain, old
+            assert read_report(result).after <= report.after - options.min_gain, old
 
 
 if __name__ == "__main__":

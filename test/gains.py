@@ -4,7 +4,8 @@ import sys
 
 sys.dont_write_bytecode = True
 from airline import DenseAirline, RoundTheClockAirline, SlotAirline, SpokeAirline
-from audit import Options, audit
+from audit import audit
+from program import Options
 
 # Each of these totals takes a single move or a trade whose gain the running count misses.
 for airline, least in [

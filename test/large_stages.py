@@ -4,8 +4,8 @@ import sys
 
 sys.dont_write_bytecode = True
 from airline import Airline
-from audit import Options
 from audit_stages import audit_stages
+from program import Options
 
 # About the size of India's largest airline. It gained 387 in 18 stages when this was written.
 stops = audit_stages(Airline(1, city_count=90, aircraft_count=400), Options(max_moved=40, min_gain=1))

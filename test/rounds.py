@@ -4,34 +4,35 @@ import copy
 import csv
 import os
 import re
-import subprocess
 import sys
 
 sys.dont_write_bytecode = True
-from airline import DAY, HUB, Airline, RoundTheClockAirline, clock
-from audit import check_schedule, next_day, read_report
+from airline import DAY, Airline, RoundTheClockAirline, clock
+from audit import check_schedule, next_day
+from program import FOLDER, Options, read_report, run_on_folder
+
+FLIGHTS = f"{FOLDER}/flights.csv"
 
 
 def read_saved():
-    with open("in/flights.csv", newline="") as file:
+    with open(FLIGHTS, newline="") as file:
         return list(csv.DictReader(file))
 
 
-def plan_in_rounds(airline, rounds, *options):
+def plan_in_rounds(airline, rounds, options=Options()):
     """Returns the flights that moved in each round, and whether a refused save cut the rounds short."""
     for n, flight in enumerate(airline.flights):
         flight["Our remark"] = ["", 'The "early", bird', "two\nlines", " 007 "][n % 4]
-    airline.write("in")
-    names, moves, current = sorted(os.listdir("in")), [], copy.copy(airline)
+    airline.write(FOLDER)
+    names, moves, current = sorted(os.listdir(FOLDER)), [], copy.copy(airline)
     for _ in range(rounds):
-        command = [os.environ["PROGRAM"], "in", "--hub", HUB, "--save", "in/flights.csv", *options]
         had = read_saved()
-        result = subprocess.run(command, text=True, capture_output=True)
+        result = run_on_folder(options, "--save", FLIGHTS)
         is_refused = "would misread" in result.stderr
-        printed, *_ = read_report(result, exit_code=3 if is_refused else 0)
+        printed = read_report(result, exit_code=3 if is_refused else 0).schedule
 
         # The model's times run on from round to round, so this checks the turns as they'll really be flown.
-        flights = check_schedule(current, printed, step=5)
+        flights = check_schedule(current, printed, options.step)
         for first, flight in zip(airline.flights, flights):
             drift = flight["departs"] - first["departs"]
             assert -first["earlier"] <= drift <= first["later"]
@@ -40,7 +41,7 @@ def plan_in_rounds(airline, rounds, *options):
         current.flights = flights
 
         saved = read_saved()
-        assert sorted(os.listdir("in")) == names
+        assert sorted(os.listdir(FOLDER)) == names
         assert is_refused == changes_day(current), result.stderr
         if is_refused:
             assert saved == had and re.search(r"so that F\d+ ", result.stderr), result.stderr
@@ -64,7 +65,7 @@ def changes_day(airline):
 
 
 results = [
-    plan_in_rounds(RoundTheClockAirline(seed, city_count=12, aircraft_count=12), 3, "--max-moved", "4")
+    plan_in_rounds(RoundTheClockAirline(seed, city_count=12, aircraft_count=12), 3, Options(max_moved=4))
     for seed in range(20)
 ]
 assert sum(sum(moves[1:]) > 0 for moves, _ in results) >= 10, f"too few later rounds moved a flight: {results}"
