@@ -12,7 +12,7 @@ import ./next_round { Misread, revise_flights }
 import ./plan { Unflyable, make_plan }
 import ./report
 import ./sheet { BadInput, Sheet }
-import ./stages { make_stages }
+import ./plan_in_stages { make_stages }
 import ./terms { Terms }
 import ./timetable { Step }
 

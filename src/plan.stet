@@ -7,10 +7,10 @@ import ./network { Network, Shift }
 import ./rules { Breach, find_breaches, is_flyable }
 import ./search
 import ./seating { can_carry, count_from, count_passengers, is_fair_count, still_connecting }
-import ./stops { Stop, is_counted }
+import ./stopping_points { Stop, is_counted }
 import ./terms { Terms }
 import ./timetable { Step }
-import ./trimming { trim_plan }
+import ./plan_within_terms { meet_terms }
 
 // A shift for each flight, and the connections before and after those shifts. If meeting the terms
 // meant finding the stops on the way to it, they're kept for its stages.
@@ -101,7 +101,7 @@ pub fn make_plan(network: Network, step: Step, terms: Terms = Terms {}) -> Plan 
   if not breaches.is_empty() { fail Unflyable { breaches } }
 
   proposed = search.propose_shifts(network, step)
-  stops = trim_plan(network, step, terms, proposed)
+  stops = meet_terms(network, step, terms, proposed)
   shifts = if stops.last() is some(last) { last.shifts } else { proposed }
   moved = shifts.count(shift => shift != 0)
   if terms.flights_over_cap(moved) > 0 { panic("the search keeps to the cap") }

@@ -6,7 +6,7 @@ import ./network { Network, Shift }
 import ./next_round { Cause }
 import ./plan { Plan, total_passengers }
 import ./rules { Breach }
-import ./stops { Stop }
+import ./stopping_points { Stop }
 import ./turns { Turn, flown_tomorrow }
 
 pub fn describe_plan(

@@ -5,7 +5,7 @@ import ./network { Network, Shift }
 import ./plan { Plan }
 import ./rules { find_breaches, is_flyable }
 import ./seating { can_carry, is_fair_count }
-import ./stops { Stop, find_stops, is_counted }
+import ./stopping_points { Stop, find_stops, is_counted }
 import ./terms { Terms }
 
 // Returns the supplied schedule, and then the schedule after each stage.

@@ -1,5 +1,5 @@
 // Looks for the group of a plan's remaining moves that gains the most for each flight in it. It
-// only proposes an order for the moves, and src/stages decides.
+// only proposes an order for the moves, and src/plan_in_stages decides.
 //
 // The running count can miss most of what one move gains, so groups are weighed by the relaxation.
 import ./draft { Draft }
@@ -30,7 +30,7 @@ const max_routes_to_weigh_all = 400
 fn max_finalists(routes: Size) -> Size { max(20_000 / routes, 2) }
 
 // A plan that's being adopted. Each flight either has its shift in the plan, or hasn't moved.
-pub type Stager {
+pub type GroupPicker {
   pub readonly draft: Draft,
   pub readonly prices: List<F64>,  // The relaxation's, for the draft as it is now.
   plan: List<Shift>,
@@ -39,18 +39,18 @@ pub type Stager {
   claim @draft.timetable.step == 1
 
 // Begins as the supplied schedule. The plan has to be one that can be flown.
-pub fn Stager.new(network: Network, plan: [Shift]) -> Stager {
+pub fn GroupPicker.new(network: Network, plan: [Shift]) -> GroupPicker {
   // Flights only take their whole shifts, so the step plays no part.
   draft = Draft(network, 1)
-  Stager { prices: draft.fresh_prices(), draft, plan }
+  GroupPicker { prices: draft.fresh_prices(), draft, plan }
 }
 
-pub fn Stager.has_moved(self, flight: Size) -> Bool { @draft.timetable.shifts[flight] != 0 }
+pub fn GroupPicker.has_moved(self, flight: Size) -> Bool { @draft.timetable.shifts[flight] != 0 }
 
-fn Stager.weighs_all(self) -> Bool { @draft.routes.size <= max_routes_to_weigh_all }
+fn GroupPicker.weighs_all(self) -> Bool { @draft.routes.size <= max_routes_to_weigh_all }
 
 // Gives the best group that it finds its shifts in the plan.
-pub fn Stager.adopt_best_group(edit self) {
+pub fn GroupPicker.adopt_best_group(edit self) {
   require @draft.timetable.shifts != @plan
 
   var search = GroupSearch(@draft, @plan)
@@ -127,7 +127,7 @@ fn find_partners(draft: Draft, plan: [Shift]) -> Set<(Size, Size)> {
 }
 
 // Tries each group with one more flight, and then the same for the groups which that finds.
-fn Stager.grow(edit self, edit search: GroupSearch, only_partners: Bool) {
+fn GroupPicker.grow(edit self, edit search: GroupSearch, only_partners: Bool) {
   var grown = 0
   while grown < search.groups.size {
     level = best_first(search.groups[grown..])
@@ -145,7 +145,7 @@ fn Stager.grow(edit self, edit search: GroupSearch, only_partners: Bool) {
   }
 }
 
-fn Stager.try_with(edit self, edit search: GroupSearch, wanted: [Size]) {
+fn GroupPicker.try_with(edit self, edit search: GroupSearch, wanted: [Size]) {
   if not search.tried.add(wanted) { return }
   for flights in @draft.groups_with(@plan, wanted, search.max_ways) {
     if not search.found.add(flights) { continue }
@@ -161,7 +161,7 @@ fn Stager.try_with(edit self, edit search: GroupSearch, wanted: [Size]) {
 }
 
 // Weighs the groups in order, until one gains more than the next is expected to.
-fn Stager.weigh_finalists(edit self, ranked: [Group]) -> List<Group> {
+fn GroupPicker.weigh_finalists(edit self, ranked: [Group]) -> List<Group> {
   var finalists = List<Group>()
   for group in ranked.first_items(max_finalists(@draft.routes.size)) {
     if finalists.any(finalist => finalist.beats(group)) { break }
@@ -176,14 +176,14 @@ fn Stager.weigh_finalists(edit self, ranked: [Group]) -> List<Group> {
 // Passengers are whole, but the relaxation can stop this far short of a whole one.
 const shortfall = 0.25
 
-fn Stager.weigh(self, flights: [Size], max_change: F64) -> F64 {
+fn GroupPicker.weigh(self, flights: [Size], max_change: F64) -> F64 {
   bookings = @draft.bookings_for(@shifts_with(flights))
   total = relax_near(@draft.network, bookings, @prices, max_change).passengers.sum()
   (total + shortfall).floor() - F64(@draft.score().passengers)
 }
 
 // What the new connections would add at today's prices. It leaves out the ones that are lost.
-fn Stager.hoped_gain(self, flights: [Size]) -> F64 {
+fn GroupPicker.hoped_gain(self, flights: [Size]) -> F64 {
   network = @draft.network
   shifts = @shifts_with(flights)
   var total = 0.0
@@ -203,7 +203,7 @@ fn Stager.hoped_gain(self, flights: [Size]) -> F64 {
   total.round()
 }
 
-fn Stager.shifts_with(self, flights: [Size]) -> List<Shift> {
+fn GroupPicker.shifts_with(self, flights: [Size]) -> List<Shift> {
   var shifts = copy @draft.timetable.shifts
   for flight in flights { shifts[flight] = @plan[flight] }
   shifts

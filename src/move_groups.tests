@@ -27,11 +27,11 @@ fn next_by_trying_all(network: Network, plan: [Shift], now: [Shift]) -> List<Shi
 test "in small banks, each group is the one that gains the most for each flight" {
   network = tight_bank(each(4, 6), u64(each(0..60)))
   plan = propose_shifts(network, 10)
-  var stager = Stager(network, plan)
-  while stager.draft.timetable.shifts != plan {
-    expected = next_by_trying_all(network, plan, stager.draft.timetable.shifts)
-    stager.adopt_best_group()
-    expect stager.draft.timetable.shifts == expected
+  var picker = GroupPicker(network, plan)
+  while picker.draft.timetable.shifts != plan {
+    expected = next_by_trying_all(network, plan, picker.draft.timetable.shifts)
+    picker.adopt_best_group()
+    expect picker.draft.timetable.shifts == expected
   }
 }
 
@@ -55,10 +55,10 @@ test "among too many moves to try every group, those that need each other are fo
   }
 
   network = Sample { ..sample, demand: sample.demand + "BOM,SXR,500" }.network()
-  var stager = Stager(network, plan)
-  expect stager.weighs_all() != is_large
+  var picker = GroupPicker(network, plan)
+  expect picker.weighs_all() != is_large
   for i in reverse 0..20 {
-    stager.adopt_best_group()
-    expect stager.draft.timetable.shifts == List.filled(2 * i, Shift(0)) + plan[2 * i..]
+    picker.adopt_best_group()
+    expect picker.draft.timetable.shifts == List.filled(2 * i, Shift(0)) + plan[2 * i..]
   }
 }

@@ -2,7 +2,7 @@
 import ./draft { Score, score_under }
 import ./network { Network, Shift }
 import ./search { propose_within }
-import ./stops { Stop, find_stops, is_counted }
+import ./stopping_points { Stop, find_stops, is_counted }
 import ./terms { Terms }
 import ./timetable { Step, is_whole_steps }
 
@@ -13,7 +13,7 @@ pub spec fn are_sound(network: Network, step: Step, stops: [Stop]) -> Bool {
 }
 
 // Returns the stops on the way to that plan, or no stops if the terms ask for no change.
-pub fn trim_plan(network: Network, step: Step, terms: Terms, plan: [Shift]) -> List<Stop> {
+pub fn meet_terms(network: Network, step: Step, terms: Terms, plan: [Shift]) -> List<Stop> {
   require plan.size == network.flights.size
   proved require every shift in plan { is_whole_steps(shift, step) }
   claim are_sound(network, step, result)

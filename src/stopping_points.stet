@@ -4,7 +4,7 @@ import ./connections { Route, find_routes, has_no_repeats, is_route }
 import ./ledger { Booking, Ledger }
 import ./network { Network, Shift }
 import ./seating { can_carry }
-import ./staging { Stager }
+import ./move_groups { GroupPicker }
 import ./terms { Terms }
 
 // A schedule at which the planners could stop. It can carry the `bookings`, and however its seats
@@ -41,22 +41,22 @@ pub fn find_stops(network: Network, plan: [Shift]) -> List<Stop> {
   }
 
   routes = find_routes(network)
-  var stager = Stager(network, plan), stops = List<Stop>()
+  var picker = GroupPicker(network, plan), stops = List<Stop>()
   loop {
-    shifts = List.filled_by(plan.size, flight => if stager.has_moved(flight) {
+    shifts = List.filled_by(plan.size, flight => if picker.has_moved(flight) {
       plan[flight]
     } else {
       Shift(0)
     })
 
-    stops.push(count_stop(network, routes, shifts, stager))
+    stops.push(count_stop(network, routes, shifts, picker))
     if shifts == plan { return stops }
-    stager.adopt_best_group()
+    picker.adopt_best_group()
   }
 }
 
-// The stager's count and prices are only proposals, so neither has to be trusted.
-fn count_stop(network: Network, routes: [Route], shifts: [Shift], stager: Stager) -> Stop {
+// The picker's count and prices are only proposals, so neither has to be trusted.
+fn count_stop(network: Network, routes: [Route], shifts: [Shift], picker: GroupPicker) -> Stop {
   require shifts.size == network.flights.size
   proved require every route: Route { routes.has(route) == is_route(network, route) }
   proved require has_no_repeats(routes)
@@ -64,9 +64,9 @@ fn count_stop(network: Network, routes: [Route], shifts: [Shift], stager: Stager
 
   connections = routes.filter(route => route.connects(network, shifts))
   var ledger = Ledger(network, connections)
-  for at, booking in stager.draft.bookings_for(shifts) {
+  for at, booking in picker.draft.bookings_for(shifts) {
     if booking.passengers > ledger.room(at) {
-      panic("the stager has these connections, in this order")
+      panic("the picker has these connections, in this order")
     }
 
     ledger.book(at, booking.passengers)
@@ -77,6 +77,6 @@ fn count_stop(network: Network, routes: [Route], shifts: [Shift], stager: Stager
   Stop {
     shifts,
     bookings: ledger.bookings.filter(booking => booking.passengers > 0),
-    ceiling: ceiling_by(network, shifts, connections, stager.prices),
+    ceiling: ceiling_by(network, shifts, connections, picker.prices),
   }
 }
