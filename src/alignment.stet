@@ -181,15 +181,15 @@ fn Count.routes_beside_gaps(self, network: Network, losers: [Size]) -> List<Size
   routes
 }
 
-fn Count.book(edit self, network: Network, other: Count, at: Size, change: Int) {
+fn Count.book(edit self, network: Network, other: Count, at: Size, added: Int) {
   require at < @ledger.bookings.size
-  proved require -@ledger.bookings[at].passengers <= change <= @ledger.room(at)
+  proved require -@ledger.bookings[at].passengers <= added <= @ledger.room(at)
 
   route = @ledger.bookings[at].route
   @drift -= @excess(other, route.market).abs()
-  @ledger.book(at, change)
+  @ledger.book(at, added)
   @drift += @excess(other, route.market).abs()
-  for limit in limits_of(network, route) { @touched.push((limit, change.abs())) }
+  for limit in limits_of(network, route) { @touched.push((limit, added.abs())) }
 }
 
 fn Count.conclude(edit self, is_kept: Bool) {

@@ -203,8 +203,8 @@ pub fn Draft.preview(edit self, moves: [Move]) -> Preview? {
   if moves.all(move => @timetable.drag(@network, move.flight, move.shift))
       and @timetable.fits_runways() {
     var toggled = List<Size>()
-    for change in @timetable.changes {
-      for at in @routes_by_flight[change.flight] {
+    for record in @timetable.undo_log {
+      for at in @routes_by_flight[record.flight] {
         if @routes[at].connects(@network, @timetable.shifts) != @seating.is_open[at] {
           toggled.push(at)
         }
@@ -238,8 +238,8 @@ pub fn Draft.bookings_after(self, preview: Preview) -> List<Booking> {
 
 // Opens and closes the routes of the flights that have just moved.
 fn Draft.reseat(edit self) {
-  for change in @timetable.changes {
-    for at in @routes_by_flight[change.flight] {
+  for record in @timetable.undo_log {
+    for at in @routes_by_flight[record.flight] {
       connects = @routes[at].connects(@network, @timetable.shifts)
       if connects == @seating.is_open[at] { continue }
       if connects {

@@ -25,7 +25,7 @@ pub type Ledger {
   pub readonly demand_left: List<Passengers>,
   pub readonly bookings: List<Booking>,
   pub readonly total: Int,
-  history: List<(Size, Int)> = [],  // Each change since the last `keep`.
+  history: List<(Size, Int)> = [],  // What each booking has gained since the last `keep`.
 }
   claim @seats_left.size == @seats.size and @demand_left.size == @demand.size
   claim every booking in @bookings { fits(booking.route, @seats.size, @demand.size) }
@@ -66,18 +66,18 @@ pub fn Ledger.places_left(self, limit: Size) -> Passengers {
   if market < 0 { @seats_left[limit] } else { @demand_left[market] }
 }
 
-// Adds passengers to a booking, or removes them if `change` is negative.
-pub fn Ledger.book(edit self, at: Size, change: Int) {
+// Adds passengers to a booking, or removes them if `added` is negative.
+pub fn Ledger.book(edit self, at: Size, added: Int) {
   require at < @bookings.size
-  proved require -@bookings[at].passengers <= change <= @room(at)
+  proved require -@bookings[at].passengers <= added <= @room(at)
 
   route = @bookings[at].route
-  @bookings[at].passengers += change
-  @seats_left[route.arrival] -= change
-  @seats_left[route.departure] -= change
-  @demand_left[route.market] -= change
-  @total += change
-  @history.push((at, change))
+  @bookings[at].passengers += added
+  @seats_left[route.arrival] -= added
+  @seats_left[route.departure] -= added
+  @demand_left[route.market] -= added
+  @total += added
+  @history.push((at, added))
 }
 
 pub fn Ledger.keep(edit self) { @history.clear() }
@@ -87,12 +87,12 @@ pub fn Ledger.checkpoint(self) -> Size { @history.size }
 
 pub fn Ledger.undo_to(edit self, checkpoint: Size) {
   while @history.size > checkpoint {
-    (at, change) = @history[@history.size - 1]
-    if change > @bookings[at].passengers or -change > @room(at) {
-      panic("undoing the latest change returns to an earlier state")
+    (at, added) = @history[@history.size - 1]
+    if added > @bookings[at].passengers or -added > @room(at) {
+      panic("undoing the latest entry returns to an earlier state")
     }
 
-    @book(at, -change)
-    @history.truncate(@history.size - 2)  // The change, and the one that just reversed it.
+    @book(at, -added)
+    @history.truncate(@history.size - 2)  // The entry, and the one that just reversed it.
   }
 }

@@ -34,7 +34,7 @@ pub fn revise_flights(files: Files, network: Network, shifts: [Shift]) -> Text {
     }
   }
 
-  moved = moved_flights(network, shifts)
+  moved = retimed_flights(network, shifts)
   turns = find_misread_turns(network, shifts, moved)
   if not turns.is_empty() {
     fail Misread { turns, causes: find_causes(network, shifts, turns) }
@@ -146,7 +146,7 @@ fn find_causes(network: Network, shifts: [Shift], turns: [Turn]) -> List<Cause> 
   causes
 }
 
-fn moved_flights(network: Network, shifts: [Shift]) -> List<Flight> {
+fn retimed_flights(network: Network, shifts: [Shift]) -> List<Flight> {
   List.filled_by(network.flights.size, i => network.flights[i].moved(shifts[i]))
 }
 

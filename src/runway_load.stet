@@ -13,11 +13,12 @@ data Counter {
 // A flight that can reach a limit's hours.
 data User { flight: Size, planned: ClockTime }
 
-data Movement { counter: Size, planned: ClockTime }
+// An arrival or a departure, and the position of a counter that it counts toward.
+data CountedMovement { counter: Size, planned: ClockTime }
 
 pub type RunwayLoad {
   counters: List<Counter>,
-  movements_by_flight: List<List<Movement>>,
+  movements_by_flight: List<List<CountedMovement>>,
   pub readonly crowded_spans: Int = 0,
 }
 
@@ -28,7 +29,7 @@ pub fn RunwayLoad.new(network: Network) -> RunwayLoad {
       limit,
       in_span: List.filled(minutes_per_day, 0),
     }),
-    movements_by_flight: List.filled(network.flights.size, List<Movement>()),
+    movements_by_flight: List.filled(network.flights.size, List<CountedMovement>()),
   }
 
   for i, flight in network.flights {
@@ -42,7 +43,7 @@ pub fn RunwayLoad.new(network: Network) -> RunwayLoad {
         continue
       }
 
-      load.movements_by_flight[i].push(Movement { counter, planned })
+      load.movements_by_flight[i].push(CountedMovement { counter, planned })
       load.counters[counter].users.push(User { flight: i, planned })
     }
 

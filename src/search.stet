@@ -7,7 +7,7 @@ import ./connections { Route }
 import ./draft { Draft, Outcome, Score }
 import ./network { Network, Shift }
 import ./relaxation { surplus_of }
-import ./scales { after_best_change }
+import ./scales { after_best_choice }
 import ./terms { Terms }
 import ./timetable { Move, Step, allowed_shifts, is_whole_steps }
 
@@ -64,7 +64,7 @@ fn make_sure(edit draft: Draft, terms: Terms) {
   if not is_thorough(draft.network) { return }
   make_certain_gains(edit draft)
   var supplied = Draft(draft.network, draft.timetable.step, terms)
-  draft = after_best_change(edit supplied, moves_and_trades(supplied), draft.score()) else return
+  draft = after_best_choice(edit supplied, moves_and_trades(supplied), draft.score()) else return
   make_certain_gains(edit draft)
 }
 
@@ -74,9 +74,7 @@ fn make_certain_gains(edit draft: Draft) {
   loop {
     draft.recount()
     before = draft.score()
-    while after_best_change(edit draft, moves_and_trades(draft)) is some(changed) {
-      draft = changed
-    }
+    while after_best_choice(edit draft, moves_and_trades(draft)) is some(better) { draft = better }
 
     if draft.score() == before { return }
 
@@ -92,16 +90,16 @@ fn moves_and_trades(draft: Draft) -> List<List<Move>> {
     every move in moves { is_whole_steps(move.shift, draft.timetable.step) }
   }
 
-  var changes = List<List<Move>>()
+  var choices = List<List<Move>>()
   for flight in 0..draft.network.flights.size {
     for shift in allowed_shifts(draft.network.flights[flight], draft.timetable.step) {
-      if shift != draft.timetable.shifts[flight] { changes.push([Move { flight, shift }]) }
+      if shift != draft.timetable.shifts[flight] { choices.push([Move { flight, shift }]) }
     }
 
-    for (move, counter) in find_trades(draft, flight) { changes.push([move, counter]) }
+    for (move, counter) in find_trades(draft, flight) { choices.push([move, counter]) }
   }
 
-  changes
+  choices
 }
 
 // The running count can miss a trade's gain, and by it a move can seem to carry passengers who
@@ -337,7 +335,7 @@ fn wait_change_to_connect(draft: Draft, route: Route, step: Step) -> Int {
 
 // Two flights that have traded places on a full runway can only go back together.
 fn restore_pairs(edit draft: Draft) {
-  moved = moved_flights(draft)
+  moved = draft.timetable.moved_positions()
   for i, first in moved {
     for second in moved[..i] {
       keep_if_better(edit draft, [
@@ -346,15 +344,6 @@ fn restore_pairs(edit draft: Draft) {
       ])
     }
   }
-}
-
-fn moved_flights(draft: Draft) -> List<Size> {
-  var moved = List<Size>()
-  for flight, shift in draft.timetable.shifts {
-    if shift != 0 { moved.push(flight) }
-  }
-
-  moved
 }
 
 fn keep_if_better(edit draft: Draft, moves: [Move], follows_chains: Bool = false) {

@@ -73,16 +73,16 @@ pub data Cell { column: Text, value: Text }
 // the rest stays as it was written.
 pub fn with_cells(sheet: Sheet, text: Str, rows: [List<Cell>]) -> Text {
   {
-    var reader = new_reader(sheet, text), changes = List<csv.Change>()
+    var reader = new_reader(sheet, text), edits = List<csv.Change>()
     for cells in rows {
       if not next_row(sheet, edit reader) { panic("the text has each of the rows") }
       for cell in cells {
         column = reader.names.find(cell.column) else panic("the text has each of the columns")
-        changes.push(:set(reader.row_number, column, cell.value))
+        edits.push(:set(reader.row_number, column, cell.value))
       }
     }
 
-    csv.with_changes(text, csv.Writer.for_programs(','), changes)
+    csv.with_changes(text, csv.Writer.for_programs(','), edits)
   } catch _ {
     panic("the text has been read before")
   }

@@ -4,10 +4,11 @@ import ./clock { ClockTime, minutes_per_day }
 import ./network { Network }
 import ./timetable { Move, Timetable, is_whole_steps }
 
-// A runway stands for the movements that an airport's limits count together.
-data Movement { flight: Size, runway: Size, planned: ClockTime }
+// `planned` is the slot's time before any shift. A runway stands for the movements that an
+// airport's limits count together.
+data Slot { flight: Size, runway: Size, planned: ClockTime }
 
-pub type Slots { by_runway: List<List<Movement>>, by_flight: List<List<Movement>> }
+pub type Slots { by_runway: List<List<Slot>>, by_flight: List<List<Slot>> }
 
 // A limit's hours play no part, since an airline may give each of its slots as a limit of its own.
 pub fn Slots.new(network: Network) -> Slots {
@@ -15,15 +16,15 @@ pub fn Slots.new(network: Network) -> Slots {
   runways = Map.of(network.runway_limits, limit => ((limit.airport, limit.movements), limit))
   for _, limit in runways {
     if limit.movements != :both and runways.has((limit.airport, :both)) { continue }
-    var movements = List<Movement>()
+    var held = List<Slot>()
     for i, flight in network.flights {
       planned = limit.movement_of(flight) else continue
-      movement = Movement { flight: i, runway: slots.by_runway.size, planned }
-      movements.push(movement)
-      slots.by_flight[i].push(movement)
+      slot = Slot { flight: i, runway: slots.by_runway.size, planned }
+      held.push(slot)
+      slots.by_flight[i].push(slot)
     }
 
-    slots.by_runway.push(movements)
+    slots.by_runway.push(held)
   }
 
   slots

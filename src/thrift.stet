@@ -104,7 +104,7 @@ fn restore_weak_moves(edit draft: Draft) {
 
   draft.recount()
   prices = draft.fresh_prices()
-  for flight in moved_flights(draft) {
+  for flight in draft.timetable.moved_positions() {
     if draft.timetable.shifts[flight] == 0 { continue }
     var trial = copy draft
     moves = trial.moves_to_restore(flight)
@@ -146,8 +146,8 @@ fn anneal_within(
 
     temperature = warmth * typical * first_temperature * cooling(done, tries)
     before = draft.score()
-    change = temperature * toll_rate / F64(movers.at_hub.size)
-    toll = max(toll + if before.over_cap > 0 { change } else { -change }, 0.0)
+    rise = temperature * toll_rate / F64(movers.at_hub.size)
+    toll = max(toll + if before.over_cap > 0 { rise } else { -rise }, 0.0)
 
     tolerated = rng.float().ln()
     moves = if is_guided and rng.below(4) == 0 {
@@ -192,7 +192,7 @@ fn draw_returns(edit draft: Draft, edit rng: random.Rng) -> List<Move> {
   claim every move in result { move.shift == 0 }
   claim draft.timetable.step == old draft.timetable.step
 
-  var moved = moved_flights(draft), moves = List<Move>()
+  var moved = draft.timetable.moved_positions(), moves = List<Move>()
   while not moved.is_empty() and (moves.is_empty() or rng.below(2) == 0) {
     flight = moved.swap_remove(rng.below(moved.size))
 

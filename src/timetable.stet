@@ -19,19 +19,20 @@ pub fn allowed_shifts(flight: Flight, step: Step) -> List<Int> {
 
 pub data Move { flight: Size, shift: Int }
 
-pub data Change { flight: Size, previous: Shift }
+// A flight that has moved, and the shift that undoing the move would give it.
+pub data UndoRecord { flight: Size, previous: Shift }
 
 pub type Timetable {
   pub readonly shifts: List<Shift>,
   pub readonly minutes_moved: Int = 0,  // Added up over all flights, whichever way they moved.
   pub readonly flights_moved: Int = 0,
-  pub readonly changes: List<Change> = [],  // Those since the last `keep` or `undo`, oldest first.
+  pub readonly undo_log: List<UndoRecord> = [],  // Since the last `keep` or `undo`, oldest first.
   pub readonly step: Step,
   turns_by_flight: List<List<Turn>>,
   runways: RunwayLoad,
 }
   claim every shift in @shifts { is_whole_steps(shift, @step) }
-  claim every change in @changes { is_whole_steps(change.previous, @step) }
+  claim every record in @undo_log { is_whole_steps(record.previous, @step) }
   claim every method { @step == old @step }
 
 // Begins as the supplied schedule.
@@ -45,15 +46,25 @@ pub fn Timetable.new(network: Network, step: Step) -> Timetable {
   Timetable { shifts: network.no_shifts(), step, turns_by_flight, runways: RunwayLoad(network) }
 }
 
+// Returns the positions of the flights whose shifts aren't 0.
+pub fn Timetable.moved_positions(self) -> List<Size> {
+  var moved = List<Size>()
+  for flight, shift in @shifts {
+    if shift != 0 { moved.push(flight) }
+  }
+
+  moved
+}
+
 // Moves a flight, and pushes others the same way by the fewest steps that keep their turnarounds.
 // Returns false if a flight would have to move further than it may. The caller then has to `undo`.
 pub fn Timetable.drag(edit self, network: Network, flight: Size, shift: Int) -> Bool {
   proved require is_whole_steps(shift, @step)
 
-  var next = @changes.size
+  var next = @undo_log.size
   if not @shift_if_allowed(network, flight, shift) { return false }
-  while next < @changes.size {
-    moved = @changes[next].flight
+  while next < @undo_log.size {
+    moved = @undo_log[next].flight
     next += 1
     for k in 0..@turns_by_flight[moved].size {
       (pushed, pushed_to) = @push_for(@turns_by_flight[moved][k], moved) else continue
@@ -94,7 +105,7 @@ pub fn Timetable.with_room_made(
   moves: [Move],
   edit rng: random.Rng,
 ) -> List<Move>? {
-  require @changes.is_empty()
+  require @undo_log.is_empty()
   proved require every move in moves { is_whole_steps(move.shift, @step) }
   claim if result is some(all) {
     every move in all { is_whole_steps(move.shift, @step) }
@@ -103,7 +114,7 @@ pub fn Timetable.with_room_made(
   var all = copy moves
   is_in_reach = moves.all(move => @drag(network, move.flight, move.shift))
   while is_in_reach and not @fits_runways() and all.size < moves.size + max_flights_to_make_room {
-    flight = rng.choice(@unchanged_flights_in_the_way()) else break
+    flight = rng.choice(@untouched_flights_in_the_way()) else break
     shift = @roomy_shift(network, flight, edit rng) else break
     _ = @drag(network, flight, shift)
     all.push(Move { flight, shift })
@@ -114,11 +125,11 @@ pub fn Timetable.with_room_made(
   if fits { all } else { none }
 }
 
-fn Timetable.unchanged_flights_in_the_way(self) -> List<Size> {
-  for change in reverse @changes {
-    crowd = @runways.crowd_around(change.flight, @shifts)
+fn Timetable.untouched_flights_in_the_way(self) -> List<Size> {
+  for record in reverse @undo_log {
+    crowd = @runways.crowd_around(record.flight, @shifts)
     if crowd.is_empty() { continue }
-    return crowd.filter(flight => not @changes.any(each => each.flight == flight))
+    return crowd.filter(flight => not @undo_log.any(each => each.flight == flight))
   }
 
   []
@@ -129,13 +140,13 @@ fn Timetable.unchanged_flights_in_the_way(self) -> List<Size> {
 fn Timetable.roomy_shift(edit self, network: Network, flight: Size, edit rng: random.Rng) -> Int? {
   claim if result is some(shift) { is_whole_steps(shift, @step) }
 
-  kept = @changes.size
+  kept = @undo_log.size
   var choices = allowed_shifts(network.flights[flight], @step)
   var best: Int? = none, least = F64.infinity()
   for _ in 0..min(choices.size, max_shifts_to_compare) {
     shift = choices.swap_remove(rng.below(choices.size))
     if shift != @shifts[flight] and @drag(network, flight, shift) {
-      cost = (F64(@runways.crowded_spans) + 0.01 * F64(@changes.size - kept)) * rng.float()
+      cost = (F64(@runways.crowded_spans) + 0.01 * F64(@undo_log.size - kept)) * rng.float()
       if cost < least { (best, least) = (shift, cost) }
     }
 
@@ -154,7 +165,7 @@ pub fn Timetable.moves_to_restore(
   flight: Size,
   max_moves: Size? = none,
 ) -> List<Move> {
-  require @changes.is_empty()
+  require @undo_log.is_empty()
   claim every move in result { move.shift == 0 }
 
   var moves = List<Move>(), next: Size? = flight
@@ -187,7 +198,7 @@ pub fn Timetable.groups_with(
   flights: [Size],
   max_groups: Size,
 ) -> List<List<Size>> {
-  require @changes.is_empty()
+  require @undo_log.is_empty()
   proved require every shift in plan { is_whole_steps(shift, @step) }
 
   var groups = List<List<Size>>(), seen = Set<List<Size>>(), waiting: List<List<Size>> = [flights]
@@ -212,9 +223,9 @@ fn Timetable.adopt(edit self, network: Network, plan: [Shift], flights: [Size]) 
   var group = copy flights, next = 0
   while group.get(next) is some(flight) {
     next += 1
-    first = @changes.size
+    first = @undo_log.size
     if not @drag(network, flight, plan[flight]) { panic("the plan has room for every turn") }
-    for change in @changes[first..] { _ = group.push_unique(change.flight) }
+    for record in @undo_log[first..] { _ = group.push_unique(record.flight) }
   }
 
   group.sorted()
@@ -233,13 +244,13 @@ fn Timetable.flights_to_make_room(self, plan: [Shift]) -> List<Size> {
   helpers.sorted().map(((_, flight)) => flight)
 }
 
-pub fn Timetable.keep(edit self) { @changes.clear() }
+pub fn Timetable.keep(edit self) { @undo_log.clear() }
 
 pub fn Timetable.undo(edit self) { @undo_to(0) }
 
 fn Timetable.undo_to(edit self, kept: Size) {
-  while @changes.size > kept and @changes.pop() is some(change) {
-    @set_shift(change.flight, change.previous)
+  while @undo_log.size > kept and @undo_log.pop() is some(record) {
+    @set_shift(record.flight, record.previous)
   }
 }
 
@@ -247,7 +258,7 @@ fn Timetable.shift_if_allowed(edit self, network: Network, flight: Size, shift: 
   proved require is_whole_steps(shift, @step)
 
   if not network.flights[flight].may_shift(shift) { return false }
-  @changes.push(Change { flight, previous: @shifts[flight] })
+  @undo_log.push(UndoRecord { flight, previous: @shifts[flight] })
   @set_shift(flight, shift)
   true
 }
