@@ -7,7 +7,6 @@
 import random
 import ./ledger { Booking, Ledger }
 import ./network { Network, Passengers, Shift }
-import ./relaxation { limits_of }
 import ./seating { carry_over, finish_count, is_fair_count }
 
 // These were tuned on made-up airlines. A small one can afford many more tries for each connection.
@@ -35,8 +34,8 @@ pub fn align_counts(
   claim result.1.sum(booking => booking.passengers) >= after.sum(booking => booking.passengers)
 
   unchanged = network.no_shifts()
-  var supplied = Count(network, carry_over(network, unchanged, before))
-  var revised = Count(network, carry_over(network, shifts, after))
+  var supplied = Count(carry_over(network, unchanged, before))
+  var revised = Count(carry_over(network, shifts, after))
   totals = (supplied.ledger.total, revised.ledger.total)
   bring_together(network, edit supplied, edit revised)
   if supplied.ledger.total < totals.0 or revised.ledger.total < totals.1 {
@@ -74,13 +73,13 @@ fn try_exchange(
   if one.ledger.bookings.is_empty() { return 0 }
   gainer = rng.below(one.ledger.bookings.size)
   demand = network.markets[one.ledger.bookings[gainer].route.market].demand
-  var is_even = one.exchange(network, other, gainer, some_of(demand, edit rng), edit rng)
+  var is_even = one.exchange(other, gainer, some_of(demand, edit rng), edit rng)
 
   // Some exchanges only pay if the other count makes a similar one.
   if is_even and one.drift > 0 {
-    (limit, passengers) = one.touched[rng.below(one.touched.size)]
-    if rng.choice(other.routes_under[limit]) is some(follower) {
-      is_even = other.exchange(network, one, follower, passengers, edit rng)
+    (pool, passengers) = one.touched[rng.below(one.touched.size)]
+    if rng.choice(other.routes_by_pool[pool]) is some(follower) {
+      is_even = other.exchange(one, follower, passengers, edit rng)
     }
   }
 
@@ -101,31 +100,31 @@ fn some_of(passengers: Passengers, edit rng: random.Rng) -> Passengers {
 // One schedule's count, during an exchange. Routes are named by their positions in the ledger.
 type Count {
   ledger: Ledger,
-  routes_under: List<List<Size>>,  // For each limit.
-  drift: i128 = 0,                 // How much the exchange has added to the distance.
-  // The limits under which it has moved passengers, and how many.
+  routes_by_pool: List<List<Size>>,
+  drift: i128 = 0,  // How much the exchange has added to the distance.
+  // The pools in which it has moved passengers, and how many.
   touched: List<(Size, Passengers)> = [],
 }
 
-fn Count.new(network: Network, take ledger: Ledger) -> Count {
-  var routes_under = List.filled(network.flights.size + network.markets.size, List<Size>())
-  for at, booking in ledger.bookings {
-    for limit in limits_of(network, booking.route) { routes_under[limit].push(at) }
+fn Count.new(take ledger: Ledger) -> Count {
+  var routes_by_pool = List.filled(ledger.pools.count(), List<Size>())
+  for at in 0..ledger.bookings.size {
+    for pool in ledger.pools_of(at) { routes_by_pool[pool].push(at) }
   }
 
-  Count { ledger, routes_under }
+  Count { ledger, routes_by_pool }
 }
 
 // How many more passengers this count has in the market than the other does.
 fn Count.excess(self, other: Count, market: Size) -> Int {
-  other.ledger.demand_left[market] - @ledger.demand_left[market]
+  pool = @ledger.pools.of_market(market)
+  other.ledger.places_left[pool] - @ledger.places_left[pool]
 }
 
 // Gives a route up to this many passengers in place of its rivals', and fills the gaps. While the
 // total is short, it goes on to a route beside a gap. Returns whether the total was made up.
 fn Count.exchange(
   edit self,
-  network: Network,
   other: Count,
   first: Size,
   passengers: Passengers,
@@ -135,21 +134,21 @@ fn Count.exchange(
   var gainer = first, wanted = passengers
   loop {
     var losers = List<Size>()
-    for limit in limits_of(network, @ledger.bookings[gainer].route) {
-      if @ledger.places_left(limit) > 0 { continue }
-      loser = @pick_loser(other, limit, gainer, edit rng) else return false
+    for pool in @ledger.pools_of(gainer) {
+      if @ledger.places_left[pool] > 0 { continue }
+      loser = @pick_loser(other, pool, gainer, edit rng) else return false
       wanted = min(wanted, @ledger.bookings[loser].passengers)
-      @book(network, other, loser, -wanted)
+      @book(other, loser, -wanted)
       losers.push(loser)
     }
 
-    @book(network, other, gainer, min(wanted, @ledger.room(gainer)))
-    neighbors = @routes_beside_gaps(network, losers).filter(at => at != gainer)
+    @book(other, gainer, min(wanted, @ledger.room(gainer)))
+    neighbors = @routes_beside_gaps(losers).filter(at => at != gainer)
     start = if neighbors.is_empty() { 0 } else { rng.below(neighbors.size) }
     for i in 0..neighbors.size {
       at = neighbors[(start + i) % neighbors.size]
       count = min(@ledger.room(at), total - @ledger.total)
-      if count > 0 { @book(network, other, at, count) }
+      if count > 0 { @book(other, at, count) }
     }
 
     if @ledger.total >= total { return true }
@@ -160,19 +159,19 @@ fn Count.exchange(
 }
 
 // Half the time, it prefers a route whose market has more passengers than in the other count.
-fn Count.pick_loser(self, other: Count, limit: Size, gainer: Size, edit rng: random.Rng) -> Size? {
-  loaded = @routes_under[limit].filter(at => at != gainer and @ledger.bookings[at].passengers > 0)
+fn Count.pick_loser(self, other: Count, pool: Size, gainer: Size, edit rng: random.Rng) -> Size? {
+  loaded = @routes_by_pool[pool].filter(at => at != gainer and @ledger.bookings[at].passengers > 0)
   in_excess = loaded.filter(at => @excess(other, @ledger.bookings[at].route.market) > 0)
   rng.choice(if in_excess.is_empty() or rng.below(2) == 0 { loaded } else { in_excess })
 }
 
 // Returns the other routes that could use the places which these have given up.
-fn Count.routes_beside_gaps(self, network: Network, losers: [Size]) -> List<Size> {
+fn Count.routes_beside_gaps(self, losers: [Size]) -> List<Size> {
   var routes = List<Size>()
   for loser in losers {
-    for limit in limits_of(network, @ledger.bookings[loser].route) {
-      if @ledger.places_left(limit) == 0 { continue }
-      for at in @routes_under[limit] {
+    for pool in @ledger.pools_of(loser) {
+      if @ledger.places_left[pool] == 0 { continue }
+      for at in @routes_by_pool[pool] {
         if at != loser { routes.push(at) }
       }
     }
@@ -181,7 +180,7 @@ fn Count.routes_beside_gaps(self, network: Network, losers: [Size]) -> List<Size
   routes
 }
 
-fn Count.book(edit self, network: Network, other: Count, at: Size, added: Int) {
+fn Count.book(edit self, other: Count, at: Size, added: Int) {
   require at < @ledger.bookings.size
   proved require -@ledger.bookings[at].passengers <= added <= @ledger.room(at)
 
@@ -189,7 +188,7 @@ fn Count.book(edit self, network: Network, other: Count, at: Size, added: Int) {
   @drift -= @excess(other, route.market).abs()
   @ledger.book(at, added)
   @drift += @excess(other, route.market).abs()
-  for limit in limits_of(network, route) { @touched.push((limit, added.abs())) }
+  for pool in @ledger.pools_of(at) { @touched.push((pool, added.abs())) }
 }
 
 fn Count.conclude(edit self, is_kept: Bool) {

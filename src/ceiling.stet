@@ -4,9 +4,10 @@
 // fare. Then the passengers can't outnumber the fares that it would take to buy every place. Any
 // such prices give a true ceiling, and the relaxation's make it a close one.
 import ./connections { Route, find_connections, is_connection }
-import ./ledger { Booking, fits, passengers_in_market, passengers_on_flight }
+import ./ledger { Booking, passengers_in_market, passengers_on_flight }
 import ./network { Network, Shift }
-import ./relaxation { capacities, limits_of, relax }
+import ./pools { Pools, pool_sizes }
+import ./relaxation { relax }
 import ./seating { can_carry, is_within_capacity }
 
 // Prices are whole numbers, so that the sums are exact. They're rounded to one part in this many.
@@ -26,7 +27,7 @@ pub fn passenger_ceiling(network: Network, shifts: [Shift]) -> i128 {
   ceiling_by(network, shifts, connections, relax(network, connections).prices)
 }
 
-// The same, from the schedule's connections and an estimate of each limit's price.
+// The same, from the schedule's connections and an estimate of each pool's price.
 pub fn ceiling_by(
   network: Network,
   shifts: [Shift],
@@ -46,10 +47,10 @@ pub fn ceiling_by(
 
   prices = find_prices(network, connections, estimates)
   var total: i128 = 0
-  for limit, capacity in capacities(network) {
-    invariant total == cost_of_everything(network, prices, limit)
+  for pool, places in pool_sizes(network) {
+    invariant total == cost_of_everything(network, prices, pool)
 
-    total += i128(capacity) * prices[limit]
+    total += i128(places) * prices[pool]
   }
 
   prove every bookings: List<Booking> {
@@ -65,16 +66,16 @@ pub fn ceiling_by(
 }
 
 fn find_prices(network: Network, routes: [Route], estimates: [F64]) -> List<Price> {
-  require routes.all(route => fits(route, network.flights.size, network.markets.size))
-  claim result.size == network.flights.size + network.markets.size
+  require routes.all(route => Pools(network).can_serve(route))
+  claim result.size == Pools(network).count()
   claim every route in routes { costs_a_fare(network, result, route) }
 
-  places = capacities(network)
+  places = pool_sizes(network)
   var prices =
     List.filled_by(places.size, at => Price((estimates[at] * F64(fare)).to_int_clamped(0, fare)))
   for route in routes {
     // Any shortfall goes where it raises the ceiling least.
-    [arrival, departure, market] = limits_of(network, route)
+    [arrival, departure, market] = Pools(network).of_route(route)
     shortfall = fare - prices[arrival] - prices[departure] - prices[market]
     flight = if places[arrival] < places[departure] { arrival } else { departure }
     scarcest = if places[flight] < places[market] { flight } else { market }
@@ -84,6 +85,7 @@ fn find_prices(network: Network, routes: [Route], estimates: [F64]) -> List<Pric
   prices
 }
 
+// The proof spells out for itself which pool is which, so that it checks src/pools too.
 spec fn costs_a_fare(network: Network, prices: [Price], route: Route) -> Bool {
   flights = network.flights.size
   route.arrival != route.departure
@@ -93,31 +95,31 @@ spec fn costs_a_fare(network: Network, prices: [Price], route: Route) -> Bool {
     and prices[route.arrival] + prices[route.departure] + prices[flights + route.market] >= fare
 }
 
-// What it costs to buy every place under the first `count` limits.
+// What it costs to buy every place in the first `count` pools.
 spec fn cost_of_everything(network: Network, prices: [Price], count: Int) -> Int {
-  require count <= prices.size == network.flights.size + network.markets.size
+  require count <= prices.size == Pools(network).count()
 
   if count <= 0 { return 0 }
-  limit = count - 1
-  market = limit - network.flights.size
-  places = if market < 0 { network.flights[limit].seats } else { network.markets[market].demand }
-  cost_of_everything(network, prices, limit) + places * prices[limit]
+  pool = count - 1
+  market = pool - network.flights.size
+  places = if market < 0 { network.flights[pool].seats } else { network.markets[market].demand }
+  cost_of_everything(network, prices, pool) + places * prices[pool]
 }
 
-// What these passengers' places under the first `count` limits cost.
+// What these passengers' places in the first `count` pools cost.
 spec fn cost_of(bookings: [Booking], network: Network, prices: [Price], count: Int) -> Int {
   require count <= prices.size
 
   if count <= 0 { return 0 }
-  limit = count - 1
-  market = limit - network.flights.size
+  pool = count - 1
+  market = pool - network.flights.size
   places = if market < 0 {
-    passengers_on_flight(bookings, limit)
+    passengers_on_flight(bookings, pool)
   } else {
     passengers_in_market(bookings, market)
   }
 
-  cost_of(bookings, network, prices, limit) + places * prices[limit]
+  cost_of(bookings, network, prices, pool) + places * prices[pool]
 }
 
 proof fn passengers_buy_no_more_than_everything(
@@ -126,7 +128,7 @@ proof fn passengers_buy_no_more_than_everything(
   bookings: [Booking],
   count: Int,
 ) {
-  require count <= prices.size == network.flights.size + network.markets.size
+  require count <= prices.size == Pools(network).count()
   require is_within_capacity(network, bookings)
   claim cost_of(bookings, network, prices, count) <= cost_of_everything(network, prices, count)
 
@@ -142,11 +144,11 @@ proof fn passengers_pay_their_fares(network: Network, prices: [Price], bookings:
 
   if not bookings.is_empty() {
     passengers_pay_their_fares(network, prices, bookings[..bookings.size - 1])
-    last_booking_pays_for_its_limits(network, prices, bookings, prices.size)
+    last_booking_pays_for_its_pools(network, prices, bookings, prices.size)
   }
 }
 
-proof fn last_booking_pays_for_its_limits(
+proof fn last_booking_pays_for_its_pools(
   network: Network,
   prices: [Price],
   bookings: [Booking],
@@ -167,6 +169,6 @@ proof fn last_booking_pays_for_its_limits(
       + (if market < count { last.passengers * prices[market] } else { 0 })
 
   if count > 0 {
-    last_booking_pays_for_its_limits(network, prices, bookings, count - 1)
+    last_booking_pays_for_its_pools(network, prices, bookings, count - 1)
   }
 }

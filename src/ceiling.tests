@@ -2,7 +2,7 @@
 import ./models { fresh_count }
 import ./samples { Sample, busy_hub }
 
-test "one connection's ceiling is its scarcest limit, however large the others are" {
+test "one connection's ceiling is its scarcest pool, however large the others are" {
   sizes = [0, 1, 60, 1_000_000_000_000]
   (inbound, outbound, demand) = (each(sizes[..3]), each(sizes), each(sizes))
   network = Sample {

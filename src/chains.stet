@@ -7,33 +7,30 @@ part of seating
 // of the link whose gainer needed that. The first link of a chain has neither.
 data Link { gainer: Size, loser: Size? = none, previous: Size? = none }
 
-// A breadth-first search. Each link's gainer is held up by one full limit, which is beside it.
+// A breadth-first search. Each link's gainer is held up by one full pool, which is beside it.
 data ChainSearch { links: List<(Link, Size)> = [], is_reached: List<Bool> }
 
-pub fn Seating.follow_chains(edit self, network: Network) {
-  while @gain_by_a_chain(network) {}
+pub fn Seating.follow_chains(edit self) {
+  while @gain_by_a_chain() {}
 }
 
-fn Seating.gain_by_a_chain(edit self, network: Network) -> Bool {
-  var search = ChainSearch {
-    is_reached: List.filled(network.flights.size + network.markets.size, false),
-  }
-
+fn Seating.gain_by_a_chain(edit self) -> Bool {
+  var search = ChainSearch { is_reached: List.filled(@ledger.pools.count(), false) }
   for gainer in 0..@is_open.size {
-    if @is_open[gainer] and @try_link(network, edit search, Link { gainer }, []) { return true }
+    if @is_open[gainer] and @try_link(edit search, Link { gainer }, []) { return true }
   }
 
-  var next = 0, is_scanned = List.filled(network.flights.size, false)
+  var next = 0, is_scanned = List.filled(@ledger.pools.flight_count, false)
   while search.links.get(next) is some((_, full)) {
-    for loser in copy @open_under(network, full) {
+    for loser in copy @open_by_pool[full] {
       if @ledger.bookings[loser].passengers == 0 { continue }
-      freed = limits_of(network, @ledger.bookings[loser].route).filter(limit => limit != full)
-      for limit in freed {
+      freed = @ledger.pools_of(loser).filter(pool => pool != full)
+      for pool in freed {
         // A flight's routes are only tried once. Any that needs both freed places is in the market.
-        if limit < is_scanned.size and replace(edit is_scanned[limit], true) { continue }
-        for gainer in copy @open_under(network, limit) {
+        if @ledger.pools.is_flight(pool) and replace(edit is_scanned[pool], true) { continue }
+        for gainer in copy @open_by_pool[pool] {
           link = Link { gainer, loser, previous: next }
-          if gainer != loser and @try_link(network, edit search, link, freed) { return true }
+          if gainer != loser and @try_link(edit search, link, freed) { return true }
         }
       }
     }
@@ -45,19 +42,13 @@ fn Seating.gain_by_a_chain(edit self, network: Network) -> Bool {
 }
 
 // If nothing holds the gainer up, makes the chain's exchanges, and returns whether they gained. If
-// just one limit does, leaves the search to go on from there.
-fn Seating.try_link(
-  edit self,
-  network: Network,
-  edit search: ChainSearch,
-  link: Link,
-  freed: [Size],
-) -> Bool {
+// just one pool does, leaves the search to go on from there.
+fn Seating.try_link(edit self, edit search: ChainSearch, link: Link, freed: [Size]) -> Bool {
   var obstacle: Size? = none
-  for limit in limits_of(network, @ledger.bookings[link.gainer].route) {
-    if @ledger.places_left(limit) > 0 or freed.has(limit) { continue }
-    if obstacle is not none or search.is_reached[limit] { return false }
-    obstacle = limit
+  for pool in @ledger.pools_of(link.gainer) {
+    if @ledger.places_left[pool] > 0 or freed.has(pool) { continue }
+    if obstacle is not none or search.is_reached[pool] { return false }
+    obstacle = pool
   }
 
   full = obstacle else return exchange(edit @ledger, search.chain_to(link))
@@ -92,9 +83,4 @@ fn exchange(edit ledger: Ledger, chain: [Link]) -> Bool {
   }
 
   false
-}
-
-fn Seating.open_under(self, network: Network, limit: Size) -> [Size] {
-  market = limit - network.flights.size
-  if market < 0 { @open_by_flight[limit] } else { @open_by_market[market] }
 }

@@ -88,7 +88,7 @@ pub fn Draft.counted_prices(self) -> List<F64> { @seating.prices }
 // own.
 pub fn Draft.reshare(edit self, prices: [F64], max_change: F64) -> List<F64> {
   relaxed = relax_near(@network, @bookings_for(@timetable.shifts), prices, max_change)
-  @seating.reshare(@network, relaxed.passengers)
+  @seating.reshare(relaxed.passengers)
   relaxed.prices
 }
 
@@ -159,7 +159,7 @@ pub fn Draft.attempt(
     before = @seating.ledger.total
     @reseat()
     if follows_chains or (prices is some(known) and @is_count_in_doubt(before, known, accept)) {
-      @seating.follow_chains(@network)
+      @seating.follow_chains()
     }
 
     if accept(@score()) { :kept } else { :turned_down }

@@ -1,6 +1,7 @@
 // Keeps count of the passengers on each route, and never lets them exceed seats or demand.
 import ./connections { Route }
 import ./network { Network, Passengers }
+import ./pools { Pools, pool_sizes }
 
 pub data Booking { route: Route, passengers: Passengers }
 
@@ -19,51 +20,40 @@ pub spec fn passengers_in_market(bookings: [Booking], market: Int) -> Int {
 }
 
 pub type Ledger {
-  pub readonly seats: List<Passengers>,
-  pub readonly demand: List<Passengers>,
-  pub readonly seats_left: List<Passengers>,
-  pub readonly demand_left: List<Passengers>,
+  pub readonly pools: Pools,
+  pub readonly places: List<Passengers>,  // For each pool.
+  pub readonly places_left: List<Passengers>,
   pub readonly bookings: List<Booking>,
   pub readonly total: Int,
   history: List<(Size, Int)> = [],  // What each booking has gained since the last `keep`.
 }
-  claim @seats_left.size == @seats.size and @demand_left.size == @demand.size
-  claim every booking in @bookings { fits(booking.route, @seats.size, @demand.size) }
-  claim every flight, left in @seats_left {
-    passengers_on_flight(@bookings, flight) + left == @seats[flight]
+  claim @places.size == @pools.count() and @places_left.size == @pools.count()
+  claim every booking in @bookings { @pools.can_serve(booking.route) }
+  claim every flight in 0..@pools.flight_count {
+    passengers_on_flight(@bookings, flight) + @places_left[flight] == @places[flight]
   }
-  claim every market, left in @demand_left {
-    passengers_in_market(@bookings, market) + left == @demand[market]
+  claim every market in 0..@pools.market_count {
+    pool = @pools.of_market(market)
+    passengers_in_market(@bookings, market) + @places_left[pool] == @places[pool]
   }
   claim @total == @bookings.sum(booking => booking.passengers)
 
-pub fn fits(route: Route, flight_count: Size, market_count: Size) -> Bool {
-  route.arrival < flight_count
-    and route.departure < flight_count
-    and route.arrival != route.departure
-    and route.market < market_count
-}
-
 // Begins with an empty booking for each route.
 pub fn Ledger.new(network: Network, routes: [Route]) -> Ledger {
-  require routes.all(route => fits(route, network.flights.size, network.markets.size))
+  require routes.all(route => Pools(network).can_serve(route))
 
-  seats = network.flights.map(flight => flight.seats)
-  demand = network.markets.map(market => market.demand)
+  places = pool_sizes(network)
   bookings = routes.map(route => Booking { route, passengers: 0 })
-  Ledger { seats, demand, seats_left: seats, demand_left: demand, bookings, total: 0 }
+  Ledger { pools: Pools(network), places, places_left: places, bookings, total: 0 }
 }
 
-// Returns how many more passengers the booking at this position could take.
+// The pools in which each passenger of the booking at this position takes a place.
+pub fn Ledger.pools_of(self, at: Size) -> [Size; 3] { @pools.of_route(@bookings[at].route) }
+
+// Returns how many more passengers the booking could take.
 pub fn Ledger.room(self, at: Size) -> Passengers {
-  route = @bookings[at].route
-  min(min(@seats_left[route.arrival], @seats_left[route.departure]), @demand_left[route.market])
-}
-
-// A limit is a flight's seats or a market's demand. The flights come first.
-pub fn Ledger.places_left(self, limit: Size) -> Passengers {
-  market = limit - @seats_left.size
-  if market < 0 { @seats_left[limit] } else { @demand_left[market] }
+  [arrival, departure, market] = @pools_of(at)
+  min(min(@places_left[arrival], @places_left[departure]), @places_left[market])
 }
 
 // Adds passengers to a booking, or removes them if `added` is negative.
@@ -71,11 +61,11 @@ pub fn Ledger.book(edit self, at: Size, added: Int) {
   require at < @bookings.size
   proved require -@bookings[at].passengers <= added <= @room(at)
 
-  route = @bookings[at].route
+  [arrival, departure, market] = @pools_of(at)
   @bookings[at].passengers += added
-  @seats_left[route.arrival] -= added
-  @seats_left[route.departure] -= added
-  @demand_left[route.market] -= added
+  @places_left[arrival] -= added
+  @places_left[departure] -= added
+  @places_left[market] -= added
   @total += added
   @history.push((at, added))
 }

@@ -4,7 +4,7 @@
 // The running count can miss most of what one move gains, so groups are weighed by the relaxation.
 import ./draft { Draft }
 import ./network { Network, Shift }
-import ./relaxation { limits_of, relax_near }
+import ./relaxation { relax_near, surplus_of }
 import ./timetable { Move }
 
 // Flights, in the order of flights.csv, and the passengers that their moves would add.
@@ -192,9 +192,7 @@ fn GroupPicker.hoped_gain(self, flights: [Size]) -> F64 {
     for route in @draft.routes_of(flight) {
       is_counted = flight == route.departure and flights.has(route.arrival)
       if is_counted or route.connects(network, @draft.timetable.shifts) { continue }
-      if not route.connects(network, shifts) { continue }
-      profit = 1.0 - limits_of(network, route).sum(limit => @prices[limit])
-      gain += max(profit, 0.0) * F64(route.capacity(network))
+      if route.connects(network, shifts) { gain += surplus_of(network, route, @prices) }
     }
 
     total += min(gain, F64(network.flights[flight].seats))

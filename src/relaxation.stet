@@ -4,26 +4,17 @@
 import ./connections { Route }
 import ./ledger { Booking }
 import ./network { Network, Passengers }
-
-// A limit is a flight's seats or a market's demand. The flights come first.
-pub fn capacities(network: Network) -> List<Passengers> {
-  network.flights.map(flight => flight.seats) + network.markets.map(market => market.demand)
-}
-
-// The positions of the limits that each of the route's passengers counts toward.
-pub fn limits_of(network: Network, route: Route) -> [Size; 3] {
-  [route.arrival, route.departure, network.flights.size + route.market]
-}
+import ./pools { Pools, pool_sizes }
 
 pub data Relaxed {
   passengers: List<F64>,  // For each route.
-  prices: List<F64>,      // For each limit: how many passengers one more place there would add.
+  prices: List<F64>,      // For each pool: how many passengers one more place there would add.
 }
 
 // `room` is what the route could carry if it had no rivals, and `stride` scales its steps to that.
-// `reach` adds up the strides that use a limit.
-data Flow { limits: [Size; 3], room: F64, stride: F64, passengers: F64 }
-data Limit { capacity: F64, reach: F64 = 0.0, load: F64 = 0.0, price: F64 = 0.0 }
+// `reach` adds up the strides that use a pool.
+data Flow { pools: [Size; 3], room: F64, stride: F64, passengers: F64 }
+data PricedPool { places: F64, reach: F64 = 0.0, load: F64 = 0.0, price: F64 = 0.0 }
 
 // These were tuned on made-up airlines.
 const stride_per_place = 0.1
@@ -34,7 +25,7 @@ const tolerance = 1e-7
 pub fn relax(network: Network, routes: [Route]) -> Relaxed {
   nothing = Relaxed {
     passengers: List.filled(routes.size, 0.0),
-    prices: List.filled(network.flights.size + network.markets.size, 0.0),
+    prices: List.filled(Pools(network).count(), 0.0),
   }
 
   relax_from(network, routes, nothing, tolerance)
@@ -54,14 +45,14 @@ pub fn relax_near(
 
 // What the route's passengers would pay beyond the prices of their places, if it were full.
 pub fn surplus_of(network: Network, route: Route, prices: [F64]) -> F64 {
-  profit = 1.0 - limits_of(network, route).sum(limit => prices[limit])
+  profit = 1.0 - Pools(network).of_route(route).sum(pool => prices[pool])
   max(profit, 0.0) * F64(route.capacity(network))
 }
 
 // However the seats are shared, the routes can't carry more than this. That's so for any prices.
 pub fn most_at_prices(network: Network, routes: [Route], prices: [F64]) -> F64 {
   var most = routes.sum(route => surplus_of(network, route, prices))
-  for limit, capacity in capacities(network) { most += F64(capacity) * prices[limit] }
+  for pool, places in pool_sizes(network) { most += F64(places) * prices[pool] }
   most
 }
 
@@ -73,7 +64,7 @@ pub fn most_if_at_least(network: Network, bookings: [Booking], prices: [F64], ne
 }
 
 // The primal-dual method of Chambolle and Pock. In each round, a route gains passengers if its
-// limits' prices add up to less than 1, and a limit's price rises if it's overloaded.
+// pools' prices add up to less than 1, and a pool's price rises if it's overloaded.
 fn relax_from(
   network: Network,
   routes: [Route],
@@ -81,65 +72,62 @@ fn relax_from(
   max_change: F64,
   needed: F64? = none,
 ) -> Relaxed {
-  var limits = capacities(network).map(capacity => Limit { capacity: F64(capacity) })
+  var pools = pool_sizes(network).map(places => PricedPool { places: F64(places) })
   var flows = List<Flow>()
   for i, route in routes {
-    used = limits_of(network, route)
-    room = min(min(limits[used[0]].capacity, limits[used[1]].capacity), limits[used[2]].capacity)
+    used = Pools(network).of_route(route)
+    room = F64(route.capacity(network))
     stride = stride_per_place * max(room, 1.0)
     for at in used {
-      limits[at].reach += stride
-      limits[at].price = start.prices[at]
+      pools[at].reach += stride
+      pools[at].price = start.prices[at]
     }
 
-    flows.push(Flow { limits: used, room, stride, passengers: start.passengers[i] })
+    flows.push(Flow { pools: used, room, stride, passengers: start.passengers[i] })
   }
 
   // Most markets have no connections.
-  in_use = List.filled_by(limits.size, at => Size(at)).filter(at => limits[at].reach > 0.0)
+  in_use = List.filled_by(pools.size, at => Size(at)).filter(at => pools[at].reach > 0.0)
   for round in 1..=max_rounds {
-    moved = adjust_passengers(edit flows, edit limits)
-    if max(moved, adjust_prices(edit limits, in_use)) < max_change { break }
+    moved = adjust_passengers(edit flows, edit pools)
+    if max(moved, adjust_prices(edit pools, in_use)) < max_change { break }
     if needed is some(least)
         and round % rounds_per_look == 0
-        and most_of(flows, limits, in_use) < least {
+        and most_of(flows, pools, in_use) < least {
       break
     }
   }
 
-  Relaxed {
-    passengers: flows.map(flow => flow.passengers),
-    prices: limits.map(limit => limit.price),
-  }
+  Relaxed { passengers: flows.map(flow => flow.passengers), prices: pools.map(pool => pool.price) }
 }
 
 // Returns the largest change, in strides.
-fn adjust_passengers(edit flows: [Flow], edit limits: [Limit]) -> F64 {
+fn adjust_passengers(edit flows: [Flow], edit pools: [PricedPool]) -> F64 {
   var largest = 0.0
   for edit flow in flows {
     var profit = 1.0
-    for at in flow.limits { profit -= limits[at].price }
+    for at in flow.pools { profit -= pools[at].price }
     change = max(flow.stride * profit, -flow.passengers)
     flow.passengers += change
     largest = max(largest, change.abs() / flow.stride)
 
     // Counting the change twice looks a round ahead, without which the prices would never settle.
-    for at in flow.limits { limits[at].load += flow.passengers + change }
+    for at in flow.pools { pools[at].load += flow.passengers + change }
   }
 
   largest
 }
 
 // Returns the largest change.
-fn adjust_prices(edit limits: [Limit], in_use: [Size]) -> F64 {
+fn adjust_prices(edit pools: [PricedPool], in_use: [Size]) -> F64 {
   var largest = 0.0
   for at in in_use {
-    edit limit = limits[at]
+    edit pool = pools[at]
 
-    // The method only converges if this step is divided by the 3 limits that each route uses.
-    change = max((limit.load - limit.capacity) / (3.0 * limit.reach), -limit.price)
-    limit.price += change
-    limit.load = 0.0
+    // The method only converges if this step is divided by the 3 pools that each route uses.
+    change = max((pool.load - pool.places) / (3.0 * pool.reach), -pool.price)
+    pool.price += change
+    pool.load = 0.0
     largest = max(largest, change.abs())
   }
 
@@ -147,7 +135,7 @@ fn adjust_prices(edit limits: [Limit], in_use: [Size]) -> F64 {
 }
 
 // The same as `most_at_prices`, while the prices are being found.
-fn most_of(flows: [Flow], limits: [Limit], in_use: [Size]) -> F64 {
-  in_use.sum(at => limits[at].capacity * limits[at].price)
-    + flows.sum(flow => flow.room * max(1.0 - flow.limits.sum(at => limits[at].price), 0.0))
+fn most_of(flows: [Flow], pools: [PricedPool], in_use: [Size]) -> F64 {
+  in_use.sum(at => pools[at].places * pools[at].price)
+    + flows.sum(flow => flow.room * max(1.0 - flow.pools.sum(at => pools[at].price), 0.0))
 }

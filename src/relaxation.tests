@@ -1,7 +1,7 @@
 import ./connections { find_connections }
 import ./samples { Sample }
 
-test "the scarcest of a route's limits sets its passengers, and has the whole price" {
+test "the scarcest of a route's pools sets its passengers, and has the whole price" {
   (demand, passengers, prices) = each((60, 60, [0, 0, 100]), (85, 80, [0, 100, 0]))
   network = Sample { demand: "BOM,SXR,{demand}" }.network()
   relaxed = relax(network, find_connections(network, [-5, 0]))

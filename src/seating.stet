@@ -3,22 +3,22 @@
 // A passenger needs a seat on two flights and a place in a market's demand. Finding the very best
 // way to share those is NP-hard, so this rounds the best sharing in fractions of passengers. Then
 // it has each connection try to displace its rivals, which are the others that draw on one of its
-// flights or on its market, and last it follows longer chains of exchanges.
+// pools, and last it follows longer chains of exchanges.
 part chains
 
 import random
 import ./connections { Route, find_connections, has_no_repeats, is_connection, is_route }
 import ./ledger { Booking, Ledger, passengers_in_market, passengers_on_flight }
 import ./network { Network, Shift }
-import ./relaxation { limits_of, relax }
+import ./pools { Pools }
+import ./relaxation { relax }
 
 // Routes are named by their positions in the ledger. Only open ones get passengers.
 pub type Seating {
   pub readonly ledger: Ledger,
   pub readonly is_open: List<Bool>,
   pub readonly prices: List<F64> = [],  // The relaxation's, for the routes that it began with.
-  open_by_flight: List<List<Size>>,
-  open_by_market: List<List<Size>>,
+  open_by_pool: List<List<Size>>,
   // The routes that were opened or closed since the last `keep` or `undo`.
   pub readonly toggled: List<Size> = [],
 }
@@ -28,8 +28,7 @@ pub fn Seating.new(network: Network, routes: [Route], shifts: [Shift]) -> Seatin
   var seating = Seating {
     ledger: Ledger(network, routes),
     is_open: List.filled(routes.size, false),
-    open_by_flight: List.filled(network.flights.size, List<Size>()),
-    open_by_market: List.filled(network.markets.size, List<Size>()),
+    open_by_pool: List.filled(Pools(network).count(), List<Size>()),
   }
 
   positions = List.filled_by(routes.size, at => Size(at))
@@ -65,11 +64,8 @@ pub fn Seating.undo(edit self) {
 }
 
 fn Seating.toggle(edit self, at: Size) {
-  route = @ledger.bookings[at].route
   @is_open[at] = not @is_open[at]
-  toggle_member(edit @open_by_flight[route.arrival], at)
-  toggle_member(edit @open_by_flight[route.departure], at)
-  toggle_member(edit @open_by_market[route.market], at)
+  for pool in @ledger.pools_of(at) { toggle_member(edit @open_by_pool[pool], at) }
 }
 
 fn toggle_member(edit members: List<Size>, member: Size) {
@@ -86,37 +82,25 @@ fn fill(edit ledger: Ledger, at: Size) {
 }
 
 fn Seating.fill_rivals(edit self, at: Size) {
-  route = @ledger.bookings[at].route
-  for rival in @open_by_flight[route.arrival] {
-    if rival != at { fill(edit @ledger, rival) }
-  }
-
-  for rival in @open_by_flight[route.departure] {
-    if rival != at { fill(edit @ledger, rival) }
-  }
-
-  for rival in @open_by_market[route.market] {
-    if rival != at { fill(edit @ledger, rival) }
+  for pool in @ledger.pools_of(at) {
+    for rival in @open_by_pool[pool] {
+      if rival != at { fill(edit @ledger, rival) }
+    }
   }
 }
 
-// Takes passengers off one rival for each of the route's flights and its market that's full, gives
+// Takes passengers off one rival for each of the route's pools that's full, gives
 // their places to the route, and fills the gaps. That's undone if it loses passengers. An even
 // exchange is kept, since it may open the way to a gain.
 pub fn Seating.displace_rivals(edit self, at: Size) {
-  route = @ledger.bookings[at].route
   var displaced = List<Size>()
-  for flight in [route.arrival, route.departure] {
+  for pool in @ledger.pools_of(at) {
     invariant every i in 0..displaced.size {
       every j in 0..i { displaced[i] != displaced[j] }
     }
 
-    if @ledger.seats_left[flight] > 0 { continue }
-    _ = displaced.push_unique(@loaded_rival(@open_by_flight[flight], at) else return)
-  }
-
-  if @ledger.demand_left[route.market] == 0 {
-    _ = displaced.push_unique(@loaded_rival(@open_by_market[route.market], at) else return)
+    if @ledger.places_left[pool] > 0 { continue }
+    _ = displaced.push_unique(@loaded_rival(@open_by_pool[pool], at) else return)
   }
 
   before = @ledger.total
@@ -146,17 +130,17 @@ fn Seating.open_all(edit self, network: Network, positions: [Size]) {
   @prices = relaxed.prices
   for at in book_shares(edit @ledger, positions, relaxed.passengers) { @open(at) }
   @settle()
-  @follow_chains(network)
+  @follow_chains()
   @keep()
 }
 
 // Shares the seats again, from a share for each open route, unless that carries fewer passengers.
-pub fn Seating.reshare(edit self, network: Network, shares: [F64]) {
+pub fn Seating.reshare(edit self, shares: [F64]) {
   before = @ledger.total
   positions = List.filled_by(@is_open.size, at => Size(at)).filter(at => @is_open[at])
   for at in positions { @ledger.book(at, -@ledger.bookings[at].passengers) }
   for at in book_shares(edit @ledger, positions, shares) { fill(edit @ledger, at) }
-  @follow_chains(network)
+  @follow_chains()
   if @ledger.total < before { @undo() } else { @keep() }
 }
 
@@ -181,8 +165,7 @@ fn Seating.settle(edit self) {
   var rng = random.new(1), idle_rounds = 0
   while idle_rounds < patience_rounds {
     before = @ledger.total
-    for edit rivals in @open_by_flight { rng.shuffle(edit rivals) }
-    for edit rivals in @open_by_market { rng.shuffle(edit rivals) }
+    for edit rivals in @open_by_pool { rng.shuffle(edit rivals) }
     for at in 0..@ledger.bookings.size {
       if @is_open[at] { @displace_rivals(at) }
     }
@@ -255,8 +238,9 @@ pub fn count_from(network: Network, shifts: [Shift], other: [Booking]) -> List<B
 // once.
 pub spec fn is_ledger_of(network: Network, shifts: [Shift], ledger: Ledger) -> Bool {
   routes = ledger.bookings.map(booking => booking.route)
-  ledger.seats == network.flights.map(flight => flight.seats)
-    and ledger.demand == network.markets.map(market => market.demand)
+  ledger.pools.flight_count == network.flights.size
+    and ledger.places
+      == network.flights.map(flight => flight.seats) + network.markets.map(market => market.demand)
     and has_no_repeats(routes)
     and every route: Route { routes.has(route) == is_connection(network, shifts, route) }
 }

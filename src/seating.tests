@@ -94,6 +94,6 @@ test "chains alone fill a line of flights, whichever routes were filled first" {
   late = network.flights.map(flight => Shift(if flight.to == "DEL" { 60 } else { 0 }))
   var seating = Seating(network, routes, late)
   for at in 0..routes.size { seating.open(at) }
-  seating.follow_chains(network)
+  seating.follow_chains()
   expect 2 * seating.ledger.total == network.flights.sum(flight => flight.seats)
 }

@@ -3,7 +3,7 @@ import ./ceiling { ceiling_by }
 import ./connections { Route, find_routes, has_no_repeats, is_route }
 import ./ledger { Booking, Ledger }
 import ./network { Network, Shift }
-import ./seating { can_carry }
+import ./seating { can_carry, is_within_capacity }
 import ./move_groups { GroupPicker }
 import ./terms { Terms }
 
@@ -74,6 +74,7 @@ fn count_stop(network: Network, routes: [Route], shifts: [Shift], picker: GroupP
 
   prove ledger.bookings.map(booking => booking.route) == connections
   prove has_no_repeats(connections)
+  prove is_within_capacity(network, ledger.bookings)
   Stop {
     shifts,
     bookings: ledger.bookings.filter(booking => booking.passengers > 0),
