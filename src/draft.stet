@@ -3,7 +3,7 @@ import random
 import ./connections { Route, find_routes }
 import ./ledger { Booking }
 import ./network { Network, Shift }
-import ./relaxation { relax, relax_near, surplus_of }
+import ./relaxation { Precision, relax, relax_near, surplus_of }
 import ./seating { Seating }
 import ./slots { Slots }
 import ./terms { Terms }
@@ -86,8 +86,8 @@ pub fn Draft.counted_prices(self) -> List<F64> { @seating.prices }
 
 // A quicker way to raise the running count, given the prices of a similar schedule. Returns its
 // own.
-pub fn Draft.reshare(edit self, prices: [F64], max_change: F64) -> List<F64> {
-  relaxed = relax_near(@network, @bookings_for(@timetable.shifts), prices, max_change)
+pub fn Draft.reshare(edit self, prices: [F64], precision: Precision) -> List<F64> {
+  relaxed = relax_near(@network, @bookings_for(@timetable.shifts), prices, precision)
   @seating.reshare(relaxed.passengers)
   relaxed.prices
 }

@@ -4,7 +4,7 @@
 // The running count can miss most of what one move gains, so groups are weighed by the relaxation.
 import ./draft { Draft }
 import ./network { Network, Shift }
-import ./relaxation { relax_near, surplus_of }
+import ./relaxation { Precision, relax_near, surplus_of }
 import ./timetable { Move }
 
 // Flights, in the order of flights.csv, and the passengers that their moves would add.
@@ -65,7 +65,7 @@ pub fn GroupPicker.adopt_best_group(edit self) {
     _ => true,
   )
 
-  @prices = @draft.reshare(@prices, if @weighs_all() { 1e-7 } else { 1e-4 })
+  @prices = @draft.reshare(@prices, if @weighs_all() { :full } else { :fair })
 }
 
 type GroupSearch {
@@ -151,7 +151,7 @@ fn GroupPicker.try_with(edit self, edit search: GroupSearch, wanted: [Size]) {
     if not search.found.add(flights) { continue }
     search.tries_left -= 1
     gain = if @weighs_all() {
-      @weigh(flights, 1e-5)
+      @weigh(flights, :fine)
     } else {
       @hoped_gain(flights) - (@letdowns.get(flights) else 0.0)
     }
@@ -165,7 +165,7 @@ fn GroupPicker.weigh_finalists(edit self, ranked: [Group]) -> List<Group> {
   var finalists = List<Group>()
   for group in ranked.first_items(max_finalists(@draft.routes.size)) {
     if finalists.any(finalist => finalist.beats(group)) { break }
-    gain = @weigh(group.flights, 1e-3)
+    gain = @weigh(group.flights, :rough)
     @letdowns[group.flights] = @hoped_gain(group.flights) - gain
     finalists.push(Group { ..group, gain })
   }
@@ -176,9 +176,9 @@ fn GroupPicker.weigh_finalists(edit self, ranked: [Group]) -> List<Group> {
 // Passengers are whole, but the relaxation can stop this far short of a whole one.
 const shortfall = 0.25
 
-fn GroupPicker.weigh(self, flights: [Size], max_change: F64) -> F64 {
+fn GroupPicker.weigh(self, flights: [Size], precision: Precision) -> F64 {
   bookings = @draft.bookings_for(@shifts_with(flights))
-  total = relax_near(@draft.network, bookings, @prices, max_change).passengers.sum()
+  total = relax_near(@draft.network, bookings, @prices, precision).passengers.sum()
   (total + shortfall).floor() - F64(@draft.score().passengers)
 }
 

@@ -20,7 +20,15 @@ data PricedPool { places: F64, reach: F64 = 0.0, load: F64 = 0.0, price: F64 = 0
 const stride_per_place = 0.1
 const max_rounds = 5000
 const rounds_per_look = 8
-const tolerance = 1e-7
+
+// The relaxation stops once a round changes nothing by the tolerance. A smaller one takes more
+// rounds, so each caller asks for no more than it needs.
+pub table Precision | tolerance: F64 {
+  rough             | 1e-3  // For a count that's made over and over, and only steers a search.
+  fair              | 1e-4  // For a count that later ones start from, if `full` is too slow.
+  fine              | 1e-5  // For telling apart totals that differ by a single passenger.
+  full              | 1e-7  // For a ceiling, which multiplies a price's error by a pool's size.
+}
 
 pub fn relax(network: Network, routes: [Route]) -> Relaxed {
   nothing = Relaxed {
@@ -28,19 +36,18 @@ pub fn relax(network: Network, routes: [Route]) -> Relaxed {
     prices: List.filled(Pools(network).count(), 0.0),
   }
 
-  relax_from(network, routes, nothing, tolerance)
+  relax_from(network, routes, nothing, :full)
 }
 
 // Begins with the passengers and prices of a schedule that's much like this one, which is quicker.
-// It stops once a round changes nothing by `max_change`.
 pub fn relax_near(
   network: Network,
   bookings: [Booking],
   prices: [F64],
-  max_change: F64,
+  precision: Precision,
 ) -> Relaxed {
   start = Relaxed { passengers: bookings.map(booking => F64(booking.passengers)), prices }
-  relax_from(network, bookings.map(booking => booking.route), start, max_change)
+  relax_from(network, bookings.map(booking => booking.route), start, precision)
 }
 
 // What the route's passengers would pay beyond the prices of their places, if it were full.
@@ -60,7 +67,7 @@ pub fn most_at_prices(network: Network, routes: [Route], prices: [F64]) -> F64 {
 pub fn most_if_at_least(network: Network, bookings: [Booking], prices: [F64], needed: F64) -> F64 {
   start = Relaxed { passengers: bookings.map(booking => F64(booking.passengers)), prices }
   routes = bookings.map(booking => booking.route)
-  most_at_prices(network, routes, relax_from(network, routes, start, 1e-5, needed).prices)
+  most_at_prices(network, routes, relax_from(network, routes, start, :fine, needed).prices)
 }
 
 // The primal-dual method of Chambolle and Pock. In each round, a route gains passengers if its
@@ -69,7 +76,7 @@ fn relax_from(
   network: Network,
   routes: [Route],
   start: Relaxed,
-  max_change: F64,
+  precision: Precision,
   needed: F64? = none,
 ) -> Relaxed {
   var pools = pool_sizes(network).map(places => PricedPool { places: F64(places) })
@@ -90,7 +97,7 @@ fn relax_from(
   in_use = List.filled_by(pools.size, at => Size(at)).filter(at => pools[at].reach > 0.0)
   for round in 1..=max_rounds {
     moved = adjust_passengers(edit flows, edit pools)
-    if max(moved, adjust_prices(edit pools, in_use)) < max_change { break }
+    if max(moved, adjust_prices(edit pools, in_use)) < precision.tolerance { break }
     if needed is some(least)
         and round % rounds_per_look == 0
         and most_of(flows, pools, in_use) < least {

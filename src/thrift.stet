@@ -82,7 +82,7 @@ fn anneal_in_runs(edit best: Draft, beyond: [Shift], runs: Size) {
   movers = Movers(best)
   if movers.at_hub.is_empty() or runs == 0 { return }
   var prices = best.fresh_prices()
-  prices = best.reshare(prices, 1e-4)
+  prices = best.reshare(prices, :fair)
   climb(edit best)
 
   var rng = random.new(1)  // The seed is fixed, so that the same files always give the same plan.
@@ -92,7 +92,7 @@ fn anneal_in_runs(edit best: Draft, beyond: [Shift], runs: Size) {
     if run % 2 == 1 { go_to(edit draft, beyond) }
     anneal_within(edit draft, movers, tries, warmths[run % warmths.size], edit prices, edit rng)
     climb(edit draft)
-    prices = draft.reshare(prices, 1e-4)
+    prices = draft.reshare(prices, :fair)
     if draft.score().beats(best.score()) { best = draft }
   }
 }
@@ -109,7 +109,7 @@ fn restore_weak_moves(edit draft: Draft) {
     var trial = copy draft
     moves = trial.moves_to_restore(flight)
     if trial.attempt(moves, _ => true) is not :kept { continue }
-    _ = trial.reshare(prices, 1e-3)
+    _ = trial.reshare(prices, :rough)
     if trial.score().beats(draft.score()) { draft = trial }
   }
 }
@@ -142,7 +142,7 @@ fn anneal_within(
   var best = (draft.score(), copy draft.timetable.shifts), toll = 0.0
   for done in 0..tries {
     // Left to drift, the running count would never come up to that of the schedule it started from.
-    if done % tries_per_recount == 0 { prices = draft.reshare(prices, 1e-3) }
+    if done % tries_per_recount == 0 { prices = draft.reshare(prices, :rough) }
 
     temperature = warmth * typical * first_temperature * cooling(done, tries)
     before = draft.score()
