@@ -1,4 +1,6 @@
 // A timetable together with the passengers it carries. A move updates only what it touches.
+part draft_counts
+
 import random
 import ./connections { Route, find_routes }
 import ./ledger { Booking }
@@ -44,8 +46,11 @@ pub fn Score.passengers_to_beat(self, other: Score) -> Int? {
 // passengers.
 pub data Preview { opened: List<Size>, closed: List<Size>, score: Score }
 
-// What came of an attempt. It's `too_far` if a flight would have to move further than it may.
-pub type Outcome = kept | turned_down | runway_full | too_far
+// Why moves can't be flown. It's `too_far` if a flight would have to move further than it may.
+pub type Obstacle = too_far | runway_full
+
+// What came of an attempt.
+pub type Outcome = kept | turned_down | blocked(Obstacle)
 
 pub type Draft {
   pub readonly network: read Network,
@@ -71,25 +76,6 @@ pub fn Draft.new(network: Network, step: Step, terms: Terms = Terms {}) -> Draft
 
   seating = Seating(network, routes, timetable.shifts)
   Draft { network, terms, timetable, routes, routes_by_flight, seating, slots: Slots(network) }
-}
-
-// The running count only makes short exchanges, so after many moves it's a little low.
-pub fn Draft.recount(edit self) { @seating = Seating(@network, @routes, @timetable.shifts) }
-
-// Returns the relaxation's prices for the draft as it is now.
-pub fn Draft.fresh_prices(self) -> List<F64> {
-  relax(@network, @bookings_for(@timetable.shifts).map(booking => booking.route)).prices
-}
-
-// Returns the prices with which it was last counted afresh, which takes no time.
-pub fn Draft.counted_prices(self) -> List<F64> { @seating.prices }
-
-// A quicker way to raise the running count, given the prices of a similar schedule. Returns its
-// own.
-pub fn Draft.reshare(edit self, prices: [F64], precision: Precision) -> List<F64> {
-  relaxed = relax_near(@network, @bookings_for(@timetable.shifts), prices, precision)
-  @seating.reshare(relaxed.passengers)
-  relaxed.prices
 }
 
 // Returns each route that would connect after these shifts, with the passengers that it has now.
@@ -138,60 +124,59 @@ pub fn Draft.groups_with(
 }
 
 // Makes the moves together, and keeps them if they can be flown and `accept` likes the new score.
-// Following chains makes that score more exact, but takes a look at the whole hub. Given the prices
-// of a similar schedule, it takes that look only if they show that it could matter.
 pub fn Draft.attempt(
   edit self,
   moves: [Move],
+  counting: Counting,
   accept: fn(Score) -> Bool,
-  follows_chains: Bool = false,
-  prices: [F64]? = none,
 ) -> Outcome {
   proved require every move in moves { is_whole_steps(move.shift, @timetable.step) }
   claim @timetable.step == old @timetable.step
 
-  is_in_reach = moves.all(move => @timetable.drag(@network, move.flight, move.shift))
-  outcome: Outcome = if not is_in_reach {
-    :too_far
-  } else if not @timetable.fits_runways() {
-    :runway_full
-  } else {
-    before = @seating.ledger.total
-    @reseat()
-    if follows_chains or (prices is some(known) and @is_count_in_doubt(before, known, accept)) {
-      @seating.follow_chains()
-    }
-
-    if accept(@score()) { :kept } else { :turned_down }
+  if @drag_all(moves) is some(obstacle) {
+    @undo()
+    return :blocked(obstacle)
   }
 
-  if outcome is :kept {
-    @timetable.keep()
-    @seating.keep()
+  @count_moves(counting, accept)
+  if accept(@score()) {
+    @keep()
+    :kept
   } else {
-    @timetable.undo()
-    @seating.undo()
+    @undo()
+    :turned_down
   }
-
-  outcome
 }
 
-// Whether the moves may carry more than the running count shows, and may be kept. Their new routes
-// can only add their surplus to the passengers that there were before.
-fn Draft.is_count_in_doubt(self, before: Int, prices: [F64], accept: fn(Score) -> Bool) -> Bool {
-  var surplus = 0.0
-  for at in @seating.toggled {
-    if @seating.is_open[at] { surplus += surplus_of(@network, @routes[at], prices) }
+// Makes the moves whatever they score. If they can't be flown, it returns false and changes
+// nothing.
+pub fn Draft.make(edit self, moves: [Move]) -> Bool {
+  proved require every move in moves { is_whole_steps(move.shift, @timetable.step) }
+  claim @timetable.step == old @timetable.step
+
+  can_be_flown = @drag_all(moves) is none
+  if can_be_flown {
+    @reseat()
+    @keep()
+  } else {
+    @undo()
   }
 
-  score = @score()
-  hoped = Score {
-    ..score,
-    passengers: before + surplus.to_int_clamped(0, Int.max_value() - before),
-  }
+  can_be_flown
+}
 
-  hoped.passengers > score.passengers
-    and (accept(score) or (hoped.passengers > before and accept(hoped)))
+// Returns none if the moves can be flown together. No flight or passenger ends up moved.
+pub fn Draft.obstacle_to(edit self, moves: [Move]) -> Obstacle? {
+  proved require every move in moves { is_whole_steps(move.shift, @timetable.step) }
+  claim @timetable.step == old @timetable.step
+
+  obstacle = @drag_all(moves)
+
+  // The answer doesn't need this, but undoing it leaves the routes' rivals in another order. Later
+  // counts go by that order, so some plans would be different without it.
+  if obstacle is none { @reseat() }
+  @undo()
+  obstacle
 }
 
 // Returns none if the moves can't be flown together.
@@ -200,27 +185,19 @@ pub fn Draft.preview(edit self, moves: [Move]) -> Preview? {
   claim @timetable.step == old @timetable.step
 
   var preview: Preview? = none
-  if moves.all(move => @timetable.drag(@network, move.flight, move.shift))
-      and @timetable.fits_runways() {
-    var toggled = List<Size>()
-    for record in @timetable.undo_log {
-      for at in @routes_by_flight[record.flight] {
-        if @routes[at].connects(@network, @timetable.shifts) != @seating.is_open[at] {
-          toggled.push(at)
-        }
-      }
-    }
-
-    toggled.sort()
-    toggled.dedup()
+  if @drag_all(moves) is none {
+    var stale = List<Size>()
+    @for_each_stale_route((edit _, at) => stale.push(at))
+    stale.sort()
+    stale.dedup()
     preview = Preview {
-      opened: toggled.filter(at => not @seating.is_open[at]),
-      closed: toggled.filter(at => @seating.is_open[at]),
+      opened: stale.filter(at => not @seating.is_open[at]),
+      closed: stale.filter(at => @seating.is_open[at]),
       score: @score(),
     }
   }
 
-  @timetable.undo()
+  @undo()
   preview
 }
 
@@ -236,18 +213,34 @@ pub fn Draft.bookings_after(self, preview: Preview) -> List<Booking> {
   bookings
 }
 
-// Opens and closes the routes of the flights that have just moved.
-fn Draft.reseat(edit self) {
+// Moves the flights in the timetable, and leaves the seating as it was. The caller then has to
+// `keep` or `undo`.
+fn Draft.drag_all(edit self, moves: [Move]) -> Obstacle? {
+  proved require every move in moves { is_whole_steps(move.shift, @timetable.step) }
+  claim @timetable.step == old @timetable.step
+
+  if not moves.all(move => @timetable.drag(@network, move.flight, move.shift)) { return :too_far }
+  if @timetable.fits_runways() { none } else { :runway_full }
+}
+
+// After flights have been dragged, visits each of their routes that's open though it no longer
+// connects, or closed though it does. One that's left that way may be visited again.
+fn Draft.for_each_stale_route(edit self, visit: fn(edit Seating, Size)) {
   for record in @timetable.undo_log {
     for at in @routes_by_flight[record.flight] {
-      connects = @routes[at].connects(@network, @timetable.shifts)
-      if connects == @seating.is_open[at] { continue }
-      if connects {
-        @seating.open(at)
-        @seating.displace_rivals(at)
-      } else {
-        @seating.close(at)
+      if @routes[at].connects(@network, @timetable.shifts) != @seating.is_open[at] {
+        visit(edit @seating, at)
       }
     }
   }
+}
+
+fn Draft.keep(edit self) {
+  @timetable.keep()
+  @seating.keep()
+}
+
+fn Draft.undo(edit self) {
+  @timetable.undo()
+  @seating.undo()
 }

@@ -19,9 +19,13 @@ fn bank() -> Sample {
 test "two flights can trade places on a full runway" {
   network = bank().network()
   var draft = Draft(network, 5)
-  expect draft.attempt([Move { flight: 0, shift: 10 }], _ => true) == :runway_full
-  expect draft.attempt([Move { flight: 0, shift: 10 }, Move { flight: 1, shift: -10 }], _ => true)
-    == :kept
+  expect draft.attempt([Move { flight: 0, shift: 10 }], :running, _ => true)
+    == :blocked(:runway_full)
+  expect draft.attempt(
+    [Move { flight: 0, shift: 10 }, Move { flight: 1, shift: -10 }],
+    :running,
+    _ => true,
+  ) == :kept
   expect draft.score() == Score { passengers: 2 + 4, minutes_moved: 20 }
 }
 
@@ -32,7 +36,7 @@ test "the running count agrees with a fresh one" (moves: List<(Leg, Steps, Bool)
   network = bank().network()
   var draft = Draft(network, 5)
   for (flight, steps, is_wanted) in moves {
-    _ = draft.attempt([Move { flight, shift: steps * 5 }], _ => is_wanted)
+    _ = draft.attempt([Move { flight, shift: steps * 5 }], :running, _ => is_wanted)
     expect draft.score().passengers == fresh_count(network, draft.timetable.shifts)
   }
 }
@@ -42,8 +46,27 @@ test "a move that's turned down leaves every passenger in place" (moves: List<(L
   var draft = Draft(network, 5)
   before = draft.seating.ledger.bookings
   for (flight, steps) in moves {
-    expect draft.attempt([Move { flight, shift: steps * 5 }], _ => false) != :kept
+    expect draft.attempt([Move { flight, shift: steps * 5 }], :running, _ => false) != :kept
     expect draft.seating.ledger.bookings == before
+  }
+}
+
+test "asking about moves changes nothing, and agrees with making them" (moves: List<(Leg, Steps)>) {
+  network = Sample { ..bank(), flights: bank().flights.replace("99", "5") }.network()
+  var draft = Draft(network, 5)
+  for (flight, steps) in moves {
+    (move, before) = (Move { flight, shift: steps * 5 }, copy draft)
+    obstacle = draft.obstacle_to([move])
+    preview = draft.preview([move])
+    expect draft.timetable.shifts == before.timetable.shifts
+    expect draft.seating.ledger.bookings == before.seating.ledger.bookings
+
+    expect draft.make([move]) == (obstacle is none) and (preview is none) == (obstacle is not none)
+    if preview is some(seen) {
+      expect before.bookings_after(seen) == before.bookings_for(draft.timetable.shifts)
+    } else {
+      expect draft.timetable.shifts == before.timetable.shifts
+    }
   }
 }
 
@@ -51,7 +74,7 @@ test "no open route has room left, after any moves" (moves: List<(Leg, Steps, Bo
   network = Sample { ..bank(), flights: bank().flights.replace("99", "5") }.network()
   var draft = Draft(network, 5)
   for (flight, steps, is_wanted) in moves {
-    _ = draft.attempt([Move { flight, shift: steps * 5 }], _ => is_wanted)
+    _ = draft.attempt([Move { flight, shift: steps * 5 }], :running, _ => is_wanted)
     for at, is_open in draft.seating.is_open {
       expect not is_open or draft.seating.ledger.room(at) == 0
     }

@@ -60,11 +60,8 @@ pub fn GroupPicker.adopt_best_group(edit self) {
 
   var ranked = best_first(search.groups)
   if not @weighs_all() { ranked = @weigh_finalists(ranked) }
-  _ = @draft.attempt(
-    ranked[0].flights.map(flight => Move { flight, shift: @plan[flight] }),
-    _ => true,
-  )
-
+  moves = ranked[0].flights.map(flight => Move { flight, shift: @plan[flight] })
+  if not @draft.make(moves) { panic("every group can be flown") }
   @prices = @draft.reshare(@prices, if @weighs_all() { :full } else { :fair })
 }
 

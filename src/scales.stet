@@ -54,7 +54,7 @@ pub fn after_best_choice(edit draft: Draft, choices: [List<Move>], rival: Score?
     if ceiling < needed { continue }
 
     var revised = copy draft
-    _ = revised.attempt(choices[at], _ => true)
+    if not revised.make(choices[at]) { panic("a choice that has a preview can be flown") }
     revised.recount()
     score = revised.score()
     ceiling = F64(score.passengers)

@@ -4,7 +4,7 @@ part thrift
 import random
 import ./clock { minutes_per_day }
 import ./connections { Route }
-import ./draft { Draft, Outcome, Score }
+import ./draft { Counting, Draft, Outcome, Score }
 import ./network { Network, Shift }
 import ./relaxation { surplus_of }
 import ./scales { after_best_choice }
@@ -113,11 +113,14 @@ fn polish(edit draft: Draft) {
     before = draft.score()
     restore_needless_moves(edit draft)
     if draft.score() != before { continue }
-    trade_each_slot(edit draft, follows_chains: draft.routes.size <= max_routes_for_chained_trades)
+    trade_each_slot(
+      edit draft,
+      if draft.routes.size <= max_routes_for_chained_trades { :chains } else { :running },
+    )
     if draft.score() == before { return }
 
     // A trade that was kept by the running count can have left that low again.
-    keep_if_better(edit draft, [], follows_chains: true)
+    keep_if_better(edit draft, [], :chains)
   }
 }
 
@@ -130,7 +133,7 @@ fn restore_needless_moves(edit draft: Draft) {
   for flight in 0..draft.network.flights.size {
     if draft.timetable.shifts[flight] == 0 { continue }
     moves = draft.moves_to_restore(flight)
-    if moves.size <= max_ring_size { keep_if_better(edit draft, moves, follows_chains: true) }
+    if moves.size <= max_ring_size { keep_if_better(edit draft, moves, :chains) }
   }
 }
 
@@ -164,9 +167,10 @@ fn anneal(edit draft: Draft, makes_trades: Bool = false) -> F64 {
       edit draft,
       [move],
       makes_trades,
+      :running,
       score => gain_over(before, score, temperature) >= tolerated,
     )
-    if outcome is :runway_full { crowded += 1 }
+    if outcome is :blocked(:runway_full) { crowded += 1 }
   }
 
   F64(crowded) / F64(tries)
@@ -215,16 +219,16 @@ fn attempt_or_trade(
   edit draft: Draft,
   moves: [Move],
   makes_trades: Bool,
+  counting: Counting,
   accept: fn(Score) -> Bool,
-  prices: [F64]? = none,
 ) -> Outcome {
   proved require every move in moves { is_whole_steps(move.shift, draft.timetable.step) }
   claim draft.timetable.step == old draft.timetable.step
 
-  outcome = draft.attempt(moves, accept, prices: prices)
-  if outcome is :runway_full and makes_trades {
+  outcome = draft.attempt(moves, counting, accept)
+  if outcome is :blocked(:runway_full) and makes_trades {
     for counter in draft.counter_moves(moves[moves.size - 1]) {
-      if draft.attempt(moves + [counter], accept, prices: prices) is :kept { break }
+      if draft.attempt(moves + [counter], counting, accept) is :kept { break }
     }
   }
 
@@ -270,15 +274,15 @@ fn move_each_flight(edit draft: Draft) {
   }
 }
 
-// Even where a runway has room, a trade can pay when neither of its moves does. But chains are only
-// followed where it has none, so that an airline with room isn't slowed down.
-fn trade_each_slot(edit draft: Draft, follows_chains: Bool = false) {
+// Even where a runway has room, a trade can pay when neither of its moves does. But there it's
+// always judged by the running count, so that an airline with room isn't slowed down.
+fn trade_each_slot(edit draft: Draft, counting: Counting = :running) {
   claim draft.timetable.step == old draft.timetable.step
 
   for flight in 0..draft.network.flights.size {
     for (move, counter) in find_trades(draft, flight) {
-      is_chained = follows_chains and draft.attempt([move], _ => false) is :runway_full
-      keep_if_better(edit draft, [move, counter], follows_chains: is_chained)
+      is_quick = counting is :running or draft.obstacle_to([move]) != :runway_full
+      keep_if_better(edit draft, [move, counter], if is_quick { :running } else { counting })
     }
   }
 }
@@ -346,9 +350,9 @@ fn restore_pairs(edit draft: Draft) {
   }
 }
 
-fn keep_if_better(edit draft: Draft, moves: [Move], follows_chains: Bool = false) {
+fn keep_if_better(edit draft: Draft, moves: [Move], counting: Counting = :running) {
   proved require every move in moves { is_whole_steps(move.shift, draft.timetable.step) }
 
   before = draft.score()
-  _ = draft.attempt(moves, score => score.beats(before), follows_chains)
+  _ = draft.attempt(moves, counting, score => score.beats(before))
 }

@@ -60,8 +60,7 @@ test "flights that have traded places for nothing are put back" {
   }.network()
 
   var draft = Draft(network, 40)
-  expect draft.attempt([Move { flight: 0, shift: 40 }, Move { flight: 1, shift: -40 }], _ => true)
-    == :kept
+  expect draft.make([Move { flight: 0, shift: 40 }, Move { flight: 1, shift: -40 }])
   climb(edit draft)
   expect draft.timetable.shifts == [0, 0]
 }
@@ -178,7 +177,7 @@ test "a ring of flights that have each other's slots for nothing is put back" {
 
   network = sample.network()
   var draft = Draft(network, 10)
-  expect draft.attempt(ring, _ => true) == :kept
+  expect draft.make(ring)
   restore_needless_moves(edit draft)
   expect draft.timetable.shifts == network.no_shifts()
 }

@@ -65,9 +65,9 @@ fn is_held_to_slots(edit draft: Draft) -> Bool {
   for flight in movers.at_hub {
     for shift in movers.choices[flight] {
       if shift == draft.timetable.shifts[flight] { continue }
-      outcome = draft.attempt([Move { flight, shift }], _ => false)
-      with_room += Int(outcome is :turned_down)
-      without += Int(outcome is :runway_full)
+      obstacle = draft.obstacle_to([Move { flight, shift }])
+      with_room += Int(obstacle is none)
+      without += Int(obstacle == :runway_full)
     }
   }
 
@@ -108,7 +108,7 @@ fn restore_weak_moves(edit draft: Draft) {
     if draft.timetable.shifts[flight] == 0 { continue }
     var trial = copy draft
     moves = trial.moves_to_restore(flight)
-    if trial.attempt(moves, _ => true) is not :kept { continue }
+    if not trial.make(moves) { continue }
     _ = trial.reshare(prices, :rough)
     if trial.score().beats(draft.score()) { draft = trial }
   }
@@ -119,7 +119,7 @@ fn go_to(edit draft: Draft, shifts: [Shift]) {
   claim draft.timetable.step == old draft.timetable.step
 
   moves = List.filled_by(shifts.size, flight => Move { flight, shift: shifts[flight] })
-  if draft.attempt(moves, _ => true) is not :kept { panic("the schedule can be flown") }
+  if not draft.make(moves) { panic("the schedule can be flown") }
 }
 
 // Anneals, and ends at the best schedule that it passed. Refusing to pass the cap would make it
@@ -161,11 +161,11 @@ fn anneal_within(
       edit draft,
       moves,
       true,
+      if is_guided { :chains_if_in_doubt(prices) } else { :running },
       score => {
         paid = F64(score.charge - before.charge) + toll * F64(score.over_cap - before.over_cap)
         gain_over(before, score, temperature) - paid / temperature >= tolerated
       },
-      prices: if is_guided { prices[..] } else { none },
     )
 
     if draft.score().beats(best.0) { best = (draft.score(), draft.timetable.shifts) }
