@@ -165,6 +165,15 @@ pub fn Draft.make(edit self, moves: [Move]) -> Bool {
   can_be_flown
 }
 
+// The schedule has to be one that can be flown.
+pub fn Draft.go_to(edit self, shifts: [Shift]) {
+  proved require every shift in shifts { is_whole_steps(shift, @timetable.step) }
+  claim @timetable.step == old @timetable.step
+
+  moves = List.filled_by(shifts.size, flight => Move { flight, shift: shifts[flight] })
+  if not @make(moves) { panic("the schedule can be flown") }
+}
+
 // Returns none if the moves can be flown together. No flight or passenger ends up moved.
 pub fn Draft.obstacle_to(edit self, moves: [Move]) -> Obstacle? {
   proved require every move in moves { is_whole_steps(move.shift, @timetable.step) }

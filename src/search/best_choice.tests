@@ -1,5 +1,5 @@
-import ./models { best_certain_move }
-import ./samples { crowded_hub }
+import ../models { best_certain_move }
+import ../samples { crowded_hub }
 
 test "the best choice is the one that counting each of them would find" {
   network = crowded_hub(each(24, 48), u64(each(0..25)))

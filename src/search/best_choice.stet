@@ -4,11 +4,11 @@
 // The running count can miss all that a choice gains, and a fresh count of each would take far too
 // long. But any prices give a ceiling, so a choice is dropped as soon as some prices show that it
 // can't be the best. For most choices, the draft's own prices do.
-import ./ceiling { ceiling_by }
-import ./connections { find_connections }
-import ./draft { Draft, Preview, Score }
-import ./relaxation { most_at_prices, most_if_at_least, surplus_of }
-import ./timetable { Move, is_whole_steps }
+import ../ceiling { ceiling_by }
+import ../connections { find_connections }
+import ../draft { Draft, Preview, Score }
+import ../relaxation { most_at_prices, most_if_at_least, surplus_of }
+import ../timetable { Move, is_whole_steps }
 
 // `at` is a position in the list of choices, and `most` is a ceiling on its passengers.
 data Candidate { at: Size, preview: Preview, most: F64 }
