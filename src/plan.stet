@@ -104,7 +104,7 @@ pub fn make_plan(network: Network, step: Step, terms: Terms = Terms {}) -> Plan 
   stops = meet_terms(network, step, terms, proposed)
   shifts = if stops.last() is some(last) { last.shifts } else { proposed }
   moved = shifts.count(shift => shift != 0)
-  if terms.flights_over_cap(moved) > 0 { panic("the search keeps to the cap") }
+  if not terms.is_within_cap(moved) { panic("the search keeps to the cap") }
   if not find_breaches(network, shifts).is_empty() { panic("the search keeps the rules") }
 
   // The plan was chosen by its last stop's count, so it mustn't be shown with a lower one.

@@ -18,9 +18,7 @@ pub fn meet_terms(network: Network, step: Step, terms: Terms, plan: [Shift]) -> 
   proved require every shift in plan { is_whole_steps(shift, step) }
   claim are_sound(network, step, result)
 
-  if terms.min_gain == 0 and terms.flights_over_cap(plan.count(shift => shift != 0)) == 0 {
-    return []
-  }
+  if terms.min_gain == 0 and terms.is_within_cap(plan.count(shift => shift != 0)) { return [] }
 
   // The cap comes last, so that it starts from the same stops as the uncapped plan's stages.
   var stops = find_stops(network, plan)
@@ -28,7 +26,7 @@ pub fn meet_terms(network: Network, step: Step, terms: Terms, plan: [Shift]) -> 
     stops = improve(network, step, stops, Terms { ..terms, max_moved: none })
   }
 
-  if terms.flights_over_cap(last_of(stops).flights_moved()) > 0 {
+  if not terms.is_within_cap(last_of(stops).flights_moved()) {
     stops = improve(network, step, stops, terms)
   }
 
@@ -42,7 +40,7 @@ fn improve(network: Network, step: Step, stops: [Stop], terms: Terms) -> List<St
 
   kept = up_to_best(stops, terms)
   beyond =
-    stops.first_where(stop => terms.flights_over_cap(stop.flights_moved()) > 0) else last_of(stops)
+    stops.first_where(stop => not terms.is_within_cap(stop.flights_moved())) else last_of(stops)
   proposed = propose_within(network, step, terms, last_of(kept).shifts, beyond.shifts)
   if proposed == last_of(kept).shifts { return kept }
   found = up_to_best(find_stops(network, proposed), terms)

@@ -1,13 +1,12 @@
 // Looks for shifts that let more passengers connect. It only proposes them, and src/plan decides.
-// This module says in what order the methods in src/search/ are tried.
+// This module says in what order the methods in src/search/ are tried, and src/search/effort says
+// which of them an airline gets.
 import ./draft { Draft }
 import ./network { Network, Shift }
 import ./search/annealing { anneal }
 import ./search/climbing { climb }
-import ./search/effort {
-  affordable_runs, is_thorough, is_very_large, max_routes_of_small_hub, min_crowding_for_trades,
-}
-import ./search/exact_pass { make_sure }
+import ./search/effort { Effort, runs_within_terms, runs_without_terms }
+import ./search/exact_pass { run_exact_pass }
 import ./search/polishing { polish, restore_weak_moves }
 import ./search/reannealing { anneal_in_runs }
 import ./terms { Terms }
@@ -25,8 +24,7 @@ pub fn propose_shifts(network: Network, step: Step) -> List<Shift> {
   climb(edit annealed)
 
   var best = if annealed.score().beats(nearby.score()) { annealed } else { nearby }
-  is_small = best.routes.size <= max_routes_of_small_hub
-  if crowding > min_crowding_for_trades or (is_small and crowding > 0.0) {
+  if crowding > Effort(best).crowding_for_trades {
     climb(edit best, makes_trades: true)
 
     var traded = Draft(network, step)
@@ -34,15 +32,14 @@ pub fn propose_shifts(network: Network, step: Step) -> List<Shift> {
     climb(edit traded, makes_trades: true)
     if traded.score().beats(best.score()) { best = traded }
 
-    // A search within a cap finds rings, but there's no such search if this plan fits the cap.
-    if is_thorough(network) {
-      runs = affordable_runs(edit best)
-      anneal_in_runs(edit best, copy best.timetable.shifts, runs)
-    }
+    // This finds rings of slots. It can't be left to `propose_within`, which a plan that fits
+    // skips.
+    runs = runs_without_terms(edit best)
+    anneal_in_runs(edit best, copy best.timetable.shifts, runs)
   }
 
   polish(edit best)
-  make_sure(edit best, Terms {})
+  run_exact_pass(edit best, Terms {})
   best.timetable.shifts
 }
 
@@ -62,14 +59,14 @@ pub fn propose_within(
   var best = Draft(network, step, terms)
   best.go_to(start)
 
-  // If two flights can't move, `make_sure` tries every plan.
-  if terms.flights_over_cap(2) == 0 or not is_thorough(network) {
-    runs = if is_very_large(best) { 1 } else { max(affordable_runs(edit best), 2) }
+  effort = Effort(best)
+  if not effort.is_exact_pass_enough(terms) {
+    runs = runs_within_terms(edit best)
     anneal_in_runs(edit best, beyond, runs)
     polish(edit best)
-    if terms.min_gain > 0 and not is_very_large(best) { restore_weak_moves(edit best) }
+    if terms.min_gain > 0 and effort.restores_weak_moves { restore_weak_moves(edit best) }
   }
 
-  make_sure(edit best, terms)
+  run_exact_pass(edit best, terms)
   best.timetable.shifts
 }

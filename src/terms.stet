@@ -8,6 +8,10 @@ pub fn Terms.flights_over_cap(self, flights_moved: Int) -> Int {
   if @max_moved is some(cap) { max(flights_moved - cap, 0) } else { 0 }
 }
 
+pub fn Terms.is_within_cap(self, flights_moved: Int) -> Bool {
+  @flights_over_cap(flights_moved) == 0
+}
+
 // What moving this many flights has to be worth, in passengers.
 pub fn Terms.charge_for(self, flights: Int) -> i128 { i128(@min_gain) * flights }
 

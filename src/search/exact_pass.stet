@@ -5,15 +5,15 @@ import ../terms { Terms }
 import ../timetable { Move, allowed_shifts, is_whole_steps }
 import ./best_choice { after_best_choice }
 import ./climbing { find_trades }
-import ./effort { is_thorough }
+import ./effort { Effort }
 import ./polishing { polish }
 
 // Leaves no single move or trade that's certain to make the draft better, and none that would be
 // better than the whole draft if it were made to the supplied schedule.
-pub fn make_sure(edit draft: Draft, terms: Terms) {
+pub fn run_exact_pass(edit draft: Draft, terms: Terms) {
   claim draft.timetable.step == old draft.timetable.step
 
-  if not is_thorough(draft.network) { return }
+  if not Effort(draft).has_exact_pass { return }
   make_certain_gains(edit draft)
   var supplied = Draft(draft.network, draft.timetable.step, terms)
   draft = after_best_choice(edit supplied, moves_and_trades(supplied), draft.score()) else return

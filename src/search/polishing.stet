@@ -2,7 +2,7 @@
 // running one.
 import ../draft { Draft }
 import ./climbing { keep_if_better, trade_each_slot }
-import ./effort { max_routes_for_chained_trades }
+import ./effort { Effort }
 
 // The running count can miss a trade's gain, and by it a move can seem to carry passengers who
 // would have had room without it. So this looks again, with the slower count that follows chains.
@@ -15,10 +15,7 @@ pub fn polish(edit draft: Draft) {
     before = draft.score()
     restore_needless_moves(edit draft)
     if draft.score() != before { continue }
-    trade_each_slot(
-      edit draft,
-      if draft.routes.size <= max_routes_for_chained_trades { :chains } else { :running },
-    )
+    trade_each_slot(edit draft, if Effort(draft).chains_trades { :chains } else { :running })
     if draft.score() == before { return }
 
     // A trade that was kept by the running count can have left that low again.

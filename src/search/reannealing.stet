@@ -10,7 +10,7 @@ import ./annealing {
 }
 import ./climbing { climb }
 import ./draws { Movers, draw_moves, draw_opening }
-import ./effort { is_thorough, is_very_large }
+import ./effort { Effort }
 
 // These were tuned on made-up airlines.
 const tries_per_flight_in_a_run = 250
@@ -19,7 +19,7 @@ const min_tries_per_recount = 5000
 
 // Each run begins at this fraction of the usual temperature. The first two are cool, to keep most
 // of the plan that they start from. Only a small hub can afford the rest.
-pub const warmths = [0.4, 0.4, 1.0, 1.0, 2.0, 2.0, 1.0, 1.0]
+const warmths = [0.4, 0.4, 1.0, 1.0, 2.0, 2.0, 1.0, 1.0]
 
 // The toll changes by this fraction of the temperature while each flight has one try.
 const toll_rate = 0.2
@@ -62,7 +62,7 @@ fn anneal_within(
   claim draft.timetable.step == old draft.timetable.step
 
   typical = typical_route_capacity(draft)
-  is_guided = is_thorough(draft.network) or not is_very_large(draft)
+  is_guided = Effort(draft).guides_reannealing
   tries_per_recount = max(tries / max_recounts_per_run, min_tries_per_recount)
   var best = (draft.score(), copy draft.timetable.shifts), toll = 0.0
   for done in 0..tries {
