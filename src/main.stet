@@ -8,9 +8,10 @@ import system
 import ./clock { Minutes }
 import ./input
 import ./network { FlightCount, Hub, Network, Passengers, Percent }
-import ./next_round { Misread, revise_flights }
+import ./next_round { revise_flights }
 import ./plan { Unflyable, make_plan }
 import ./report
+import ./saving
 import ./sheet { BadInput, Sheet }
 import ./plan_in_stages { make_stages }
 import ./terms { Terms }
@@ -52,9 +53,7 @@ fn read_files(folder: Path) -> input.Files {
   }
 }
 
-fn read_file(folder: Path, sheet: Sheet) -> Text { io.read_text(path_of(folder, sheet)) }
-
-fn path_of(folder: Path, sheet: Sheet) -> Path { "{folder}/{sheet.file_name}" }
+fn read_file(folder: Path, sheet: Sheet) -> Text { io.read_text(sheet.path_in(folder)) }
 
 data Supplied { files: input.Files, network: Network }
 
@@ -67,52 +66,6 @@ fn load(options: Options) -> Supplied {
 // Prints the message on standard error, with any control characters escaped, and returns the code.
 fn report_error(exit_code: u8, message: Str) -> u8 {
   io.report(exit_code, "hubtime: {system.unquoted_line(message)}")
-}
-
-data IsInput { sheet: Sheet }
-
-// Only flights.csv may be saved over.
-fn refuse_other_inputs(file: Path, folder: Path) {
-  claim if succeeds {
-    every sheet: Sheet {
-      sheet == :flights or io.is_same_file(file, path_of(folder, sheet)) returned false
-    }
-  }
-
-  for sheet in Sheet.all {
-    if sheet != :flights and io.is_same_file(file, path_of(folder, sheet)) {
-      fail IsInput { sheet }
-    }
-  }
-}
-
-// A failing disk can report an error after the file has been replaced, so that has to be undone.
-fn save_schedule(file: Path, text: Str) {
-  claim if succeeds {
-    any io.save(path, saved, _) returned _ { path == file and saved == text.bytes }
-  }
-
-  previous = contents_of(file)
-  io.save(file, text) catch e {
-    if e.reason is :other {
-      put_back(file, previous, text) catch again {
-        _ = report_error(3, "the file may have been replaced, and can't be put back: {again}")
-      }
-    }
-
-    fail e
-  }
-}
-
-fn put_back(file: Path, previous: List<u8>?, text: Str) {
-  current = contents_of(file)
-  if current == previous or current != text.bytes { return }
-  if previous is some(bytes) { io.save(file, bytes) } else { io.remove(file) }
-}
-
-// Only a regular file is read, since reading a pipe would wait for a writer.
-fn contents_of(file: Path) -> List<u8>? {
-  if io.stat(file) is some(found) and found.kind is :file { io.read(file) } else { none }
 }
 
 fn main() -> u8 {
@@ -143,7 +96,7 @@ fn main() -> u8 {
 
   // What's saved is the plan that has been printed, in the flights.csv that was read for it, and it
   // goes to the file that was asked for.
-  claim before save_schedule(file, text) {
+  claim before saving.replace_file(file, text) {
     io.with_stdout returned _ and any load(given) returned loaded {
       given.save is some(asked)
         and file == asked.path()
@@ -159,20 +112,20 @@ fn main() -> u8 {
   }
 
   // That file has been found to be none of the inputs, unless it's flights.csv.
-  claim before save_schedule(file, _) {
+  claim before saving.replace_file(file, _) {
     any load(given) returned _ {
       every sheet: Sheet {
         sheet == :flights
-          or io.is_same_file(file, path_of(given.folder.path(), sheet)) returned false
+          or io.is_same_file(file, sheet.path_in(given.folder.path())) returned false
       }
     }
   }
 
   // Nothing else writes a file. A run that's asked to save succeeds exactly if it has saved.
-  claim never uses files except [files.read, save_schedule]
-  claim save_schedule.calls.size <= 1
+  claim never uses files except [files.read, saving.replace_file]
+  claim saving.replace_file.calls.size <= 1
   claim if any load(given) returned _ { given.save is not none } {
-    (result == 0) == (save_schedule returned _)
+    (result == 0) == (saving.replace_file returned _)
   }
 
   options = cli.read<Options>("hubtime") catch e { return cli.report(e) }
@@ -199,23 +152,15 @@ fn main() -> u8 {
 
   // This comes last, so that a run which fails in any other way leaves the file alone.
   if options.save is some(file) {
-    {
-      refuse_other_inputs(file.path(), options.folder.path())
-      save_schedule(file.path(), revise_flights(files, network, plan.shifts))
-    } catch e {
-      reason = match e {
-        IsInput(clash) => "{file.text()} is this run's {clash.sheet.file_name}"
-        Misread(misread) => {
-          for turn in misread.turns {
-            _ = report_error(3, report.describe_misread_turn(network, turn))
-          }
-
-          report.describe_remedy(network, misread.causes)
-        }
-        io.Error(error) => "{error}"
-      }
-
-      return report_error(3, "the schedule wasn't saved: {reason}")
+    saving.save_schedule(
+      file.path(),
+      options.folder.path(),
+      files,
+      network,
+      plan.shifts,
+    ) catch why {
+      for line in report.describe_not_saved(network, file.text(), why) { _ = report_error(3, line) }
+      return 3
     }
   }
 

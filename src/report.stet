@@ -6,6 +6,7 @@ import ./network { Network, Shift }
 import ./next_round { Cause }
 import ./plan { Plan, total_passengers }
 import ./rules { Breach }
+import ./saving { NotSaved }
 import ./stopping_points { Stop }
 import ./turns { Turn, flown_tomorrow }
 
@@ -173,12 +174,31 @@ pub fn describe_open_ends(network: Network) -> List<Text> {
   warnings
 }
 
-pub fn describe_misread_turn(network: Network, turn: Turn) -> Text {
+// Returns the lines that say why the schedule wasn't saved. `file` is as the planners spelled it.
+pub fn describe_not_saved(network: Network, file: Str, why: NotSaved) -> List<Text> {
+  var lines = List<Text>()
+  reason = match why {
+    :is_input(sheet) => "{file} is this run's {sheet.file_name}"
+    :misread(misread) => {
+      for turn in misread.turns { lines.push(describe_misread_turn(network, turn)) }
+      describe_remedy(network, misread.causes)
+    }
+    :not_written(error) => "{error}"
+    :not_put_back(error, again) => {
+      lines.push("the file may have been replaced, and can't be put back: {again}")
+      "{error}"
+    }
+  }
+
+  lines + ["the schedule wasn't saved: {reason}"]
+}
+
+fn describe_misread_turn(network: Network, turn: Turn) -> Text {
   between = "{network.flights[turn.inbound].number} and {network.flights[turn.outbound].number}"
   "the saved times would have no dates, so the next round would misread the turn between {between}"
 }
 
-pub fn describe_remedy(network: Network, causes: [Cause]) -> Text {
+fn describe_remedy(network: Network, causes: [Cause]) -> Text {
   flights = network.flights
   aims = causes
     .map(cause => match cause {

@@ -11,6 +11,8 @@ pub table Sheet | file_name: Str {
   terminals     | "terminals.csv"
 }
 
+pub fn Sheet.path_in(self, folder: Path) -> Path { "{folder}/{@file_name}" }
+
 pub data BadInput { sheet: Sheet, line: Int?, message: Text }
 
 pub fn BadInput.describe(self) -> Text {
