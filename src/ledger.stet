@@ -50,10 +50,12 @@ pub fn Ledger.new(network: Network, routes: [Route]) -> Ledger {
 // The pools in which each passenger of the booking at this position takes a place.
 pub fn Ledger.pools_of(self, at: Size) -> [Size; 3] { @pools.of_route(@bookings[at].route) }
 
-// Returns how many more passengers the booking could take.
+// Returns how many more passengers the booking could take. The search spends much of its time here,
+// and going through `pools_of` is slower.
 pub fn Ledger.room(self, at: Size) -> Passengers {
-  [arrival, departure, market] = @pools_of(at)
-  min(min(@places_left[arrival], @places_left[departure]), @places_left[market])
+  route = @bookings[at].route
+  seats = min(@places_left[route.arrival], @places_left[route.departure])
+  min(seats, @places_left[@pools.of_market(route.market)])
 }
 
 // Adds passengers to a booking, or removes them if `added` is negative.
