@@ -35,8 +35,7 @@
 
 ### Moving flights
 - A flight keeps its length when it moves. One that moves past midnight is shown by its new clock time.
-- Runway limits are rolling, and not by the clock hour. They count only the flights supplied, so a limit
-  has to be this airline's share of the runway.
+- A runway limit counts only the flights supplied, so it has to be this airline's share of the runway.
 - Two flights may trade slots whatever the hours of the limit that they share, so slots can also be given
   as one limit each.
 - A city pair may lose its last connection, if more passengers connect overall.
@@ -57,7 +56,7 @@
 - Distances are great circles, and each is rounded to a whole kilometer.
 - A passenger who stays with the same aircraft needs the same minimum wait as any other.
 - Among the sharings of seats that carry as many and change the pairs as little, no pair, and no shorter wait,
-  is preferred.
+  is preferred. All three lists and `--connections` use the same sharing.
 - The supplied schedule's seats are shared again to match the revised one's, and passengers on connections that
   already existed are never reported as a gain. So a pair's passengers in the supplied schedule, and even its
   total, can differ a little between runs that revise it differently.
@@ -65,6 +64,7 @@
   to offer. A pair that exchanges one connection for another is listed only if its passengers change.
 
 ### Saving
+- An existing `--save` file is replaced, even if it's a copy of one of the other five inputs.
 - Every saved time is written as it's printed, even if its flight doesn't move. So 6:00 becomes 06:00, and
   24:00 becomes 00:00.
 - A saved `earlier` or `later` is at most 1439, which is the most that flights.csv may give.

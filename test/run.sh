@@ -20,6 +20,8 @@ expect_text() {
 
 # The example in README.md.
 expect_exit 0 "$PROGRAM" "$(dirname "$0")/../example" --hub DEL
+sed -n '/^    Revised schedule$/,/^    Connecting passengers/p' "$(dirname "$0")/../README.md" |
+  sed 's/^    //' | diff - out
 expect_text out 'HT101   BOM   DEL  05:50    08:00      -10'
 expect_text out 'HT102   DEL   SXR  09:00    10:30      +10'
 expect_text out 'BOM   SXR       0 -> 1     0 -> 35      35'
