@@ -245,4 +245,4 @@ Three more are checked in the same way, but end differently if they fail.
 The tests compare the search, the stages and the counts with exhaustive ones on small cases, and check the built
 program against a separate model on up to 2,200 flights.
 
-NOTES.md has the smaller rules.
+NOTES.md has the smaller rules, and ARCHITECTURE.md maps the code.
