@@ -3,7 +3,7 @@
 // claim relies on it.
 import ./connections { Route }
 import ./ledger { Booking }
-import ./network { Network, Passengers }
+import ./network { Network }
 import ./pools { Pools, pool_sizes }
 
 pub data Relaxed {

@@ -89,9 +89,9 @@ fn Seating.fill_rivals(edit self, at: Size) {
   }
 }
 
-// Takes passengers off one rival for each of the route's pools that's full, gives
-// their places to the route, and fills the gaps. That's undone if it loses passengers. An even
-// exchange is kept, since it may open the way to a gain.
+// Takes passengers off one rival for each of the route's pools that's full, gives their places to
+// the route, and fills the gaps. That's undone if it loses passengers. An even exchange is kept,
+// since it may open the way to a gain.
 pub fn Seating.displace_rivals(edit self, at: Size) {
   var displaced = List<Size>()
   for pool in @ledger.pools_of(at) {

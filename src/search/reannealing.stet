@@ -14,8 +14,8 @@ import ./effort { Effort }
 
 // These were tuned on made-up airlines.
 const tries_per_flight_in_a_run = 250
-const max_recounts_per_run = 20
-const min_tries_per_recount = 5000
+const max_reshares_per_run = 20
+const min_tries_per_reshare = 5000
 
 // Each run begins at this fraction of the usual temperature. The first two are cool, to keep most
 // of the plan that they start from. Only a small hub can afford the rest.
@@ -63,11 +63,11 @@ fn anneal_within(
 
   typical = typical_route_capacity(draft)
   is_guided = Effort(draft).guides_reannealing
-  tries_per_recount = max(tries / max_recounts_per_run, min_tries_per_recount)
+  tries_per_reshare = max(tries / max_reshares_per_run, min_tries_per_reshare)
   var best = (draft.score(), copy draft.timetable.shifts), toll = 0.0
   for done in 0..tries {
     // Left to drift, the running count would never come up to that of the schedule it started from.
-    if done % tries_per_recount == 0 { prices = draft.reshare(prices, :rough) }
+    if done % tries_per_reshare == 0 { prices = draft.reshare(prices, :rough) }
 
     temperature = warmth * typical * first_temperature * cooling(done, tries)
     before = draft.score()
